@@ -1,0 +1,55 @@
+// A crane's chart of capacity by radius, and how far out it lets a weight go.
+import ./units { Length, Percent, Weight }
+
+pub data Row { radius: Length, capacity: Weight }
+
+// A chart has at least one row, runs outward, and lists no radius twice.
+pub type Chart { pub readonly rows: List<Row> }
+  claim @rows.size > 0
+  claim every outer in 0..@rows.size {
+    every inner in 0..outer { @rows[inner].radius < @rows[outer].radius }
+  }
+
+// Takes rows in any order. Returns none if there are none, or if a radius is listed twice.
+pub fn Chart.of(rows: [Row]) -> Chart? {
+  claim if result is some(chart) { is_permutation(chart.rows, rows) }
+
+  sorted = rows.sorted_by(row => row.radius)
+  if sorted.is_empty() { return none }
+  for outer in 1..sorted.size {
+    if sorted[outer - 1].radius == sorted[outer].radius { return none }
+  }
+
+  Chart { rows: sorted }
+}
+
+pub fn Chart.innermost(self) -> Row { @rows[0] }
+pub fn Chart.outermost(self) -> Row { @rows[@rows.size - 1] }
+
+// The farthest row that `gross` can be taken out to. The load passes every shorter radius on its
+// way, so the first row that can't carry it stops it, whatever the rows beyond that say.
+pub fn Chart.reach(self, gross: Size, limit: Percent) -> Row? {
+  // The answer is one of the chart's own rows, and never a point between two.
+  claim if result is some(found) { @rows.has(found) }
+
+  // The crane is overloaded at no listed radius up to there.
+  claim if result is some(found) {
+    every row in @rows {
+      row.radius > found.radius or gross * 100 <= row.capacity * limit
+    }
+  }
+
+  // No reach is given away: each row farther out is at or beyond one that can't carry the load.
+  claim if result is some(found) {
+    every row in @rows {
+      row.radius <= found.radius or any weak in @rows {
+        weak.radius <= row.radius and gross * 100 > weak.capacity * limit
+      }
+    }
+  }
+
+  claim (result is none) == (gross * 100 > @rows[0].capacity * limit)
+
+  covered = @rows.find_where(row => gross * 100 > row.capacity * limit) else @rows.size
+  if covered == 0 { none } else { @rows[covered - 1] }
+}

@@ -1,0 +1,42 @@
+pub fn chart_of(rows: [(Length, Weight)]) -> Chart {
+  Chart.of(rows.map(((radius, capacity)) => Row { radius, capacity })) else panic("not a chart")
+}
+
+fn radius_for(rows: [(Length, Weight)], gross: Size, limit: Percent = 100) -> Length? {
+  chart_of(rows).reach(gross, limit)?.radius
+}
+
+const falling: List<(Length, Weight)> = [(300, 9000), (600, 5000), (1000, 2000)]
+
+test "a weight between two rows is rounded inward" {
+  expect radius_for(falling, 2001) == 600
+  expect radius_for(falling, 4999) == 600
+}
+
+test "a weight that equals a capacity may go to that radius" {
+  expect radius_for(falling, 5000) == 600
+  expect radius_for(falling, 5001) == 300
+}
+
+test "a light load stops where the chart does" { expect radius_for(falling, 1) == 1000 }
+
+test "a load that's too heavy has no reach" { expect radius_for(falling, 9001) is none }
+
+test "a limit below 100% pulls the reach in" {
+  expect radius_for(falling, 4000, limit: 80) == 600
+  expect radius_for(falling, 4001, limit: 80) == 300
+}
+
+test "a load doesn't jump over a dip in the chart" {
+  expect radius_for([(300, 9000), (600, 500), (1000, 2000)], 1000) == 300
+  expect radius_for([(300, 900), (600, 5000)], 1000) is none
+}
+
+test "rows may come in any order" {
+  expect radius_for([(1000, 2000), (300, 9000), (600, 5000)], 3000) == 600
+}
+
+test "rows make a chart unless there are none, or a radius repeats" (rows: List<Row>) {
+  radii = Set.of(rows.map(row => row.radius))
+  expect (Chart.of(rows) is not none) == (0 < rows.size == radii.size)
+}
