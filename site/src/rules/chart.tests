@@ -1,6 +1,4 @@
-pub fn chart_of(rows: [(Length, Weight)]) -> Chart {
-  Chart.of(rows.map(((radius, capacity)) => Row { radius, capacity })) else panic("not a chart")
-}
+import ./fixtures { chart_of }
 
 fn radius_for(rows: [(Length, Weight)], gross: Size, limit: Percent = 100) -> Length? {
   chart_of(rows).reach(gross, limit)?.radius

@@ -1,0 +1,79 @@
+// A day's plan: one crane in one setup, its loads, and the marks that they earn on the arm.
+import ./chart { Chart, Row }
+import ./scale { Scale }
+import ./units { Length, Percent, Weight }
+
+// Each load has a color of its own, and more than this many are hard to tell apart.
+pub const max_loads = 10
+
+// The outriggers are measured to the middles of their pads. `front`, `rear` and `tail_swing` start
+// at the pin, which is the center of rotation.
+pub data Footprint { spread: Length, front: Length, rear: Length, pad: Length, tail_swing: Length }
+
+// A weight is none until she has given one. It's never taken to be zero.
+pub data Load { name: Text, weight: Weight?, rigging: Weight? }
+
+pub data Plan {
+  setup: Text,
+  scale: Scale,
+  footprint: Footprint,
+  hook: Weight,
+  chart: Chart,
+  limit: Percent,
+  loads: List<Load>,
+}
+
+pub type Verdict = reaches(Row) | too_heavy | unweighed
+
+// `load` is a position in the plan's loads, and `on_paper` is the mark's distance from the pin.
+pub data Mark { key load: Int, radius: Length, on_paper: Int }
+
+// All that hangs from the boom.
+pub fn Plan.gross(self, load: Load) -> Size? { (try load.weight) + (try load.rigging) + @hook }
+
+pub fn Plan.verdict(self, load: Load) -> Verdict {
+  gross = @gross(load) else return :unweighed
+  :reaches(@chart.reach(gross, @limit) else return :too_heavy)
+}
+
+// The harm to avoid, put without the code's help: nowhere from the pin out to this radius does the
+// chart list less than the load, its rigging and the hook weigh together.
+spec fn is_within_chart(plan: Plan, load: Load, radius: Int) -> Bool {
+  weight = load.weight else return false
+  rigging = load.rigging else return false
+  every row in plan.chart.rows {
+    row.radius > radius or (weight + rigging + plan.hook) * 100 <= row.capacity * plan.limit
+  }
+}
+
+pub fn Plan.marks(self) -> List<Mark> {
+  // No mark invites an overload.
+  claim every mark in result {
+    0 <= mark.load < @loads.size and is_within_chart(self, @loads[mark.load], mark.radius)
+  }
+
+  // Each stands for a radius that the chart lists, and is within a micrometer of it, on the inside.
+  claim every mark in result {
+    any row in @chart.rows { row.radius == mark.radius }
+  }
+
+  claim every mark in result {
+    mark.on_paper * @scale.ratio
+      <= mark.radius * @scale.units.micrometers * 100
+      < (mark.on_paper + 1) * @scale.ratio
+  }
+
+  // A load has a mark just when its verdict isn't a warning.
+  claim every index in 0..@loads.size {
+    (@verdict(@loads[index]) is :reaches(_)) == any mark in result { mark.load == index }
+  }
+
+  var marks = List<Mark>()
+  for index, load in @loads {
+    if @verdict(load) is :reaches(row) {
+      marks.push(Mark { load: index, radius: row.radius, on_paper: @scale.inward(row.radius) })
+    }
+  }
+
+  marks
+}

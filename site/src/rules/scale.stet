@@ -1,0 +1,41 @@
+// From lengths on the ground to lengths on paper. Paper is measured in whole micrometers, so that
+// the direction of each rounding can be proved.
+import ./units { Length, Units, hundredths_text }
+
+// A millimeter and an inch of paper.
+pub const mm = 1000
+pub const inch = 25_400
+
+// The N of a scale of 1:N, in hundredths, since a drawing that was reduced to fit its paper can
+// have a scale such as 1:282.84.
+pub type Ratio = Int where 1000 <= it <= 500_000
+
+pub data Scale { ratio: Ratio, units: Units }
+
+// For a reach, which must never look longer than it is.
+pub fn Scale.inward(self, length: Length) -> Int {
+  spec ground = length * @units.micrometers * 100
+  claim result * @ratio <= ground < (result + 1) * @ratio
+
+  length * @units.micrometers * 100 / @ratio
+}
+
+// For the room that the crane takes up, which must never look smaller than it is.
+pub fn Scale.outward(self, length: Length) -> Int {
+  spec ground = length * @units.micrometers * 100
+  claim (result - 1) * @ratio < ground <= result * @ratio
+
+  (length * @units.micrometers * 100).ceil_div(@ratio)
+}
+
+pub fn Scale.name(self) -> Text { "1:{hundredths_text(@ratio)}" }
+
+// The scale as a ruler shows it, such as "1 cm = 2 m" or "1 in = 20 ft".
+pub fn Scale.meaning(self) -> Text {
+  (on_paper, per_unit) = if @units == :metric { ("1 cm", 100) } else { ("1 in", 12) }
+  sign = if @ratio % per_unit == 0 { "=" } else { "≈" }
+  "{on_paper} {sign} {@units.length_text((@ratio + per_unit / 2) / per_unit)}"
+}
+
+// The artwork is drawn in millimeters.
+pub fn in_mm(micrometers: Int) -> F64 { F64(micrometers) / F64(mm) }
