@@ -1,0 +1,94 @@
+// The form just as it was typed, so that a half-filled one can be saved and picked up again.
+import json { Json }
+
+pub data ChartLine is Json { radius: Text = "", capacity: Text = "" }
+pub data LoadLine is Json { name: Text = "", weight: Text = "", rigging: Text = "" }
+
+pub data Draft is Json {
+  ratio: Text = "",
+  setup: Text = "",
+  spread: Text = "",
+  front: Text = "",
+  rear: Text = "",
+  pad: Text = "",
+  tail_swing: Text = "",
+  hook: Text = "",
+  limit: Text = "100",
+  chart: List<ChartLine> = [],
+  loads: List<LoadLine> = [],
+}
+
+// Names one box of the form. The cases that hold a number are in that line of the chart or loads.
+pub type Field =
+  | ratio
+  | setup
+  | spread
+  | front
+  | rear
+  | pad
+  | tail_swing
+  | hook
+  | limit
+  | radius(Int)
+  | capacity(Int)
+  | load_name(Int)
+  | weight(Int)
+  | rigging(Int)
+
+pub fn Draft.blank() -> Draft { Draft { chart: [ChartLine {}], loads: [LoadLine {}] } }
+
+pub fn ChartLine.is_blank(self) -> Bool { @radius.is_blank() and @capacity.is_blank() }
+
+pub fn Draft.entry(self, field: Field) -> edit Text {
+  match field {
+    :ratio => @ratio
+    :setup => @setup
+    :spread => @spread
+    :front => @front
+    :rear => @rear
+    :pad => @pad
+    :tail_swing => @tail_swing
+    :hook => @hook
+    :limit => @limit
+    :radius(line) => @chart[line].radius
+    :capacity(line) => @chart[line].capacity
+    :load_name(line) => @loads[line].name
+    :weight(line) => @loads[line].weight
+    :rigging(line) => @loads[line].rigging
+  }
+}
+
+pub fn Draft.set(edit self, field: Field, text: Str) {
+  edit entry = @entry(field)
+  entry = text
+}
+
+pub fn Field.label(self) -> Text {
+  match self {
+    :ratio => "Scale"
+    :setup => "Setup name"
+    :spread => "Outrigger spread"
+    :front => "Pin to front pads"
+    :rear => "Pin to rear pads"
+    :pad => "Pad size"
+    :tail_swing => "Tail swing radius"
+    :hook => "Hook block"
+    :limit => "Plan up to"
+    :radius(line) => "Radius {line + 1}"
+    :capacity(line) => "Capacity {line + 1}"
+    :load_name(line) => "Load {line + 1} name"
+    :weight(line) => "Load {line + 1} weight"
+    :rigging(line) => "Load {line + 1} rigging"
+  }
+}
+
+test "each field has a box of its own" {
+  fields: List<Field> = [
+    :ratio, :setup, :spread, :front, :rear, :pad, :tail_swing, :hook, :limit, :radius(0),
+    :capacity(0), :load_name(0), :weight(0), :rigging(0),
+  ]
+  var draft = Draft.blank()
+  for field in fields { draft.set(field, field.label()) }
+
+  expect fields.all(field => draft.entry(field) == field.label())
+}

@@ -1,0 +1,31 @@
+// Reads numbers as people copy them from a chart. A comma can mark thousands or decimals, and a
+// wrong guess is off a thousandfold. So weights are whole and lengths have at most two decimals,
+// which leaves only one way to read anything that's accepted.
+
+// More digits than any field allows, and few enough that nothing here overflows.
+const max_digits = 12
+
+fn digits(text: Str) -> Int? {
+  if text.size > max_digits { none } else { Int(try text.parse_digits(10)) }
+}
+
+// Reads "12500", "12,500" or "12 500".
+pub fn whole(text: Str) -> Int? {
+  spelled = text.trim().replace(" ", ",")
+  groups = spelled.split(',').list()
+  if groups.size > 1 {
+    if not (1 <= groups[0].size <= 3) or groups[0].starts_with("0") { return none }
+    if groups[1..].any(group => group.size != 3) { return none }
+  }
+
+  digits(groups.join(""))
+}
+
+// Reads "6.5" or "6,5" as 650. A half-typed "6." is 600, so the crane stays up while she types.
+pub fn hundredths(text: Str) -> Int? {
+  spelled = text.trim().replace(",", ".")
+  (before, after) = spelled.cut('.')
+  decimals = after else ""
+  if decimals.size > 2 or (before.is_empty() and decimals.is_empty()) { return none }
+  digits("{before}{decimals}{"0".repeat(2 - decimals.size)}")
+}

@@ -1,0 +1,64 @@
+// A crane that doesn't exist. Its capacities are runs of one digit, as no real chart's are.
+import ../rules/units { Units }
+import ./draft { ChartLine, Draft, LoadLine }
+import ./numbers
+
+const metric = Draft {
+  ratio: "200",
+  setup: "Origami OC-1000 (fictional), 24 m boom, outriggers fully out",
+  spread: "6.4",
+  front: "4.4",
+  rear: "3",
+  pad: "1.2",
+  tail_swing: "3.8",
+  hook: "250",
+  chart: chart_lines([
+    ("3", "22,222"), ("4", "17,777"), ("6", "11,111"), ("8", "7,777"), ("10", "5,555"),
+    ("12", "4,444"), ("14", "3,333"), ("16", "2,666"), ("18", "2,222"), ("20", "1,777"),
+  ]),
+  loads: [
+    LoadLine { name: "Precast stair", weight: "6,200", rigging: "180" },
+    LoadLine { name: "Rooftop chiller", weight: "3,100", rigging: "220" },
+    LoadLine { name: "Roof trusses", weight: "1,500", rigging: "90" },
+    LoadLine { name: "Bronze whale", weight: "22,000", rigging: "400" },
+  ],
+}
+
+const us = Draft {
+  ratio: "240",
+  setup: "Origami OC-1000 (fictional), 80 ft boom, outriggers fully out",
+  spread: "22",
+  front: "15",
+  rear: "10",
+  pad: "4",
+  tail_swing: "13",
+  hook: "550",
+  chart: chart_lines([
+    ("10", "55,555"), ("15", "33,333"), ("20", "24,444"), ("30", "15,555"), ("40", "9,999"),
+    ("50", "6,666"), ("60", "4,888"), ("70", "3,555"),
+  ]),
+  loads: [
+    LoadLine { name: "Precast stair", weight: "13,700", rigging: "400" },
+    LoadLine { name: "Rooftop chiller", weight: "6,200", rigging: "480" },
+    LoadLine { name: "Roof trusses", weight: "3,300", rigging: "200" },
+    LoadLine { name: "Bronze whale", weight: "55,000", rigging: "900" },
+  ],
+}
+
+fn chart_lines(pairs: [(Str, Str)]) -> List<ChartLine> {
+  pairs.map(((radius, capacity)) => ChartLine { radius, capacity })
+}
+
+pub fn draft(units: Units) -> Draft {
+  if units == :metric { metric } else { us }
+}
+
+// Someone who types her own chart over the sample's may leave a row of it behind.
+pub fn has_row(units: Units, radius: Int, capacity: Int) -> Bool {
+  draft(units).chart.any(line => {
+    numbers.hundredths(line.radius) == radius and numbers.whole(line.capacity) == capacity
+  })
+}
+
+expect has_row(:metric, 800, 7777)
+expect not has_row(:metric, 800, 7800) and not has_row(:us, 800, 7777)
