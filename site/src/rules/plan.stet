@@ -21,6 +21,7 @@ pub data Plan {
   chart: Chart,
   limit: Percent,
   loads: List<Load>,
+  is_fictional: Bool = false,  // Whether any row of the chart is the made-up sample's.
 }
 
 pub type Verdict = reaches(Row) | too_heavy | unweighed

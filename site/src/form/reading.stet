@@ -1,0 +1,150 @@
+// Turns the form into a plan, or says what stands in the way.
+import ../rules/chart { Chart, Row }
+import ../rules/plan { Footprint, Load, Plan }
+import ../rules/scale { Ratio, Scale, mm }
+import ../rules/units { Length, Percent, Units, Weight }
+import ./draft { Draft, Field, LoadLine }
+import ./numbers
+import ./sample
+
+pub const max_setup_letters = 90
+pub const max_name_letters = 36
+
+// A slip in the scale could otherwise ask for thousands of sheets.
+const longest_arm = 3000 * mm
+const longest_base_measure = 500 * mm
+
+pub data Problem { key field: Field, advice: Text }
+
+// A problem with a load costs just that load its mark. Any other leaves no plan at all.
+pub data Reading { plan: Plan?, problems: List<Problem> }
+
+pub fn read_draft(draft: Draft, units: Units) -> Reading {
+  var reader = Reader { draft, units }
+  plan = reader.plan()
+  Reading { plan, problems: reader.problems }
+}
+
+// Each method notes a problem whenever it returns none. Each reads all its fields before it gives
+// up, so that she sees every problem at once.
+type Reader { draft: Draft, units: Units, problems: List<Problem> = [] }
+
+fn Reader.plan(edit self) -> Plan? {
+  scale = @scale()
+  setup = @setup()
+  footprint = @footprint(scale)
+  hook = @weight(:hook)
+  chart = @chart(scale)
+  limit = @limit()
+  loads = @loads()
+  is_fictional = (try chart).rows.any(row => sample.has_row(@units, row.radius, row.capacity))
+  Plan {
+    setup: try setup,
+    scale: try scale,
+    footprint: try footprint,
+    hook: try hook,
+    chart: try chart,
+    limit: try limit,
+    loads,
+    is_fictional,
+  }
+}
+
+fn Reader.refuse<T>(edit self, field: Field, advice: Str) -> T? {
+  @problems.push(Problem { field, advice })
+  none
+}
+
+fn Reader.scale(edit self) -> Scale? {
+  ratio = Ratio.of(numbers.hundredths(@draft.ratio) else 0)
+    else return @refuse(:ratio, "Enter a number from 10 to 5000, such as 200.")
+  Scale { ratio, units: @units }
+}
+
+fn Reader.setup(edit self) -> Text? {
+  name = @draft.setup.words().list().join(" ")
+  if name.is_empty() {
+    return @refuse(:setup, "Name the setup. It's printed on both pieces.")
+  }
+
+  if name.char_count() > max_setup_letters {
+    return @refuse(:setup, "Keep it to {max_setup_letters} letters.")
+  }
+
+  name
+}
+
+fn Reader.limit(edit self) -> Percent? {
+  Percent.of(numbers.whole(@draft.limit) else 0)
+    else return @refuse(:limit, "Enter a whole percentage from 1 to 100.")
+}
+
+fn Reader.weight(edit self, field: Field) -> Weight? {
+  text = @draft.entry(field)
+  if numbers.whole(text) is some(number) and Weight.of(number) is some(weight) { return weight }
+  if text.is_blank() and field is :rigging(_) {
+    return @refuse(field, "Enter its weight, or 0 if there's none.")
+  }
+
+  @refuse(field, "Enter a whole number of {@units.weight_unit}, such as 1,250.")
+}
+
+fn Reader.length(edit self, field: Field, scale: Scale?, longest: Int) -> Length? {
+  length = Length.of(numbers.hundredths(@draft.entry(field)) else 0)
+    else return @refuse(field, "Enter 0.01 to 999 {@units.length_unit}, with at most two decimals.")
+  if scale is some(known) and known.outward(length) > longest {
+    return @refuse(field, "That's too big to print at {known.name()}. Check it, and the scale.")
+  }
+
+  length
+}
+
+fn Reader.footprint(edit self, scale: Scale?) -> Footprint? {
+  spread = @length(:spread, scale, longest_base_measure)
+  pad = @length(:pad, scale, longest_base_measure)
+  front = @length(:front, scale, longest_base_measure)
+  rear = @length(:rear, scale, longest_base_measure)
+  tail_swing = @length(:tail_swing, scale, longest_base_measure)
+  Footprint {
+    spread: try spread,
+    front: try front,
+    rear: try rear,
+    pad: try pad,
+    tail_swing: try tail_swing,
+  }
+}
+
+// A line that can't be read is never skipped, since it may be the one that stops a load.
+fn Reader.chart(edit self, scale: Scale?) -> Chart? {
+  var rows = List<Row>(), is_whole = true
+  for line in 0..@draft.chart.size {
+    if @draft.chart[line].is_blank() { continue }
+    if @row(line, scale, rows) is some(row) { rows.push(row) } else { is_whole = false }
+  }
+
+  if not is_whole { return none }
+  Chart.of(rows) else return @refuse(:radius(0), "Copy at least one row from the crane's chart.")
+}
+
+fn Reader.row(edit self, line: Int, scale: Scale?, earlier: [Row]) -> Row? {
+  radius = @length(:radius(line), scale, longest_arm)
+  capacity = @weight(:capacity(line))
+  if earlier.any(row => row.radius == radius) {
+    return @refuse(:radius(line), "This radius is already listed. Keep one row for each.")
+  }
+
+  Row { radius: try radius, capacity: try capacity }
+}
+
+// Empty lines at the end are left out. Others stay, so that each load keeps its number and color.
+fn Reader.loads(edit self) -> List<Load> {
+  last = @draft.loads.find_last_where(line => line != LoadLine {}) else return []
+  var loads = List<Load>()
+  for line in 0..=last {
+    typed = Text(@draft.loads[line].name.trim())
+    name = if typed.is_empty() { "Load {line + 1}" } else { typed }
+    loads.push(Load { name, weight: @weight(:weight(line)), rigging: @weight(:rigging(line)) })
+  }
+
+  loads
+}

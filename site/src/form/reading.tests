@@ -1,0 +1,82 @@
+fn sample_with(field: Field, text: Str) -> Reading {
+  var draft = sample.draft(:metric)
+  draft.set(field, text)
+  read_draft(draft, :metric)
+}
+
+fn Reading.faulty(self) -> List<Field> { @problems.map(problem => problem.field) }
+
+test "each sample reads as a fictional plan, with one load that's too heavy" {
+  units = each(Units.metric, Units.us)
+  reading = read_draft(sample.draft(units), units)
+  plan = reading.plan else panic("no plan")
+  expect reading.problems.is_empty() and plan.is_fictional
+  expect plan.marks().map(mark => mark.load) == [0, 1, 2]
+}
+
+test "each figure lands in its own place" {
+  plan = sample_with(:limit, "85").plan else panic("no plan")
+  expect plan.footprint
+    == Footprint { spread: 640, front: 440, rear: 300, pad: 120, tail_swing: 380 }
+  expect (plan.scale.ratio, plan.hook, plan.limit) == (20_000, 250, 85)
+  expect plan.loads[1] == Load { name: "Rooftop chiller", weight: 3100, rigging: 220 }
+}
+
+test "a missing figure of the crane's leaves no plan, and is named" {
+  field: Field = each(
+    :ratio,
+    :setup,
+    :spread,
+    :front,
+    :rear,
+    :pad,
+    :tail_swing,
+    :hook,
+    :limit,
+    :radius(2),
+    :capacity(9),
+  )
+  reading = sample_with(field, " ")
+  expect reading.plan is none and reading.faulty() == [field]
+}
+
+test "a load that can't be read loses only its own mark" {
+  field: Field = each(:weight(1), :rigging(1))
+  reading = sample_with(field, each("", "3.1"))
+  expect reading.faulty() == [field]
+  expect reading.plan.map(plan => plan.marks().map(mark => mark.load)) == some([0, 2])
+}
+
+test "a radius can't be listed twice, however it's spelled" {
+  reading = sample_with(:radius(4), "8.0")
+  expect reading.plan is none and reading.faulty() == [:radius(4)]
+}
+
+test "a crane that's too big to print is refused" {
+  expect sample_with(:ratio, "10").faulty() == [:spread]
+  expect sample_with(:radius(9), "600.01").faulty() == [:radius(9)]
+  expect sample_with(:radius(9), "600").faulty() == []
+}
+
+test "blank lines are left out, but a chart needs a row" {
+  var draft = sample.draft(:metric)
+  draft.chart.insert(0, Draft.blank().chart[0])
+  draft.loads.push(LoadLine {})
+  expect read_draft(draft, :metric) == read_draft(sample.draft(:metric), :metric)
+  draft.chart.truncate(1)
+  expect read_draft(draft, :metric).faulty() == [:radius(0)]
+}
+
+test "a plan is fictional until the last of the sample's rows has gone" {
+  var draft = sample.draft(:metric)
+  for line in 0..9 { draft.set(:capacity(line), "9000") }
+
+  expect read_draft(draft, :metric).plan?.is_fictional == true
+  draft.set(:capacity(9), "1800")
+  expect read_draft(draft, :metric).plan?.is_fictional == false
+}
+
+test "whatever is typed gives a plan or a problem" (draft: Draft, units: Units) {
+  reading = read_draft(draft, units)
+  expect reading.plan is not none or not reading.problems.is_empty()
+}
