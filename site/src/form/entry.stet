@@ -1,0 +1,68 @@
+// One box of the form, with its unit and whatever is wrong with it.
+import ../job
+import ./draft { Field }
+import ./reading { max_name_letters }
+
+pub fn id_of(field: Field) -> HtmlName {
+  match field {
+    :ratio => "ratio"
+    :setup => "setup"
+    :spread => "spread"
+    :front => "front"
+    :rear => "rear"
+    :pad => "pad"
+    :tail_swing => "tail-swing"
+    :hook => "hook"
+    :limit => "limit"
+    :radius(line) => "radius-{line}"
+    :capacity(line) => "capacity-{line}"
+    :load_name(line) => "load-name-{line}"
+    :weight(line) => "weight-{line}"
+    :rigging(line) => "rigging-{line}"
+  }
+}
+
+pub view Entry(field: Field, unit: Str = "", hint: Str = "", prefix: Str = "") {
+  <div class="entry">
+    <label for={id_of(field)}>{field.label()}</label>
+    <Box field={field} unit={unit} prefix={prefix}/>
+    if not hint.is_empty() { <small>{hint}</small> }
+    <Advice field={field}/>
+  </div>
+}
+
+pub view Box(field: Field, unit: Str = "", prefix: Str = "") {
+  live text = job.draft.entry(field)
+  live is_wrong = job.problems.any(problem => problem.field == field) and not @text.is_blank()
+  live is_name = field is :load_name(_)
+
+  <div class="input">
+    if not prefix.is_empty() { <span>{prefix}</span> }
+    <input
+      id={id_of(field)}
+      aria-label={field.label()}
+      aria-invalid={@is_wrong}
+      aria-describedby="{id_of(field)}-advice"
+      autocomplete="off"
+      inputmode={if @is_name { "text" } else { "decimal" }}
+      maxlength={max_name_letters}
+      placeholder={if @is_name { "What is it?" } else { "" }}
+      value={@text}
+      on.input={job.set(field, value)}
+    />
+    if not unit.is_empty() { <span>{unit}</span> }
+  </div>
+}
+
+// A box that's only empty gets a quiet prompt, and not a red one.
+pub view Advice(field: Field) {
+  problem = job.problems.first_where(it => it.field == field) else return
+
+  <small
+    id="{id_of(field)}-advice"
+    class="advice"
+    class.danger={not job.draft.entry(field).is_blank()}
+  >
+    {problem.advice}
+  </small>
+}

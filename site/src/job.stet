@@ -1,0 +1,27 @@
+// The job that's being planned, which is saved in the browser at every key.
+import json { Json }
+import storage
+import ./form/draft { Draft, Field }
+import ./form/reading { read_draft }
+import ./form/sample
+import ./rules/units { Units }
+
+// Each system of units has a job of its own, so that a figure in feet is never read as meters.
+data Jobs is Json { is_metric: Bool = true, metric: Draft, us: Draft }
+
+fn Jobs.open(self) -> edit Draft {
+  if @is_metric { @metric } else { @us }
+}
+
+live jobs = storage.slot("jobs", Jobs { metric: sample.draft(:metric), us: sample.draft(:us) })
+
+pub live units = if @jobs.value.is_metric { Units.metric } else { Units.us }
+pub live draft = @jobs.value.open()
+
+live reading = read_draft(@draft, @units)
+pub live plan = @reading.plan
+pub live problems = @reading.problems
+
+pub fn set(field: Field, text: Str) { @jobs.change(it => it.open().set(field, text)) }
+
+pub fn use_units(chosen: Units) { @jobs.change(it => it.is_metric = chosen == :metric) }
