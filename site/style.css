@@ -79,6 +79,28 @@ main {
 .tip { padding: .6rem .8rem; border-radius: var(--radius); background: #fff6d6; font-size: .87rem }
 .meaning { display: block; font-size: 1.15rem }
 
+.lines { display: grid; gap: .3rem; outline: none }
+.lines.loads { gap: .8rem }
+.chart-line { display: grid; grid-template-columns: 2fr 3fr 2.3rem; align-items: center; gap: .2rem .4rem }
+.chart-line.heads { font-size: .93rem; font-weight: 600 }
+.chart-line .advice { grid-column: 1 / -1 }
+.load-line { display: grid; grid-template-columns: 1fr 1fr; gap: .3rem .4rem }
+.load-title { grid-column: 1 / -1; display: grid; grid-template-columns: auto 1fr auto; align-items: center; gap: .4rem }
+.load-title input { font-weight: 600 }
+:is(.chart-line, .load-line) > .input input { text-align: end }
+
+.load-number {
+  display: inline-grid;
+  flex: none;
+  place-items: center;
+  width: 1.6rem;
+  height: 1.6rem;
+  border-radius: 50%;
+  color: white;
+  font-size: .85rem;
+  font-weight: 700;
+}
+
 @media (width < 60rem) {
   main { grid-template-columns: minmax(0, 1fr); padding: .75rem }
   main > section { padding-inline: .7rem }

@@ -1,7 +1,7 @@
 // The job that's being planned, which is saved in the browser at every key.
 import json { Json }
 import storage
-import ./form/draft { Draft, Field }
+import ./form/draft { ChartLine, Draft, Field, LoadLine }
 import ./form/reading { read_draft }
 import ./form/sample
 import ./rules/units { Units }
@@ -25,3 +25,11 @@ pub live problems = @reading.problems
 pub fn set(field: Field, text: Str) { @jobs.change(it => it.open().set(field, text)) }
 
 pub fn use_units(chosen: Units) { @jobs.change(it => it.is_metric = chosen == :metric) }
+
+pub fn add_chart_line() { @jobs.change(it => it.open().chart.push(ChartLine {})) }
+
+pub fn remove_chart_line(line: Int) { @jobs.change(it => _ = it.open().chart.remove(line)) }
+
+pub fn add_load() { @jobs.change(it => it.open().loads.push(LoadLine {})) }
+
+pub fn remove_load(line: Int) { @jobs.change(it => _ = it.open().loads.remove(line)) }

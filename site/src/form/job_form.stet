@@ -1,11 +1,15 @@
 // The form, a step at a time.
 import widgets/tabs
+import ./chart_form { ChartForm }
 import ./crane_form { CraneForm }
 import ./drawing_form { DrawingForm }
+import ./loads_form { LoadsForm }
 
 table Step | label: Str {
   drawing  | "Drawing"
   crane    | "Crane"
+  chart    | "Chart"
+  loads    | "Loads"
 }
 
 var step = Step.drawing
@@ -25,6 +29,8 @@ pub view JobForm() {
       match @step {
         :drawing => <DrawingForm/>
         :crane => <CraneForm/>
+        :chart => <ChartForm/>
+        :loads => <LoadsForm/>
       }
     </tabs.Panel>
   </section>

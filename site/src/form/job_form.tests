@@ -48,3 +48,31 @@ test "two tabs keep each other's changes" {
   second.type("Hook block", "300")
   expect first.value("Hook block") == "300" and second.value("Pad size") == "2"
 }
+
+test "chart rows are added and removed" {
+  tab = open_tab("/")
+  tab.click("Chart")
+  tab.click("Remove row 2")
+  expect (tab.value("Radius 2"), tab.value("Capacity 2")) == ("6", "11,111")
+  tab.click("Remove row 9")
+  tab.click("Add a radius")
+  expect tab.is_focused("Radius 9") and tab.value("Capacity 9") == ""
+}
+
+test "a capacity that goes up is questioned" {
+  tab = open_tab("/")
+  tab.click("Chart")
+  expect tab.count(css(".rise")) == 0
+  tab.type("Capacity 5", "55,550")
+  expect tab.texts(css(".rise")) == ["The capacity goes up at 10 m. Check it against your chart."]
+}
+
+test "loads are added and removed, up to ten" {
+  tab = open_tab("/")
+  tab.click("Loads")
+  tab.click("Remove load 1")
+  expect (tab.value("Load 1 name"), tab.value("Load 1 rigging")) == ("Rooftop chiller", "220")
+  for _ in 0..7 { tab.click("Add a load") }
+
+  expect tab.is_focused("Load 10 name") and tab.is_disabled("Add a load")
+}

@@ -53,3 +53,12 @@ pub fn Chart.reach(self, gross: Size, limit: Percent) -> Row? {
   covered = @rows.find_where(row => gross * 100 > row.capacity * limit) else @rows.size
   if covered == 0 { none } else { @rows[covered - 1] }
 }
+
+// The first row that lists more than the one before it, which is most often a slip in copying.
+pub fn Chart.first_rise(self) -> Row? {
+  for outer in 1..@rows.size {
+    if @rows[outer].capacity > @rows[outer - 1].capacity { return @rows[outer] }
+  }
+
+  none
+}

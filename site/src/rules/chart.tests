@@ -38,3 +38,8 @@ test "rows make a chart unless there are none, or a radius repeats" (rows: List<
   radii = Set.of(rows.map(row => row.radius))
   expect (Chart.of(rows) is not none) == (0 < rows.size == radii.size)
 }
+
+test "a capacity that rises is found, and one that stays level isn't" {
+  expect chart_of([(300, 900), (400, 900), (600, 500)]).first_rise() is none
+  expect chart_of([(300, 900), (400, 500), (600, 501)]).first_rise()?.radius == 600
+}

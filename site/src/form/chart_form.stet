@@ -1,0 +1,48 @@
+import icons { Icon }
+import ../job
+import ./entry { Advice, Box, Entry, id_of }
+
+pub view ChartForm() {
+  fn add_line() {
+    job.add_chart_line()
+    Window.focus(id_of(:radius(job.draft.chart.size - 1)))
+  }
+
+  <p class="tip">
+    "Copy the one column of your crane's chart that matches this setup, for a full 360° swing."
+  </p>
+  <div class="lines" tabindex="-1">
+    <div class="chart-line heads" aria-hidden="true">
+      <span>"Radius"</span><span>"Gross capacity"</span>
+    </div>
+    for line in 0..job.draft.chart.size { <ChartLineForm line={line}/> }
+  </div>
+  if job.plan?.chart.first_rise() is some(row) {
+    <p class="alert warning rise">
+      "The capacity goes up at {job.units.length_text(row.radius)}. Check it against your chart."
+    </p>
+  }
+  <button on.click={add_line()}><Icon name={icons.plus}/>"Add a radius"</button>
+  <Entry
+    field={:limit}
+    unit="% of the chart"
+    hint="Lower this if your site or company sets a limit."
+  />
+}
+
+view ChartLineForm(line: Int) {
+  <div class="chart-line">
+    <Box field={:radius(line)} unit={job.units.length_unit}/>
+    <Box field={:capacity(line)} unit={job.units.weight_unit}/>
+    <button
+      class="ghost icon"
+      aria-label="Remove row {line + 1}"
+      disabled={job.draft.chart.size == 1}
+      on.click={job.remove_chart_line(line)}
+    >
+      <Icon name={icons.x}/>
+    </button>
+    <Advice field={:radius(line)}/>
+    <Advice field={:capacity(line)}/>
+  </div>
+}
