@@ -101,6 +101,26 @@ main {
   font-weight: 700;
 }
 
+.next { justify-self: end }
+
+/* The answers */
+
+.reaches { margin-top: .9rem; font-variant-numeric: tabular-nums }
+.load-name { display: inline-flex; align-items: center; gap: .5rem; font-weight: 600; overflow-wrap: anywhere }
+.reach { display: inline-flex; align-items: center; gap: .3rem; font-size: 1.1rem; font-weight: 800 }
+
+.waiting {
+  display: grid;
+  place-content: center;
+  justify-items: center;
+  gap: .5rem;
+  min-height: 32rem;
+
+  img { width: 5rem }
+  ul { display: grid; gap: .5rem; padding: 0; list-style: none }
+  li small { display: block }
+}
+
 @media (width < 60rem) {
   main { grid-template-columns: minmax(0, 1fr); padding: .75rem }
   main > section { padding-inline: .7rem }

@@ -1,4 +1,7 @@
 import ./form/job_form { JobForm }
+import ./form/waiting { Waiting }
+import ./job
+import ./reach_table { ReachTable }
 
 view Page() {
   <div class="app light">
@@ -11,6 +14,9 @@ view Page() {
     </header>
     <main>
       <JobForm/>
+      <section class="result" aria-label="Your paper crane">
+        if job.plan is some(plan) { <ReachTable plan={plan}/> } else { <Waiting/> }
+      </section>
     </main>
   </div>
 }

@@ -1,0 +1,27 @@
+// The sentences that the screen and the paper share.
+import ./plan { Load, Plan }
+
+// How a load's gross weight was found, as in "6,200 + 180 + 250 = 6,630 kg".
+pub fn sum(plan: Plan, load: Load) -> Text {
+  terms = [load.weight, load.rigging, plan.hook].map(weight => weight?.with_commas() else "?")
+  total = plan.gross(load).map(gross => plan.scale.units.weight_text(gross)) else "?"
+  "{terms.join(" + ")} = {total}"
+}
+
+// What the chart allows at a load's reach, or why it has none.
+pub fn reason(plan: Plan, load: Load) -> Text {
+  match plan.verdict(load) {
+    :reaches(row) => "Chart allows {allowance(plan, row.capacity)} there"
+    :unweighed => "A weight is missing or can't be read"
+    :too_heavy => {
+      row = plan.chart.innermost()
+      radius = plan.scale.units.length_text(row.radius)
+      "Too heavy: chart allows {allowance(plan, row.capacity)} at {radius}"
+    }
+  }
+}
+
+fn allowance(plan: Plan, capacity: Int) -> Text {
+  weight = plan.scale.units.weight_text(capacity * plan.limit / 100)
+  if plan.limit == 100 { weight } else { "{weight} ({plan.limit}%)" }
+}
