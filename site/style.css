@@ -121,6 +121,9 @@ main {
   li small { display: block }
 }
 
+/* The artwork's text is laid out by Arial's widths. */
+svg text { font-family: Arial, Helvetica, "Liberation Sans", sans-serif; text-rendering: geometricPrecision }
+
 @media (width < 60rem) {
   main { grid-template-columns: minmax(0, 1fr); padding: .75rem }
   main > section { padding-inline: .7rem }

@@ -2,6 +2,7 @@ import ./form/job_form { JobForm }
 import ./form/waiting { Waiting }
 import ./job
 import ./reach_table { ReachTable }
+import ./stage/stage { Stage }
 
 view Page() {
   <div class="app light">
@@ -15,7 +16,12 @@ view Page() {
     <main>
       <JobForm/>
       <section class="result" aria-label="Your paper crane">
-        if job.plan is some(plan) { <ReachTable plan={plan}/> } else { <Waiting/> }
+        if job.plan is some(plan) {
+          <Stage plan={plan}/>
+          <ReachTable plan={plan}/>
+        } else {
+          <Waiting/>
+        }
       </section>
     </main>
   </div>

@@ -1,0 +1,36 @@
+// SVG doesn't wrap text, and a piece's size has to be known before it's drawn. So these estimate
+// widths, a little generously, from those of bold Arial.
+
+table letter_width(letter: Char) -> F64 {
+  ' ' or 'i' or 'j' or 'l' or 'I' or '.' or ',' or '/' => 0.28
+  'f' or 'r' or 't' or '(' or ')' or '-' or ':' or '·' => 0.39
+  '0'..='9'                => 0.56
+  'm' or 'w' or 'M' or 'W' => 0.95
+  'a'..='z' or '+' or '='  => 0.61
+  'A'..='Z'                => 0.76
+  else                     => 1.0
+}
+
+pub fn width(text: Str, size: F64) -> F64 {
+  var total = 0.0
+  for letter in text.chars { total += letter_width(letter) }
+
+  total * size
+}
+
+// A word that's wider than `room` gets a line to itself.
+pub fn wrap(text: Str, size: F64, room: F64) -> List<Text> {
+  var lines = List<Text>()
+  for word in text.words() {
+    if lines.last() is some(last) and width("{last} {word}", size) <= room {
+      lines[lines.size - 1] += " {word}"
+    } else {
+      lines.push(word)
+    }
+  }
+
+  lines
+}
+
+expect wrap("11 22 33 4444444 5", 1.0, 3.0) == ["11 22", "33", "4444444", "5"]
+expect wrap("", 1.0, 3.0).is_empty()
