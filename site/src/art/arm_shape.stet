@@ -1,0 +1,136 @@
+// The arm's measurements on paper. It points right, and ends in a tag with the key to its colors.
+import ../rules/plan { Mark, Plan }
+import ../rules/scale { in_mm }
+import ../rules/units { Length, hundredths_text }
+import ./geometry { Rect, disc_path, x_on_circle }
+import ./lettering
+import ./pen { cut_margin }
+import ./tag { Tag }
+
+pub const tag_width = 70.0
+pub const key_line_height = 4.8
+pub const tick_label_size = 2.4
+
+const badge_pitch = 4.4
+const margin_height = 6.0  // The strips beside the boom, for the badges and the ticks.
+const hook_length = 9.0
+const least_band_length = 2.0
+
+// A stretch of color that ends at a reach. The loads that share that reach get a stripe each.
+pub data Band { key radius: Length, from: F64, to: F64, loads: List<Int> }
+
+// A load's number, at `x` above the boom, with a line to the mark at `mark`.
+pub data Badge { key load: Int, x: F64, mark: F64 }
+
+pub data Tick { key radius: Length, at: F64, label: Text? }
+
+pub data Arm {
+  tail_swing: F64,
+  half_width: F64,
+  bands: List<Band>,  // These and the ticks run outward.
+  badges: List<Badge>,
+  ticks: List<Tick>,
+  tag: Tag,
+  load_count: Int,
+}
+
+pub fn Arm.new(plan: Plan) -> Arm {
+  (scale, units) = (plan.scale, plan.scale.units)
+  tail_swing = in_mm(scale.outward(plan.footprint.tail_swing))
+  ticks = ticks_of(plan)
+  bands = bands_of(plan.marks(), ticks[0].at)
+  facts =
+    "Scale {scale.name()} · Hook {units.weight_text(plan.hook)} · Up to {plan.limit}% of chart"
+  Arm {
+    tail_swing,
+    half_width: (tail_swing * 0.3).clamp(3.0, 9.0),
+    bands,
+    badges: badges_of(bands),
+    ticks,
+    tag: Tag(plan, tag_width, [facts, "Weights include the hook and rigging"]),
+    load_count: plan.loads.size,
+  }
+}
+
+fn bands_of(marks: [Mark], chart_start: F64) -> List<Band> {
+  var bands = List<Band>()
+  for mark in marks.sorted_by(it => it.radius) {
+    if bands.last()?.radius != mark.radius {
+      to = in_mm(mark.on_paper)
+
+      // A load that can't leave the chart's first radius still needs some color to show it.
+      from = bands.last()?.to else min(chart_start, max(to - least_band_length, 0.0))
+      bands.push(Band { radius: mark.radius, from, to, loads: [] })
+    }
+
+    bands[bands.size - 1].loads.push(mark.load)
+  }
+
+  bands
+}
+
+// Badges that would overlap move in toward the pin, and only move out if there's no room there.
+fn badges_of(bands: [Band]) -> List<Badge> {
+  var badges =
+    bands.flat_map(band => band.loads.map(load => Badge { load, x: band.to, mark: band.to }))
+  for i in reverse 1..badges.size {
+    badges[i - 1].x = min(badges[i - 1].x, badges[i].x - badge_pitch)
+  }
+
+  for i, edit badge in badges { badge.x = max(badge.x, F64(i + 1) * badge_pitch) }
+
+  badges
+}
+
+// Each listed radius has a tick, and a label if there's room for one.
+fn ticks_of(plan: Plan) -> List<Tick> {
+  var ticks = List<Tick>(), taken_from = F64.infinity()
+  for row in reverse plan.chart.rows {
+    at = in_mm(plan.scale.inward(row.radius))
+    label = hundredths_text(row.radius)
+    half_label = lettering.width(label, tick_label_size) / 2.0 + 0.5
+    has_room = at + half_label <= taken_from
+    if has_room { taken_from = at - half_label }
+    ticks.push(Tick { radius: row.radius, at, label: if has_room { label } else { none } })
+  }
+
+  ticks.reversed()
+}
+
+// The boom ends at the chart's last radius.
+pub fn Arm.boom(self) -> Rect { Rect.on_axis(0.0, @ticks[@ticks.size - 1].at, @half_width) }
+
+fn Arm.half_counterweight(self) -> F64 { min(@tail_swing * 0.5, 25.0) }
+
+// The counterweight's back is an arc of the tail swing, so it shows the real clearance as it turns.
+pub fn Arm.counterweight(self) -> Text {
+  half = @half_counterweight()
+  (back, front) = (-x_on_circle(@tail_swing, half), -@tail_swing * 0.6)
+  "M{front} {-half}H{back}A{@tail_swing} {@tail_swing} 0 0 0 {back} {half}H{front}z"
+}
+
+pub fn Arm.deck(self) -> Rect { Rect.on_axis(-@tail_swing * 0.6, 0.0, @half_width) }
+
+// The boom with its margins, which start as far out as they can so as not to hide the base.
+fn Arm.strip(self) -> Rect {
+  left = min(@ticks[0].at, @badges.first()?.x else F64.infinity()) - 4.0
+  right = max(@boom().right() + hook_length, (@badges.last()?.x else 0.0) + badge_pitch)
+  Rect.on_axis(left, right, @half_width + margin_height)
+}
+
+pub fn Arm.tag_place(self) -> Rect {
+  left = @strip().right()
+  Rect.on_axis(left, left + tag_width, (@tag.height() + F64(@load_count) * key_line_height) / 2.0)
+}
+
+pub fn Arm.outline(self) -> List<Text> {
+  [@deck(), @boom(), @strip(), @tag_place().grown(0.5)].map(rect => rect.path())
+    + [@counterweight(), disc_path(@half_width)]
+}
+
+pub fn Arm.bounds(self) -> Rect {
+  (strip, tag) = (@strip(), @tag_place().grown(0.5))
+  left = min(-max(@tail_swing, @half_width), strip.x)
+  half_height = max(max(strip.bottom(), tag.bottom()), @half_counterweight())
+  Rect.on_axis(left, tag.right(), half_height).grown(cut_margin)
+}

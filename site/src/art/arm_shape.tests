@@ -1,0 +1,36 @@
+import ../rules/fixtures { chart_of, load_of, plan_with }
+import ../rules/scale { Ratio }
+
+test "each band ends at a reach, and loads with the same reach share one" {
+  loads = [load_of(500, 0), load_of(20_000, 0), load_of(4000, 0), load_of(600, 0)]
+  expect Arm(plan_with(loads)).bands == [
+    Band { radius: 600, from: 15.0, to: 30.0, loads: [2] },
+    Band { radius: 1000, from: 30.0, to: 50.0, loads: [0, 3] },
+  ]
+}
+
+test "a load at the first radius gets a band on the inner side of it" {
+  expect Arm(plan_with([load_of(8000, 0)])).bands
+    == [Band { radius: 300, from: 13.0, to: 15.0, loads: [0] }]
+}
+
+test "crowded ticks keep their places, and give up some labels" {
+  plan = Plan { ..plan_with([], ratio: 50_000), chart: chart_of([(300, 9), (950, 8), (1000, 7)]) }
+  ticks = Arm(plan).ticks
+  expect ticks.map(tick => tick.at) == [6.0, 19.0, 20.0]
+  expect ticks.filter_map(tick => tick.label) == ["3", "10"]
+}
+
+test "every mark has a badge, clear of the others and of the tag" (
+  weights: List<u8>,
+  ratio: Ratio,
+) {
+  plan = plan_with(weights.map(weight => load_of(Int(weight) * 40, 0)), ratio: ratio)
+  arm = Arm(plan)
+  expect arm.badges.sorted_by(badge => badge.load).map(badge => (badge.load, badge.mark))
+    == plan.marks().map(mark => (mark.load, in_mm(mark.on_paper)))
+  for i, badge in arm.badges {
+    expect arm.bounds().x < badge.x - 2.0
+    expect badge.x + 4.0 < (arm.badges.get(i + 1)?.x else arm.tag_place().x)
+  }
+}
