@@ -59,3 +59,16 @@ pub view LoadBadge(load: Int, x: F64, y: F64) {
   <circle cx={x} cy={y} r="2" fill={colors.of_load(load)}/>
   <Words text="{load + 1}" x={x} y={y + 0.95} is_bold anchor={:middle} color="white"/>
 }
+
+// Shows only what falls inside a rectangle, without moving or scaling it.
+pub view Cropped(to: Rect, children: view()) {
+  <svg
+    x={to.x}
+    y={to.y}
+    width={to.width}
+    height={to.height}
+    viewBox="{to.x} {to.y} {to.width} {to.height}"
+  >
+    children()
+  </svg>
+}

@@ -1,10 +1,13 @@
+import ../art/arm_art { ArmArt }
+import ../art/arm_shape { Arm }
 import ../art/base_art { BaseArt }
 import ../art/base_shape { Base }
 import ../rules/plan { Plan }
 
 pub view Stage(plan: Plan) {
   live base = Base(plan)
-  live frame = @base.bounds().grown(10.0)
+  live arm = Arm(plan)
+  live frame = @arm.bounds().grown(@base.bounds().width / 1.5)
 
   <svg
     class="stage"
@@ -13,5 +16,6 @@ pub view Stage(plan: Plan) {
     viewBox="{@frame.x} {@frame.y} {@frame.width} {@frame.height}"
   >
     <BaseArt base={@base}/>
+    <ArmArt arm={@arm} plan={plan}/>
   </svg>
 }

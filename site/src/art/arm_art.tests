@@ -1,0 +1,44 @@
+import test_tabs { BrowserTab, css, open_tab }
+
+with test_tabs
+
+// The radius in millimeters of each of the sample's four marks, or "none".
+fn marks(tab: BrowserTab) -> List<Text> {
+  [1, 2, 3, 4].map(number => {
+    mark = css(".stage .mark-{number}")
+    if tab.count(mark) == 0 { "none" } else { tab.attribute(mark, "r") else "no radius" }
+  })
+}
+
+test "each mark is at its load's reach, whatever the scale" {
+  tab = open_tab("/")
+  expect marks(tab) == ["40", "60", "90", "none"]
+  tab.click("1:500")
+  expect marks(tab) == ["16", "24", "36", "none"]
+  tab.click("ft · lb")
+  expect marks(tab) == ["38.1", "50.8", "76.2", "none"]
+}
+
+test "the boom is labeled with its loads and the chart's radii" {
+  tab = open_tab("/")
+  expect tab.texts(css(".stage .band-label text"))
+    == ["Roof trusses", "18 m", "Rooftop chiller", "12 m", "Precast stair", "8 m"]
+  expect tab.texts(css(".stage .mark-badge text")) == ["1", "2", "3"]
+  expect tab.texts(css(".stage .tick")).join(" ") == "3 4 6 8 10 12 14 16 18 20"
+  expect tab.texts(css(".stage .arm .fact"))[0] == "Scale 1:200 · Hook 250 kg · Up to 100% of chart"
+}
+
+test "the key lists every load, in its mark's color or with a warning" {
+  tab = open_tab("/")
+  tab.click("Loads")
+  tab.type("Load 1 rigging", "")
+  expect marks(tab) == ["none", "60", "90", "none"]
+  expect tab.texts(css(".stage .key-line > text")).chunks(3).map(line => line.join(" | ")) == [
+    "Precast stair | ? | NO WEIGHT",
+    "Rooftop chiller | 3,570 kg | to 12 m",
+    "Roof trusses | 1,840 kg | to 18 m",
+    "Bronze whale | 22,650 kg | TOO HEAVY",
+  ]
+  expect tab.attribute(css(".stage .mark-2"), "fill")
+    == tab.attribute(css(".stage .key-line:nth-child(2) circle"), "fill")
+}
