@@ -124,6 +124,16 @@ main {
 /* The artwork's text is laid out by Arial's widths. */
 svg text { font-family: Arial, Helvetica, "Liberation Sans", sans-serif; text-rendering: geometricPrecision }
 
+/* The stage */
+
+.picture { overflow: hidden; border: 1px solid #c9d3e0; border-radius: var(--radius) }
+.stage { display: block; width: 100%; background: #f4f8fd; touch-action: none; user-select: none }
+.stage .piece { cursor: grab; filter: drop-shadow(0 0 1px #1d243377) }
+.stage.held .piece { cursor: grabbing }
+.stage-controls { display: flex; flex-wrap: wrap; align-items: center; gap: .5rem 1.1rem }
+.stage-controls label { display: flex; flex: 1 1 8rem; align-items: center; gap: .5rem }
+.stage-controls input { flex: 1; width: 4rem }
+
 @media (width < 60rem) {
   main { grid-template-columns: minmax(0, 1fr); padding: .75rem }
   main > section { padding-inline: .7rem }

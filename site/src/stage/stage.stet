@@ -1,21 +1,135 @@
+// The two pieces pinned together, to spin and slide before any paper is used.
+import icons { Icon }
+import page
+import extra/zoomable { Zoomable }
 import ../art/arm_art { ArmArt }
 import ../art/arm_shape { Arm }
 import ../art/base_art { BaseArt }
 import ../art/base_shape { Base }
+import ../art/colors
 import ../rules/plan { Plan }
+import ./pose { Grip, Handle, Point, Pose, height, width }
+
+const spin_milliseconds = 2600.0
+
+var pose = Pose {}
+
+action spin() {
+  skip if running
+
+  start = @pose.arm
+  began = await Window.next_frame()
+  var progress = 0.0
+  while progress < 1.0 {
+    progress = min((await Window.next_frame() - began) / spin_milliseconds, 1.0)
+    @pose.arm = (start + 360.0 * (1.0 - (1.0 - progress).powi(3))).floor_mod(360.0)
+  }
+}
+
+// Stage units for each millimeter of paper, chosen to show both tags and most of the boom's circle.
+fn magnification(base: Base, arm: Arm) -> F64 {
+  end_to_end = arm.bounds().right() - base.bounds().x
+  min(width / (1.15 * end_to_end), height / max(1.8 * arm.boom().width, 1.3 * base.bounds().height))
+}
+
+// An event's own x and y are measured from the piece that was pressed, so they're no use here.
+fn point_of(event: PointerEvent) -> Point {
+  frame = page.rect(".stage") else panic("the stage isn't drawn")
+  Point {
+    x: (event.client_x - frame.x) * width / frame.width,
+    y: (event.client_y - frame.y) * height / frame.height,
+  }
+}
 
 pub view Stage(plan: Plan) {
+  <Zoomable label="Practice site" class="picture"><Scene plan={plan}/></Zoomable>
+  <div class="stage-controls">
+    <button on.click={spin()}><Icon name={icons.rotate_cw}/>"Give it a spin"</button>
+    <Dial
+      label="Arm"
+      degrees={@pose.arm}
+      on.turn={
+        spin.stop()
+        @pose.arm = value
+      }
+    />
+    <Dial label="Base" degrees={@pose.base} on.turn={@pose.base = value}/>
+    <small>"Or drag the arm to swing it, and the base to move it."</small>
+  </div>
+}
+
+view Dial(label: Str, degrees: F64, on.turn: F64) {
+  <label>
+    {label}
+    <input type="range" min="0" max="360" value={degrees.round()} on.input={on.turn(value)}/>
+  </label>
+}
+
+view Scene(plan: Plan) {
+  var grip: Grip? = none
   live base = Base(plan)
   live arm = Arm(plan)
-  live frame = @arm.bounds().grown(@base.bounds().width / 1.5)
+  live zoom = magnification(@base, @arm)
+
+  fn take_hold(handle: Handle, event: PointerEvent) {
+    event.stop_propagation()  // Otherwise the picture would pan too.
+    if event.button != 0 { return }
+    spin.stop()
+    @grip = Grip { handle, pointer: event.id, from: point_of(event), pose: @pose }
+  }
+
+  fn move(event: PointerEvent) {
+    if @grip is some(grip) and grip.pointer == event.id { @pose = grip.dragged(point_of(event)) }
+  }
+
+  fn let_go(event: PointerEvent) {
+    if @grip?.pointer == event.id { @grip = none }
+  }
 
   <svg
     class="stage"
+    class.held={@grip is not none}
     role="img"
     aria-label="The paper crane"
-    viewBox="{@frame.x} {@frame.y} {@frame.width} {@frame.height}"
+    viewBox="0 0 {width} {height}"
+    on.pointermove={move(event)}
+    on.pointerup={let_go(event)}
+    on.pointercancel={let_go(event)}
   >
-    <BaseArt base={@base}/>
-    <ArmArt arm={@arm} plan={plan}/>
+    <g transform="translate({@pose.pin.x} {@pose.pin.y}) scale({@zoom})">
+      <Sweeps arm={@arm} line={2.0 / @zoom}/>
+      <g
+        class="piece"
+        transform="rotate({@pose.base})"
+        on.pointerdown={take_hold(:base, event)}
+        on.pointermove={}
+      >
+        <BaseArt base={@base}/>
+      </g>
+      <g
+        class="piece"
+        transform="rotate({@pose.arm})"
+        on.pointerdown={take_hold(:arm, event)}
+        on.pointermove={}
+      >
+        <ArmArt arm={@arm} plan={plan}/>
+      </g>
+    </g>
   </svg>
+}
+
+// The circle that each mark traces as the arm goes around.
+view Sweeps(arm: Arm, line: F64) {
+  for band in arm.bands.reversed() {
+    color = colors.of_load(band.loads[0])
+    <circle
+      class="sweep"
+      r={band.to}
+      fill={color}
+      fill-opacity="0.07"
+      stroke={color}
+      stroke-width={line}
+      stroke-dasharray="{line * 4.0} {line * 2.5}"
+    />
+  }
 }

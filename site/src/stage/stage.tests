@@ -1,0 +1,84 @@
+import test_tabs { BrowserTab, css, open_tab, wait }
+
+with test_tabs
+
+const stage = css(".stage")
+
+// Where the middle of a part of the picture is, in the stage's own units.
+fn place_of(tab: BrowserTab, selector: Str) -> (F64, F64) {
+  (frame, part) = (tab.bounding_box(stage), tab.bounding_box(css(".stage {selector}")))
+  (x, y) = (part.x + part.width / 2.0 - frame.x, part.y + part.height / 2.0 - frame.y)
+  ((x * width / frame.width / 5.0).round() * 5.0, (y * width / frame.width / 5.0).round() * 5.0)
+}
+
+fn drag(tab: BrowserTab, from: (F64, F64), to: (F64, F64)) {
+  tab.point_at(stage, from.0, from.1)
+  tab.pointer_down()
+  tab.point_at(stage, to.0, to.1)
+  tab.pointer_up()
+}
+
+// The pin starts at (360, 320), with the arm 16 degrees above the horizontal.
+const on_arm = (552.25, 264.87)
+const on_base = (295.0, 272.0)
+
+test "dragging the arm swings it about the pin, until it's let go" {
+  tab = open_tab("/")
+  drag(tab, on_arm, (360.0, 120.0))
+  tab.point_at(stage, 100.0, 100.0)
+  expect tab.value("Arm") == "270"
+  (x, y) = place_of(tab, ".counterweight")
+  expect x == 360.0 and y > 320.0
+}
+
+test "dragging the base takes the arm along" {
+  tab = open_tab("/")
+  drag(tab, on_base, (395.0, 222.0))
+  expect place_of(tab, ".base .pin") == (460.0, 270.0)
+    and place_of(tab, ".arm .pin") == (460.0, 270.0)
+  expect tab.value("Arm") == "344"
+}
+
+test "the base follows the pointer when the picture is zoomed in" {
+  tab = open_tab("/")
+  tab.click("Zoom in")
+  wait(1s)
+  drag(tab, on_base, (395.0, 222.0))
+  expect place_of(tab, ".base .pin") == (460.0, 270.0)
+}
+
+test "the base turns by itself" {
+  tab = open_tab("/")
+  tab.type("Base", "90")
+  (x, y) = place_of(tab, ".base .tag")
+  expect x == 360.0 and y < 320.0 and tab.value("Arm") == "344"
+}
+
+test "a touch that's interrupted lets go" {
+  tab = open_tab("/")
+  tab.finger_down(stage, on_arm.0, on_arm.1)
+  tab.finger_move(stage, 560.0, 320.0)
+  expect tab.count(css(".held")) == 1
+  tab.cancel_touch()
+  expect tab.count(css(".held")) == 0
+}
+
+test "a spin goes once around, even if it's asked for twice" {
+  tab = open_tab("/")
+  tab.set_frame_rate(10)
+  tab.click("Give it a spin")
+  wait(1s)
+  expect tab.value("Arm") != "344"
+  tab.click("Give it a spin")
+  wait(3s)
+  expect tab.value("Arm") == "344"
+}
+
+test "the slider stops a spin" {
+  tab = open_tab("/")
+  tab.click("Give it a spin")
+  wait(200ms)
+  tab.type("Arm", "45")
+  wait(3s)
+  expect tab.value("Arm") == "45"
+}
