@@ -8,11 +8,14 @@ import ../art/base_art { BaseArt }
 import ../art/base_shape { Base }
 import ../art/colors
 import ../rules/plan { Plan }
+import ../rules/scale { Scale, in_mm }
 import ./pose { Grip, Handle, Point, Pose, height, width }
+import ./practice_site { PracticeSite }
 
 const spin_milliseconds = 2600.0
+const first_pose = Pose {}
 
-var pose = Pose {}
+var pose = first_pose
 
 action spin() {
   skip if running
@@ -70,6 +73,7 @@ view Scene(plan: Plan) {
   live base = Base(plan)
   live arm = Arm(plan)
   live zoom = magnification(@base, @arm)
+  live meter = @zoom * in_mm(Scale { ..plan.scale, units: :metric }.inward(100))
 
   fn take_hold(handle: Handle, event: PointerEvent) {
     event.stop_propagation()  // Otherwise the picture would pan too.
@@ -96,6 +100,9 @@ view Scene(plan: Plan) {
     on.pointerup={let_go(event)}
     on.pointercancel={let_go(event)}
   >
+    <g class="site" transform="translate({first_pose.pin.x} {first_pose.pin.y}) scale({@meter})">
+      <PracticeSite/>
+    </g>
     <g transform="translate({@pose.pin.x} {@pose.pin.y}) scale({@zoom})">
       <Sweeps arm={@arm} line={2.0 / @zoom}/>
       <g

@@ -82,3 +82,12 @@ test "the slider stops a spin" {
   wait(3s)
   expect tab.value("Arm") == "45"
 }
+
+test "the site and the circles of reach are at one scale" {
+  tab = open_tab("/")
+  (choice, reach_in_meters) = each(("1:100", 18.0), ("ft · lb", 18.288))
+  tab.click(choice)
+  meter = tab.bounding_box(css(".site .office")).width / 8.0
+  circles = tab.bounding_boxes(css(".sweep"))
+  expect circles.size == 3 and (circles[0].width / 2.0 / meter).is_near(reach_in_meters, 0.01)
+}
