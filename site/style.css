@@ -134,6 +134,11 @@ svg text { font-family: Arial, Helvetica, "Liberation Sans", sans-serif; text-re
 .stage-controls label { display: flex; flex: 1 1 8rem; align-items: center; gap: .5rem }
 .stage-controls input { flex: 1; width: 4rem }
 
+/* The sheets */
+
+.desk { display: grid; grid-template: 100% / 100%; width: 100%; aspect-ratio: 1000 / 560; padding: 1%; background: #dfe5ee }
+.desk .sheet { justify-self: center; width: auto; height: 100%; padding: 2.4%; background: white; box-shadow: 0 1px 6px #1d243344 }
+
 @media (width < 60rem) {
   main { grid-template-columns: minmax(0, 1fr); padding: .75rem }
   main > section { padding-inline: .7rem }

@@ -1,8 +1,10 @@
 import ./form/job_form { JobForm }
 import ./form/waiting { Waiting }
 import ./job
-import ./reach_table { ReachTable }
-import ./stage/stage { Stage }
+import ./print/kit { Kit }
+import ./workbench { Workbench }
+
+live kit = job.plan.map(plan => Kit(plan, job.paper))
 
 view Page() {
   <div class="app light">
@@ -16,12 +18,7 @@ view Page() {
     <main>
       <JobForm/>
       <section class="result" aria-label="Your paper crane">
-        if job.plan is some(plan) {
-          <Stage plan={plan}/>
-          <ReachTable plan={plan}/>
-        } else {
-          <Waiting/>
-        }
+        if @kit is some(kit) { <Workbench kit={kit}/> } else { <Waiting/> }
       </section>
     </main>
   </div>

@@ -1,0 +1,49 @@
+// All that's printed for a plan: the two pieces and the working, in parts on sheets.
+import ../art/arm_shape { Arm }
+import ../art/base_shape { Base }
+import ../art/geometry { Rect }
+import ../rules/packing { Extent, Figure, Placed, cut, stack }
+import ../rules/plan { Plan }
+import ./paper { Paper }
+import ./working
+
+pub data Kit { plan: Plan, paper: Paper, base: Base, arm: Arm, parts: List<Placed> }
+
+pub fn Kit.new(plan: Plan, paper: Paper) -> Kit {
+  (base, arm, area) = (Base(plan), Arm(plan), paper.area())
+  parts = cut(:base, extent_of(base.bounds()), area)
+    + cut(:arm, extent_of(arm.bounds()), area)
+    + cut(:working, extent_of(working.bounds(plan)), area)
+  Kit { plan, paper, base, arm, parts: stack(parts, area) }
+}
+
+fn extent_of(bounds: Rect) -> Extent {
+  Extent {
+    left: bounds.x.floor().to_int_clamped(),
+    right: bounds.right().ceil().to_int_clamped(),
+    top: bounds.y.floor().to_int_clamped(),
+    bottom: bounds.bottom().ceil().to_int_clamped(),
+  }
+}
+
+pub fn Kit.sheet_count(self) -> Int { @parts[@parts.size - 1].sheet + 1 }
+
+// For a piece, this is a distance to measure, which will be wrong if a join has slipped.
+pub fn Kit.remark(self, figure: Figure) -> Text {
+  match figure {
+    :base => {
+      (across, along) = (@on_paper(2.0 * @base.half_spread), @on_paper(@base.front + @base.rear))
+      "On paper, the pads' centers are {across} apart across the truck, and {along} along it."
+    }
+    :arm => "On paper, it's {@on_paper(@arm.boom().width)} from the pin to the end of the boom."
+    :working =>
+      "Each sum is load + rigging + hook. Reach is rounded inward to a radius that the chart lists."
+  }
+}
+
+fn Kit.on_paper(self, millimeters: F64) -> Text {
+  match @plan.scale.units {
+    :metric => "{millimeters.to_fixed(1)} mm"
+    :us => "{(millimeters / 25.4).to_fixed(2)} in"
+  }
+}

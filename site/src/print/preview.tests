@@ -1,0 +1,32 @@
+import test_tabs { css, open_tab }
+
+with test_tabs
+
+test "the sample fits one sheet, with distances to check and its working" {
+  tab = open_tab("/")
+  tab.click("See the sheets")
+  expect tab.texts(css(".sheet-number")) == ["1 of 1"]
+  expect tab.texts(css(".preview .part-name")) == ["Base", "Arm", "The working"]
+  expect tab.texts(css(".preview .remark"))[..2] == [
+    "On paper, the pads' centers are 32.0 mm apart across the truck, and 37.0 mm along it.",
+    "On paper, it's 100.0 mm from the pin to the end of the boom.",
+  ]
+  lines = tab.texts(css(".preview .working-line text")).chunks(4).map(line => line.join(" | "))
+  expect lines[1]
+    == "2. Rooftop chiller | Out to 12 m | 3,100 + 220 + 250 = 3,570 kg | Chart allows 4,444 kg there"
+  expect lines[3].starts_with("4. Bronze whale | NO MARK | ")
+  expect tab.texts(css(".preview .chart-copy"))[0]
+    .starts_with("Chart as entered, m→kg: 3→22,222 · 4→17,777 · ")
+}
+
+test "a larger scale takes more sheets, and larger paper fewer" {
+  tab = open_tab("/")
+  tab.click("See the sheets")
+  tab.click("1:100")
+  expect tab.texts(css(".preview .flap-name")) == ["Glue Arm 2 here"]
+  tab.click("Next sheet")
+  expect tab.texts(css(".preview .part-name")) == ["Arm 2 of 2", "The working"]
+  tab.click("A3")
+  expect tab.texts(css(".sheet-number")) == ["1 of 1"]
+  expect tab.texts(css(".preview .part-name")) == ["Base", "Arm", "The working"]
+}

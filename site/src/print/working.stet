@@ -1,0 +1,59 @@
+// The arithmetic and the chart behind the marks, so that someone else can check them on site.
+import ../art/colors { ink, warning_red }
+import ../art/geometry { Rect }
+import ../art/lettering
+import ../art/pen { Words }
+import ../rules/plan { Plan }
+import ../rules/units { hundredths_text }
+import ../rules/wording
+
+const width = 240.0
+const line_height = 4.2
+const size = 2.9
+
+fn chart_lines(plan: Plan) -> List<Text> {
+  units = plan.scale.units
+  rows = plan.chart.rows.map(row => "{hundredths_text(row.radius)}→{row.capacity.with_commas()}")
+  lettering.wrap(
+    "Chart as entered, {units.length_unit}→{units.weight_unit}: {rows.join(" · ")}",
+    size,
+    width,
+  )
+}
+
+fn baseline(line: Int) -> F64 { size + F64(line) * line_height }
+
+pub fn bounds(plan: Plan) -> Rect {
+  Rect {
+    x: 0.0,
+    y: 0.0,
+    width,
+    height: F64(plan.loads.size + chart_lines(plan).size) * line_height,
+  }
+}
+
+pub view Working(plan: Plan) {
+  for index, load in plan.loads key index {
+    (answer, color) = match plan.verdict(load) {
+      :reaches(row) => ("Out to {plan.scale.units.length_text(row.radius)}", ink)
+      else => (Text("NO MARK"), warning_red)
+    }
+    y = baseline(index)
+    <g class="working-line">
+      <Words text="{index + 1}. {load.name}" x={0.0} y={y} size={size} room={57.0} is_bold/>
+      <Words text={answer} x={60.0} y={y} size={size} room={24.0} is_bold color={color}/>
+      <Words text={wording.sum(plan, load)} x={86.0} y={y} size={size} room={61.0}/>
+      <Words
+        text={wording.reason(plan, load)}
+        x={150.0}
+        y={y}
+        size={size}
+        room={90.0}
+        color={color}
+      />
+    </g>
+  }
+  for i, line in chart_lines(plan) key i {
+    <Words text={line} x={0.0} y={baseline(plan.loads.size + i)} size={size} class="chart-copy"/>
+  }
+}

@@ -1,0 +1,35 @@
+// What the form has made: the crane to spin, its sheets, and the reach of each load.
+import widgets/tabs
+import ./print/kit { Kit }
+import ./print/preview { Preview }
+import ./reach_table { ReachTable }
+import ./stage/stage { Stage }
+
+table Look | label: Str {
+  stage    | "Spin it"
+  sheets   | "See the sheets"
+}
+
+// This isn't the view's own, since the view goes whenever a box of the form is emptied.
+var look = Look.stage
+
+pub view Workbench(kit: Kit) {
+  <header>
+    <tabs.Tabs
+      id="looks"
+      aria-label="Views"
+      items={Look.all}
+      selected={@look}
+      on.select={@look = value}
+    >
+      view label(tab) { {tab.label} }
+    </tabs.Tabs>
+  </header>
+  <tabs.Panel id="looks">
+    match @look {
+      :stage => <Stage plan={kit.plan}/>
+      :sheets => <Preview kit={kit}/>
+    }
+  </tabs.Panel>
+  <ReachTable plan={kit.plan}/>
+}
