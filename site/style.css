@@ -105,6 +105,9 @@ main {
 
 /* The answers */
 
+.result > header { display: flex; align-items: center; gap: .75rem }
+.result [role=tablist] { flex: 1 }
+.result [role=tabpanel] { gap: .6rem; padding-top: .6rem }
 .reaches { margin-top: .9rem; font-variant-numeric: tabular-nums }
 .load-name { display: inline-flex; align-items: center; gap: .5rem; font-weight: 600; overflow-wrap: anywhere }
 .reach { display: inline-flex; align-items: center; gap: .3rem; font-size: 1.1rem; font-weight: 800 }
@@ -142,4 +145,27 @@ svg text { font-family: Arial, Helvetica, "Liberation Sans", sans-serif; text-re
 @media (width < 60rem) {
   main { grid-template-columns: minmax(0, 1fr); padding: .75rem }
   main > section { padding-inline: .7rem }
+}
+
+/* On paper. print/paper.stet has the same sizes and margin. */
+
+@page { margin: 10mm }
+@page a4 { size: A4 landscape }
+@page a3 { size: A3 landscape }
+@page letter { size: letter landscape }
+@page tabloid { size: 17in 11in }
+
+@media screen {
+  .printout { display: none }
+}
+
+@media print {
+  .app { display: none }
+  .paper { break-inside: avoid }
+  .paper + .paper { break-before: page }
+  .paper-a4 { page: a4 }
+  .paper-a3 { page: a3 }
+  .paper-letter { page: letter }
+  .paper-tabloid { page: tabloid }
+  .paper .sheet { display: block; max-width: none }
 }

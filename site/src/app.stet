@@ -2,6 +2,7 @@ import ./form/job_form { JobForm }
 import ./form/waiting { Waiting }
 import ./job
 import ./print/kit { Kit }
+import ./print/printout { Printout }
 import ./workbench { Workbench }
 
 live kit = job.plan.map(plan => Kit(plan, job.paper))
@@ -22,4 +23,5 @@ view Page() {
       </section>
     </main>
   </div>
+  <Printout kit={@kit}/>
 }

@@ -1,4 +1,5 @@
 // What the form has made: the crane to spin, its sheets, and the reach of each load.
+import icons { Icon }
 import widgets/tabs
 import ./print/kit { Kit }
 import ./print/preview { Preview }
@@ -24,6 +25,9 @@ pub view Workbench(kit: Kit) {
     >
       view label(tab) { {tab.label} }
     </tabs.Tabs>
+    <button class="primary" on.click={Window.print()}>
+      <Icon name={icons.printer}/>"Print {kit.sheet_count().with_noun("sheet", "sheets")}"
+    </button>
   </header>
   <tabs.Panel id="looks">
     match @look {

@@ -2,8 +2,9 @@
 import ../art/colors { crane_yellow }
 import ../art/pen { Words }
 import ./kit { Kit }
-import ./paper { heading_height, side_ruler_width }
+import ./paper { footer_height, heading_height, side_ruler_width }
 import ./part_art { PartArt }
+import ./rulers { CheckRuler, ScaleBar }
 
 pub view Sheet(kit: Kit, index: Int) {
   (width, height) = (kit.paper.printed_width(), kit.paper.printed_height())
@@ -24,6 +25,10 @@ pub view Sheet(kit: Kit, index: Int) {
         <PartArt kit={kit} part={placed.part}/>
       </g>
     }
+    <g transform="translate(0 {height - footer_height - 4}) rotate(-90)">
+      <CheckRuler units={kit.plan.scale.units}/>
+    </g>
+    <g transform="translate(0 {height - footer_height + 3})"><Footer kit={kit}/></g>
   </svg>
 }
 
@@ -48,4 +53,26 @@ view Heading(kit: Kit, name: Str, width: F64) {
     />
     <rect y={heading_height - 1} width={width} height="1" fill={crane_yellow}/>
   </g>
+}
+
+view Footer(kit: Kit) {
+  <CheckRuler units={kit.plan.scale.units}/>
+  <g transform="translate(125 0)"><ScaleBar scale={kit.plan.scale}/></g>
+  for i, step in steps(kit) key i {
+    <Words text="{i + 1}. {step}" x={0.0} y={13.6 + F64(i) * 4.0} size={2.9}/>
+  }
+}
+
+fn steps(kit: Kit) -> List<Text> {
+  cutting = if kit.parts.any(placed => placed.part.count > 1) {
+    "Cut out each dashed box, and glue it over its gray flap so that the diamonds close. Then cut around each piece's solid outline, tag and all."
+  } else {
+    "Cut around each piece's outline, tag and all."
+  }
+
+  [
+    cutting,
+    "Push a pin through both crosshairs, with the arm on top. Measure the distance that's given above each piece.",
+    "A load may go from the first tick out to the far edge of its color. The red circle is the counterweight's swing. The truck and the tags aren't to scale.",
+  ]
 }

@@ -1,0 +1,83 @@
+import test_tabs { BrowserTab, css, open_tab }
+
+with test_tabs
+
+fn in_millimeters(pixels: F64) -> F64 { (pixels * 25.4 / 96.0).round_to(1) }
+
+// The printed width and height of each match, in millimeters.
+fn sizes(tab: BrowserTab, selector: Str) -> List<(F64, F64)> {
+  boxes = tab.bounding_boxes(css(".printout {selector}"))
+  boxes.map(box => (in_millimeters(box.width), in_millimeters(box.height)))
+}
+
+fn open_printout(choices: [Str]) -> BrowserTab {
+  tab = open_tab("/")
+  for choice in choices { tab.click(choice) }
+
+  tab.set_printing(true)
+  tab
+}
+
+test "the pieces and the rulers print at their true sizes, even from a phone" {
+  tab = open_printout([])
+  tab.resize(each(1280, 390), 800)
+  expect sizes(tab, ".check-ruler") == [(5.0, 100.0), (100.0, 5.0)]
+  expect sizes(tab, ".scale-bar") == [(100.0, 3.0)]
+  expect tab.texts(css(".bar-name"))[0].starts_with("20 m at 1:200.")
+  expect sizes(tab, ".pad") == List.filled(4, (6.0, 6.0))
+  expect sizes(tab, ".tail-swing") == [(38.0, 38.0)]
+  expect sizes(tab, ".mark") == [(180.0, 180.0), (120.0, 120.0), (80.0, 80.0)]
+}
+
+test "feet and pounds get Letter paper and a ruler in inches" {
+  tab = open_printout(["ft · lb"])
+  expect tab.texts(css(".heading text"))[2..]
+    == ["Sheet 1 of 1 · Letter", "Scale 1:240 · 1 in = 20 ft"]
+  expect sizes(tab, ".check-ruler") == [(5.0, 101.6), (101.6, 5.0)]
+  expect tab.texts(css(".ruler-name"))[0].starts_with("Check ruler: exactly 4 inches.")
+  expect sizes(tab, ".scale-bar") == [(63.5, 3.0)]
+  expect tab.texts(css(".bar-name"))[0].starts_with("50 ft at 1:240.")
+  expect tab.texts(css(".remark"))[1]
+    == "On paper, it's 3.50 in from the pin to the end of the boom."
+}
+
+test "the counterweight ends at the tail swing" {
+  tab = open_printout([])
+  pin = tab.bounding_box(css(".printout .arm .pin"))
+  back = tab.bounding_box(css(".printout .counterweight")).x
+  expect in_millimeters(pin.x + pin.width / 2.0 - back) == 19.0
+}
+
+test "across sheets, each part of the arm takes up just where the last one's flap began" {
+  tab = open_printout(["1:50"])
+  pins = tab.bounding_boxes(css(".printout .arm .pin"))
+  edges = tab.bounding_boxes(css(".printout .part:has(.arm) .part-edge"))
+  flaps = tab.bounding_boxes(css(".printout .part:has(.arm) .flap"))
+  expect edges.size == 3 and flaps.size == 2
+  for i, flap in flaps {
+    expect in_millimeters(flap.x - pins[i].x) == in_millimeters(edges[i + 1].x - pins[i + 1].x)
+  }
+
+  expect tab.texts(css(".flap-name")) == ["Glue Base 2 here", "Glue Arm 2 here", "Glue Arm 3 here"]
+  expect sizes(tab, ".mark-3") == List.filled(3, (720.0, 720.0))
+  expect sizes(tab, ".check-ruler").size == 2 * tab.count(css(".printout .sheet"))
+}
+
+test "each piece names its setup, and says it's only a planning aid" {
+  tab = open_tab("/")
+  tab.click("Crane")
+  tab.type("Setup name", "Unit 7, 30 m boom")
+  tab.set_printing(true)
+  piece = each("base", "arm")
+  expect tab.texts(css(".printout .{piece} .tag text"))[..2]
+    == ["PLANNING AID ONLY · not a lift plan", "Unit 7, 30 m boom"]
+}
+
+test "a form with a mistake prints no crane" {
+  tab = open_tab("/")
+  tab.click("Print 1 sheet")
+  tab.type("Scale", "1:2OO")
+  expect not tab.is_visible("Print 1 sheet")
+  tab.set_printing(true)
+  expect tab.texts(css("body")) == ["There's no crane to print until the form is complete."]
+}
