@@ -1,0 +1,74 @@
+// Opens a built site in headless Chromium, through the DevTools pipe.
+import { spawn } from "node:child_process";
+import { once } from "node:events";
+import { mkdtemp, readFile, rm } from "node:fs/promises";
+import { createServer } from "node:http";
+import { tmpdir } from "node:os";
+import { extname, join } from "node:path";
+
+const contentTypes = { ".html": "text/html", ".js": "text/javascript", ".svg": "image/svg+xml" };
+
+async function serve(site) {
+  const server = createServer(async (request, response) => {
+    const path = join(site, request.url === "/" ? "index.html" : request.url);
+    const body = await readFile(path).catch(() => null);
+    const type = contentTypes[extname(path)] ?? "application/octet-stream";
+    response.writeHead(body ? 200 : 404, { "content-type": type }).end(body);
+  });
+  await once(server.listen(0, "127.0.0.1"), "listening");
+  return server;
+}
+
+function connect(browser) {
+  const waiting = [];
+  let unread = "";
+  browser.stdio[4].setEncoding("utf8").on("data", (chunk) => {
+    const messages = (unread + chunk).split("\0");
+    unread = messages.pop();
+    for (const message of messages.map((text) => JSON.parse(text))) waiting[message.id]?.(message);
+  });
+  return async (method, params, sessionId) => {
+    browser.stdio[3].write(JSON.stringify({ id: waiting.length, method, params, sessionId }) + "\0");
+    const { result, error } = await new Promise((resolve) => waiting.push(resolve));
+    if (error || result.exceptionDetails) throw new Error(JSON.stringify(error ?? result));
+    return result;
+  };
+}
+
+// Calls `use` with a function that sends a DevTools command to the open page.
+export async function withPage(site, use) {
+  const server = await serve(site);
+  const profile = await mkdtemp(join(tmpdir(), "paper-crane-"));
+  const flags = ["--headless", "--remote-debugging-pipe", `--user-data-dir=${profile}`];
+  if (process.getuid?.() === 0) flags.push("--no-sandbox"); // Chromium has no sandbox for root.
+  const browser = spawn(process.env.CHROME_PATH || "chromium", flags, {
+    stdio: ["ignore", "ignore", "ignore", "pipe", "pipe"],
+    timeout: 120_000,
+  });
+  const ended = once(browser, "exit").finally(() => server.close());
+  const send = connect(browser);
+  try {
+    const { targetId } = await send("Target.createTarget", { url: "about:blank" });
+    const { sessionId } = await send("Target.attachToTarget", { targetId, flatten: true });
+    const page = (method, params) => send(method, params, sessionId);
+    await page("Page.navigate", { url: `http://127.0.0.1:${server.address().port}/` });
+    await use(page);
+  } finally {
+    send("Browser.close");
+    await ended;
+    await rm(profile, { recursive: true, force: true, maxRetries: 5 });
+  }
+}
+
+// Waits for the button with this text, and clicks it.
+export function click(page, text) {
+  const inPage = async (wanted) => {
+    const find = () => [...document.querySelectorAll("button")].find((it) => it.textContent === wanted);
+    const pause = () => new Promise((resolve) => setTimeout(resolve, 50));
+    while (!find()) await pause();
+    find().click();
+    await new Promise(requestAnimationFrame);
+  };
+  const expression = `(${inPage})(${JSON.stringify(text)})`;
+  return page("Runtime.evaluate", { expression, awaitPromise: true });
+}
