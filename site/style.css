@@ -28,6 +28,7 @@
   h1 { font-size: 1.7rem; font-weight: 800; letter-spacing: -.02em; line-height: 1.1 }
   h1 span { font-size: 1.1rem; font-weight: 400; letter-spacing: 0; white-space: nowrap }
   p { color: inherit }
+  .own { border: 2px solid var(--ink); background: white; font-weight: 600 }
 }
 
 main {
@@ -46,6 +47,7 @@ main {
   }
 }
 
+.small-print { grid-column: 1 / -1; color: var(--muted-foreground); font-size: .87rem; text-align: center }
 [role=tabpanel] { display: grid; grid-template-columns: minmax(0, 1fr); gap: .9rem; padding-top: 1rem }
 [role=tab] { font-weight: 600 }
 
@@ -105,7 +107,7 @@ main {
 
 /* The answers */
 
-.result > header { display: flex; align-items: center; gap: .75rem }
+.result > header { display: flex; flex-wrap: wrap; align-items: center; gap: .75rem }
 .result [role=tablist] { flex: 1 }
 .result [role=tabpanel] { gap: .6rem; padding-top: .6rem }
 .reaches { margin-top: .9rem; font-variant-numeric: tabular-nums }

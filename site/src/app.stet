@@ -1,6 +1,8 @@
+import widgets/dialog
 import ./form/job_form { JobForm }
 import ./form/waiting { Waiting }
 import ./job
+import ./masthead { Masthead }
 import ./print/kit { Kit }
 import ./print/printout { Printout }
 import ./workbench { Workbench }
@@ -9,19 +11,19 @@ live kit = job.plan.map(plan => Kit(plan, job.paper))
 
 view Page() {
   <div class="app light">
-    <header class="masthead">
-      <img src="/crane.svg" alt=""/>
-      <hgroup>
-        <h1>"Paper Crane " <span>"for site plans"</span></h1>
-        <p>"Print your crane to scale, pin it together, and push it around the drawing."</p>
-      </hgroup>
-    </header>
+    <Masthead/>
     <main>
       <JobForm/>
       <section class="result" aria-label="Your paper crane">
         if @kit is some(kit) { <Workbench kit={kit}/> } else { <Waiting/> }
       </section>
+      <p class="small-print">
+        <strong>"This is only a planning aid. "</strong>
+        "It knows nothing of ground, wind, height, boom clearance or power lines. The crane's own "
+        "chart and the lift plan decide every lift. What you enter stays in this browser."
+      </p>
     </main>
+    <dialog.ConfirmDialog/>
   </div>
   <Printout kit={@kit}/>
 }

@@ -1,6 +1,7 @@
 // The job that's being planned, which is saved in the browser at every key.
 import json { Json }
 import storage
+import extra/undo
 import ./form/draft { ChartLine, Draft, Field, LoadLine }
 import ./form/reading { read_draft }
 import ./form/sample
@@ -10,30 +11,64 @@ import ./rules/units { Units }
 // Each system of units has a job of its own, so that a figure in feet is never read as meters.
 data Jobs is Json { is_metric: Bool = true, metric: Draft, us: Draft, paper: Paper? = none }
 
-fn Jobs.open(self) -> edit Draft {
-  if @is_metric { @metric } else { @us }
+fn Jobs.in_units(self, wanted: Units) -> edit Draft {
+  if wanted == :metric { @metric } else { @us }
 }
 
-live jobs = storage.slot("jobs", Jobs { metric: sample.draft(:metric), us: sample.draft(:us) })
+const samples = Jobs { metric: sample.draft(:metric), us: sample.draft(:us) }
+
+live jobs = storage.slot("jobs", samples, on.outside_change: forget_history())
+
+var history = undo.History<Draft>.new(max_steps: 100)
+var typing_in: Field? = none
 
 pub live units = if @jobs.value.is_metric { Units.metric } else { Units.us }
-pub live draft = @jobs.value.open()
+pub live draft = @jobs.value.in_units(@units)
 pub live paper = @jobs.value.paper else (if @units == :metric { Paper.a4 } else { Paper.letter })
+pub live can_undo = @history.can_undo()
 
 live reading = read_draft(@draft, @units)
 pub live plan = @reading.plan
 pub live problems = @reading.problems
 
-pub fn set(field: Field, text: Str) { @jobs.change(it => it.open().set(field, text)) }
-
-pub fn use_units(chosen: Units) { @jobs.change(it => it.is_metric = chosen == :metric) }
+pub fn use_units(chosen: Units) {
+  if chosen == @units { return }
+  forget_history()
+  @jobs.change(it => it.is_metric = chosen == :metric)
+}
 
 pub fn use_paper(chosen: Paper) { @jobs.change(it => it.paper = chosen) }
 
-pub fn add_chart_line() { @jobs.change(it => it.open().chart.push(ChartLine {})) }
+// A run of typing in one box is one step for Undo.
+pub fn set(field: Field, text: Str) {
+  change(it => it.set(field, text), is_new_step: @typing_in != field)
+  @typing_in = field
+}
 
-pub fn remove_chart_line(line: Int) { @jobs.change(it => _ = it.open().chart.remove(line)) }
+pub fn add_chart_line() { change(it => it.chart.push(ChartLine {})) }
+pub fn remove_chart_line(line: Int) { change(it => _ = it.chart.remove(line)) }
+pub fn add_load() { change(it => it.loads.push(LoadLine {})) }
+pub fn remove_load(line: Int) { change(it => _ = it.loads.remove(line)) }
+pub fn start_over(fresh: Draft) { change(it => it = fresh) }
 
-pub fn add_load() { @jobs.change(it => it.open().loads.push(LoadLine {})) }
+pub fn undo_step() {
+  var earlier = copy @draft
+  if @history.undo(edit earlier) { change(it => it = copy earlier, is_new_step: false) }
+}
 
-pub fn remove_load(line: Int) { @jobs.change(it => _ = it.open().loads.remove(line)) }
+// This starts from the job on her screen, and not from what another tab may have saved since.
+// Otherwise a figure could land in a different row, or in the other units.
+fn change(make_change: fn(edit Draft), is_new_step: Bool = true) {
+  if is_new_step { @history.record(@draft) }
+  @typing_in = none
+
+  shown_units = @units
+  var changed = copy @draft
+  make_change(edit changed)
+  @jobs.change(it => _ = replace(edit it.in_units(shown_units), changed))
+}
+
+fn forget_history() {
+  @history.clear()
+  @typing_in = none
+}

@@ -25,6 +25,9 @@ pub view Workbench(kit: Kit) {
     >
       view label(tab) { {tab.label} }
     </tabs.Tabs>
+    if kit.plan.is_fictional {
+      <span class="badge danger fictional">"Fictional sample chart"</span>
+    }
     <button class="primary" on.click={Window.print()}>
       <Icon name={icons.printer}/>"Print {kit.sheet_count().with_noun("sheet", "sheets")}"
     </button>

@@ -2,12 +2,13 @@ import icons { Icon }
 import ../job
 import ./entry { Advice, Box, Entry, id_of }
 
-pub view ChartForm() {
-  fn add_line() {
-    job.add_chart_line()
-    Window.focus(id_of(:radius(job.draft.chart.size - 1)))
-  }
+// Adds the line if it isn't there yet.
+fn go_to_line(line: Int) {
+  if line == job.draft.chart.size { job.add_chart_line() }
+  Window.focus(id_of(:radius(line)))
+}
 
+pub view ChartForm() {
   <p class="tip">
     "Copy the one column of your crane's chart that matches this setup, for a full 360° swing."
   </p>
@@ -22,7 +23,9 @@ pub view ChartForm() {
       "The capacity goes up at {job.units.length_text(row.radius)}. Check it against your chart."
     </p>
   }
-  <button on.click={add_line()}><Icon name={icons.plus}/>"Add a radius"</button>
+  <button on.click={go_to_line(job.draft.chart.size)}>
+    <Icon name={icons.plus}/>"Add a radius"
+  </button>
   <Entry
     field={:limit}
     unit="% of the chart"
@@ -32,8 +35,16 @@ pub view ChartForm() {
 
 view ChartLineForm(line: Int) {
   <div class="chart-line">
-    <Box field={:radius(line)} unit={job.units.length_unit}/>
-    <Box field={:capacity(line)} unit={job.units.weight_unit}/>
+    <Box
+      field={:radius(line)}
+      unit={job.units.length_unit}
+      on.keydown.enter={Window.focus(id_of(:capacity(line)))}
+    />
+    <Box
+      field={:capacity(line)}
+      unit={job.units.weight_unit}
+      on.keydown.enter={go_to_line(line + 1)}
+    />
     <button
       class="ghost icon"
       aria-label="Remove row {line + 1}"

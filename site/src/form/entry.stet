@@ -31,7 +31,7 @@ pub view Entry(field: Field, unit: Str = "", hint: Str = "", prefix: Str = "") {
   </div>
 }
 
-pub view Box(field: Field, unit: Str = "", prefix: Str = "") {
+pub view Box(field: Field, unit: Str = "", prefix: Str = "", ...input) {
   live text = job.draft.entry(field)
   live is_wrong = job.problems.any(problem => problem.field == field) and not @text.is_blank()
   live is_name = field is :load_name(_)
@@ -49,6 +49,7 @@ pub view Box(field: Field, unit: Str = "", prefix: Str = "") {
       placeholder={if @is_name { "What is it?" } else { "" }}
       value={@text}
       on.input={job.set(field, value)}
+      ...
     />
     if not unit.is_empty() { <span>{unit}</span> }
   </div>

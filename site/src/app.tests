@@ -1,0 +1,101 @@
+import test_tabs { BrowserTab, css, open_tab }
+
+with test_tabs
+
+fn fill(tab: BrowserTab, entries: [(Str, Str)]) {
+  for (label, text) in entries { tab.type(label, text) }
+}
+
+fn fictional_warnings(tab: BrowserTab) -> Int {
+  tab.count(css(".stage .tag", showing: "FICTIONAL CHART")) + tab.count(css(".fictional"))
+}
+
+test "an operator makes her own crane from a blank form" {
+  tab = open_tab("/")
+  expect fictional_warnings(tab) == 3
+  tab.click("Start my own crane")
+  expect tab.is_visible("Not folded yet") and tab.is_focused("Scale")
+  tab.click("1:250")
+  tab.click("Next: Crane")
+  fill(tab, [("Setup name", "Unit 7"), ("Outrigger spread", "7"), ("Pad size", "1")])
+  fill(tab, [("Pin to front pads", "4"), ("Pin to rear pads", "3,5")])
+  fill(tab, [("Tail swing radius", "4.25"), ("Hook block", "300")])
+  tab.click("Next: Chart")
+  fill(tab, [("Radius 1", "15"), ("Capacity 1", "4,000")])
+  tab.press("enter")
+  expect tab.is_focused("Radius 2")
+  fill(tab, [("Radius 2", "7.5"), ("Capacity 2", "12 000")])
+  tab.click("Next: Loads")
+  fill(tab, [("Load 1 name", "Beam"), ("Load 1 weight", "3600"), ("Load 1 rigging", "101")])
+  tab.reload()
+
+  expect tab.texts(css(".reach")) == ["7.5 m"]
+  expect tab.attribute(css(".stage .mark-1"), "r") == "30"
+  expect tab.attribute(css(".stage .tail-swing"), "r") == "17"
+  expect fictional_warnings(tab) == 0
+}
+
+test "renaming the sample doesn't make its chart real" {
+  tab = open_tab("/")
+  tab.click("Crane")
+  tab.type("Setup name", "Unit 7")
+  expect fictional_warnings(tab) == 3
+}
+
+test "her work is only replaced if she agrees, and can still be brought back" {
+  tab = open_tab("/")
+  tab.type("Scale", "333")
+  tab.click("Sample")
+  tab.click("Cancel")
+  expect tab.value("Scale") == "333"
+  tab.click("Sample")
+  tab.click("Replace")
+  expect tab.value("Scale") == "200"
+  tab.click("Undo")
+  expect tab.value("Scale") == "333"
+}
+
+test "Undo takes back a removal, and a run of typing as a whole" {
+  tab = open_tab("/")
+  tab.click("Loads")
+  tab.type("Load 2 weight", "9000")
+  tab.click("Remove load 1")
+  tab.click("Undo")
+  expect tab.texts(css(".reach")) == ["8 m", "6 m", "18 m", "No mark"]
+  tab.click("Undo")
+  expect tab.value("Load 2 weight") == "3,100" and tab.is_disabled("Undo")
+}
+
+test "Undo doesn't carry meters into feet, or erase another tab's work" {
+  tab = open_tab("/")
+  tab.type("Scale", "333")
+  tab.click("ft · lb")
+  expect tab.is_disabled("Undo")
+  tab.type("Scale", "444")
+  open_tab("/").type("Scale", "555")
+  expect tab.is_disabled("Undo")
+}
+
+test "a tab that missed a change of units doesn't put meters in the job in feet" {
+  tab = open_tab("/")
+  tab.click("ft · lb")
+  in_feet = tab.stored(:local, "jobs")
+  tab.click("m · kg")
+  tab.store(:local, "jobs", in_feet, is_heard: false)
+  tab.click("1:500")
+  tab.click("ft · lb")
+  expect tab.value("Scale") == "240"
+}
+
+test "random use doesn't break the page" {
+  set_time_limit(120s)
+  open_tab("/").run_random_steps(80)
+}
+
+test "the marks follow the form even when nothing can be saved" {
+  tab = open_tab("/")
+  tab.set_storage_full(true)
+  tab.click("Loads")
+  tab.type("Load 3 weight", "9000")
+  expect tab.value("Load 3 weight") == "9000" and tab.texts(css(".reach"))[2] == "6 m"
+}

@@ -1,0 +1,43 @@
+import icons { Icon }
+import widgets/dialog
+import ./form/draft { Draft }
+import ./form/job_form
+import ./form/sample
+import ./job
+
+action start_over(fresh: Draft) {
+  skip if running
+
+  has_own_work = job.draft != sample.draft(job.units) and job.draft != Draft.blank()
+  if has_own_work {
+    detail = "The crane, the chart and the loads that you've entered will be replaced."
+    if not await dialog.confirm(
+      "Replace this job?",
+      detail: detail,
+      accept: "Replace",
+      is_destructive: true,
+    ) {
+      return
+    }
+  }
+
+  job.start_over(fresh)
+  job_form.go_to(:ratio)
+}
+
+pub view Masthead() {
+  <header class="masthead">
+    <img src="/crane.svg" alt=""/>
+    <hgroup>
+      <h1>"Paper Crane " <span>"for site plans"</span></h1>
+      <p>"Print your crane to scale, pin it together, and push it around the drawing."</p>
+    </hgroup>
+    <div class="row">
+      <button class="ghost" disabled={not job.can_undo} on.click={job.undo_step()}>
+        <Icon name={icons.undo_2}/>"Undo"
+      </button>
+      <button class="ghost" on.click={start_over(sample.draft(job.units))}>"Sample"</button>
+      <button class="own" on.click={start_over(Draft.blank())}>"Start my own crane"</button>
+    </div>
+  </header>
+}
