@@ -28,13 +28,12 @@ pub view ArmArt(arm: Arm, plan: Plan) {
 // radius at its corners. The farthest is drawn first, and the nearer ones cover it.
 view Boom(arm: Arm, plan: Plan) {
   boom = arm.boom()
-  body_end = arm.bands.first()?.from else arm.ticks[0].at
 
   <Cropped to={boom}>
     <path d={lattice(boom)} fill="none" stroke="#b9bec9" stroke-width="0.4"/>
   </Cropped>
   for band in arm.bands.reversed() { <BandArt band={band} boom={boom} plan={plan}/> }
-  <Cropped to={boom}><circle r={body_end} fill={crane_yellow}/></Cropped>
+  <Cropped to={boom}><circle r={arm.body_end()} fill={crane_yellow}/></Cropped>
   <Block at={boom} fill="none" stroke={ink} stroke-width="0.4"/>
 }
 
@@ -87,9 +86,9 @@ view House(arm: Arm) {
   <g stroke={ink} stroke-width="0.4" stroke-linejoin="round">
     <Block at={arm.deck()} fill={crane_yellow}/>
     <path class="counterweight" d={arm.counterweight()} fill={warning_red}/>
-    <circle r={arm.half_width} fill="#ffe07a"/>
+    <circle r={arm.turntable_radius()} fill="#ffe07a"/>
     <circle
-      r={arm.half_width * 0.72}
+      r={arm.turntable_radius() * 0.72}
       fill="none"
       stroke-linecap="round"
       pathLength="12"
@@ -98,7 +97,7 @@ view House(arm: Arm) {
     />
   </g>
   <path
-    transform="scale({arm.tail_swing / 100.0})"
+    transform="scale({arm.tail_swing / 100.0} {arm.half_counterweight() / 50.0})"
     d="M-70 -36l-12 9 12 9M-74 -9l-12 9 12 9M-70 18l-12 9 12 9"
     fill="none"
     stroke="white"
@@ -108,7 +107,7 @@ view House(arm: Arm) {
 
 view Hook(x: F64, to: F64) {
   <path
-    d="M{x} 0H{to - 5.4}c1 0 1 -1.9 2.6 -1.9a1.9 1.9 0 0 1 0 3.8q-1 0 -1.4 -0.7"
+    d="M{x} 0H{to - 6.6}c1 0 1 -1.9 2.6 -1.9a1.9 1.9 0 0 1 0 3.8q-1 0 -1.4 -0.7"
     fill="none"
     stroke="#8b92a1"
     stroke-width="0.7"
@@ -133,7 +132,7 @@ view TickArt(tick: Tick, edge: F64) {
 }
 
 view BadgeArt(badge: Badge, edge: F64) {
-  y = edge - 4.2
+  y = edge - 4.2 - badge.rise
 
   <path
     d="M{x_on_circle(badge.mark, edge)} {edge}L{badge.x} {y + 1.5}"

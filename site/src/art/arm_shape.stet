@@ -19,8 +19,9 @@ const least_band_length = 2.0
 // A stretch of color that ends at a reach. The loads that share that reach get a stripe each.
 pub data Band { key radius: Length, from: F64, to: F64, loads: List<Int> }
 
-// A load's number, at `x` above the boom, with a line to the mark at `mark`.
-pub data Badge { key load: Int, x: F64, mark: F64 }
+// A load's number, at `x` above the boom, with a line to the mark at `mark`. `rise` is how far its
+// row is above the lowest.
+pub data Badge { key load: Int, x: F64, rise: F64, mark: F64 }
 
 pub data Tick { key radius: Length, at: F64, label: Text? }
 
@@ -69,17 +70,24 @@ fn bands_of(marks: [Mark], chart_start: F64) -> List<Band> {
   bands
 }
 
-// Badges that would overlap move in toward the pin, and only move out if there's no room there.
+// A badge beyond its mark would suggest more reach than there is. So badges that would overlap move
+// in toward the pin, and start another row when they get there.
 fn badges_of(bands: [Band]) -> List<Badge> {
-  var badges =
-    bands.flat_map(band => band.loads.map(load => Badge { load, x: band.to, mark: band.to }))
-  for i in reverse 1..badges.size {
-    badges[i - 1].x = min(badges[i - 1].x, badges[i].x - badge_pitch)
+  var badges = List<Badge>(), row = 0, free_to = F64.infinity()
+  for band in reverse bands {
+    for load in reverse band.loads {
+      if free_to < badge_pitch {
+        row += 1
+        free_to = band.to
+      }
+
+      x = min(band.to, free_to)
+      badges.push(Badge { load, x, rise: F64(row) * badge_pitch, mark: band.to })
+      free_to = x - badge_pitch
+    }
   }
 
-  for i, edit badge in badges { badge.x = max(badge.x, F64(i + 1) * badge_pitch) }
-
-  badges
+  badges.reversed()
 }
 
 // Each listed radius has a tick, and a label if there's room for one.
@@ -100,7 +108,13 @@ fn ticks_of(plan: Plan) -> List<Tick> {
 // The boom ends at the chart's last radius.
 pub fn Arm.boom(self) -> Rect { Rect.on_axis(0.0, @ticks[@ticks.size - 1].at, @half_width) }
 
-fn Arm.half_counterweight(self) -> F64 { min(@tail_swing * 0.5, 25.0) }
+// Where the crane's own yellow gives way to the loads' colors.
+pub fn Arm.body_end(self) -> F64 { @bands.first()?.from else @ticks[0].at }
+
+// At a small scale the turntable shrinks, so that it hides neither a mark nor the counterweight.
+pub fn Arm.turntable_radius(self) -> F64 { min(min(@half_width, @body_end()), -@deck().x) }
+
+pub fn Arm.half_counterweight(self) -> F64 { min(@tail_swing * 0.5, 25.0) }
 
 // The counterweight's back is an arc of the tail swing, so it shows the real clearance as it turns.
 pub fn Arm.counterweight(self) -> Text {
@@ -113,9 +127,10 @@ pub fn Arm.deck(self) -> Rect { Rect.on_axis(-@tail_swing * 0.6, 0.0, @half_widt
 
 // The boom with its margins, which start as far out as they can so as not to hide the base.
 fn Arm.strip(self) -> Rect {
-  left = min(@ticks[0].at, @badges.first()?.x else F64.infinity()) - 4.0
-  right = max(@boom().right() + hook_length, (@badges.last()?.x else 0.0) + badge_pitch)
-  Rect.on_axis(left, right, @half_width + margin_height)
+  left = min(@ticks[0].at, @badges.map(badge => badge.x).min() else F64.infinity()) - 4.0
+  rise = @badges.first()?.rise else 0.0
+  strip = Rect.on_axis(left, @boom().right() + hook_length, @half_width + margin_height)
+  Rect { ..strip, y: strip.y - rise, height: strip.height + rise }
 }
 
 pub fn Arm.tag_place(self) -> Rect {
@@ -131,6 +146,6 @@ pub fn Arm.outline(self) -> List<Text> {
 pub fn Arm.bounds(self) -> Rect {
   (strip, tag) = (@strip(), @tag_place().grown(0.5))
   left = min(-max(@tail_swing, @half_width), strip.x)
-  half_height = max(max(strip.bottom(), tag.bottom()), @half_counterweight())
+  half_height = max(max(-strip.y, tag.bottom()), @half_counterweight())
   Rect.on_axis(left, tag.right(), half_height).grown(cut_margin)
 }

@@ -1,4 +1,5 @@
 import ../rules/fixtures { chart_of, load_of, plan_with }
+import ../rules/plan { max_loads }
 import ../rules/scale { Ratio }
 
 test "each band ends at a reach, and loads with the same reach share one" {
@@ -21,8 +22,10 @@ test "crowded ticks keep their places, and give up some labels" {
   expect ticks.filter_map(tick => tick.label) == ["3", "10"]
 }
 
-test "every mark has a badge, clear of the others and of the tag" (
-  weights: List<u8>,
+type DayOfWeights = List<u8> where it.size <= max_loads
+
+test "every mark has a badge, never beyond it, and clear of the others" (
+  weights: DayOfWeights,
   ratio: Ratio,
 ) {
   plan = plan_with(weights.map(weight => load_of(Int(weight) * 40, 0)), ratio: ratio)
@@ -30,7 +33,9 @@ test "every mark has a badge, clear of the others and of the tag" (
   expect arm.badges.sorted_by(badge => badge.load).map(badge => (badge.load, badge.mark))
     == plan.marks().map(mark => (mark.load, in_mm(mark.on_paper)))
   for i, badge in arm.badges {
-    expect arm.bounds().x < badge.x - 2.0
-    expect badge.x + 4.0 < (arm.badges.get(i + 1)?.x else arm.tag_place().x)
+    expect arm.bounds().x + 2.0 < badge.x <= badge.mark < arm.tag_place().x - 4.0
+    for other in arm.badges[..i] {
+      expect (badge.x - other.x).hypot(badge.rise - other.rise) > 4.0
+    }
   }
 }

@@ -2,7 +2,7 @@
 
 pub data Rect { x: F64, y: F64, width: F64, height: F64 }
 
-// Both pieces are symmetric about the horizontal line through the pin.
+// A rectangle that's centered on the horizontal line through the pin.
 pub fn Rect.on_axis(left: F64, right: F64, half_height: F64) -> Rect {
   Rect { x: left, y: -half_height, width: right - left, height: 2.0 * half_height }
 }

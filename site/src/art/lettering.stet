@@ -2,7 +2,7 @@
 // widths, a little generously, from those of bold Arial.
 
 table letter_width(letter: Char) -> F64 {
-  ' ' or 'i' or 'j' or 'l' or 'I' or '.' or ',' or '/' => 0.28
+  ' ' or '\u{a0}' or 'i' or 'j' or 'l' or 'I' or '.' or ',' or '/' => 0.28
   'f' or 'r' or 't' or '(' or ')' or '-' or ':' or '·' => 0.39
   '0'..='9'                => 0.56
   'm' or 'w' or 'M' or 'W' => 0.95

@@ -16,7 +16,8 @@ test "the sample fits one sheet, with distances to check and its working" {
     == "2. Rooftop chiller | Out to 12 m | 3,100 + 220 + 250 = 3,570 kg | Chart allows 4,444 kg there"
   expect lines[3].starts_with("4. Bronze whale | NO MARK | ")
   expect tab.texts(css(".preview .chart-copy"))[0]
-    .starts_with("Chart as entered, m→kg: 3→22,222 · 4→17,777 · ")
+    .replace("\u{a0}", " ")
+    .starts_with("Chart as entered: 22,222 kg at 3 m · 17,777 kg at 4 m · ")
 }
 
 test "a larger scale takes more sheets, and larger paper fewer" {

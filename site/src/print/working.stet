@@ -4,21 +4,23 @@ import ../art/geometry { Rect }
 import ../art/lettering
 import ../art/pen { Words }
 import ../rules/plan { Plan }
-import ../rules/units { hundredths_text }
 import ../rules/wording
 
 const width = 240.0
 const line_height = 4.2
 const size = 2.9
+const no_break_space = "\u{a0}"
 
 fn chart_lines(plan: Plan) -> List<Text> {
   units = plan.scale.units
-  rows = plan.chart.rows.map(row => "{hundredths_text(row.radius)}→{row.capacity.with_commas()}")
-  lettering.wrap(
-    "Chart as entered, {units.length_unit}→{units.weight_unit}: {rows.join(" · ")}",
-    size,
-    width,
-  )
+  rows = plan.chart.rows.map(row => {
+    "{units.weight_text(row.capacity)} at {units.length_text(row.radius)}".replace(
+      " ",
+      no_break_space,
+    )
+  })
+
+  lettering.wrap("Chart as entered: {rows.join(" · ")}", size, width)
 }
 
 fn baseline(line: Int) -> F64 { size + F64(line) * line_height }
