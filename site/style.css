@@ -5,6 +5,7 @@
 :root {
   --ink: #1d2433;
   --crane-yellow: #ffc928;
+  --background: light-dark(#fff, #111);
   --radius: 10px;
   --font-size: 15px;
 }
@@ -70,6 +71,7 @@ main {
 .entry { display: grid; align-content: start; gap: .3rem; min-width: 0 }
 .entry :is(label, .label) { font-size: .93rem; font-weight: 600 }
 .entry .segmented { justify-self: start }
+.entry small { margin: 0 }
 .entry textarea { min-height: 3.6rem }
 .input { min-width: 0 }
 .input span { white-space: nowrap }
@@ -78,7 +80,7 @@ main {
 .pairs { display: grid; grid-template-columns: 1fr 1fr; gap: .9rem }
 .choices { display: flex; flex-wrap: wrap; gap: .35rem }
 .choices [aria-pressed=true] { border-color: var(--ink); background: var(--crane-yellow); color: var(--ink) }
-.tip { padding: .6rem .8rem; border-radius: var(--radius); background: #fff6d6; font-size: .87rem }
+.tip { margin: 0; padding: .6rem .8rem; border-radius: var(--radius); background: #fff6d6; font-size: .87rem }
 .meaning { display: block; font-size: 1.15rem }
 
 .lines { display: grid; gap: .3rem; outline: none }
@@ -108,11 +110,12 @@ main {
 /* The answers */
 
 .result > header { display: flex; flex-wrap: wrap; align-items: center; gap: .75rem }
-.result [role=tablist] { flex: 1 }
+.result [role=tablist] { flex: 1 0 auto }
 .result [role=tabpanel] { gap: .6rem; padding-top: .6rem }
 .reaches { margin-top: .9rem; font-variant-numeric: tabular-nums }
 .load-name { display: inline-flex; align-items: center; gap: .5rem; font-weight: 600; overflow-wrap: anywhere }
-.reach { display: inline-flex; align-items: center; gap: .3rem; font-size: 1.1rem; font-weight: 800 }
+.reason { display: block; text-wrap: balance }
+.reach { display: flex; align-items: center; gap: .3rem; font-size: 1.1rem; font-weight: 800 }
 
 .waiting {
   display: grid;
@@ -120,7 +123,9 @@ main {
   justify-items: center;
   gap: .5rem;
   min-height: 32rem;
+  padding-block: 1.5rem;
 
+  > * { margin: 0 }
   img { width: 5rem }
   ul { display: grid; gap: .5rem; padding: 0; list-style: none }
   li small { display: block }
@@ -147,6 +152,12 @@ svg text { font-family: Arial, Helvetica, "Liberation Sans", sans-serif; text-re
 @media (width < 60rem) {
   main { grid-template-columns: minmax(0, 1fr); padding: .75rem }
   main > section { padding-inline: .7rem }
+}
+
+@media (width < 36rem) {
+  .fictional { order: 1 }
+  .job-form [role=tab] { gap: .25rem; font-size: .9rem }
+  .stage-controls > button { flex-basis: 100% }
 }
 
 /* On paper. print/paper.stet has the same sizes and margin. */

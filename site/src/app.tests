@@ -99,3 +99,12 @@ test "the marks follow the form even when nothing can be saved" {
   tab.type("Load 3 weight", "9000")
   expect tab.value("Load 3 weight") == "9000" and tab.texts(css(".reach"))[2] == "6 m"
 }
+
+test "every step and view fits a small phone" {
+  tab = open_tab("/")
+  tab.resize(360, 740)
+  for name in ["Drawing", "Crane", "Chart", "Loads", "See the sheets"] {
+    tab.click(name)
+    expect not tab.overflows_horizontally(css("html, [role=tablist], .reaches"))
+  }
+}

@@ -39,7 +39,7 @@ pub view ReachTable(plan: Plan) {
   <data_table.Table
     table={@table}
     label="Reach"
-    class="reaches"
+    class="reaches in-pane"
     empty="Add a load to mark its reach on the arm."
   >
     view cell(lift, field) {

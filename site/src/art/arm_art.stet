@@ -83,18 +83,21 @@ view BandLabel(room: Rect, name: Str, reach: Str) {
 }
 
 view House(arm: Arm) {
+  turntable = arm.turntable_radius()
+
   <g stroke={ink} stroke-width="0.4" stroke-linejoin="round">
     <Block at={arm.deck()} fill={crane_yellow}/>
     <path class="counterweight" d={arm.counterweight()} fill={warning_red}/>
-    <circle r={arm.turntable_radius()} fill="#ffe07a"/>
-    <circle
-      r={arm.turntable_radius() * 0.72}
-      fill="none"
-      stroke-linecap="round"
-      pathLength="12"
-      stroke-dasharray="0 1"
-      stroke-width="0.7"
-    />
+    <circle r={turntable} fill="#ffe07a"/>
+    for degrees in 0..360 by 30 {
+      <circle
+        cx={turntable * 0.72}
+        r={turntable * 0.06}
+        transform="rotate({degrees})"
+        fill={ink}
+        stroke="none"
+      />
+    }
   </g>
   <path
     transform="scale({arm.tail_swing / 100.0} {arm.half_counterweight() / 50.0})"

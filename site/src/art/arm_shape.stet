@@ -5,7 +5,7 @@ import ../rules/units { Length, hundredths_text }
 import ./geometry { Rect, disc_path, x_on_circle }
 import ./lettering
 import ./pen { cut_margin }
-import ./tag { Tag }
+import ./tag { Tag, tag_padding }
 
 pub const tag_width = 70.0
 pub const key_line_height = 4.8
@@ -139,12 +139,12 @@ pub fn Arm.tag_place(self) -> Rect {
 }
 
 pub fn Arm.outline(self) -> List<Text> {
-  [@deck(), @boom(), @strip(), @tag_place().grown(0.5)].map(rect => rect.path())
+  [@deck(), @boom(), @strip(), @tag_place().grown(tag_padding)].map(rect => rect.path())
     + [@counterweight(), disc_path(@half_width)]
 }
 
 pub fn Arm.bounds(self) -> Rect {
-  (strip, tag) = (@strip(), @tag_place().grown(0.5))
+  (strip, tag) = (@strip(), @tag_place().grown(tag_padding))
   left = min(-max(@tail_swing, @half_width), strip.x)
   half_height = max(max(-strip.y, tag.bottom()), @half_counterweight())
   Rect.on_axis(left, tag.right(), half_height).grown(cut_margin)

@@ -3,7 +3,7 @@ import ../rules/plan { Plan }
 import ../rules/scale { in_mm }
 import ./geometry { Rect, disc_path }
 import ./pen { cut_margin }
-import ./tag { Tag }
+import ./tag { Tag, tag_padding }
 
 const tag_width = 54.0
 const neck_length = 6.0
@@ -42,11 +42,11 @@ pub fn Base.tag_place(self) -> Rect {
 
 pub fn Base.outline(self) -> List<Text> {
   neck = Rect.on_axis(@tag_place().right(), 0.0, min(@half_spread, 3.0))
-  [@stance().path(), disc_path(@tail_swing), neck.path(), @tag_place().grown(0.5).path()]
+  [@stance().path(), disc_path(@tail_swing), neck.path(), @tag_place().grown(tag_padding).path()]
 }
 
 pub fn Base.bounds(self) -> Rect {
-  (stance, tag) = (@stance(), @tag_place().grown(0.5))
+  (stance, tag) = (@stance(), @tag_place().grown(tag_padding))
   half_height = max(max(stance.bottom(), @tail_swing), tag.bottom())
   Rect.on_axis(tag.x, max(stance.right(), @tail_swing), half_height).grown(cut_margin)
 }

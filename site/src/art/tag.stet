@@ -6,6 +6,8 @@ import ./geometry { Rect }
 import ./lettering
 import ./pen { Block, Words }
 
+pub const tag_padding = 1.0
+
 const name_size = 2.9
 const line_height = 3.6
 const banner_height = 5.0

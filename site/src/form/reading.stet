@@ -90,7 +90,9 @@ fn Reader.weight(edit self, field: Field) -> Weight? {
 }
 
 fn Reader.length(edit self, field: Field, scale: Scale?, longest: Int) -> Length? {
-  length = Length.of(numbers.hundredths(@draft.entry(field)) else 0)
+  text = @draft.entry(field)
+  if text.is_blank() { return @refuse(field, "Enter this in {@units.length_unit}.") }
+  length = Length.of(numbers.hundredths(text) else 0)
     else return @refuse(field, "Enter 0.01 to 999 {@units.length_unit}, with at most two decimals.")
   if scale is some(known) and known.outward(length) > longest {
     return @refuse(field, "That's too big to print at {known.name()}. Check it, and the scale.")

@@ -1,4 +1,4 @@
-import test_tabs { BrowserTab, css, open_tab }
+import test_tabs { BoundingBox, BrowserTab, css, open_tab }
 
 with test_tabs
 
@@ -80,4 +80,38 @@ test "a form with a mistake prints no crane" {
   expect not tab.is_visible("Print 1 sheet")
   tab.set_printing(true)
   expect tab.texts(css("body")) == ["There's no crane to print until the form is complete."]
+}
+
+fn holds(outer: BoundingBox, inner: BoundingBox) -> Bool {
+  outer.x <= inner.x
+    and inner.x + inner.width <= outer.x + outer.width
+    and outer.y <= inner.y
+    and inner.y + inner.height <= outer.y + outer.height
+}
+
+test "a long name stays inside both pieces, however small the crane" {
+  tab = open_tab("/")
+  tab.type("Scale", each("200", "5000"))
+  tab.click("Crane")
+  tab.type("Setup name", "")
+  tab.paste("Setup name", "W".repeat(40) + " ÅÄÖ Mmmm".repeat(5))
+  tab.set_printing(true)
+  for piece in ["base", "arm"] {
+    outline = tab.bounding_box(css(".printout .{piece} .cutting-line"))
+    expect tab.bounding_boxes(css(".printout .{piece} text")).all(words => holds(outline, words))
+  }
+}
+
+test "the parts of a very large piece take in all of its outline" {
+  tab = open_tab("/")
+  tab.type("Scale", "15")
+  tab.set_printing(true)
+  for piece in ["base", "arm"] {
+    outlines = tab.bounding_boxes(css(".printout .{piece} .cutting-line"))
+    edges = tab.bounding_boxes(css(".printout .part:has(.{piece}) .part-edge"))
+    (outline, edge) = (outlines[outlines.size - 1], edges[edges.size - 1])
+    expect edges[0].x < outlines[0].x and edges[0].y < outlines[0].y
+    expect outline.x + outline.width < edge.x + edge.width
+    expect outline.y + outline.height < edge.y + edge.height
+  }
 }
