@@ -64,6 +64,15 @@ pub fn Plan.marks(self) -> List<Mark> {
       < (mark.on_paper + 1) * @scale.ratio
   }
 
+  // No load is held back: if the chart covers it out to a listed radius, it's marked that far.
+  claim every index in 0..@loads.size {
+    every row in @chart.rows {
+      if is_within_chart(self, @loads[index], row.radius) {
+        any mark in result { mark.load == index and mark.radius >= row.radius }
+      }
+    }
+  }
+
   // A load has a mark just when its verdict isn't a warning.
   claim every index in 0..@loads.size {
     (@verdict(@loads[index]) is :reaches(_)) == any mark in result { mark.load == index }
