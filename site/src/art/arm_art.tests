@@ -42,3 +42,12 @@ test "the key lists every load, in its mark's color or with a warning" {
   expect tab.attribute(css(".stage .mark-2"), "fill")
     == tab.attribute(css(".stage .key-line:nth-child(2) circle"), "fill")
 }
+
+test "two loads with one reach get half of the boom each" {
+  tab = open_tab("/")
+  tab.click("Loads")
+  tab.type("Load 1 weight", "3,000")
+  expect marks(tab) == ["60", "60", "90", "none"]
+  expect tab.attribute(css(".stage svg:has(> .mark-1)"), "viewBox") == "0 -5.7 100 5.7"
+  expect tab.attribute(css(".stage svg:has(> .mark-2)"), "viewBox") == "0 0 100 5.7"
+}

@@ -115,3 +115,36 @@ test "the parts of a very large piece take in all of its outline" {
     expect outline.y + outline.height < edge.y + edge.height
   }
 }
+
+// Where the middle of each match is on a piece, in millimeters from its pin.
+fn places(tab: BrowserTab, piece: Str, selector: Str) -> List<(F64, F64)> {
+  pin = tab.bounding_box(css(".printout .{piece} .pin"))
+  tab.bounding_boxes(css(".printout .{piece} {selector}")).map(box => {
+    x = box.x - pin.x + (box.width - pin.width) / 2.0
+    y = box.y - pin.y + (box.height - pin.height) / 2.0
+    (in_millimeters(x), in_millimeters(y))
+  })
+}
+
+test "the pads, the marks and the ticks are placed from the pin" {
+  tab = open_printout([])
+  expect places(tab, "base", ".pad") == [(-22.0, -16.0), (-22.0, 16.0), (15.0, -16.0), (15.0, 16.0)]
+  expect places(tab, "base", ".tail-swing") == [(0.0, 0.0)]
+  expect places(tab, "arm", ".mark") == List.filled(3, (0.0, 0.0))
+
+  // Each label is under the tip of its tick, which is 7.3 mm from the middle of the boom.
+  radii = places(tab, "arm", ".tick").map(((x, _)) => x.hypot(7.3).round())
+  expect radii == [15.0, 20.0, 30.0, 40.0, 50.0, 60.0, 70.0, 80.0, 90.0, 100.0]
+}
+
+test "a base in four parts says where each goes, and its rows meet" {
+  tab = open_tab("/")
+  tab.type("Scale", "40")
+  tab.set_printing(true)
+  expect tab.texts(css(".part:has(.base) .flap-name"))
+    == [2, 3, 4, 4].map(part => "Glue Base {part} here")
+  pins = tab.bounding_boxes(css(".printout .base .pin"))
+  first_row_flap = tab.bounding_boxes(css(".part:has(.base) .flap"))[1]
+  second_row = tab.bounding_boxes(css(".part:has(.base) .part-edge"))[2]
+  expect in_millimeters(first_row_flap.y - pins[0].y) == in_millimeters(second_row.y - pins[2].y)
+}
