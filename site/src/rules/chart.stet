@@ -14,6 +14,13 @@ pub type Chart { pub readonly rows: List<Row> }
 pub fn Chart.of(rows: [Row]) -> Chart? {
   claim if result is some(chart) { is_permutation(chart.rows, rows) }
 
+  // A good chart is never refused.
+  spec has_repeat = any later in 0..rows.size {
+    any earlier in 0..later { rows[earlier].radius == rows[later].radius }
+  }
+
+  claim (result is none) == (rows.is_empty() or has_repeat)
+
   sorted = rows.sorted_by(row => row.radius)
   if sorted.is_empty() { return none }
   for outer in 1..sorted.size {
@@ -56,6 +63,11 @@ pub fn Chart.reach(self, gross: Size, limit: Percent) -> Row? {
 
 // The first row that lists more than the one before it, which is most often a slip in copying.
 pub fn Chart.first_rise(self) -> Row? {
+  // If nothing is pointed out, no row lists more than any row nearer the pin.
+  claim (result is none) == every outer in 0..@rows.size {
+    every inner in 0..outer { @rows[outer].capacity <= @rows[inner].capacity }
+  }
+
   for outer in 1..@rows.size {
     if @rows[outer].capacity > @rows[outer - 1].capacity { return @rows[outer] }
   }
