@@ -48,10 +48,10 @@ view Joins(part: Part, width: F64, height: F64) {
       <Flap length={width} under="{part.figure.title} {part.number + part.columns}"/>
     </g>
   }
-  if (part.number - 1) % part.columns > 0 {
+  if part.is_glued_at_left() {
     <g transform="rotate(90)"><HalfDiamonds length={height}/></g>
   }
-  if part.number > part.columns {
+  if part.is_glued_at_top() {
     <g transform="scale(1 -1)"><HalfDiamonds length={width}/></g>
   }
   <rect

@@ -17,6 +17,13 @@ pub fn split(from: Int, to: Int, room: Room) -> List<Span> {
   // Laid edge to edge, the spans are the piece, with nothing lost and nothing repeated.
   claim result.size > 0 and result[0].from == from and result[result.size - 1].to == to
   claim every i in 1..result.size { result[i].from == result[i - 1].to }
+  claim every x in from..to {
+    any span in result { span.from <= x < span.to }
+  }
+
+  claim every later in 0..result.size {
+    every earlier in 0..later { result[earlier].to <= result[later].from }
+  }
 
   // Every join has a flap, and the far end has none.
   claim every i, span in result {
@@ -24,7 +31,7 @@ pub fn split(from: Int, to: Int, room: Room) -> List<Span> {
   }
 
   claim every span in result {
-    span.from < span.to and span.to - span.from + span.flap <= room
+    from <= span.from < span.to <= to and span.to - span.from + span.flap <= room
   }
 
   claim (result.size == 1) == (to - from <= room)
