@@ -9,7 +9,27 @@ import ./working
 
 pub data Kit { plan: Plan, paper: Paper, base: Base, arm: Arm, parts: List<Placed> }
 
+// Each square millimeter of the box around a figure is on one of its parts.
+spec fn prints_all_of(kit: Kit, figure: Figure, extent: Extent) -> Bool {
+  every x: Int, y: Int {
+    if extent.has(x, y) {
+      any placed in kit.parts { placed.part.figure == figure and placed.part.shows(x, y) }
+    }
+  }
+}
+
 pub fn Kit.new(plan: Plan, paper: Paper) -> Kit {
+  claim prints_all_of(result, :base, extent_of(result.base.bounds()))
+  claim prints_all_of(result, :arm, extent_of(result.arm.bounds()))
+  claim prints_all_of(result, :working, extent_of(working.bounds(result.plan)))
+
+  // Every part is on one of the sheets that are printed, and fits the paper that was chosen.
+  claim result.paper == paper and every placed in result.parts {
+    0 <= placed.sheet < result.sheet_count()
+      and placed.part.across.length() <= paper.area().width
+      and placed.top + placed.part.down.length() <= paper.area().height
+  }
+
   (base, arm, area) = (Base(plan), Arm(plan), paper.area())
   parts = cut(:base, extent_of(base.bounds()), area)
     + cut(:arm, extent_of(arm.bounds()), area)
