@@ -1,6 +1,6 @@
 // The arm's measurements on paper. It points right, and ends in a tag with the key to its colors.
-import ../rules/plan { Mark, Plan }
-import ../rules/scale { in_mm }
+import ../rules/plan { Mark, Plan, is_within_chart }
+import ../rules/scale { Scale, in_mm }
 import ../rules/units { Length, hundredths_text }
 import ./geometry { Rect, disc_path, x_on_circle }
 import ./lettering
@@ -35,11 +35,57 @@ pub data Arm {
   load_count: Int,
 }
 
+spec fn ends_at(band: Band, mark: Mark) -> Bool {
+  band.radius == mark.radius and identical(band.to, in_mm(mark.on_paper))
+}
+
+// Each mark has a band that ends at it and carries its load, and no band carries any other.
+spec fn show_just(bands: [Band], marks: [Mark]) -> Bool {
+  (every mark in marks {
+    any band in bands { ends_at(band, mark) and band.loads.has(mark.load) }
+  })
+    and every band in bands {
+      band.loads.size > 0 and every load in band.loads {
+        any mark in marks { mark.load == load and ends_at(band, mark) }
+      }
+    }
+}
+
+// Each band starts where the last one ends, and stands for a greater radius.
+spec fn run_outward(bands: [Band]) -> Bool {
+  every i in 1..bands.size {
+    bands[i - 1].radius < bands[i].radius and identical(bands[i].from, bands[i - 1].to)
+  }
+}
+
+spec fn stands_for(tick: Tick, radius: Length, scale: Scale) -> Bool {
+  tick.radius == radius
+    and identical(tick.at, in_mm(scale.inward(radius)))
+    and (tick.label is none or tick.label == hundredths_text(radius))
+}
+
 pub fn Arm.new(plan: Plan) -> Arm {
+  claim show_just(result.bands, plan.marks()) and run_outward(result.bands)
+
+  // No load's color ends anywhere but at a radius that the chart covers it out to.
+  claim every band in result.bands {
+    identical(band.to, in_mm(plan.scale.inward(band.radius))) and every load in band.loads {
+      0 <= load < plan.loads.size and is_within_chart(plan, plan.loads[load], band.radius)
+    }
+  }
+
+  // The ticks are the chart's radii, each under its own label or none.
+  claim result.ticks.size == plan.chart.rows.size
+    and every i, tick in result.ticks { stands_for(tick, plan.chart.rows[i].radius, plan.scale) }
+
   (scale, units) = (plan.scale, plan.scale.units)
   tail_swing = in_mm(scale.outward(plan.footprint.tail_swing))
   ticks = ticks_of(plan)
   bands = bands_of(plan.marks(), ticks[0].at)
+  prove every band in bands {
+    any mark in plan.marks() { mark.load == band.loads[0] and ends_at(band, mark) }
+  }
+
   facts =
     "Scale {scale.name()} · Hook {units.weight_text(plan.hook)} · Up to {plan.limit}% of chart"
   Arm {
@@ -54,8 +100,19 @@ pub fn Arm.new(plan: Plan) -> Arm {
 }
 
 fn bands_of(marks: [Mark], chart_start: F64) -> List<Band> {
+  proved require every one in marks {
+    every other in marks { one.radius != other.radius or one.on_paper == other.on_paper }
+  }
+
+  claim show_just(result, marks) and run_outward(result)
+
+  sorted = marks.sorted_by(it => it.radius)
   var bands = List<Band>()
-  for mark in marks.sorted_by(it => it.radius) {
+  for at, mark in sorted {
+    invariant show_just(bands, sorted[..at]) and run_outward(bands)
+    invariant if at == 0 { bands.is_empty() } else { bands.last()?.radius == sorted[at - 1].radius }
+
+    spec before = bands
     if bands.last()?.radius != mark.radius {
       to = in_mm(mark.on_paper)
 
@@ -65,6 +122,12 @@ fn bands_of(marks: [Mark], chart_start: F64) -> List<Band> {
     }
 
     bands[bands.size - 1].loads.push(mark.load)
+    prove ends_at(bands[bands.size - 1], mark) and bands[bands.size - 1].loads.has(mark.load)
+    prove every i, band in before {
+      bands[i].radius == band.radius
+        and identical(bands[i].to, band.to)
+        and every load in band.loads { bands[i].loads.has(load) }
+    }
   }
 
   bands
@@ -93,7 +156,11 @@ fn badges_of(bands: [Band]) -> List<Badge> {
 // Each listed radius has a tick, and a label if there's room for one.
 fn ticks_of(plan: Plan) -> List<Tick> {
   var ticks = List<Tick>(), taken_from = F64.infinity()
-  for row in reverse plan.chart.rows {
+  for index, row in reverse plan.chart.rows {
+    invariant ticks.size == plan.chart.rows.size - index and every i, tick in ticks {
+      stands_for(tick, plan.chart.rows[plan.chart.rows.size - 1 - i].radius, plan.scale)
+    }
+
     at = in_mm(plan.scale.inward(row.radius))
     label = hundredths_text(row.radius)
     half_label = lettering.width(label, tick_label_size) / 2.0 + 0.5

@@ -33,13 +33,19 @@ pub data Mark { key load: Int, radius: Length, on_paper: Int }
 pub fn Plan.gross(self, load: Load) -> Size? { (try load.weight) + (try load.rigging) + @hook }
 
 pub fn Plan.verdict(self, load: Load) -> Verdict {
+  // Each warning is given for its own cause.
+  spec is_weighed = load.weight is not none and load.rigging is not none
+  claim (result == :unweighed) == not is_weighed
+  claim (result == :too_heavy)
+    == (is_weighed and not is_within_chart(self, load, @chart.rows[0].radius))
+
   gross = @gross(load) else return :unweighed
   :reaches(@chart.reach(gross, @limit) else return :too_heavy)
 }
 
 // The harm to avoid, put without the code's help: nowhere from the pin out to this radius does the
 // chart list less than the load, its rigging and the hook weigh together.
-spec fn is_within_chart(plan: Plan, load: Load, radius: Int) -> Bool {
+pub spec fn is_within_chart(plan: Plan, load: Load, radius: Int) -> Bool {
   weight = load.weight else return false
   rigging = load.rigging else return false
   every row in plan.chart.rows {
@@ -64,6 +70,8 @@ pub fn Plan.marks(self) -> List<Mark> {
       < (mark.on_paper + 1) * @scale.ratio
   }
 
+  claim every mark in result { mark.on_paper == @scale.inward(mark.radius) }
+
   // No load is held back: if the chart covers it out to a listed radius, it's marked that far.
   claim every index in 0..@loads.size {
     every row in @chart.rows {
@@ -76,6 +84,15 @@ pub fn Plan.marks(self) -> List<Mark> {
   // A load has a mark just when its verdict isn't a warning.
   claim every index in 0..@loads.size {
     (@verdict(@loads[index]) is :reaches(_)) == any mark in result { mark.load == index }
+  }
+
+  // The radius in a load's verdict is its mark's, and it has only one mark.
+  claim every mark in result {
+    @verdict(@loads[mark.load]) is :reaches(row) and row.radius == mark.radius
+  }
+
+  claim every later in 0..result.size {
+    every earlier in 0..later { result[earlier].load < result[later].load }
   }
 
   var marks = List<Mark>()
