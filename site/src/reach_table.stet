@@ -12,16 +12,11 @@ pub Lift is fields.Fields
 fn lifts(plan: Plan) -> List<Lift> {
   List.filled_by(plan.loads.size, index => {
     load = plan.loads[index]
-    reach = match plan.verdict(load) {
-      :reaches(row) => some(plan.scale.units.length_text(row.radius))
-      else => none
-    }
-
     Lift {
       index,
       name: load.name,
       sum: wording.sum(plan, load),
-      reach,
+      reach: wording.reach(plan, index),
       reason: wording.reason(plan, load),
     }
   })

@@ -1,5 +1,6 @@
 // The key on the arm's tag. It lists every load, so that a warning travels with the piece.
 import ../rules/plan { Plan }
+import ../rules/wording
 import ./arm_shape { key_line_height, tag_width }
 import ./colors { warning_red }
 import ./pen { LoadBadge, Words }
@@ -20,9 +21,9 @@ view KeyLine(plan: Plan, index: Int) {
 
   <Words text={load.name} x={5.2} y={0.9} room={34.0} is_bold/>
   <Words text={gross} x={54.5} y={0.9} room={14.0} anchor={:end}/>
-  if plan.verdict(load) is :reaches(row) {
+  if wording.reach(plan, index) is some(reach) {
     <Words
-      text="to {units.length_text(row.radius)}"
+      text="to {reach}"
       x={tag_width}
       y={0.9}
       room={14.0}

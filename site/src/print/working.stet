@@ -36,9 +36,9 @@ pub fn bounds(plan: Plan) -> Rect {
 
 pub view Working(plan: Plan) {
   for index, load in plan.loads key index {
-    (answer, color) = match plan.verdict(load) {
-      :reaches(row) => ("Out to {plan.scale.units.length_text(row.radius)}", ink)
-      else => (Text("NO MARK"), warning_red)
+    (answer, color) = match wording.reach(plan, index) {
+      some(reach) => ("Out to {reach}", ink)
+      none => (Text("NO MARK"), warning_red)
     }
     y = baseline(index)
     <g class="working-line">
