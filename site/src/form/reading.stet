@@ -3,7 +3,7 @@ import ../rules/chart { Chart, Row }
 import ../rules/plan { Footprint, Load, Plan }
 import ../rules/scale { Ratio, Scale, mm }
 import ../rules/units { Length, Percent, Units, Weight }
-import ./draft { Draft, Field, LoadLine }
+import ./draft { ChartLine, Draft, Field, LoadLine }
 import ./numbers
 import ./sample
 
@@ -19,7 +19,58 @@ pub data Problem { key field: Field, advice: Text }
 // A problem with a load costs just that load its mark. Any other leaves no plan at all.
 pub data Reading { plan: Plan?, problems: List<Problem> }
 
+spec fn says(line: ChartLine, row: Row) -> Bool {
+  numbers.hundredths(line.radius) == row.radius and numbers.whole(line.capacity) == row.capacity
+}
+
+// Every line that isn't blank is a row, and there are no other rows.
+spec fn are_rows_of(rows: [Row], lines: [ChartLine]) -> Bool {
+  has_all = every line in lines {
+    line.is_blank() or any row in rows { says(line, row) }
+  }
+
+  has_all and every row in rows {
+    any line in lines { not line.is_blank() and says(line, row) }
+  }
+}
+
+// A weight that can't be read is none, and never some other weight.
+spec fn weight_in(text: Str) -> Weight? { Weight.of(try numbers.whole(text)) }
+
+// Each line is the load with that number, unless it's empty.
+spec fn are_loads_of(loads: [Load], lines: [LoadLine]) -> Bool {
+  loads.size <= lines.size and every i, line in lines {
+    if i < loads.size {
+      loads[i].weight == weight_in(line.weight) and loads[i].rigging == weight_in(line.rigging)
+    } else {
+      line == LoadLine {}
+    }
+  }
+}
+
+spec fn is_footprint_of(footprint: Footprint, draft: Draft) -> Bool {
+  numbers.hundredths(draft.spread) == footprint.spread
+    and numbers.hundredths(draft.front) == footprint.front
+    and numbers.hundredths(draft.rear) == footprint.rear
+    and numbers.hundredths(draft.pad) == footprint.pad
+    and numbers.hundredths(draft.tail_swing) == footprint.tail_swing
+}
+
 pub fn read_draft(draft: Draft, units: Units) -> Reading {
+  // The plan holds just what she typed, with each figure in its own place.
+  claim if result.plan is some(plan) { are_rows_of(plan.chart.rows, draft.chart) }
+  claim if result.plan is some(plan) { are_loads_of(plan.loads, draft.loads) }
+  claim if result.plan is some(plan) { is_footprint_of(plan.footprint, draft) }
+  claim if result.plan is some(plan) {
+    numbers.hundredths(draft.ratio) == plan.scale.ratio
+      and plan.scale.units == units
+      and numbers.whole(draft.hook) == plan.hook
+      and numbers.whole(draft.limit) == plan.limit
+  }
+
+  // She's never left with no crane and no reason.
+  claim result.plan is not none or result.problems.size > 0
+
   var reader = Reader { draft, units }
   plan = reader.plan()
   Reading { plan, problems: reader.problems }
@@ -28,6 +79,12 @@ pub fn read_draft(draft: Draft, units: Units) -> Reading {
 // Each method notes a problem whenever it returns none. Each reads all its fields before it gives
 // up, so that she sees every problem at once.
 type Reader { draft: Draft, units: Units, problems: List<Problem> = [] }
+
+spec fn Reader.has_noted(self, before: Reader, is_refused: Bool) -> Bool {
+  identical(@draft, before.draft)
+    and @units == before.units
+    and @problems.size >= before.problems.size + (if is_refused { 1 } else { 0 })
+}
 
 fn Reader.plan(edit self) -> Plan? {
   scale = @scale()
@@ -80,6 +137,9 @@ fn Reader.limit(edit self) -> Percent? {
 }
 
 fn Reader.weight(edit self, field: Field) -> Weight? {
+  claim result == weight_in(@draft.entry(field))
+  claim @has_noted(old self, result is none)
+
   text = @draft.entry(field)
   if numbers.whole(text) is some(number) and Weight.of(number) is some(weight) { return weight }
   if text.is_blank() and field is :rigging(_) {
@@ -90,6 +150,9 @@ fn Reader.weight(edit self, field: Field) -> Weight? {
 }
 
 fn Reader.length(edit self, field: Field, scale: Scale?, longest: Int) -> Length? {
+  claim if result is some(length) { numbers.hundredths(@draft.entry(field)) == length }
+  claim @has_noted(old self, result is none)
+
   text = @draft.entry(field)
   if text.is_blank() { return @refuse(field, "Enter this in {@units.length_unit}.") }
   length = Length.of(numbers.hundredths(text) else 0)
@@ -102,6 +165,9 @@ fn Reader.length(edit self, field: Field, scale: Scale?, longest: Int) -> Length
 }
 
 fn Reader.footprint(edit self, scale: Scale?) -> Footprint? {
+  claim if result is some(footprint) { is_footprint_of(footprint, @draft) }
+  claim @has_noted(old self, result is none)
+
   spread = @length(:spread, scale, longest_base_measure)
   pad = @length(:pad, scale, longest_base_measure)
   front = @length(:front, scale, longest_base_measure)
@@ -118,8 +184,14 @@ fn Reader.footprint(edit self, scale: Scale?) -> Footprint? {
 
 // A line that can't be read is never skipped, since it may be the one that stops a load.
 fn Reader.chart(edit self, scale: Scale?) -> Chart? {
+  claim if result is some(chart) { are_rows_of(chart.rows, @draft.chart) }
+  claim @has_noted(old self, result is none)
+
   var rows = List<Row>(), is_whole = true
   for line in 0..@draft.chart.size {
+    invariant @has_noted(old self, not is_whole)
+    invariant if is_whole { are_rows_of(rows, @draft.chart[..line]) }
+
     if @draft.chart[line].is_blank() { continue }
     if @row(line, scale, rows) is some(row) { rows.push(row) } else { is_whole = false }
   }
@@ -140,9 +212,15 @@ fn Reader.row(edit self, line: Int, scale: Scale?, earlier: [Row]) -> Row? {
 
 // Empty lines at the end are left out. Others stay, so that each load keeps its number and color.
 fn Reader.loads(edit self) -> List<Load> {
+  claim are_loads_of(result, @draft.loads)
+  claim @has_noted(old self, false)
+
   last = @draft.loads.find_last_where(line => line != LoadLine {}) else return []
   var loads = List<Load>()
-  for line in 0..=last {
+  for line in 0..last + 1 {
+    invariant loads.size == line and are_loads_of(loads, @draft.loads[..line])
+    invariant @has_noted(old self, false)
+
     typed = Text(@draft.loads[line].name.trim())
     name = if typed.is_empty() { "Load {line + 1}" } else { typed }
     loads.push(Load { name, weight: @weight(:weight(line)), rigging: @weight(:rigging(line)) })
