@@ -56,6 +56,52 @@ spec fn is_footprint_of(footprint: Footprint, draft: Draft) -> Bool {
     and numbers.hundredths(draft.tail_swing) == footprint.tail_swing
 }
 
+spec fn is_length(text: Str, scale: Scale, longest: Int) -> Bool {
+  number = numbers.hundredths(text) else return false
+  Length.of(number) is some(length) and scale.outward(length) <= longest
+}
+
+spec fn is_good_chart(lines: [ChartLine], scale: Scale) -> Bool {
+  are_good_lines(lines, scale) and any line in lines { not line.is_blank() }
+}
+
+// Each line that isn't blank can be read, and has a radius of its own.
+spec fn are_good_lines(lines: [ChartLine], scale: Scale) -> Bool {
+  every i, line in lines {
+    if not line.is_blank() {
+      is_length(line.radius, scale, longest_arm)
+        and weight_in(line.capacity) is not none
+        and every earlier in lines[..i] {
+          earlier.is_blank()
+            or numbers.hundredths(earlier.radius) != numbers.hundredths(line.radius)
+        }
+    }
+  }
+}
+
+spec fn has_good_footprint(draft: Draft, scale: Scale) -> Bool {
+  is_length(draft.spread, scale, longest_base_measure)
+    and is_length(draft.front, scale, longest_base_measure)
+    and is_length(draft.rear, scale, longest_base_measure)
+    and is_length(draft.pad, scale, longest_base_measure)
+    and is_length(draft.tail_swing, scale, longest_base_measure)
+}
+
+// The loads aren't in this, since no mistake in one takes the crane away.
+spec fn is_complete(draft: Draft, units: Units) -> Bool {
+  number = numbers.hundredths(draft.ratio) else return false
+  ratio = Ratio.of(number) else return false
+  limit = numbers.whole(draft.limit) else return false
+  scale = Scale { ratio, units }
+  setup = on_one_line(draft.setup)
+  not setup.is_blank()
+    and setup.char_count() <= max_setup_letters
+    and has_good_footprint(draft, scale)
+    and is_good_chart(draft.chart, scale)
+    and weight_in(draft.hook) is not none
+    and 1 <= limit <= 100
+}
+
 pub fn read_draft(draft: Draft, units: Units) -> Reading {
   // The plan holds just what she typed, with each figure in its own place.
   claim if result.plan is some(plan) { are_rows_of(plan.chart.rows, draft.chart) }
@@ -67,6 +113,11 @@ pub fn read_draft(draft: Draft, units: Units) -> Reading {
       and numbers.whole(draft.hook) == plan.hook
       and numbers.whole(draft.limit) == plan.limit
   }
+
+  claim if result.plan is some(plan) { plan.setup == on_one_line(draft.setup) }
+
+  // A good form is never refused, and one with a mistake never gives a crane.
+  claim (result.plan is not none) == is_complete(draft, units)
 
   // She's never left with no crane and no reason.
   claim result.plan is not none or result.problems.size > 0
@@ -118,9 +169,11 @@ fn Reader.scale(edit self) -> Scale? {
   Scale { ratio, units: @units }
 }
 
+fn on_one_line(text: Str) -> Text { text.words().list().join(" ") }
+
 fn Reader.setup(edit self) -> Text? {
-  name = @draft.setup.words().list().join(" ")
-  if name.is_empty() {
+  name = on_one_line(@draft.setup)
+  if name.is_blank() {
     return @refuse(:setup, "Name the setup. It's printed on both pieces.")
   }
 
@@ -151,6 +204,10 @@ fn Reader.weight(edit self, field: Field) -> Weight? {
 
 fn Reader.length(edit self, field: Field, scale: Scale?, longest: Int) -> Length? {
   claim if result is some(length) { numbers.hundredths(@draft.entry(field)) == length }
+  claim if scale is some(known) {
+    (result is not none) == is_length(@draft.entry(field), known, longest)
+  }
+
   claim @has_noted(old self, result is none)
 
   text = @draft.entry(field)
@@ -166,6 +223,7 @@ fn Reader.length(edit self, field: Field, scale: Scale?, longest: Int) -> Length
 
 fn Reader.footprint(edit self, scale: Scale?) -> Footprint? {
   claim if result is some(footprint) { is_footprint_of(footprint, @draft) }
+  claim if scale is some(known) { (result is not none) == has_good_footprint(@draft, known) }
   claim @has_noted(old self, result is none)
 
   spread = @length(:spread, scale, longest_base_measure)
@@ -185,12 +243,18 @@ fn Reader.footprint(edit self, scale: Scale?) -> Footprint? {
 // A line that can't be read is never skipped, since it may be the one that stops a load.
 fn Reader.chart(edit self, scale: Scale?) -> Chart? {
   claim if result is some(chart) { are_rows_of(chart.rows, @draft.chart) }
+  claim if scale is some(known) { (result is not none) == is_good_chart(@draft.chart, known) }
   claim @has_noted(old self, result is none)
 
   var rows = List<Row>(), is_whole = true
   for line in 0..@draft.chart.size {
     invariant @has_noted(old self, not is_whole)
     invariant if is_whole { are_rows_of(rows, @draft.chart[..line]) }
+    invariant every later in 0..rows.size {
+      every earlier in 0..later { rows[earlier].radius != rows[later].radius }
+    }
+
+    invariant if scale is some(known) { is_whole == are_good_lines(@draft.chart[..line], known) }
 
     if @draft.chart[line].is_blank() { continue }
     if @row(line, scale, rows) is some(row) { rows.push(row) } else { is_whole = false }
@@ -222,7 +286,7 @@ fn Reader.loads(edit self) -> List<Load> {
     invariant @has_noted(old self, false)
 
     typed = Text(@draft.loads[line].name.trim())
-    name = if typed.is_empty() { "Load {line + 1}" } else { typed }
+    name = if typed.is_blank() { "Load {line + 1}" } else { typed }
     loads.push(Load { name, weight: @weight(:weight(line)), rigging: @weight(:rigging(line)) })
   }
 

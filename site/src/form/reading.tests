@@ -40,6 +40,13 @@ test "a missing figure of the crane's leaves no plan, and is named" {
   expect reading.plan is none and reading.faulty() == [field]
 }
 
+test "spaces that were pasted from elsewhere aren't a name" {
+  spaces = each("\u{a0}", "\u{3000} \u{200b}")
+  reading = sample_with(:setup, spaces)
+  expect reading.plan is none and reading.faulty() == [:setup]
+  expect sample_with(:load_name(1), spaces).plan.map(plan => plan.loads[1].name) == "Load 2"
+}
+
 test "a load that can't be read loses only its own mark" {
   field: Field = each(:weight(1), :rigging(1))
   reading = sample_with(field, each("", "3.1"))
