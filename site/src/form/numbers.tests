@@ -26,3 +26,56 @@ test "what the page writes, it reads back" (length: Length, weight: Weight) {
   expect hundredths(hundredths_text(length)) == length
   expect whole(weight.with_commas()) == weight
 }
+
+test "every length is read back as it's written" {
+  for length in 1..=99_999 { expect hundredths(hundredths_text(length)) == length }
+}
+
+// The proofs about the form stop at these two readers, so each is compared with a plain model.
+// A weight is plain digits, or else is spelled just as its number would be with thousands marked.
+fn model_whole(text: Str) -> Int? {
+  typed = text.trim()
+  var number = 0
+  for byte in typed.bytes {
+    if byte.to_digit(10) is some(digit) { number = number * 10 + digit }
+  }
+
+  is_plain = not typed.is_empty() and typed.bytes.all(byte => byte.is_digit())
+  if is_plain or typed.replace(" ", ",") == number.with_commas() { number } else { none }
+}
+
+// A length's digits are worth 10 and then 1 after its decimal mark, and there's no place after
+// that.
+fn model_hundredths(text: Str) -> Int? {
+  var number = 0, worth = 100
+  for byte in text.trim().bytes {
+    match byte.to_digit(10) {
+      some(digit) if worth == 100 => number = number * 10 + Int(digit) * 100
+      some(digit) if worth > 0 => {
+        number += Int(digit) * worth
+        worth /= 10
+      }
+      none if worth == 100 and byte is '.' | ',' => worth = 10
+      else => return none
+    }
+  }
+
+  if text.bytes.any(byte => byte.is_digit()) { number } else { none }
+}
+
+fn all_texts(keys: [Str], longest: Int) -> List<Text> {
+  var texts: List<Text> = [""]
+  for _ in 0..longest {
+    texts = texts.flat_map(text => keys.map(key => "{text}{key}"))
+    texts.push("")
+  }
+
+  texts
+}
+
+test "every short text is read as a plain model reads it" {
+  for text in all_texts(["0", "7", ",", ".", " ", "-"], 6) + all_texts(["0", "3", ","], 10) {
+    expect (text, whole(text), hundredths(text))
+      == (text, model_whole(text), model_hundredths(text))
+  }
+}

@@ -60,9 +60,23 @@ test "a radius can't be listed twice, however it's spelled" {
 }
 
 test "a crane that's too big to print is refused" {
+  expect sample_with(:ratio, "9.99").faulty() == [:ratio]
   expect sample_with(:ratio, "10").faulty() == [:spread]
   expect sample_with(:radius(9), "600.01").faulty() == [:radius(9)]
   expect sample_with(:radius(9), "600").faulty() == []
+}
+
+// The claims take their limits from the code, so these hold them to the README's.
+test "each limit takes its last figure, and refuses the next" {
+  (field, last, next): (Field, Str, Str) = each(
+    (:ratio, "5000", "5000.01"),
+    (:limit, "100", "101"),
+    (:limit, "1", "0"),
+    (:radius(0), "0.01", "0"),
+    (:tail_swing, "100", "100.01"),
+    (:setup, "É".repeat(90), "É".repeat(91)),
+  )
+  expect sample_with(field, last).faulty() == [] and sample_with(field, next).faulty() == [field]
 }
 
 test "blank lines are left out, but a chart needs a row" {

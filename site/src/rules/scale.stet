@@ -6,6 +6,10 @@ import ./units { Length, Units, hundredths_text }
 pub const mm = 1000
 pub const inch = 25_400
 
+// A hundred steps of a Length are a meter, or a foot.
+claim 100 * Units.metric.micrometers == 1000 * mm
+claim 100 * Units.us.micrometers == 12 * inch and 10 * inch == 254 * mm
+
 // The N of a scale of 1:N, in hundredths, since a drawing that was reduced to fit its paper can
 // have a scale such as 1:282.84.
 pub type Ratio = Int where 1000 <= it <= 500_000
