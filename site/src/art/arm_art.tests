@@ -28,6 +28,14 @@ test "the boom is labeled with its loads and the chart's radii" {
   expect tab.texts(css(".stage .arm .fact"))[0] == "Scale 1:200 · Hook 250 kg · Up to 100% of chart"
 }
 
+test "the tag gives the percentage that the marks were worked out for" {
+  tab = open_tab("/")
+  tab.click("Chart")
+  tab.type("Plan up to", "75")
+  expect marks(tab) == ["30", "50", "80", "none"]
+  expect tab.texts(css(".stage .arm .fact"))[0] == "Scale 1:200 · Hook 250 kg · Up to 75% of chart"
+}
+
 test "the key lists every load, in its mark's color or with a warning" {
   tab = open_tab("/")
   tab.click("Loads")

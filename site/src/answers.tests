@@ -1,0 +1,92 @@
+// Reads back every figure that the page gives for a made-up job, and compares it with the model's.
+import test_tabs { BrowserTab, css }
+import ./made_up_jobs { Job, Lift, decimal }
+
+with test_tabs
+
+fn sum(job: Job, lift: Lift) -> Text {
+  (weight, rigging) = (lift.weight?.with_commas() else "?", lift.rigging?.with_commas() else "?")
+  "{weight} + {rigging} + {job.hook.with_commas()} = {job.weight(job.gross(lift))}"
+}
+
+fn reason(job: Job, lift: Lift) -> Text {
+  if job.gross(lift) is none { return "A weight is missing or can't be read" }
+  share = if job.limit == 100 { "" } else { " ({job.limit}%)" }
+  if job.last_row(lift) is some(row) {
+    return "Chart allows {job.weight(job.allows(row.1))}{share} there"
+  }
+
+  (radius, capacity) = job.chart.sorted()[0]
+  "Too heavy: chart allows {job.weight(job.allows(capacity))}{share} at {job.length(radius)}"
+}
+
+fn check_words(tab: BrowserTab, job: Job) {
+  var in_table = List<Text>(), in_key = List<Text>(), in_working = List<Text>()
+  for i, lift in job.lifts {
+    reach = job.last_row(lift).map(row => job.length(row.0))
+    warning = if job.gross(lift) is none { "NO WEIGHT" } else { "TOO HEAVY" }
+    in_table.append([reach else "No mark", sum(job, lift), reason(job, lift)])
+    in_key.append([lift.name, job.weight(job.gross(lift)), reach.map(it => "to {it}") else warning])
+    in_working.append(["{i + 1}. {lift.name}", reach.map(it => "Out to {it}") else "NO MARK"])
+    in_working.append([sum(job, lift), reason(job, lift)])
+  }
+
+  expect tab.texts(css(".reach, .sum, .reason")) == in_table
+  expect tab.texts(css(".stage .key-line > text")) == in_key
+  tab.click("See the sheets")
+  while tab.is_enabled("Next sheet") { tab.click("Next sheet") }
+
+  expect tab.texts(css(".preview .working-line text")) == in_working
+  rows = job.chart.sorted().map(row => "{job.weight(row.1)} at {job.length(row.0)}")
+  expect tab.texts(css(".preview .chart-copy")).join(" ").replace("\u{a0}", " ")
+    == "Chart as entered: {rows.join(" · ")}"
+}
+
+fn check_tags(tab: BrowserTab, job: Job) {
+  (banner, scale) = ("PLANNING AID ONLY · not a lift plan", "Scale 1:{decimal(job.ratio)}")
+  expect tab.texts(css(".stage .arm .tag text")) == [
+    banner,
+    "Unit 7",
+    "{scale} · Hook {job.weight(job.hook)} · Up to {job.limit}% of chart",
+    "Weights include the hook and rigging",
+  ]
+  expect tab.texts(css(".stage .base .tag text")) == [
+    banner,
+    "Unit 7",
+    "Outriggers {job.length(job.spread)} wide, {job.length(job.front + job.rear)} long",
+    "Tail swing {job.length(job.tail_swing)} · {scale}",
+  ]
+}
+
+// How much larger a circle is drawn than its true size, in micrometers.
+fn excess(tab: BrowserTab, circle: Str, true_radius: F64) -> F64 {
+  radius = tab.attribute(circle, "r")?.to_float() else panic("no radius")
+  ((radius - true_radius) * 1000.0).round_to(6)
+}
+
+fn check_circles(tab: BrowserTab, job: Job) {
+  expect 0.0 <= excess(tab, css(".stage .tail-swing"), job.on_paper(job.tail_swing)) < 1.0
+  var colors = Set<Text?>()
+  for i, lift in job.lifts {
+    (mark, in_key) = (css(".stage .mark-{i + 1}"), ".stage .key-line:nth-child({i + 1})")
+    if job.last_row(lift) is some(row) {
+      expect -1.0 < excess(tab, mark, job.on_paper(row.0)) <= 0.0
+      color = tab.attribute(mark, "fill")
+      expect color == tab.attribute(css("{in_key} circle"), "fill") and not colors.has(color)
+      colors.add(color)
+    } else {
+      expect tab.count(mark) == 0 and tab.count(css("{in_key} circle")) == 0
+    }
+  }
+}
+
+test "the marks, the tags, the table, the key and the working agree with a plain model" (
+  seed: u32,
+) {
+  set_time_limit(5m)
+  job = Job(seed)
+  tab = job.open()
+  check_circles(tab, job)
+  check_tags(tab, job)
+  check_words(tab, job)
+}

@@ -1,0 +1,113 @@
+// Jobs made up from a seed, and a plain model of their answers. The model is written from the spec,
+// and has to stay clear of the code in rules/, or one slip would be in both.
+import json
+import random
+import test_tabs { BrowserTab, open_blank_tab }
+import ./form/draft { ChartLine, Draft, LoadLine }
+
+pub data Lift { name: Text, weight: Int?, rigging: Int? }
+
+// Lengths and the ratio are in hundredths. The chart's pairs are a radius and a capacity, unsorted.
+pub data Job {
+  is_metric: Bool,
+  ratio: Int,
+  spread: Int,
+  front: Int,
+  rear: Int,
+  pad: Int,
+  tail_swing: Int,
+  hook: Int,
+  limit: Int,
+  chart: List<(Int, Int)>,
+  lifts: List<Lift>,
+}
+
+// The chart mostly falls, with some dips. Each load is within a kilogram or a pound of what some
+// row allows, since that's where a slip would show.
+pub fn Job.new(seed: u32) -> Job {
+  var rng = random.new(seed)
+  (hook, limit) = (rng.below(1200), if rng.below(3) == 0 { 100 } else { 40 + rng.below(60) })
+  var chart = List<(Int, Int)>(), radius = 200
+  for _ in 0..=rng.below(7) {
+    radius += [1, 50, 100, 305, 1000][rng.below(5)]
+    chart.push((radius, 10_000_000 / radius + rng.below(6000)))
+  }
+
+  rng.shuffle(edit chart)
+  var lifts = List<Lift>()
+  for number in 1..=rng.below(11) {
+    (capacity, rigging) = (chart[rng.below(chart.size)].1, rng.below(4) * 350)
+    weight = max(capacity * limit / 100 - hook - rigging + rng.below(3) - 1, 0)
+    missing = rng.below(12)
+    lifts.push(Lift {
+      name: "Crate {number}",
+      weight: if missing == 0 { none } else { weight },
+      rigging: if missing == 1 { none } else { rigging },
+    })
+  }
+
+  Job {
+    is_metric: rng.below(2) == 0,
+    ratio: [9600, 20_000, 28_284, 50_000, 500_000][rng.below(5)],
+    spread: 300 + rng.below(600),
+    front: 200 + rng.below(400),
+    rear: 200 + rng.below(400),
+    pad: 50 + rng.below(150),
+    tail_swing: 200 + rng.below(400),
+    hook,
+    limit,
+    chart,
+    lifts,
+  }
+}
+
+pub fn decimal(hundredths: Int) -> Text { "{F64(hundredths) / 100.0}" }
+
+pub fn Job.open(self) -> BrowserTab {
+  draft = json.encode(Draft {
+    ratio: decimal(@ratio),
+    setup: "Unit 7",
+    spread: decimal(@spread),
+    front: decimal(@front),
+    rear: decimal(@rear),
+    pad: decimal(@pad),
+    tail_swing: decimal(@tail_swing),
+    hook: "{@hook}",
+    limit: "{@limit}",
+    chart: @chart.map(row => ChartLine { radius: decimal(row.0), capacity: "{row.1}" }),
+    loads: @lifts.map(lift => LoadLine {
+      name: lift.name,
+      weight: lift.weight?.with_commas() else "",
+      rigging: lift.rigging?.with_commas() else "",
+    }),
+  })
+  blank = json.encode(Draft.blank())
+  (metric, us) = if @is_metric { (draft, blank) } else { (blank, draft) }
+  tab = open_blank_tab()
+  tab.store(:local, "jobs", "\{\"is_metric\":{@is_metric},\"metric\":{metric},\"us\":{us}\}")
+  tab.visit("/")
+  tab
+}
+
+pub fn Job.length(self, hundredths: Int) -> Text {
+  decimal(hundredths) + (if @is_metric { " m" } else { " ft" })
+}
+
+pub fn Job.weight(self, weight: Int?) -> Text {
+  known = weight else return "?"
+  known.with_commas() + (if @is_metric { " kg" } else { " lb" })
+}
+
+// In millimeters, and not rounded.
+pub fn Job.on_paper(self, hundredths: Int) -> F64 {
+  F64(hundredths) * (if @is_metric { 1000.0 } else { 304.8 }) / F64(@ratio)
+}
+
+pub fn Job.gross(self, lift: Lift) -> Int? { @hook + (try lift.rigging) + (try lift.weight) }
+pub fn Job.allows(self, capacity: Int) -> Int { capacity * @limit / 100 }
+
+// The chart's farthest row that the load gets to without passing one that can't carry it.
+pub fn Job.last_row(self, lift: Lift) -> (Int, Int)? {
+  gross = try @gross(lift)
+  @chart.filter(row => @chart.all(other => other.0 > row.0 or gross <= @allows(other.1))).max()
+}
