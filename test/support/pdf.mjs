@@ -1,51 +1,118 @@
-// Reads just enough of a PDF from Chromium to measure its pages and their filled shapes.
+// Reads just enough of a PDF from Chromium to list what's painted on its pages, and where.
+// Points are [x, y], in millimeters from a page's top left corner.
 import { inflateSync } from "node:zlib";
+import { boxAround, overlap } from "./picture.mjs";
 
-const millimeters = (points) => (points * 25.4) / 72;
+const millimetersInPoint = 25.4 / 72;
 
-// Gives each page's width and height, and its shapes as { color, width, height }, in millimeters.
+// Gives each page's width and height, and its inks, as picture.mjs describes them.
 export function readPages(pdf) {
   const text = pdf.toString("latin1");
+  const after = (word, object) => text.indexOf(word, text.indexOf(`\n${object} 0 obj`)) + word.length;
+  const file = {
+    number: (object, key) => parseFloat(text.slice(after(key, object))),
+    stream: (object) => inflateSync(pdf.subarray(after("stream\n", object))).toString("latin1"),
+  };
   const pages = text.matchAll(/\/MediaBox \[0 0 ([\d.]+) ([\d.]+)\][^]*?\/Contents (\d+) 0 R/g);
-  return [...pages].map(([, width, height, contents]) => {
-    const start = text.indexOf("stream\n", text.indexOf(`\n${contents} 0 obj`)) + "stream\n".length;
-    const drawing = inflateSync(pdf.subarray(start)).toString("latin1");
-    return { width: millimeters(width), height: millimeters(height), shapes: filledShapes(drawing) };
+  return [...pages].map(([, across, down, contents]) => {
+    const [width, height] = [across * millimetersInPoint, down * millimetersInPoint];
+    return { width, height, inks: readInks(file, contents, width, height) };
   });
 }
 
-// Only sizes matter here, so the transforms leave out their translations.
-function filledShapes(drawing) {
-  const shapes = [], saved = [];
-  let state = { matrix: [1, 0, 0, 1], color: "#000000" }, numbers = [], points = [];
-  const apply = (x, y) => {
-    const [a, b, c, d] = state.matrix;
-    return [a * x + c * y, b * x + d * y];
+function readInks(file, contents, width, height) {
+  const inks = [], saved = [];
+  let state = {
+    matrix: [millimetersInPoint, 0, 0, -millimetersInPoint, 0, height],
+    clip: boxAround([[0, 0], [width, height]]),
   };
-  for (const word of drawing.split(/\s+/)) {
-    if (!Number.isNaN(Number(word))) {
-      numbers.push(Number(word));
-      continue;
+  let paths = [], pen;
+  const place = (x, y) => apply(state.matrix, x, y);
+  const paint = (ink) => inks.push({ ...ink, paths, box: boxAround(paths.flat()), clip: state.clip });
+
+  for (const [operator, operands] of operations(file.stream(contents))) {
+    const numbers = operands.map(Number), [a, b, c, d, e, f] = numbers;
+    const named = operands[0]?.slice(2); // Chromium names object 6 as /G6 or /F6.
+    switch (operator) {
+      case "q": saved.push({ ...state }); break;
+      case "Q": state = saved.pop(); break;
+      case "cm": state.matrix = multiply(state.matrix, numbers); break;
+      case "rg": state.fill = hexColor(numbers); break;
+      case "RG": state.stroke = hexColor(numbers); break;
+      case "gs":
+        if (file.number(named, "/ca") !== 1) throw new Error("can't read ink that's see-through");
+        state.style = named;
+        break;
+      case "m": paths.push([place(a, b)]); break;
+      case "l": paths.at(-1).push(place(a, b)); break;
+      case "c": paths.at(-1).push(...curve(paths.at(-1).at(-1), place(a, b), place(c, d), place(e, f))); break;
+      case "h": paths.at(-1).push(paths.at(-1)[0]); break;
+      case "re": paths.push([place(a, b), place(a + c, b), place(a + c, b + d), place(a, b + d), place(a, b)]); break;
+      case "W": case "W*": state.clip = overlap(state.clip, boxAround(paths.flat())); break;
+      case "f": paint({ kind: "fill", color: state.fill }); break;
+      case "S": {
+        const thickness = file.number(state.style, "/LW") * Math.hypot(state.matrix[0], state.matrix[1]);
+        paint({ kind: "stroke", color: state.stroke, thickness });
+        break;
+      }
+      case "BT": state.text = ""; break;
+      case "Tf": state.font = { letters: readLetters(file.stream(file.number(named, "/ToUnicode"))), size: b }; break;
+      case "Tm": pen = numbers; break;
+      case "Td": pen = multiply(pen, [1, 0, 0, 1, a, b]); break;
+      case "Tj":
+        state.text += operands[0].match(/\w{4}/g).map((glyph) => state.font.letters[parseInt(glyph, 16)]).join("");
+        paths.push([[0.05, 0], [0.25, 0.7]].map((at) => place(...apply(pen, ...at.map((em) => em * state.font.size)))));
+        break;
+      case "ET": paint({ kind: "text", color: state.fill, text: state.text }); break;
+      case "n": case "BDC": case "EMC": break;
+      default: throw new Error(`can't read the operator ${operator}, which might hide something`);
     }
-    const [a, b, c, d] = numbers;
-    if (word === "q") saved.push(state);
-    if (word === "Q") state = saved.pop();
-    if (word === "cm") state = { ...state, matrix: [...apply(a, b), ...apply(c, d)] };
-    if (word === "rg") state = { ...state, color: hexColor(numbers) };
-    if (word === "re") points.push(apply(a, b), apply(a + c, b + d));
-    if (["m", "l", "c"].includes(word)) points.push(apply(...numbers.slice(-2)));
-    if (word === "f") shapes.push({ color: state.color, width: span(points, 0), height: span(points, 1) });
-    if (["f", "f*", "S", "n"].includes(word)) points = [];
-    numbers = [];
+    if (["f", "S", "n", "ET"].includes(operator)) paths = [];
   }
-  return shapes;
+  return inks;
+}
+
+function* operations(drawing) {
+  let operands = [];
+  for (const word of drawing.replace(/<<[^]*?>>\s*BDC/g, " BDC").trim().split(/\s+/)) {
+    if (/^[a-z]/i.test(word)) {
+      yield [word, operands];
+      operands = [];
+    } else {
+      operands.push(word);
+    }
+  }
+}
+
+// The letter for each of a font's glyphs. A line gives one glyph, or the first and last of a run.
+function readLetters(table) {
+  const letters = [];
+  for (const [line] of table.split("endcodespacerange")[1].matchAll(/^<.*>$/gm)) {
+    const codes = line.match(/\w+/g).map((code) => parseInt(code, 16));
+    for (let glyph = codes[0]; glyph <= codes.at(-2); glyph++) {
+      letters[glyph] = String.fromCharCode(codes.at(-1) + glyph - codes[0]).normalize("NFKC");
+    }
+  }
+  return letters;
+}
+
+function apply([a, b, c, d, e, f], x, y) {
+  return [a * x + c * y + e, b * x + d * y + f];
+}
+
+function multiply(outer, [a, b, c, d, e, f]) {
+  const turn = [...outer.slice(0, 4), 0, 0];
+  return [...apply(turn, a, b), ...apply(turn, c, d), ...apply(outer, e, f)];
+}
+
+// Chromium draws a circle as many short curves, so four straight steps follow each closely.
+function curve(from, first, second, to) {
+  return [0.25, 0.5, 0.75, 1].map((t) => {
+    const s = 1 - t;
+    return [0, 1].map((i) => s ** 3 * from[i] + 3 * s * t * (s * first[i] + t * second[i]) + t ** 3 * to[i]);
+  });
 }
 
 function hexColor(levels) {
   return "#" + Buffer.from(levels.map((level) => Math.round(level * 255))).toString("hex");
-}
-
-function span(points, axis) {
-  const places = points.map((point) => point[axis]);
-  return millimeters(Math.max(...places) - Math.min(...places));
 }
