@@ -72,3 +72,16 @@ export function click(page, text) {
   const expression = `(${inPage})(${JSON.stringify(text)})`;
   return page("Runtime.evaluate", { expression, awaitPromise: true });
 }
+
+// Replaces what's in the box with this label.
+export function type(page, label, text) {
+  const inPage = async (wanted, value) => {
+    const boxes = [...document.querySelectorAll("input, textarea")];
+    const box = boxes.find((it) => (it.ariaLabel ?? it.labels[0]?.textContent) === wanted);
+    box.value = value;
+    box.dispatchEvent(new InputEvent("input", { bubbles: true }));
+    await new Promise(requestAnimationFrame);
+  };
+  const expression = `(${inPage})(${JSON.stringify(label)}, ${JSON.stringify(text)})`;
+  return page("Runtime.evaluate", { expression, awaitPromise: true });
+}

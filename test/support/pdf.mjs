@@ -26,7 +26,7 @@ function readInks(file, contents, width, height) {
     matrix: [millimetersInPoint, 0, 0, -millimetersInPoint, 0, height],
     clip: boxAround([[0, 0], [width, height]]),
   };
-  let paths = [], pen;
+  let paths = [], letters, start, pen;
   const place = (x, y) => apply(state.matrix, x, y);
   const paint = (ink) => inks.push({ ...ink, paths, box: boxAround(paths.flat()), clip: state.clip });
 
@@ -55,15 +55,17 @@ function readInks(file, contents, width, height) {
         paint({ kind: "stroke", color: state.stroke, thickness });
         break;
       }
-      case "BT": state.text = ""; break;
+      case "BT": letters = []; break;
       case "Tf": state.font = { letters: readLetters(file.stream(file.number(named, "/ToUnicode"))), size: b }; break;
-      case "Tm": pen = numbers; break;
+      case "Tm": [pen, start] = [numbers, place(e, f)]; break;
       case "Td": pen = multiply(pen, [1, 0, 0, 1, a, b]); break;
       case "Tj":
-        state.text += operands[0].match(/\w{4}/g).map((glyph) => state.font.letters[parseInt(glyph, 16)]).join("");
+        letters.push(operands[0].match(/\w{4}/g).map((glyph) => state.font.letters[parseInt(glyph, 16)]).join(""));
         paths.push([[0.05, 0], [0.25, 0.7]].map((at) => place(...apply(pen, ...at.map((em) => em * state.font.size)))));
         break;
-      case "ET": paint({ kind: "text", color: state.fill, text: state.text }); break;
+      case "ET":
+        if (letters.length > 0) paint({ kind: "text", color: state.fill, start, letters, text: letters.join("") });
+        break;
       case "n": case "BDC": case "EMC": break;
       default: throw new Error(`can't read the operator ${operator}, which might hide something`);
     }

@@ -2,7 +2,8 @@
 //
 // A picture is a list of inks, in the order they're painted. Each has a `color`, `paths` of points,
 // the `box` around those, and the box that it's cropped to, `clip`. Its `kind` is "fill", "stroke"
-// with a `thickness`, or "text" with its `text` and a path from the foot to the top of each letter.
+// with a `thickness`, or "text". A `text` has a `start`, and a path from the foot to the top of each
+// of its `letters`.
 
 export const black = "#1d2433";
 export const white = "#ffffff";
@@ -70,6 +71,8 @@ export function colorAt(picture, point) {
   return picture.findLast((ink) => covers(ink, point))?.color ?? white;
 }
 
+export const isSameText = (a, b) => a.kind === "text" && b.kind === "text" && distance(a.start, b.start) < tolerance;
+
 // The texts that can be read: no letter is cropped, painted over, or on its own color. A text that
 // runs over a join is painted on both parts, and each letter has to show on one of them.
 export function legibleTexts(picture) {
@@ -79,7 +82,7 @@ export function legibleTexts(picture) {
     colorAt(picture, point) !== ink.color;
   return picture.filter((ink) => {
     if (ink.kind !== "text") return false;
-    const copies = picture.filter((it) => it.text === ink.text && distance(it.paths[0][0], ink.paths[0][0]) < tolerance);
+    const copies = picture.filter((it) => isSameText(it, ink));
     return ink === copies[0] && ink.paths.flat().every((point) => copies.some((copy) => showsAt(copy, point)));
   });
 }

@@ -1,0 +1,55 @@
+#!/usr/bin/env node
+// Prints the built site to PDF, cuts out the parts, glues them by their diamonds, and then reads and
+// measures the finished pieces. Only what shows counts. Lengths are in millimeters.
+import assert from "node:assert/strict";
+import { click, type, withPage } from "./support/chromium.mjs";
+import { sampleInFeet, sampleInMeters } from "./support/jobs.mjs";
+import { readPages } from "./support/pdf.mjs";
+import { legibleTexts } from "./support/picture.mjs";
+import { cutParts, cutPiece, glue } from "./support/scissors.mjs";
+
+// Each print is a scale, a paper, and how many parts the base and the arm then come in.
+const cases = [
+  { job: sampleInMeters, prints: [[200, "A4", 1, 1], [40, "A4", 4, 3], [15, "A3", 6, 5]] },
+  { job: sampleInFeet, prints: [[96, "Letter", 1, 2], [600, "11 × 17", 1, 1]] },
+];
+
+function checkWords(figure, texts, phrases) {
+  const legible = texts.map(({ text }) => text);
+  for (const phrase of phrases) {
+    assert(legible.includes(phrase), `${figure} doesn't show "${phrase}", but only: ${legible.join(" | ")}`);
+    legible.splice(legible.indexOf(phrase), 1);
+  }
+}
+
+function check(sheets, job, ratio, counts) {
+  const parts = sheets.flatMap(cutParts), pieces = ["Base", "Arm"];
+  assert.deepEqual(pieces.map((piece) => parts.filter(({ name }) => name.startsWith(piece)).length), counts);
+  const [base, arm] = pieces.map((piece) => cutPiece(glue(parts, piece)));
+
+  const onBoth = ["PLANNING AID ONLY · not a lift plan", job.setup, "FICTIONAL CHART · no real crane"];
+  const key = job.loads.flatMap((load) => [load.name, load.gross, load.warning ?? `to ${load.reach} ${job.unit}`]);
+  const working = job.loads.flatMap((load, i) => [
+    `${i + 1}. ${load.name}`,
+    load.warning ? "NO MARK" : `Out to ${load.reach} ${job.unit}`,
+  ]);
+  checkWords("The base", base.texts, [...onBoth, `Tail swing ${job.tailSwing} ${job.unit} · Scale 1:${ratio}`]);
+  checkWords("The arm", arm.texts, [...onBoth, `Scale 1:${ratio} · ${job.facts}`, ...key]);
+  checkWords("The working", legibleTexts(glue(parts, "The working")), [...working, job.lastReason]);
+}
+
+await withPage(process.env.SITE, async (page) => {
+  await click(page, "See the sheets");
+  for (const { job, prints } of cases) {
+    for (const step of [...job.steps, "Crane", ["Setup name", job.setup], "Drawing"]) {
+      await (Array.isArray(step) ? type(page, ...step) : click(page, step));
+    }
+    for (const [ratio, paper, ...counts] of prints) {
+      console.log(`Making ${job.setup} at 1:${ratio} on ${paper}`);
+      await type(page, "Scale", `${ratio}`);
+      await click(page, paper);
+      const { data } = await page("Page.printToPDF", { preferCSSPageSize: true });
+      check(readPages(Buffer.from(data, "base64")), job, ratio, counts);
+    }
+  }
+});
