@@ -3,7 +3,8 @@
 // measures the finished pieces. Only what shows counts. Lengths are in millimeters.
 import assert from "node:assert/strict";
 import { click, type, withPage } from "./support/chromium.mjs";
-import { sampleInFeet, sampleInMeters } from "./support/jobs.mjs";
+import { busyDay, sampleInFeet, sampleInMeters } from "./support/jobs.mjs";
+import { measureArm, measureBase } from "./support/measuring.mjs";
 import { readPages } from "./support/pdf.mjs";
 import { legibleTexts } from "./support/picture.mjs";
 import { cutParts, cutPiece, glue } from "./support/scissors.mjs";
@@ -12,6 +13,7 @@ import { cutParts, cutPiece, glue } from "./support/scissors.mjs";
 const cases = [
   { job: sampleInMeters, prints: [[200, "A4", 1, 1], [40, "A4", 4, 3], [15, "A3", 6, 5]] },
   { job: sampleInFeet, prints: [[96, "Letter", 1, 2], [600, "11 × 17", 1, 1]] },
+  { job: busyDay, prints: [[282.84, "A4", 1, 1], [100, "Letter", 1, 2], [50, "A4", 2, 3]] },
 ];
 
 function checkWords(figure, texts, phrases) {
@@ -26,6 +28,9 @@ function check(sheets, job, ratio, counts) {
   const parts = sheets.flatMap(cutParts), pieces = ["Base", "Arm"];
   assert.deepEqual(pieces.map((piece) => parts.filter(({ name }) => name.startsWith(piece)).length), counts);
   const [base, arm] = pieces.map((piece) => cutPiece(glue(parts, piece)));
+  const onPaper = (length) => (length * job.unitSize) / ratio;
+  measureBase(base, job, onPaper);
+  measureArm(arm, job, onPaper);
 
   const onBoth = ["PLANNING AID ONLY · not a lift plan", job.setup, "FICTIONAL CHART · no real crane"];
   const key = job.loads.flatMap((load) => [load.name, load.gross, load.warning ?? `to ${load.reach} ${job.unit}`]);

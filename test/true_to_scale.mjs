@@ -4,11 +4,10 @@
 import assert from "node:assert/strict";
 import { click, withPage } from "./support/chromium.mjs";
 import { readPages } from "./support/pdf.mjs";
-import { findFill, legibleTexts } from "./support/picture.mjs";
+import { findFill, legibleTexts, loadColors } from "./support/picture.mjs";
 import { centimeters, checkRulers, checkScaleBar, inches } from "./support/rulers.mjs";
 
-const loadColors = ["#d6247f", "#1668dc", "#0a8a4c"];
-const tooHeavyColor = "#e06200";
+const tooHeavyColor = loadColors[3];
 
 // The sample's loads reach 8, 12 and 18 m, or 30, 40 and 60 ft. Every length here is in millimeters.
 const cases = [

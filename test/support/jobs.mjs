@@ -6,7 +6,8 @@ export const sampleInMeters = {
   steps: ["m · kg"],
   unit: "m",
   unitSize: 1000,
-  tailSwing: 3.8,
+  spread: 6.4, front: 4.4, rear: 3, pad: 1.2, tailSwing: 3.8,
+  radii: [3, 4, 6, 8, 10, 12, 14, 16, 18, 20],
   facts: "Hook 250 kg · Up to 100% of chart",
   loads: [
     { name: "Precast stair", gross: "6,630 kg", reach: 8 },
@@ -22,7 +23,8 @@ export const sampleInFeet = {
   steps: ["ft · lb"],
   unit: "ft",
   unitSize: 304.8,
-  tailSwing: 13,
+  spread: 22, front: 15, rear: 10, pad: 4, tailSwing: 13,
+  radii: [10, 15, 20, 30, 40, 50, 60, 70],
   facts: "Hook 550 lb · Up to 100% of chart",
   loads: [
     { name: "Precast stair", gross: "14,650 lb", reach: 30 },
@@ -31,4 +33,36 @@ export const sampleInFeet = {
     { name: "Bronze whale", gross: "56,450 lb", warning: "TOO HEAVY" },
   ],
   lastReason: "Too heavy: chart allows 55,555 lb at 10 ft",
+};
+
+const addLoad = (number, weight, rigging) => [
+  "Add a load",
+  [`Load ${number} weight`, weight],
+  [`Load ${number} rigging`, rigging],
+];
+
+// Ten loads at 75% of the chart, which allows 16,666 kg at 3 m, 13,332 at 4, and 1,332 at 20. Three
+// can't leave the first radius, two share 10 m, one gets to the end of the boom, and two have warnings.
+export const busyDay = {
+  ...sampleInMeters,
+  setup: "Unit 9",
+  steps: [
+    "m · kg", "Chart", ["Plan up to", "75"], "Loads",
+    ...addLoad(5, "16,416", "0"), ...addLoad(6, "13,000", "83"), ...addLoad(7, "15,000", "100"),
+    ...addLoad(8, "1,000", "82"), ...addLoad(9, "3,500", "100"), ...addLoad(10, "500", ""),
+  ],
+  facts: "Hook 250 kg · Up to 75% of chart",
+  loads: [
+    { name: "Precast stair", gross: "6,630 kg", reach: 6 },
+    { name: "Rooftop chiller", gross: "3,570 kg", reach: 10 },
+    { name: "Roof trusses", gross: "1,840 kg", reach: 16 },
+    { name: "Bronze whale", gross: "22,650 kg", warning: "TOO HEAVY" },
+    { name: "Load 5", gross: "16,666 kg", reach: 3 },
+    { name: "Load 6", gross: "13,333 kg", reach: 3 },
+    { name: "Load 7", gross: "15,350 kg", reach: 3 },
+    { name: "Load 8", gross: "1,332 kg", reach: 20 },
+    { name: "Load 9", gross: "3,850 kg", reach: 10 },
+    { name: "Load 10", gross: "?", warning: "NO WEIGHT" },
+  ],
+  lastReason: "A weight is missing or can't be read",
 };

@@ -9,6 +9,9 @@ export const black = "#1d2433";
 export const white = "#ffffff";
 export const yellow = "#ffc928";
 export const red = "#d21f1f";
+export const loadColors = [
+  "#d6247f", "#1668dc", "#0a8a4c", "#e06200", "#7a3fd1", "#008494", "#8a5a2b", "#6b8500", "#1f2f70", "#7d1548",
+];
 
 // In millimeters.
 export const tolerance = 0.05;

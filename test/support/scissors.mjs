@@ -114,8 +114,9 @@ export function cutPiece(glued) {
   assert(pins.length > 0 && colorAt(glued, pins[0]) === black, "no crosshair shows");
   const picture = moved(glued, minus([0, 0], pins[0]));
 
+  // The line to cut along is the outer rim of these wide strokes.
   const outline = picture.filter((ink) => ink.color === black && isNear(ink.thickness, 2.5));
-  const isKept = (point) => outline.some((ink) => holds(ink.box, point) && encloses(ink.paths, point));
+  const isKept = (point) => outline.some((ink) => encloses(ink.paths, point)) || colorAt(outline, point) === black;
   return {
     colorAt: (point) => (isKept(point) ? colorAt(picture, point) : undefined),
     texts: legibleTexts(picture).filter(({ paths }) => paths.flat().every(isKept)),

@@ -1,0 +1,81 @@
+// Measures a finished piece from its pin, by the colors that show. `onPaper` turns one of the job's
+// lengths into millimeters.
+import assert from "node:assert/strict";
+import { black, loadColors, red, tolerance } from "./picture.mjs";
+
+const steps = (from, to, count) => Array.from({ length: count + 1 }, (_, i) => from + ((to - from) * i) / count);
+const onCircle = (radius, y) => [Math.sqrt(radius ** 2 - y ** 2), y];
+
+export function measureBase(base, job, onPaper) {
+  // The tail swing's line is 0.6 wide, and is drawn over the pads.
+  const tailSwing = onPaper(job.tailSwing);
+  for (const angle of steps(0, 2 * Math.PI, 97)) {
+    for (const radius of [tailSwing - 0.3 + tolerance, tailSwing + 0.3 - tolerance]) {
+      assert.equal(base.colorAt([radius * Math.cos(angle), radius * Math.sin(angle)]), red, "the tail swing is off");
+    }
+  }
+
+  const halfPad = onPaper(job.pad) / 2;
+  for (const x of [-job.front, job.rear].map(onPaper)) {
+    for (const y of [-job.spread / 2, job.spread / 2].map(onPaper)) {
+      for (const [across, down] of [[1, 0.7], [-0.7, 1], [-1, -0.7], [0.7, -1]]) {
+        const [inside, outside] = [-0.02, 0.02].map((by) => [x + across * (halfPad + by), y + down * (halfPad + by)]);
+        if (Math.abs(Math.hypot(...inside) - tailSwing) < 0.3 + tolerance) continue;
+        assert(base.colorAt(inside) === black && base.colorAt(outside) !== black, `no pad has an edge at ${inside}`);
+      }
+    }
+  }
+}
+
+export function measureArm(arm, job, onPaper) {
+  // The lines around the counterweight and the boom are 0.4 wide.
+  const back = -onPaper(job.tailSwing) + 0.2;
+  const sides = [back - tolerance, back + tolerance].map((x) => arm.colorAt([x, 0]));
+  assert.deepEqual(sides, [black, red], "the counterweight is off");
+
+  const end = onPaper(job.radii.at(-1));
+  const halfBoom = steps(0, 20, 400).find((y) => arm.colorAt([end, -y]) !== black) - 0.2;
+  assert(halfBoom > 2, "the boom doesn't end at the chart's last radius");
+  measureMarks(arm, job, onPaper, halfBoom);
+  measureTicks(arm, job, onPaper, halfBoom);
+  readLabels(arm, job, onPaper);
+}
+
+// Each circle around the pin crosses the colors of just the loads whose mark is the next one out.
+function measureMarks(arm, job, onPaper, halfBoom) {
+  const marks = job.loads.map((load) => (load.warning ? -Infinity : onPaper(load.reach)));
+  const [first, end] = [job.radii[0], job.radii.at(-1)].map(onPaper);
+  const start = marks.includes(first) ? first - 2 : first;
+  const edges = [start, ...marks, end].filter((radius) => radius > 0);
+  const besideEdges = edges.flatMap((edge) => [edge - tolerance - (edge === end ? 0.2 : 0), edge + tolerance]);
+  const between = steps(first, end, 150).filter((radius) => edges.every((edge) => Math.abs(radius - edge) > 0.25));
+
+  for (const radius of [...besideEdges, ...between]) {
+    const half = Math.min(halfBoom - 0.3, radius * 0.99);
+    const showing = steps(-half, half, 40).map((y) => arm.colorAt(onCircle(radius, y)));
+    const next = radius < start ? NaN : Math.min(...marks.filter((mark) => mark >= radius));
+    const numbers = (isWanted) => loadColors.flatMap((color, load) => (isWanted(color, load) ? [load + 1] : []));
+    const [found, wanted] = [numbers((color) => showing.includes(color)), numbers((_, load) => marks[load] === next)];
+    assert.deepEqual(found, wanted, `${radius} mm from the pin shows loads [${found}], and not [${wanted}]`);
+  }
+}
+
+// A tick is 0.3 wide. Close to the pin, a circle barely reaches the strip where the ticks are.
+function measureTicks(arm, job, onPaper, halfBoom) {
+  for (const radius of job.radii.map(onPaper).filter((it) => it > 3 * halfBoom)) {
+    const sides = [radius - 0.1, radius + 0.1].map((it) => arm.colorAt(onCircle(it, halfBoom + 0.9)));
+    assert.deepEqual(sides, [black, black], `no tick is ${radius} mm from the pin`);
+  }
+}
+
+// What's written on a load's color is about that load, and its number is no farther out than its mark.
+function readLabels(arm, job, onPaper) {
+  job.loads.forEach((load, index) => {
+    const labels = arm.texts.filter(({ start }) => arm.colorAt(start) === loadColors[index]);
+    const [number, reach] = [`${index + 1}`, `${load.reach} ${job.unit}`];
+    for (const { text } of labels) assert([number, load.name, reach].includes(text), `load ${number} says "${text}"`);
+    const badges = labels.filter(({ text }) => text === number);
+    assert.equal(badges.length, load.warning ? 0 : 2, `load ${number} should have a badge on the boom and in the key, or neither`);
+    assert(load.warning || badges[0].start[0] < onPaper(load.reach), `load ${number}'s badge is beyond its mark`);
+  });
+}
