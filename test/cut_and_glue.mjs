@@ -13,7 +13,10 @@ import { cutParts, cutPiece, glue } from "./support/scissors.mjs";
 const cases = [
   { job: sampleInMeters, prints: [[200, "A4", 1, 1], [40, "A4", 4, 3], [15, "A3", 6, 5]] },
   { job: sampleInFeet, prints: [[96, "Letter", 1, 2], [600, "11 × 17", 1, 1]] },
-  { job: busyDay, prints: [[282.84, "A4", 1, 1], [100, "Letter", 1, 2], [50, "A4", 2, 3]] },
+  {
+    job: busyDay,
+    prints: [[50, "A4", 2, 3], [100, "Letter", 1, 2], [282.84, "A4", 1, 1], [2000, "A4", 1, 1], [5000, "A4", 1, 1]],
+  },
 ];
 
 function checkWords(figure, texts, phrases) {

@@ -1,7 +1,7 @@
 // Measures a finished piece from its pin, by the colors that show. `onPaper` turns one of the job's
 // lengths into millimeters.
 import assert from "node:assert/strict";
-import { black, loadColors, red, tolerance } from "./picture.mjs";
+import { black, loadColors, red, tolerance, white } from "./picture.mjs";
 
 const steps = (from, to, count) => Array.from({ length: count + 1 }, (_, i) => from + ((to - from) * i) / count);
 const onCircle = (radius, y) => [Math.sqrt(radius ** 2 - y ** 2), y];
@@ -19,7 +19,7 @@ export function measureBase(base, job, onPaper) {
   for (const x of [-job.front, job.rear].map(onPaper)) {
     for (const y of [-job.spread / 2, job.spread / 2].map(onPaper)) {
       for (const [across, down] of [[1, 0.7], [-0.7, 1], [-1, -0.7], [0.7, -1]]) {
-        const [inside, outside] = [-0.02, 0.02].map((by) => [x + across * (halfPad + by), y + down * (halfPad + by)]);
+        const [inside, outside] = [-0.01, 0.01].map((by) => [x + across * (halfPad + by), y + down * (halfPad + by)]);
         if (Math.abs(Math.hypot(...inside) - tailSwing) < 0.3 + tolerance) continue;
         assert(base.colorAt(inside) === black && base.colorAt(outside) !== black, `no pad has an edge at ${inside}`);
       }
@@ -28,10 +28,11 @@ export function measureBase(base, job, onPaper) {
 }
 
 export function measureArm(arm, job, onPaper) {
-  // The lines around the counterweight and the boom are 0.4 wide.
-  const back = -onPaper(job.tailSwing) + 0.2;
-  const sides = [back - tolerance, back + tolerance].map((x) => arm.colorAt([x, 0]));
-  assert.deepEqual(sides, [black, red], "the counterweight is off");
+  // The lines around the counterweight and the boom are 0.4 wide, which is most of a tiny counterweight.
+  const tailSwing = onPaper(job.tailSwing);
+  const sidesOf = (edge) => [edge - tolerance, edge + tolerance].map((x) => arm.colorAt([x, 0]));
+  assert.deepEqual(sidesOf(-tailSwing - 0.2), [white, black], "the counterweight's back is off");
+  if (tailSwing > 3) assert.deepEqual(sidesOf(-tailSwing + 0.2), [black, red], "the counterweight is off");
 
   const end = onPaper(job.radii.at(-1));
   const halfBoom = steps(0, 20, 400).find((y) => arm.colorAt([end, -y]) !== black) - 0.2;
@@ -50,7 +51,8 @@ function measureMarks(arm, job, onPaper, halfBoom) {
   const besideEdges = edges.flatMap((edge) => [edge - tolerance - (edge === end ? 0.2 : 0), edge + tolerance]);
   const between = steps(first, end, 150).filter((radius) => edges.every((edge) => Math.abs(radius - edge) > 0.25));
 
-  for (const radius of [...besideEdges, ...between]) {
+  const crosshair = Math.min(1.5, first / 2) + 0.1;
+  for (const radius of [...besideEdges, ...between].filter((it) => it > crosshair)) {
     const half = Math.min(halfBoom - 0.3, radius * 0.99);
     const showing = steps(-half, half, 40).map((y) => arm.colorAt(onCircle(radius, y)));
     const next = radius < start ? NaN : Math.min(...marks.filter((mark) => mark >= radius));

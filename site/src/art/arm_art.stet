@@ -18,7 +18,7 @@ pub view ArmArt(arm: Arm, plan: Plan) {
     <House arm={arm}/>
     for tick in arm.ticks { <TickArt tick={tick} edge={arm.half_width}/> }
     for badge in arm.badges { <BadgeArt badge={badge} edge={-arm.half_width}/> }
-    <PinHole/>
+    <PinHole nearest={min(arm.tail_swing, arm.ticks[0].at)}/>
     <TagArt tag={arm.tag} x={tag_place.x} y={tag_place.y}/>
     <Key plan={plan} x={tag_place.x} y={tag_place.y + arm.tag.height()}/>
   </g>
@@ -44,10 +44,12 @@ fn lattice(boom: Rect) -> Text {
 }
 
 view BandArt(band: Band, boom: Rect, plan: Plan) {
-  height = boom.height / F64(band.loads.size)
+  // Close to the pin a mark is narrower than the boom, and each stripe still has to cross it.
+  across = min(boom.height, 2.0 * band.to)
+  height = across / F64(band.loads.size)
 
   for i, load in band.loads key load {
-    stripe = Rect { ..boom, y: boom.y + F64(i) * height, height }
+    stripe = Rect { ..boom, y: F64(i) * height - across / 2.0, height }
     <Cropped to={stripe}>
       <circle class="mark mark-{load + 1}" r={band.to} fill={colors.of_load(load)}/>
     </Cropped>

@@ -20,7 +20,7 @@ pub view BaseArt(base: Base) {
       stroke={warning_red}
       stroke-width="0.6"
     />
-    <PinHole/>
+    <PinHole nearest={min(base.tail_swing, base.half_spread)}/>
     <TagArt tag={base.tag} x={base.tag_place().x} y={base.tag_place().y}/>
   </g>
 }

@@ -48,10 +48,13 @@ pub view CuttingLine(shapes: [Text]) {
   </g>
 }
 
-pub view PinHole() {
+// At a small scale the crosshair shrinks, to stay clear of the `nearest` thing that's to scale.
+pub view PinHole(nearest: F64) {
+  radius = min(1.5, nearest / 2.0)
+
   <g stroke={ink} stroke-width="0.2">
-    <circle class="pin" r="1.5" fill="white"/>
-    <path d="M-1.5 0h3M0 -1.5v3"/>
+    <circle class="pin" r={radius} fill="white"/>
+    <path d="M{-radius} 0H{radius}M0 {-radius}V{radius}"/>
   </g>
 }
 
