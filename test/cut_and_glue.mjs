@@ -43,7 +43,9 @@ function check(sheets, job, ratio, counts) {
   ]);
   checkWords("The base", base.texts, [...onBoth, `Tail swing ${job.tailSwing} ${job.unit} · Scale 1:${ratio}`]);
   checkWords("The arm", arm.texts, [...onBoth, `Scale 1:${ratio} · ${job.facts}`, ...key]);
-  checkWords("The working", legibleTexts(glue(parts, "The working")), [...working, job.lastReason]);
+  const inWorking = legibleTexts(glue(parts, "The working"));
+  checkWords("The working", inWorking, [...working, job.lastReason]);
+  assert(inWorking.some(({ text }) => text.endsWith(job.lastRow)), "the chart's last row doesn't show");
 }
 
 await withPage(process.env.SITE, async (page) => {

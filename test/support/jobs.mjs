@@ -8,6 +8,7 @@ export const sampleInMeters = {
   unitSize: 1000,
   spread: 6.4, front: 4.4, rear: 3, pad: 1.2, tailSwing: 3.8,
   radii: [3, 4, 6, 8, 10, 12, 14, 16, 18, 20],
+  lastRow: "1,777 kg at 20 m",
   facts: "Hook 250 kg · Up to 100% of chart",
   loads: [
     { name: "Precast stair", gross: "6,630 kg", reach: 8 },
@@ -25,6 +26,7 @@ export const sampleInFeet = {
   unitSize: 304.8,
   spread: 22, front: 15, rear: 10, pad: 4, tailSwing: 13,
   radii: [10, 15, 20, 30, 40, 50, 60, 70],
+  lastRow: "3,555 lb at 70 ft",
   facts: "Hook 550 lb · Up to 100% of chart",
   loads: [
     { name: "Precast stair", gross: "14,650 lb", reach: 30 },

@@ -39,7 +39,7 @@ export function measureArm(arm, job, onPaper) {
   assert(halfBoom > 2, "the boom doesn't end at the chart's last radius");
   measureMarks(arm, job, onPaper, halfBoom);
   measureTicks(arm, job, onPaper, halfBoom);
-  readLabels(arm, job, onPaper);
+  readLabels(arm, job, onPaper, halfBoom);
 }
 
 // Each circle around the pin crosses the colors of just the loads whose mark is the next one out.
@@ -70,14 +70,20 @@ function measureTicks(arm, job, onPaper, halfBoom) {
   }
 }
 
-// What's written on a load's color is about that load, and its number is no farther out than its mark.
-function readLabels(arm, job, onPaper) {
+// What's written on a load's color is about that load, and its badge points at its mark.
+function readLabels(arm, job, onPaper, halfBoom) {
   job.loads.forEach((load, index) => {
     const labels = arm.texts.filter(({ start }) => arm.colorAt(start) === loadColors[index]);
     const [number, reach] = [`${index + 1}`, `${load.reach} ${job.unit}`];
     for (const { text } of labels) assert([number, load.name, reach].includes(text), `load ${number} says "${text}"`);
     const badges = labels.filter(({ text }) => text === number);
     assert.equal(badges.length, load.warning ? 0 : 2, `load ${number} should have a badge on the boom and in the key, or neither`);
-    assert(load.warning || badges[0].start[0] < onPaper(load.reach), `load ${number}'s badge is beyond its mark`);
+    if (load.warning) return;
+
+    const mark = onPaper(load.reach);
+    assert(badges[0].start[0] < mark, `load ${number}'s badge is beyond its mark`);
+    if (mark < 3 * halfBoom) return;
+    const pointing = job.loads[loadColors.indexOf(arm.colorAt(onCircle(mark, -halfBoom - 0.2)))];
+    assert.equal(pointing?.reach, load.reach, `no line leads from a badge to load ${number}'s mark`);
   });
 }
