@@ -81,6 +81,7 @@ pub fn Job.open(self) -> BrowserTab {
       rigging: lift.rigging?.with_commas() else "",
     }),
   })
+
   blank = json.encode(Draft.blank())
   (metric, us) = if @is_metric { (draft, blank) } else { (blank, draft) }
   tab = open_blank_tab()

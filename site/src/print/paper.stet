@@ -24,6 +24,10 @@ pub fn Paper.printed_width(self) -> Int { @width - margins }
 pub fn Paper.printed_height(self) -> Int { @height - margins }
 
 pub fn Paper.area(self) -> Area {
+  // The parts leave room for the heading, the rulers, and a margin of 10 mm all around.
+  claim 10 + side_ruler_width + result.width + 10 < @width
+  claim 10 + heading_height + result.height + footer_height + 10 < @height
+
   Area {
     width: @printed_width() - side_ruler_width,
     height: @printed_height() - heading_height - footer_height,
