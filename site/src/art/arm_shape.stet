@@ -41,14 +41,15 @@ spec fn ends_at(band: Band, mark: Mark) -> Bool {
 
 // Each mark has a band that ends at it and carries its load, and no band carries any other.
 spec fn show_just(bands: [Band], marks: [Mark]) -> Bool {
-  (every mark in marks {
+  has_all = every mark in marks {
     any band in bands { ends_at(band, mark) and band.loads.has(mark.load) }
-  })
-    and every band in bands {
-      band.loads.size > 0 and every load in band.loads {
-        any mark in marks { mark.load == load and ends_at(band, mark) }
-      }
+  }
+
+  has_all and every band in bands {
+    band.loads.size > 0 and every load in band.loads {
+      any mark in marks { mark.load == load and ends_at(band, mark) }
     }
+  }
 }
 
 // Each band starts where the last one ends, and stands for a greater radius.

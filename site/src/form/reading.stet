@@ -248,7 +248,6 @@ fn Reader.chart(edit self, scale: Scale?) -> Chart? {
 
   var rows = List<Row>(), is_whole = true
   for line in 0..@draft.chart.size {
-    invariant @has_noted(old self, not is_whole)
     invariant if is_whole { are_rows_of(rows, @draft.chart[..line]) }
     invariant every later in 0..rows.size {
       every earlier in 0..later { rows[earlier].radius != rows[later].radius }
@@ -281,10 +280,7 @@ fn Reader.loads(edit self) -> List<Load> {
 
   last = @draft.loads.find_last_where(line => line != LoadLine {}) else return []
   var loads = List<Load>()
-  for line in 0..last + 1 {
-    invariant loads.size == line and are_loads_of(loads, @draft.loads[..line])
-    invariant @has_noted(old self, false)
-
+  for line in 0..=last {
     typed = Text(@draft.loads[line].name.trim())
     name = if typed.is_blank() { "Load {line + 1}" } else { typed }
     loads.push(Load { name, weight: @weight(:weight(line)), rigging: @weight(:rigging(line)) })

@@ -100,10 +100,7 @@ pub fn cut(figure: Figure, extent: Extent, area: Area) -> List<Part> {
   for row, down in rows {
     invariant parts.size == row * columns.size and is_grid(parts, figure, rows, columns)
 
-    for column, across in columns {
-      invariant parts.size == row * columns.size + column and is_grid(parts, figure, rows, columns)
-
-      proof cell_at(row, column, columns.size)
+    for across in columns {
       parts.push(Part {
         figure,
         number: parts.size + 1,

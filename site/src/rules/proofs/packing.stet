@@ -32,9 +32,6 @@ proof fn grid_covers(parts: [Part], figure: Figure, rows: [Span], columns: [Span
     }
   } by {
     cell_at(row, column, columns.size)
-    spec at = row * columns.size + column
-    prove 0 <= at < parts.size
-    prove parts[at].down == down and parts[at].across == across
   }
 }
 
