@@ -37,7 +37,12 @@ pub type Field =
 
 pub fn Draft.blank() -> Draft { Draft { chart: [ChartLine {}], loads: [LoadLine {}] } }
 
-pub fn ChartLine.is_blank(self) -> Bool { @radius.is_blank() and @capacity.is_blank() }
+pub fn ChartLine.is_blank(self) -> Bool {
+  // The claims about reading the chart let off a blank line, so a half-filled one mustn't count.
+  claim if not @radius.is_blank() or not @capacity.is_blank() { not result }
+
+  @radius.is_blank() and @capacity.is_blank()
+}
 
 pub fn Draft.entry(self, field: Field) -> edit Text {
   match field {
