@@ -28,30 +28,52 @@ The brief leaves these open, and the page takes the cautious side of each.
 
 ### Proved
 
-These hold for every plan, once the form has been read. The claims are in site/src/rules/.
+These hold for whatever is typed. Each group takes up where the one before it stops.
+
+**From the form to a plan** (form/reading.stet, rules/chart.stet)
+
+- **The plan holds every chart row that was typed, and no other.** The scale, the crane's measures, the hook, the percentage, and each load's weight and rigging are the ones in their own boxes.
+- **A complete form is never refused,** whatever is wrong with its loads. One with a mistake in the scale, the crane or the chart gives no crane, and at least one problem.
+
+**From the plan to its marks** (rules/plan.stet, rules/scale.stet)
 
 - **No mark invites an overload.** At every listed radius out to a load's mark, the load, its rigging and the hook together are within the chart, or within the percentage of it that was chosen.
 - **A mark is at a radius that the chart lists,** and never between two. Its distance on paper is rounded inward, by less than a micrometer.
 - **No load is held back.** If the chart covers a load all the way out to a listed radius, it's marked at least that far.
-- **A load has no mark if the chart can't cover it,** or if its weight or its rigging's is missing. Those are just the loads whose verdict is a warning.
-- **A length that's split for joining loses nothing and repeats nothing,** and each join has a flap.
-- **Every part gets one place,** inside a sheet's area for parts, and clear of the others.
+- **A load has one mark, or else a warning.** The warning is that a weight is missing, if one is, and otherwise that it's too heavy for the chart's first row.
 
-### Only tested
+**From the marks to the arm** (art/arm_shape.stet, rules/wording.stet)
 
-- **Reading the form,** and the size of a meter and a foot.
-- **All that's drawn.** Page tests read back the reach table, the warnings and the key, and measure the pads, tail swing, marks, ticks, rulers and joins, against answers worked out by hand. They also check that a piece's parts take in the whole of it.
-- **Printing true to scale.** test/true_to_scale.mjs prints the built page to PDF on each paper, and measures the rulers and the marks to 0.05 mm. Nothing has been through a real printer, so use the check rulers.
-- **Each piece names its setup, and says that it's only a planning aid.**
-- Spinning and dragging, saving, Undo, two tabs at once, and fitting a phone.
+- **Each mark has a band that ends at it and carries its load,** and no band carries any other load. The bands run outward, end to end.
+- **The reach in words is the mark's radius,** and a load with no mark has none. The table, the key and the working all get it from `wording.reach`.
+- **The arm's ticks are the chart's radii,** and none has another's label.
+
+**From the pieces to the sheets** (rules/joins.stet, rules/packing.stet, print/kit.stet, print/paper.stet)
+
+- **The box around a piece is cut into parts with nothing lost and nothing repeated.** Every cut has a flap, which a neighbor's edge fits, and the parts are numbered in order. The same goes for the working.
+- **Every part gets one place,** on one of the sheets that are counted, and clear of the others. It leaves the room that's set aside for the margins, the heading and the rulers.
+
+### Where the proofs stop
+
+They're about values, and calls that return. None says what a view draws, or that nothing panics. So all of these are only tested:
+
+- **Turning text into a number, and back.** The claims take the two readers in form/numbers.stet as given. Tests compare them with plain models on every short text made of a few telling characters, and read back every length.
+- **The limits,** which the claims take from the code, and which box a problem names.
+- **The last step to millimeters,** `in_mm`, which the bands' claims share with the code.
+- **The base's measures, the badges, where the first color starts, and that a piece fits inside its box.**
+- **All that the page says.** site/src/answers.tests makes up jobs whose loads are within a kilogram or a pound of a row's limit. It compares the marks, both tags, the table, the key and the working with a plain model.
+- **All that shows on paper.** test/cut_and_glue.mjs prints ten kits to PDF, from 1:15 to 1:5000. It cuts out the parts, glues them by their diamonds, and measures the colors, ticks, pads and tail swing from the pin. It also reads the key, the warnings, and that **each piece names its setup and says that it's only a planning aid**. Whatever is cropped, covered or cut off doesn't count. Ticks and badges' lines that are very near the pin aren't measured, and one text printed over another isn't noticed.
+- **Printing true to scale.** test/true_to_scale.mjs prints on each paper, and measures every tick of both check rulers, the scale bar and the marks to 0.05 mm. Nothing has been through a real printer, so use the check rulers.
+- The flag on the fictional chart, spinning and dragging, saving, Undo, two tabs at once, and fitting a phone.
 
 ### Other things you'll notice
 
 - Meters and feet each keep their own job. Nothing is converted, since a converted radius is one that the chart doesn't list.
 - Weights are whole kilograms or pounds, and lengths have at most two decimals. So "12,500" and "6,5" each have one meaning, and a weight of "12.5" is refused. Blank rigging isn't taken for zero.
-- A mistake in the scale, the crane or the chart takes the crane away until it's mended, on paper too. That includes a half-filled row, or a radius that's listed twice. A mistake in a load costs only that load its mark.
+- A mistake in the scale, the crane or the chart takes the crane away until it's mended, on paper too. That includes a half-filled row, a radius that's listed twice, or a setup name of only spaces. A mistake in a load costs only that load its mark.
 - Both pieces say FICTIONAL CHART for as long as any row of the sample's chart remains.
 - The pads and the tail swing are rounded outward. The truck, the boom's width and the tags are only artwork.
+- At a small scale the crosshair shrinks, so that it covers no mark. Two marks that are very close on paper leave only a sliver of color between them, so go by the key.
 - The limits are ten loads, scales from 1:10 to 1:5000, and on paper, 3 m of boom and 50 cm for each measure of the base.
 
 ## The code
