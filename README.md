@@ -73,7 +73,7 @@ They're about values, and calls that return. None says what a view draws, or tha
 - A mistake in the scale, the crane or the chart takes the crane away until it's mended, on paper too. That includes a half-filled row, a radius that's listed twice, or a setup name of only spaces. A mistake in a load costs only that load its mark.
 - Both pieces say FICTIONAL CHART for as long as any row of the sample's chart remains.
 - The pads and the tail swing are rounded outward. The truck, the boom's width and the tags are only artwork.
-- At a small scale the crosshair shrinks, so that it covers no mark. Two marks that are very close on paper leave only a sliver of color between them, so go by the key.
+- At a small scale the crosshair shrinks, to stay inside the nearest mark and the tail swing. Two marks that are very close on paper leave only a sliver of color between them, so go by the key.
 - The limits are ten loads, scales from 1:10 to 1:5000, and on paper, 3 m of boom and 50 cm for each measure of the base.
 
 ## The code
