@@ -67,6 +67,26 @@ test "a capacity that goes up is questioned" {
   expect tab.texts(css(".rise")) == ["The capacity goes up at 10 m. Check it against your chart."]
 }
 
+test "it's questioned even if the chart was typed before the rest of the form" {
+  tab = open_tab("/")
+  tab.type("Scale", "")
+  tab.click("Chart")
+  tab.type("Capacity 5", "55,550")
+  tab.click("Drawing")
+  tab.type("Scale", "200")
+  expect tab.texts(css(".reach"))[0] == "10 m"
+  expect tab.texts(css(".rise")) == ["The capacity goes up at 10 m. Check it against your chart."]
+}
+
+test "one rise doesn't hide another" {
+  tab = open_tab("/")
+  tab.click("Chart")
+  tab.type("Capacity 2", "23,000")
+  tab.type("Capacity 5", "55,550")
+  expect tab.texts(css(".rise"))
+    == ["The capacity goes up at 4 m and at 10 m. Check it against your chart."]
+}
+
 test "loads are added and removed, up to ten" {
   tab = open_tab("/")
   tab.click("Loads")
