@@ -42,6 +42,17 @@ fn check_words(tab: BrowserTab, job: Job) {
     == "Chart as entered: {rows.join(" · ")}"
 }
 
+fn check_rises(tab: BrowserTab, job: Job) {
+  rows = job.chart.sorted()
+  var places = List<Text>()
+  for i in 1..rows.size {
+    if rows[i].1 > rows[i - 1].1 { places.push("at {job.length(rows[i].0)}") }
+  }
+
+  warning = "The capacity goes up {places.join(" and ")}. Check it against your chart."
+  expect tab.texts(css(".rise")).join("") == (if places.is_empty() { "" } else { warning })
+}
+
 fn check_tags(tab: BrowserTab, job: Job) {
   (banner, scale) = ("PLANNING AID ONLY · not a lift plan", "Scale 1:{decimal(job.ratio)}")
   expect tab.texts(css(".stage .arm .tag text")) == [
@@ -87,6 +98,7 @@ test "the marks, the tags, the table, the key and the working agree with a plain
   job = Job(seed)
   tab = job.open()
   check_circles(tab, job)
+  check_rises(tab, job)
   check_tags(tab, job)
   check_words(tab, job)
 }
