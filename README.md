@@ -20,7 +20,7 @@ It has no server, and keeps the job in the browser. It's written in Stet, whose 
 
 The brief leaves these open, and the page takes the cautious side of each.
 
-- **What if a chart's capacity dips and rises again?** A load stops before the first row that can't carry it. So one that's too heavy at the shortest radius gets no mark, even if a later row would hold it. The form points out a capacity that rises.
+- **What if a chart's capacity dips and rises again?** A load stops before the first row that can't carry it. So one that's too heavy at the shortest radius gets no mark, even if a later row would hold it. Each rise is pointed out under the Print button.
 - **What about the shortest radius?** The colors start at the chart's first radius, and the sheet says that a load goes no nearer. A load that can't leave that radius gets 2 mm of color just inside it, so that its mark shows.
 - **What about charts that differ over the front, side and rear?** There's one chart, and the form asks for the 360° column.
 

@@ -112,6 +112,7 @@ main {
 .result > header { display: flex; flex-wrap: wrap; align-items: center; gap: .75rem }
 .result [role=tablist] { flex: 1 0 auto }
 .result [role=tabpanel] { gap: .6rem; padding-top: .6rem }
+.rise { margin-top: .6rem }
 .reaches { margin-top: .9rem; font-variant-numeric: tabular-nums }
 .load-name { display: inline-flex; align-items: center; gap: .5rem; font-weight: 600; overflow-wrap: anywhere }
 .reason { display: block; text-wrap: balance }

@@ -4,6 +4,7 @@ import widgets/tabs
 import ./print/kit { Kit }
 import ./print/preview { Preview }
 import ./reach_table { ReachTable }
+import ./rules/plan { Plan }
 import ./stage/stage { Stage }
 
 table Look | label: Str {
@@ -32,6 +33,7 @@ pub view Workbench(kit: Kit) {
       <Icon name={icons.printer}/>"Print {kit.sheet_count().with_noun("sheet", "sheets")}"
     </button>
   </header>
+  <RiseWarning plan={kit.plan}/>
   <tabs.Panel id="looks">
     match @look {
       :stage => <Stage plan={kit.plan}/>
@@ -39,4 +41,14 @@ pub view Workbench(kit: Kit) {
     }
   </tabs.Panel>
   <ReachTable plan={kit.plan}/>
+}
+
+// This goes with the crane and not the form, so that it shows whichever step she's on.
+view RiseWarning(plan: Plan) {
+  places = plan.chart.rises().map(radius => "at {plan.scale.units.length_text(radius)}")
+
+  if places.is_empty() { return }
+  <p class="alert warning rise">
+    "The capacity goes up {places.join(" and ")}. Check it against your chart."
+  </p>
 }

@@ -18,11 +18,6 @@ pub view ChartForm() {
     </div>
     for line in 0..job.draft.chart.size { <ChartLineForm line={line}/> }
   </div>
-  if job.plan?.chart.first_rise() is some(row) {
-    <p class="alert warning rise">
-      "The capacity goes up at {job.units.length_text(row.radius)}. Check it against your chart."
-    </p>
-  }
   <button on.click={go_to_line(job.draft.chart.size)}>
     <Icon name={icons.plus}/>"Add a radius"
   </button>

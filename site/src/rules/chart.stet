@@ -61,16 +61,24 @@ pub fn Chart.reach(self, gross: Size, limit: Percent) -> Row? {
   if covered == 0 { none } else { @rows[covered - 1] }
 }
 
-// The first row that lists more than the one before it, which is most often a slip in copying.
-pub fn Chart.first_rise(self) -> Row? {
+// The radii that list more than the row before, which is most often a slip in copying.
+pub fn Chart.rises(self) -> List<Length> {
+  // Every rise is pointed out, and nothing else is.
+  claim every radius: Length {
+    result.has(radius) == any outer in 1..@rows.size {
+      @rows[outer].radius == radius and @rows[outer].capacity > @rows[outer - 1].capacity
+    }
+  }
+
   // If nothing is pointed out, no row lists more than any row nearer the pin.
-  claim (result is none) == every outer in 0..@rows.size {
+  claim result.is_empty() == every outer in 0..@rows.size {
     every inner in 0..outer { @rows[outer].capacity <= @rows[inner].capacity }
   }
 
+  var radii = List<Length>()
   for outer in 1..@rows.size {
-    if @rows[outer].capacity > @rows[outer - 1].capacity { return @rows[outer] }
+    if @rows[outer].capacity > @rows[outer - 1].capacity { radii.push(@rows[outer].radius) }
   }
 
-  none
+  radii
 }

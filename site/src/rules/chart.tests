@@ -40,6 +40,6 @@ test "rows make a chart unless there are none, or a radius repeats" (rows: List<
 }
 
 test "a capacity that rises is found, and one that stays level isn't" {
-  expect chart_of([(300, 900), (400, 900), (600, 500)]).first_rise() is none
-  expect chart_of([(300, 900), (400, 500), (600, 501)]).first_rise()?.radius == 600
+  expect chart_of([(300, 900), (400, 900), (600, 500)]).rises() == []
+  expect chart_of([(300, 900), (400, 500), (600, 501)]).rises() == [600]
 }
