@@ -87,6 +87,16 @@ test "a tab that missed a change of units doesn't put meters in the job in feet"
   expect tab.value("Scale") == "240"
 }
 
+test "the sample in meters isn't read as feet if another tab switches while she's asked" {
+  tab = open_tab("/")
+  tab.type("Scale", "333")
+  tab.click("Sample")
+  open_tab("/").click("ft · lb")
+  tab.click("Replace")
+  expect tab.texts(css(".reach")) == ["8 m", "12 m", "18 m", "No mark"]
+  expect fictional_warnings(tab) == 3
+}
+
 test "random use doesn't break the page" {
   set_time_limit(120s)
   open_tab("/").run_random_steps(80)
