@@ -97,6 +97,29 @@ test "the sample in meters isn't read as feet if another tab switches while she'
   expect fictional_warnings(tab) == 3
 }
 
+test "whatever another tab does meanwhile, only the job that she was asked about is replaced" {
+  (asked, other, sample_scale) = each(("m · kg", "ft · lb", "200"), ("ft · lb", "m · kg", "240"))
+  (button, fresh_scale) = each(("Sample", sample_scale), ("Start my own crane", ""))
+  tab = open_tab("/")
+  for (units, scale) in [(other, "111"), (asked, "333")] {
+    tab.click(units)
+    tab.type("Scale", scale)
+  }
+
+  tab.click(button)
+  second = open_tab("/")
+  latest_scale = each("333", "444")
+  second.type("Scale", latest_scale)
+  second.click(each(asked, other))
+  tab.click("Replace")
+
+  expect tab.attribute(asked, "aria-pressed") == "true" and tab.value("Scale") == fresh_scale
+  tab.click("Undo")
+  expect tab.value("Scale") == latest_scale
+  tab.click(other)
+  expect tab.value("Scale") == "111"
+}
+
 test "random use doesn't break the page" {
   set_time_limit(120s)
   open_tab("/").run_random_steps(80)
