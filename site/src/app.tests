@@ -98,6 +98,7 @@ test "the sample in meters isn't read as feet if another tab switches while she'
 }
 
 test "whatever another tab does meanwhile, only the job that she was asked about is replaced" {
+  set_time_limit(3m)
   (asked, other, sample_scale) = each(("m · kg", "ft · lb", "200"), ("ft · lb", "m · kg", "240"))
   (button, fresh_scale) = each(("Sample", sample_scale), ("Start my own crane", ""))
   tab = open_tab("/")

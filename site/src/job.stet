@@ -49,7 +49,12 @@ pub fn add_chart_line() { change(it => it.chart.push(ChartLine {})) }
 pub fn remove_chart_line(line: Int) { change(it => _ = it.chart.remove(line)) }
 pub fn add_load() { change(it => it.loads.push(LoadLine {})) }
 pub fn remove_load(line: Int) { change(it => _ = it.loads.remove(line)) }
-pub fn start_over(fresh: Draft) { change(it => it = fresh) }
+
+// The caller names the units, since another tab may have switched them while she was being asked.
+pub fn start_over(chosen: Units, fresh: Draft) {
+  use_units(chosen)
+  change(it => it = fresh)
+}
 
 pub fn undo_step() {
   var earlier = copy @draft

@@ -8,7 +8,8 @@ import ./job
 action start_over(fresh: Draft) {
   skip if running
 
-  has_own_work = job.draft != sample.draft(job.units) and job.draft != Draft.blank()
+  units = job.units
+  has_own_work = job.draft != sample.draft(units) and job.draft != Draft.blank()
   if has_own_work {
     detail = "The crane, the chart and the loads that you've entered will be replaced."
     if not await dialog.confirm(
@@ -21,7 +22,7 @@ action start_over(fresh: Draft) {
     }
   }
 
-  job.start_over(fresh)
+  job.start_over(units, fresh)
   job_form.go_to(:ratio)
 }
 
