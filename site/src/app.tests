@@ -35,6 +35,13 @@ test "an operator makes her own crane from a blank form" {
   expect fictional_warnings(tab) == 0
 }
 
+test "an operator who starts her own crane and then picks feet gets a blank form" {
+  tab = open_tab("/")
+  for name in ["Start my own crane", "ft · lb", "Crane"] { tab.click(name) }
+
+  expect tab.value("Tail swing radius") == ""
+}
+
 test "renaming the sample doesn't make its chart real" {
   tab = open_tab("/")
   tab.click("Crane")
