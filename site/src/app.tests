@@ -42,6 +42,22 @@ test "an operator who starts her own crane and then picks feet gets a blank form
   expect tab.value("Tail swing radius") == ""
 }
 
+test "starting her own crane leaves no sample in either units, and keeps her other job" {
+  (here, there) = each(("m · kg", "ft · lb"), ("ft · lb", "m · kg"))
+  (scale_here, scale_there) = (each("", "950"), each("", "960"))
+  tab = open_tab("/")
+  for (units, scale) in [(there, scale_there), (here, scale_here)] {
+    tab.click(units)
+    if scale != "" { tab.type("Scale", scale) }
+  }
+
+  tab.click("Start my own crane")
+  if scale_here != "" { tab.click("Replace") }
+  expect tab.value("Scale") == ""
+  tab.click(there)
+  expect tab.value("Scale") == scale_there
+}
+
 test "renaming the sample doesn't make its chart real" {
   tab = open_tab("/")
   tab.click("Crane")
