@@ -15,6 +15,14 @@ fn Jobs.in_units(self, wanted: Units) -> edit Draft {
   if wanted == :metric { @metric } else { @us }
 }
 
+// She may pick her units after starting her own crane, and shouldn't find the sample there.
+fn Jobs.clear_samples(edit self) {
+  for system in Units.all {
+    edit kept = @in_units(system)
+    if kept == sample.draft(system) { kept = Draft.blank() }
+  }
+}
+
 const samples = Jobs { metric: sample.draft(:metric), us: sample.draft(:us) }
 
 live jobs = storage.slot("jobs", samples, on.outside_change: forget_history())
@@ -50,10 +58,18 @@ pub fn remove_chart_line(line: Int) { change(it => _ = it.chart.remove(line)) }
 pub fn add_load() { change(it => it.loads.push(LoadLine {})) }
 pub fn remove_load(line: Int) { change(it => _ = it.loads.remove(line)) }
 
+pub type Start = sample | own_crane
+
 // The caller names the units, since another tab may have switched them while she was being asked.
-pub fn start_over(chosen: Units, fresh: Draft) {
+pub fn start_over(chosen: Units, start: Start) {
   use_units(chosen)
-  change(it => it = fresh)
+  match start {
+    :sample => change(it => it = sample.draft(chosen))
+    :own_crane => {
+      change(it => it = Draft.blank())
+      @jobs.change(it => it.clear_samples())
+    }
+  }
 }
 
 pub fn undo_step() {

@@ -5,7 +5,7 @@ import ./form/job_form
 import ./form/sample
 import ./job
 
-action start_over(fresh: Draft) {
+action start_over(start: job.Start) {
   skip if running
 
   units = job.units
@@ -22,7 +22,7 @@ action start_over(fresh: Draft) {
     }
   }
 
-  job.start_over(units, fresh)
+  job.start_over(units, start)
   job_form.go_to(:ratio)
 }
 
@@ -37,8 +37,8 @@ pub view Masthead() {
       <button class="ghost" disabled={not job.can_undo} on.click={job.undo_step()}>
         <Icon name={icons.undo_2}/>"Undo"
       </button>
-      <button class="ghost" on.click={start_over(sample.draft(job.units))}>"Sample"</button>
-      <button class="own" on.click={start_over(Draft.blank())}>"Start my own crane"</button>
+      <button class="ghost" on.click={start_over(:sample)}>"Sample"</button>
+      <button class="own" on.click={start_over(:own_crane)}>"Start my own crane"</button>
     </div>
   </header>
 }
