@@ -89,6 +89,14 @@ test "Undo takes back a removal, and a run of typing as a whole" {
   expect tab.value("Load 2 weight") == "3,100" and tab.is_disabled("Undo")
 }
 
+test "Undo brings back a typed scale after a stray click on a common one" {
+  tab = open_tab("/")
+  tab.type("Scale", "282.84")
+  tab.click("1:500")
+  tab.click("Undo")
+  expect tab.value("Scale") == "282.84"
+}
+
 test "Undo doesn't carry meters into feet, or erase another tab's work" {
   tab = open_tab("/")
   tab.type("Scale", "333")
