@@ -97,6 +97,28 @@ test "Undo brings back a typed scale after a stray click on a common one" {
   expect tab.value("Scale") == "282.84"
 }
 
+test "each visit to a box, and each click on a scale, is one step for Undo" {
+  set_time_limit(3m)
+  (step, box) = each(
+    ("Drawing", "Scale"),
+    ("Crane", "Setup name"),
+    ("Chart", "Capacity 10"),
+    ("Loads", "Load 1 rigging"),
+  )
+  tab = open_tab("/")
+  tab.click(step)
+  first = tab.value(box)
+  for text in ["500", "250"] {
+    tab.click(step)
+    if box == "Scale" and each(false, true) { tab.click("1:{text}") } else { tab.type(box, text) }
+  }
+
+  tab.click("Undo")
+  expect tab.value(box) == "500"
+  tab.click("Undo")
+  expect tab.value(box) == first and tab.is_disabled("Undo")
+}
+
 test "Undo doesn't carry meters into feet, or erase another tab's work" {
   tab = open_tab("/")
   tab.type("Scale", "333")
