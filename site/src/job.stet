@@ -47,12 +47,15 @@ pub fn use_units(chosen: Units) {
 
 pub fn use_paper(chosen: Paper) { @jobs.change(it => it.paper = chosen) }
 
-// A run of typing in one box is one step for Undo.
+// All that she types in one visit to a box is one step for Undo.
 pub fn set(field: Field, text: Str) {
   change(it => it.set(field, text), is_new_step: @typing_in != field)
   @typing_in = field
 }
 
+pub fn end_typing() { @typing_in = none }
+
+pub fn use_scale(ratio: Int) { change(it => it.ratio = "{ratio}") }
 pub fn add_chart_line() { change(it => it.chart.push(ChartLine {})) }
 pub fn remove_chart_line(line: Int) { change(it => _ = it.chart.remove(line)) }
 pub fn add_load() { change(it => it.loads.push(LoadLine {})) }

@@ -35,7 +35,7 @@ pub view DrawingForm() {
       <button
         class="small"
         aria-pressed={@ratio == common.ratio * 100}
-        on.click={job.set(:ratio, "{common.ratio}")}
+        on.click={job.use_scale(common.ratio)}
       >
         {common.name}
       </button>

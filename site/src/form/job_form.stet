@@ -7,6 +7,7 @@ import ./draft { Field }
 import ./drawing_form { DrawingForm }
 import ./entry
 import ./loads_form { LoadsForm }
+import ../job
 
 table Step | label: Str | first_field: Field {
   drawing  | "Drawing"  | :ratio
@@ -30,7 +31,7 @@ pub fn go_to(field: Field) {
 }
 
 pub view JobForm() {
-  <section class="job-form" aria-label="The job">
+  <section class="job-form" aria-label="The job" on.focusin={job.end_typing()}>
     <tabs.Tabs
       id="steps"
       aria-label="Steps"
