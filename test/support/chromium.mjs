@@ -35,28 +35,39 @@ function connect(browser) {
   };
 }
 
-// Calls `use` with a function that sends a DevTools command to the open page.
-export async function withPage(site, use) {
+// Calls each `use` with a function that sends a DevTools command to the open page, and one that
+// kills the browser. Each has a run of Chromium to itself, and they share what it has saved.
+export async function withPage(site, ...uses) {
   const server = await serve(site);
   const profile = await mkdtemp(join(tmpdir(), "paper-crane-"));
+  try {
+    for (const use of uses) await visit(`http://127.0.0.1:${server.address().port}/`, profile, use);
+  } finally {
+    server.close();
+    await rm(profile, { recursive: true, force: true, maxRetries: 5 });
+  }
+}
+
+async function visit(url, profile, use) {
   const flags = ["--headless", "--remote-debugging-pipe", `--user-data-dir=${profile}`];
   if (process.getuid?.() === 0) flags.push("--no-sandbox"); // Chromium has no sandbox for root.
   const browser = spawn(process.env.CHROME_PATH || "chromium", flags, {
     stdio: ["ignore", "ignore", "ignore", "pipe", "pipe"],
     timeout: 120_000,
+    detached: true, // Its processes get a group of their own, so that they can be killed together.
   });
-  const ended = once(browser, "exit").finally(() => server.close());
+  const ended = once(browser, "exit");
   const send = connect(browser);
+  let isKilled = false;
   try {
     const { targetId } = await send("Target.createTarget", { url: "about:blank" });
     const { sessionId } = await send("Target.attachToTarget", { targetId, flatten: true });
     const page = (method, params) => send(method, params, sessionId);
-    await page("Page.navigate", { url: `http://127.0.0.1:${server.address().port}/` });
-    await use(page);
+    await page("Page.navigate", { url });
+    await use(page, () => (isKilled = process.kill(-browser.pid, "SIGKILL")));
   } finally {
-    send("Browser.close");
+    if (!isKilled) send("Browser.close");
     await ended;
-    await rm(profile, { recursive: true, force: true, maxRetries: 5 });
   }
 }
 
