@@ -1,4 +1,4 @@
-import test_tabs { BrowserTab, css, open_tab }
+import test_tabs { BrowserTab, css, open_blank_tab, open_tab }
 
 with test_tabs
 
@@ -132,9 +132,9 @@ test "Undo doesn't carry meters into feet, or erase another tab's work" {
 test "a tab that missed a change of units doesn't put meters in the job in feet" {
   tab = open_tab("/")
   tab.click("ft · lb")
-  in_feet = tab.stored(:local, "jobs")
+  in_feet = tab.stored(:unsent, "jobs")
   tab.click("m · kg")
-  tab.store(:local, "jobs", in_feet, is_heard: false)
+  tab.store(:unsent, "jobs", in_feet, is_heard: false)
   tab.click("1:500")
   tab.click("ft · lb")
   expect tab.value("Scale") == "240"
@@ -172,6 +172,18 @@ test "whatever another tab does meanwhile, only the job that she was asked about
   expect tab.value("Scale") == latest_scale
   tab.click(other)
   expect tab.value("Scale") == "111"
+}
+
+test "the jobs that an earlier version saved are kept" {
+  tab = open_blank_tab()
+  tab.store(:local, "jobs", `{"is_metric":false,"metric":{"ratio":"333"},"us":{"ratio":"444"}}`)
+  tab.visit("/")
+  expect tab.value("Scale") == "444"
+  tab.type("Scale", "555")
+  tab.reload()
+  expect tab.value("Scale") == "555"
+  tab.click("m · kg")
+  expect tab.value("Scale") == "333"
 }
 
 test "random use doesn't break the page" {

@@ -85,7 +85,7 @@ pub fn Job.open(self) -> BrowserTab {
   blank = json.encode(Draft.blank())
   (metric, us) = if @is_metric { (draft, blank) } else { (blank, draft) }
   tab = open_blank_tab()
-  tab.store(:local, "jobs", "\{\"is_metric\":{@is_metric},\"metric\":{metric},\"us\":{us}\}")
+  tab.store(:unsent, "jobs", "\{\"is_metric\":{@is_metric},\"metric\":{metric},\"us\":{us}\}")
   tab.visit("/")
   tab
 }
