@@ -47,6 +47,17 @@ test "the base follows the pointer when the picture is zoomed in" {
   expect place_of(tab, ".base .pin") == (460.0, 270.0)
 }
 
+test "the crane can be moved with only a keyboard" {
+  tab = open_tab("/")
+  tab.focus("Give it a spin")
+  for _ in 0..4 {
+    tab.press("tab")
+    tab.press("end")
+  }
+
+  expect place_of(tab, ".base .pin") == (width, height)
+}
+
 test "the base turns by itself" {
   tab = open_tab("/")
   tab.type("Base", "90")
