@@ -11,6 +11,10 @@ fn place_of(tab: BrowserTab, selector: Str) -> (F64, F64) {
   ((x * width / frame.width / 5.0).round() * 5.0, (y * width / frame.width / 5.0).round() * 5.0)
 }
 
+fn transform_of(tab: BrowserTab, selector: Str) -> Text {
+  tab.attribute(css(".stage g:has(> {selector})"), "transform") else panic("it isn't placed")
+}
+
 fn drag(tab: BrowserTab, from: (F64, F64), to: (F64, F64)) {
   tab.point_at(stage, from.0, from.1)
   tab.pointer_down()
@@ -56,6 +60,19 @@ test "the crane can be moved with only a keyboard" {
   }
 
   expect place_of(tab, ".base .pin") == (width, height)
+}
+
+test "the sliders reach every pose that dragging can" (x: u16, y: u16, arm: u16, base: u16) {
+  set_time_limit(3m)
+  tab = open_tab("/")
+  (across, down) = (F64(x).floor_mod(width + 1.0), F64(y).floor_mod(height + 1.0))
+  tab.type("Across", "{across}")
+  tab.type("Down", "{down}")
+  tab.type("Arm", "{arm % 360}")
+  tab.type("Base", "{base % 360}")
+  expect transform_of(tab, ".piece").starts_with("translate({across} {down}) ")
+  expect transform_of(tab, ".arm") == "rotate({arm % 360})"
+  expect transform_of(tab, ".base") == "rotate({base % 360})"
 }
 
 test "the base turns by itself" {
