@@ -5,7 +5,7 @@ Makes a scale cut-out of a mobile crane, to slide over a printed site drawing. T
 **It's only a planning aid.** It knows nothing of ground, wind, height, boom clearance or power lines. The sample crane, the Origami OC-1000, is fictional.
 
 1. Choose **Start my own crane**, and enter the drawing's scale, the crane, its chart and the day's loads.
-2. Drag the arm to spin it, and the base to move it around the practice site.
+2. Drag the arm to spin it, and the base to move it around the practice site, or use the sliders.
 3. Print in landscape at 100%, on A4, A3, Letter or 11 × 17. Measure the check rulers.
 4. Glue any joins, cut out both pieces, and push a pin through the crosshairs.
 

@@ -48,23 +48,26 @@ pub view Stage(plan: Plan) {
   <Zoomable label="Practice site" class="picture"><Scene plan={plan}/></Zoomable>
   <div class="stage-controls">
     <button on.click={spin()}><Icon name={icons.rotate_cw}/>"Give it a spin"</button>
-    <Dial
+    <Slider
       label="Arm"
-      degrees={@pose.arm}
-      on.turn={
+      at={@pose.arm}
+      most={360.0}
+      on.slide={
         spin.stop()
         @pose.arm = value
       }
     />
-    <Dial label="Base" degrees={@pose.base} on.turn={@pose.base = value}/>
+    <Slider label="Base" at={@pose.base} most={360.0} on.slide={@pose.base = value}/>
+    <Slider label="Across" at={@pose.pin.x} most={width} on.slide={@pose.pin.x = value}/>
+    <Slider label="Down" at={@pose.pin.y} most={height} on.slide={@pose.pin.y = value}/>
     <small>"Or drag the arm to swing it, and the base to move it."</small>
   </div>
 }
 
-view Dial(label: Str, degrees: F64, on.turn: F64) {
+view Slider(label: Str, at: F64, most: F64, on.slide: F64) {
   <label>
     {label}
-    <input type="range" min="0" max="360" value={degrees.round()} on.input={on.turn(value)}/>
+    <input type="range" min="0" max={most} value={at.round()} on.input={on.slide(value)}/>
   </label>
 }
 
