@@ -43,6 +43,11 @@ function check(sheets, expected) {
   });
 }
 
+async function countPages(page) {
+  const { data } = await page("Page.printToPDF", { preferCSSPageSize: true });
+  return atob(data).match(/\/MediaBox /g).length;
+}
+
 await withPage(process.env.SITE, async (page) => {
   await click(page, "See the sheets");
   for (const expected of cases) {
@@ -51,4 +56,9 @@ await withPage(process.env.SITE, async (page) => {
     const { data } = await page("Page.printToPDF", { preferCSSPageSize: true });
     check(readPages(Buffer.from(data, "base64")), expected);
   }
+
+  console.log("Printing while the page says that it can't save");
+  await page("Runtime.evaluate", { expression: "Storage.prototype.setItem = () => { throw new Error('full') }" });
+  await click(page, "1 in = 20 ft");
+  assert.equal(await countPages(page), 1);
 });
