@@ -57,6 +57,10 @@ await withPage(process.env.SITE, async (page) => {
     check(readPages(Buffer.from(data, "base64")), expected);
   }
 
+  console.log("Printing with something else on the page, as a browser's extension might add");
+  await page("Runtime.evaluate", { expression: "document.body.appendChild(document.createElement('p')).append('Hi')" });
+  assert.equal(await countPages(page), cases.at(-1).sheets);
+
   console.log("Printing while the page says that it can't save");
   await page("Runtime.evaluate", { expression: "Storage.prototype.setItem = () => { throw new Error('full') }" });
   await click(page, "1 in = 20 ft");
