@@ -174,7 +174,8 @@ svg text { font-family: Arial, Helvetica, "Liberation Sans", sans-serif; text-re
 }
 
 @media print {
-  .app { display: none }
+  body { padding: 0 !important } /* A notice makes room for itself here. */
+  body > :not(.printout) { display: none !important }
   .paper { break-inside: avoid }
   .paper + .paper { break-before: page }
   .paper-a4 { page: a4 }
