@@ -137,6 +137,25 @@ test "the pads, the marks and the ticks are placed from the pin" {
   expect radii == [15.0, 20.0, 30.0, 40.0, 50.0, 60.0, 70.0, 80.0, 90.0, 100.0]
 }
 
+test "a big crane's shortest radius isn't cut off with the scraps" {
+  tab = open_tab("/")
+  tab.click("Crane")
+  tab.type("Tail swing radius", "6")
+  tab.click("Chart")
+  tab.type("Radius 1", "2.5")
+  tab.set_printing(true)
+  label = tab.bounding_box(css(".printout .tick", text: "2.5"))
+  shapes = tab.bounding_boxes(css(".printout .arm .cutting-line path"))
+  expect shapes.any(shape => holds(shape, label))
+}
+
+test "at 1:5000, two radii aren't printed in one place" {
+  tab = open_tab("/")
+  tab.type("Scale", "5000")
+  tab.set_printing(true)
+  expect tab.count(css(".printout .tick[x='0']")) <= 1
+}
+
 test "a base in four parts says where each goes, and its rows meet" {
   tab = open_tab("/")
   tab.type("Scale", "40")
