@@ -3,10 +3,10 @@
 // measures the finished pieces. Only what shows counts. Lengths are in millimeters.
 import assert from "node:assert/strict";
 import { click, type, withPage } from "./support/chromium.mjs";
-import { busyDay, sampleInFeet, sampleInMeters } from "./support/jobs.mjs";
+import { bigCrane, busyDay, sampleInFeet, sampleInMeters } from "./support/jobs.mjs";
 import { measureArm, measureBase } from "./support/measuring.mjs";
 import { readPages } from "./support/pdf.mjs";
-import { legibleTexts } from "./support/picture.mjs";
+import { legibleTexts, overlap } from "./support/picture.mjs";
 import { cutParts, cutPiece, glue } from "./support/scissors.mjs";
 
 // Each print is a scale, a paper, and how many parts the base and the arm then come in.
@@ -17,9 +17,16 @@ const cases = [
     job: busyDay,
     prints: [[50, "A4", 2, 3], [100, "Letter", 1, 2], [282.84, "A4", 1, 1], [2000, "A4", 1, 1], [5000, "A4", 1, 1]],
   },
+  { job: bigCrane, prints: [[200, "A4", 1, 1], [500, "A4", 1, 1], [1000, "A4", 1, 1]] },
 ];
 
 function checkWords(figure, texts, phrases) {
+  for (const [i, one] of texts.entries()) {
+    for (const other of texts.slice(0, i)) {
+      const { width, height } = overlap(one.box, other.box);
+      assert(width < 0 || height < 0, `${figure} has "${one.text}" over "${other.text}"`);
+    }
+  }
   const legible = texts.map(({ text }) => text);
   for (const phrase of phrases) {
     assert(legible.includes(phrase), `${figure} doesn't show "${phrase}", but only: ${legible.join(" | ")}`);

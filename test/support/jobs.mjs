@@ -68,3 +68,12 @@ export const busyDay = {
   ],
   lastReason: "A weight is missing or can't be read",
 };
+
+// The busy day again, with a wide boom and a chart that starts close to the pin.
+export const bigCrane = {
+  ...busyDay,
+  setup: "Unit 10",
+  steps: ["Crane", ["Tail swing radius", "6"], "Chart", "Add a radius", ["Radius 11", "2.5"], ["Capacity 11", "22,222"]],
+  tailSwing: 6,
+  radii: [2.5, ...busyDay.radii],
+};

@@ -1,7 +1,7 @@
 // Measures a finished piece from its pin, by the colors that show. `onPaper` turns one of the job's
 // lengths into millimeters.
 import assert from "node:assert/strict";
-import { black, loadColors, red, tolerance, white } from "./picture.mjs";
+import { black, isNear, loadColors, red, tolerance, white } from "./picture.mjs";
 
 const steps = (from, to, count) => Array.from({ length: count + 1 }, (_, i) => from + ((to - from) * i) / count);
 const onCircle = (radius, y) => [Math.sqrt(radius ** 2 - y ** 2), y];
@@ -62,9 +62,15 @@ function measureMarks(arm, job, onPaper, halfBoom) {
   }
 }
 
-// A tick is 0.3 wide. Close to the pin, a circle barely reaches the strip where the ticks are.
+// A tick is 0.3 wide. Each lies along a listed radius, and each radius that's clear of the boom has one.
 function measureTicks(arm, job, onPaper, halfBoom) {
-  for (const radius of job.radii.map(onPaper).filter((it) => it > 3 * halfBoom)) {
+  const radii = job.radii.map(onPaper);
+  const ticks = arm.strokes.filter((ink) => ink.color === black && isNear(ink.thickness, 0.3));
+  for (const point of ticks.flatMap((ink) => ink.paths.flat())) {
+    const out = Math.hypot(...point);
+    assert(radii.some((radius) => isNear(radius, out)), `a tick is ${out} mm from the pin, at no listed radius`);
+  }
+  for (const radius of radii.filter((it) => it > halfBoom + 1.1)) {
     const sides = [radius - 0.1, radius + 0.1].map((it) => arm.colorAt(onCircle(it, halfBoom + 0.9)));
     assert.deepEqual(sides, [black, black], `no tick is ${radius} mm from the pin`);
   }
