@@ -2,7 +2,7 @@
 // and has to stay clear of the code in rules/, or one slip would be in both.
 import json
 import random
-import test_tabs { BrowserTab, open_blank_tab }
+import test_tabs { BrowserTab, open_tab }
 import ./form/draft { ChartLine, Draft, LoadLine }
 
 pub data Lift { name: Text, weight: Int?, rigging: Int? }
@@ -84,9 +84,8 @@ pub fn Job.open(self) -> BrowserTab {
 
   blank = json.encode(Draft.blank())
   (metric, us) = if @is_metric { (draft, blank) } else { (blank, draft) }
-  tab = open_blank_tab()
+  tab = open_tab("/")
   tab.store(:unsent, "jobs", "\{\"is_metric\":{@is_metric},\"metric\":{metric},\"us\":{us}\}")
-  tab.visit("/")
   tab
 }
 
