@@ -37,6 +37,10 @@ fn check_words(tab: BrowserTab, job: Job) {
   while tab.is_enabled("Next sheet") { tab.click("Next sheet") }
 
   expect tab.texts(css(".preview .working-line text")) == in_working
+  expect tab.has_text(
+    css(".preview"),
+    "A load may go from {job.length(job.chart.sorted()[0].0)} out",
+  )
   rows = job.chart.sorted().map(row => "{job.weight(row.1)} at {job.length(row.0)}")
   expect tab.texts(css(".preview .chart-copy")).join(" ").replace("\u{a0}", " ")
     == "Chart as entered: {rows.join(" · ")}"

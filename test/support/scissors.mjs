@@ -117,8 +117,11 @@ export function cutPiece(glued) {
   // The line to cut along is the outer rim of these wide strokes.
   const outline = picture.filter((ink) => ink.color === black && isNear(ink.thickness, 2.5));
   const isKept = (point) => outline.some((ink) => encloses(ink.paths, point)) || colorAt(outline, point) === black;
-  const texts = legibleTexts(picture);
-  for (const { text, paths } of texts) assert(paths.flat().every(isKept), `"${text}" is cut off`);
+
+  // The sheet's footer may have come along, but any text that's near the piece belongs on it.
+  const around = boxAround(outline.flatMap((ink) => ink.paths.flat()));
+  const texts = legibleTexts(picture).filter(({ paths }) => paths.flat().some((point) => holds(around, point, 2)));
+  for (const { text, paths } of texts) assert(paths.flat().every(isKept), `"${text}" at ${paths[0][0]} is cut off`);
   return {
     colorAt: (point) => (isKept(point) ? colorAt(picture, point) : undefined),
     strokes: picture.filter(({ kind }) => kind === "stroke"),

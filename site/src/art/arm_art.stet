@@ -121,13 +121,16 @@ view Hook(x: F64, to: F64) {
 }
 
 view TickArt(tick: Tick, edge: F64) {
-  (x, tip) = (x_on_circle(tick.at, edge), x_on_circle(tick.at, edge + 1.6))
-
-  <path d="M{x} {edge}L{tip} {edge + 1.6}" stroke={ink} stroke-width="0.3"/>
+  if tick.at <= edge { return }
+  <path
+    d="M{x_on_circle(tick.at, edge)} {edge}A{tick.at} {tick.at} 0 0 1 {tick.x} {tick.y}"
+    stroke={ink}
+    stroke-width="0.3"
+  />
   if tick.label is some(label) {
     <Words
       text={label}
-      x={tip}
+      x={tick.x}
       y={edge + 4.4}
       size={tick_label_size}
       anchor={:middle}

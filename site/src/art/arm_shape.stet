@@ -13,6 +13,7 @@ pub const tick_label_size = 2.4
 
 const badge_pitch = 4.4
 const margin_height = 6.0  // The strips beside the boom, for the badges and the ticks.
+const tick_length = 1.6
 const hook_length = 9.0
 const least_band_length = 2.0
 
@@ -23,7 +24,12 @@ pub data Band { key radius: Length, from: F64, to: F64, loads: List<Int> }
 // row is above the lowest.
 pub data Badge { key load: Int, x: F64, rise: F64, mark: F64 }
 
-pub data Tick { key radius: Length, at: F64, label: Text? }
+// An arc of the circle that's `at` from the pin. It runs from the boom's edge to (`x`, `y`), and
+// its label goes under that end. A circle that's inside the boom has nothing to draw.
+pub data Tick { key radius: Length, at: F64, x: F64, y: F64, label: Text? }
+
+fn half_label_width(label: Str) -> F64 { lettering.width(label, tick_label_size) / 2.0 + 0.5 }
+fn Tick.left(self) -> F64 { @x - half_label_width(@label else "") }
 
 pub data Arm {
   tail_swing: F64,
@@ -81,7 +87,8 @@ pub fn Arm.new(plan: Plan) -> Arm {
 
   (scale, units) = (plan.scale, plan.scale.units)
   tail_swing = in_mm(scale.outward(plan.footprint.tail_swing))
-  ticks = ticks_of(plan)
+  half_width = (tail_swing * 0.3).clamp(3.0, 9.0)
+  ticks = ticks_of(plan, half_width)
   bands = bands_of(plan.marks(), ticks[0].at)
   prove every band in bands {
     any mark in plan.marks() { mark.load == band.loads[0] and ends_at(band, mark) }
@@ -91,7 +98,7 @@ pub fn Arm.new(plan: Plan) -> Arm {
     "Scale {scale.name()} · Hook {units.weight_text(plan.hook)} · Up to {plan.limit}% of chart"
   Arm {
     tail_swing,
-    half_width: (tail_swing * 0.3).clamp(3.0, 9.0),
+    half_width,
     bands,
     badges: badges_of(bands),
     ticks,
@@ -154,8 +161,8 @@ fn badges_of(bands: [Band]) -> List<Badge> {
   badges.reversed()
 }
 
-// Each listed radius has a tick, and a label if there's room for one.
-fn ticks_of(plan: Plan) -> List<Tick> {
+// Each listed radius has a tick, and a label if the tick gets that far and there's room.
+fn ticks_of(plan: Plan, edge: F64) -> List<Tick> {
   var ticks = List<Tick>(), taken_from = F64.infinity()
   for index, row in reverse plan.chart.rows {
     invariant ticks.size == plan.chart.rows.size - index and every i, tick in ticks {
@@ -163,11 +170,11 @@ fn ticks_of(plan: Plan) -> List<Tick> {
     }
 
     at = in_mm(plan.scale.inward(row.radius))
-    label = hundredths_text(row.radius)
-    half_label = lettering.width(label, tick_label_size) / 2.0 + 0.5
-    has_room = at + half_label <= taken_from
-    if has_room { taken_from = at - half_label }
-    ticks.push(Tick { radius: row.radius, at, label: if has_room { label } else { none } })
+    y = min(at, edge + tick_length)
+    (x, label) = (x_on_circle(at, y), hundredths_text(row.radius))
+    has_label = at >= edge + tick_length and x + half_label_width(label) <= taken_from
+    if has_label { taken_from = x - half_label_width(label) }
+    ticks.push(Tick { radius: row.radius, at, x, y, label: if has_label { label } else { none } })
   }
 
   ticks.reversed()
@@ -195,7 +202,8 @@ pub fn Arm.deck(self) -> Rect { Rect.on_axis(-@tail_swing * 0.6, 0.0, @half_widt
 
 // The boom with its margins, which start as far out as they can so as not to hide the base.
 fn Arm.strip(self) -> Rect {
-  left = min(@ticks[0].at, @badges.map(badge => badge.x).min() else F64.infinity()) - 4.0
+  lefts = @ticks.map(tick => tick.left()) + @badges.map(badge => badge.x - 4.0)
+  left = lefts.min() else panic("an arm has a tick")
   rise = @badges.first()?.rise else 0.0
   strip = Rect.on_axis(left, @boom().right() + hook_length, @half_width + margin_height)
   Rect { ..strip, y: strip.y - rise, height: strip.height + rise }

@@ -1,6 +1,7 @@
 import ../rules/fixtures { chart_of, load_of, plan_with }
 import ../rules/plan { max_loads }
 import ../rules/scale { Ratio }
+import ../rules/units { Weight }
 
 test "each band ends at a reach, and loads with the same reach share one" {
   loads = [load_of(500, 0), load_of(20_000, 0), load_of(4000, 0), load_of(600, 0)]
@@ -37,5 +38,27 @@ test "every mark has a badge, never beyond it, and clear of the others" (
     for other in arm.badges[..i] {
       expect (badge.x - other.x).hypot(badge.rise - other.rise) > 4.0
     }
+  }
+}
+
+test "every tick's label is on the piece, and clear of the others" (
+  gaps: List<u8>,
+  tail_swing: u8,
+  ratio: Ratio,
+) {
+  var rows: List<(Length, Weight)> = [(200, 9000)]
+  for gap in gaps {
+    radius = Length.of(rows[rows.size - 1].0 + Int(gap) + 1) else break
+    rows.push((radius, 9000))
+  }
+
+  var plan = Plan { ..plan_with([], ratio: ratio), chart: chart_of(rows) }
+  plan.footprint.tail_swing = 100 + Int(tail_swing) * 5
+  arm = Arm(plan)
+  var free_from = arm.strip().x
+  for tick in arm.ticks {
+    half = lettering.width(tick.label else continue, tick_label_size) / 2.0
+    expect free_from < tick.x - half and tick.x + half < arm.tag_place().x
+    free_from = tick.x + half
   }
 }

@@ -70,9 +70,10 @@ fn steps(kit: Kit) -> List<Text> {
     "Cut around each piece's outline, tag and all."
   }
 
+  nearest = kit.plan.scale.units.length_text(kit.plan.chart.innermost().radius)
   [
     cutting,
     "Push a pin through both crosshairs, with the arm on top. Measure the distance that's given above each piece.",
-    "A load may go from the first tick out to the far edge of its color. The red circle is the counterweight's swing. The truck and the tags aren't to scale.",
+    "A load may go from {nearest} out to the far edge of its color. The red circle is the counterweight's swing. The truck and the tags aren't to scale.",
   ]
 }
