@@ -16,6 +16,11 @@ test "a load at the first radius gets a band on the inner side of it" {
     == [Band { radius: 300, from: 13.0, to: 15.0, loads: [0] }]
 }
 
+test "a load that can leave the first radius gets no color inside it, however short its band" {
+  expect Arm(plan_with([load_of(4000, 0)], ratio: 200_000)).bands
+    == [Band { radius: 600, from: 1.5, to: 3.0, loads: [0] }]
+}
+
 test "crowded ticks keep their places, and give up some labels" {
   plan = Plan { ..plan_with([], ratio: 50_000), chart: chart_of([(300, 9), (950, 8), (1000, 7)]) }
   ticks = Arm(plan).ticks
