@@ -81,6 +81,11 @@ pub fn Arm.new(plan: Plan) -> Arm {
     }
   }
 
+  // The colors start at the chart's first radius, unless that radius is itself a mark.
+  claim if result.bands.first() is some(first) and first.radius != plan.chart.rows[0].radius {
+    identical(first.from, in_mm(plan.scale.inward(plan.chart.rows[0].radius)))
+  }
+
   // The ticks are the chart's radii, each under its own label or none.
   claim result.ticks.size == plan.chart.rows.size
     and every i, tick in result.ticks { stands_for(tick, plan.chart.rows[i].radius, plan.scale) }
