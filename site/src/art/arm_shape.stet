@@ -13,6 +13,7 @@ pub const tick_label_size = 2.4
 
 const badge_pitch = 4.4
 const margin_height = 6.0  // The strips beside the boom, for the badges and the ticks.
+const half_outline = 0.2
 const tick_length = 1.6
 const hook_length = 9.0
 const least_band_length = 2.0
@@ -94,7 +95,7 @@ pub fn Arm.new(plan: Plan) -> Arm {
   tail_swing = in_mm(scale.outward(plan.footprint.tail_swing))
   half_width = (tail_swing * 0.3).clamp(3.0, 9.0)
   ticks = ticks_of(plan, half_width)
-  bands = bands_of(plan.marks(), ticks[0].at)
+  bands = bands_of(plan.marks(), ticks[0])
   prove every band in bands {
     any mark in plan.marks() { mark.load == band.loads[0] and ends_at(band, mark) }
   }
@@ -112,12 +113,15 @@ pub fn Arm.new(plan: Plan) -> Arm {
   }
 }
 
-fn bands_of(marks: [Mark], chart_start: F64) -> List<Band> {
+fn bands_of(marks: [Mark], innermost: Tick) -> List<Band> {
   proved require every one in marks {
     every other in marks { one.radius != other.radius or one.on_paper == other.on_paper }
   }
 
   claim show_just(result, marks) and run_outward(result)
+  claim if result.size > 0 and result[0].radius != innermost.radius {
+    identical(result[0].from, innermost.at)
+  }
 
   sorted = marks.sorted_by(it => it.radius)
   var bands = List<Band>()
@@ -130,7 +134,9 @@ fn bands_of(marks: [Mark], chart_start: F64) -> List<Band> {
       to = in_mm(mark.on_paper)
 
       // A load that can't leave the chart's first radius still needs some color to show it.
-      from = bands.last()?.to else min(chart_start, max(to - least_band_length, 0.0))
+      is_at_start = mark.radius == innermost.radius
+      start = if is_at_start { max(to - least_band_length, 0.0) } else { innermost.at }
+      from = bands.last()?.to else start
       bands.push(Band { radius: mark.radius, from, to, loads: [] })
     }
 
@@ -192,7 +198,9 @@ pub fn Arm.boom(self) -> Rect { Rect.on_axis(0.0, @ticks[@ticks.size - 1].at, @h
 pub fn Arm.body_end(self) -> F64 { @bands.first()?.from else @ticks[0].at }
 
 // At a small scale the turntable shrinks, so that it hides neither a mark nor the counterweight.
-pub fn Arm.turntable_radius(self) -> F64 { min(min(@half_width, @body_end()), -@deck().x) }
+pub fn Arm.turntable_radius(self) -> F64 {
+  min(min(@half_width, max(@body_end() - half_outline, 0.0)), -@deck().x)
+}
 
 pub fn Arm.half_counterweight(self) -> F64 { min(@tail_swing * 0.5, 25.0) }
 
