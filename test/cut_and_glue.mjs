@@ -49,7 +49,8 @@ function check(sheets, job, ratio, counts) {
     load.warning ? "NO MARK" : `Out to ${load.reach} ${job.unit}`,
   ]);
   checkWords("The base", base.texts, [...onBoth, `Tail swing ${job.tailSwing} ${job.unit} · Scale 1:${ratio}`]);
-  checkWords("The arm", arm.texts, [...onBoth, `Scale 1:${ratio} · ${job.facts}`, ...key]);
+  const nearest = `No load may go nearer than ${job.radii[0]} ${job.unit}`;
+  checkWords("The arm", arm.texts, [...onBoth, `Scale 1:${ratio} · ${job.facts}`, nearest, ...key]);
   const inWorking = legibleTexts(glue(parts, "The working"));
   checkWords("The working", inWorking, [...working, job.lastReason]);
   assert(inWorking.some(({ text }) => text.endsWith(job.lastRow)), "the chart's last row doesn't show");

@@ -64,6 +64,7 @@ fn check_tags(tab: BrowserTab, job: Job) {
     "Unit 7",
     "{scale} · Hook {job.weight(job.hook)} · Up to {job.limit}% of chart",
     "Weights include the hook and rigging",
+    "No load may go nearer than {job.length(job.chart.sorted()[0].0)}",
   ]
   expect tab.texts(css(".stage .base .tag text")) == [
     banner,

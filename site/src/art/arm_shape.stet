@@ -102,13 +102,14 @@ pub fn Arm.new(plan: Plan) -> Arm {
 
   facts =
     "Scale {scale.name()} · Hook {units.weight_text(plan.hook)} · Up to {plan.limit}% of chart"
+  nearest = "No load may go nearer than {units.length_text(plan.chart.innermost().radius)}"
   Arm {
     tail_swing,
     half_width,
     bands,
     badges: badges_of(bands),
     ticks,
-    tag: Tag(plan, tag_width, [facts, "Weights include the hook and rigging"]),
+    tag: Tag(plan, tag_width, [facts, "Weights include the hook and rigging", nearest]),
     load_count: plan.loads.size,
   }
 }
