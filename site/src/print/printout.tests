@@ -102,6 +102,25 @@ test "a long name stays inside both pieces, however small the crane" {
   }
 }
 
+test "a setup's name with no spaces is broken into lines, and not squeezed onto one" {
+  tab = open_tab("/")
+  tab.click("Crane")
+  tab.type("Setup name", "")
+  tab.paste("Setup name", "UNIT7_T52m_CW35t_OUTRIGGERS-FULL-7.0x7.4_360deg_JOB-2027-014_NORTH-GATE")
+  tab.set_printing(true)
+  expect tab.count(css(".printout .setup")) > 4
+  expect tab.count(css(".printout .setup[textLength]")) == 0
+}
+
+test "emoji in a load's name don't cover its weight" {
+  tab = open_tab("/")
+  tab.click("Loads")
+  tab.type("Load 1 name", "🐳".repeat(13))
+  tab.set_printing(true)
+  words = tab.bounding_boxes(css(".printout .key-line:first-child > text"))
+  expect not words[0].overlaps(words[1])
+}
+
 test "the parts of a very large piece take in all of its outline" {
   tab = open_tab("/")
   tab.type("Scale", "15")
