@@ -121,6 +121,20 @@ test "emoji in a load's name don't cover its weight" {
   expect not words[0].overlaps(words[1])
 }
 
+test "a name in any kind of letter stays in its column of the key" {
+  set_time_limit(3m)
+  letter = each("W", "O", "@", "Æ", "Щ", "—", "⚓", "🏗️")
+  tab = open_tab("/")
+  tab.click("Loads")
+  for i, count in [10, 12, 13, 36] {
+    tab.type("Load {i + 1} name", "")
+    tab.paste("Load {i + 1} name", letter.repeat(count))
+  }
+
+  tab.set_printing(true)
+  expect sizes(tab, ".key-line > text:first-child").all(((width, _)) => width <= 35.0)
+}
+
 test "the parts of a very large piece take in all of its outline" {
   tab = open_tab("/")
   tab.type("Scale", "15")
