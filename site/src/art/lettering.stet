@@ -1,5 +1,6 @@
 // SVG doesn't wrap text, and a piece's size has to be known before it's drawn. So these estimate
 // widths, a little generously, from those of bold Arial.
+import unicode
 
 table letter_width(letter: Char) -> F64 {
   ' ' or '\u{a0}' or 'i' or 'j' or 'l' or 'I' or '.' or ',' or '/' => 0.28
@@ -8,6 +9,7 @@ table letter_width(letter: Char) -> F64 {
   'm' or 'w' or 'M' or 'W' => 0.95
   'a'..='z' or '+' or '='  => 0.61
   'A'..='Z'                => 0.76
+  '\u{2190}'..='\u{2bff}' or '\u{1f000}'..='\u{1faff}' => 1.3  // Symbols and emoji.
   else                     => 1.0
 }
 
@@ -18,19 +20,32 @@ pub fn width(text: Str, size: F64) -> F64 {
   total * size
 }
 
-// A word that's wider than `room` gets a line to itself.
+// A word that's wider than `room` is broken between its letters.
 pub fn wrap(text: Str, size: F64, room: F64) -> List<Text> {
   var lines = List<Text>()
   for word in text.words() {
     if lines.last() is some(last) and width("{last} {word}", size) <= room {
       lines[lines.size - 1] += " {word}"
     } else {
-      lines.push(word)
+      lines.append(break_word(word, size, room))
     }
   }
 
   lines
 }
 
-expect wrap("11 22 33 4444444 5", 1.0, 3.0) == ["11 22", "33", "4444444", "5"]
+fn break_word(word: Str, size: F64, room: F64) -> List<Text> {
+  var lines = List<Text>()
+  for letter in unicode.graphemes(word) {
+    if lines.last() is some(last) and width("{last}{letter}", size) <= room {
+      lines[lines.size - 1] += letter
+    } else {
+      lines.push(letter)
+    }
+  }
+
+  lines
+}
+
+expect wrap("11 22 33 4444444 5", 1.0, 3.0) == ["11 22", "33", "44444", "44 5"]
 expect wrap("", 1.0, 3.0).is_empty()
