@@ -28,7 +28,9 @@ const samples = Jobs { metric: sample.draft(:metric), us: sample.draft(:us) }
 // Only the area `:unsent` outlasts a browser that's killed. Earlier versions of the page saved in
 // `:local`, so a job that's there is where she starts.
 live older_jobs = storage.slot("jobs", samples)
-live jobs = storage.slot("jobs", @older_jobs.value, area: :unsent, on.outside_change: forget_history())
+
+live jobs =
+  storage.slot("jobs", @older_jobs.value, area: :unsent, on.outside_change: forget_history())
 
 var history = undo.History<Draft>.new(max_steps: 100)
 var typing_in: Field? = none
