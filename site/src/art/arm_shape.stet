@@ -91,6 +91,8 @@ pub fn Arm.new(plan: Plan) -> Arm {
   claim result.ticks.size == plan.chart.rows.size
     and every i, tick in result.ticks { stands_for(tick, plan.chart.rows[i].radius, plan.scale) }
 
+  claim identical(result.tail_swing, in_mm(plan.scale.outward(plan.footprint.tail_swing)))
+
   (scale, units) = (plan.scale, plan.scale.units)
   tail_swing = in_mm(scale.outward(plan.footprint.tail_swing))
   half_width = (tail_swing * 0.3).clamp(3.0, 9.0)

@@ -11,6 +11,13 @@ const neck_length = 6.0
 pub data Base { half_spread: F64, front: F64, rear: F64, pad: F64, tail_swing: F64, tag: Tag }
 
 pub fn Base.new(plan: Plan) -> Base {
+  // Each measure is the plan's own, and is rounded outward, so the crane never looks smaller.
+  claim identical(result.half_spread, in_mm(plan.scale.outward(plan.footprint.spread)) / 2.0)
+    and identical(result.front, in_mm(plan.scale.outward(plan.footprint.front)))
+    and identical(result.rear, in_mm(plan.scale.outward(plan.footprint.rear)))
+    and identical(result.pad, in_mm(plan.scale.outward(plan.footprint.pad)))
+    and identical(result.tail_swing, in_mm(plan.scale.outward(plan.footprint.tail_swing)))
+
   (scale, units, footprint) = (plan.scale, plan.scale.units, plan.footprint)
   length = units.length_text(footprint.front + footprint.rear)
   Base {

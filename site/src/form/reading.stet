@@ -41,7 +41,9 @@ spec fn weight_in(text: Str) -> Weight? { Weight.of(try numbers.whole(text)) }
 spec fn are_loads_of(loads: [Load], lines: [LoadLine]) -> Bool {
   loads.size <= lines.size and every i, line in lines {
     if i < loads.size {
-      loads[i].weight == weight_in(line.weight) and loads[i].rigging == weight_in(line.rigging)
+      loads[i].weight == weight_in(line.weight)
+        and loads[i].rigging == weight_in(line.rigging)
+        and (line.name.trim().is_blank() or loads[i].name == line.name.trim())
     } else {
       line == LoadLine {}
     }
@@ -281,6 +283,8 @@ fn Reader.loads(edit self) -> List<Load> {
   last = @draft.loads.find_last_where(line => line != LoadLine {}) else return []
   var loads = List<Load>()
   for line in 0..=last {
+    invariant loads.size == line and are_loads_of(loads, @draft.loads[..line])
+
     typed = Text(@draft.loads[line].name.trim())
     name = if typed.is_blank() { "Load {line + 1}" } else { typed }
     loads.push(Load { name, weight: @weight(:weight(line)), rigging: @weight(:rigging(line)) })

@@ -19,8 +19,9 @@ spec fn prints_all_of(kit: Kit, figure: Figure, extent: Extent) -> Bool {
 }
 
 pub fn Kit.new(plan: Plan, paper: Paper) -> Kit {
-  // The arm that's printed is this plan's, with all that's proved of its bands.
+  // The pieces that are printed are this plan's, with all that's proved of them.
   claim identical(result.plan, plan) and identical(result.arm, Arm(plan))
+  claim identical(result.base, Base(plan))
 
   claim prints_all_of(result, :base, extent_of(result.base.bounds()))
   claim prints_all_of(result, :arm, extent_of(result.arm.bounds()))
