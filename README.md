@@ -18,11 +18,14 @@ It has no server, and keeps the job in the browser. It's written in Stet, whose 
 
 ## Open questions
 
-The brief leaves these open, and the page takes the cautious side of each.
+The brief leaves these open. Each says what the page does today.
 
-- **What if a chart's capacity dips and rises again?** A load stops before the first row that can't carry it. So one that's too heavy at the shortest radius gets no mark, even if a later row would hold it. Each rise is pointed out under the Print button.
-- **What about the shortest radius?** The colors start at the chart's first radius, and the sheet says that a load goes no nearer. A load that can't leave that radius gets 2 mm of color just inside it, so that its mark shows.
+- **What if a chart's capacity dips and rises again?** A load stops before the first row that can't carry it. So one that's too heavy at the shortest radius gets no mark, even if a later row would hold it. Each rise is pointed out under the Print button, but the row is still believed, and the paper has no warning. So 55,550 typed for 5,555 can mark a load one row too far. It could be held to the row before instead.
+- **What about the shortest radius?** The colors start at the chart's first radius, and the arm's tag says that no load may go nearer. But a load that can't leave that radius gets 2 mm of color just inside it, so that its mark shows. At 1:500 that's a meter where the chart allows no lift. It could have only a badge instead.
 - **What about charts that differ over the front, side and rear?** There's one chart, and the form asks for the 360° column.
+- **What if she types over the sample?** Only its chart is flagged as fictional, since a real crane could have the same pads, tail swing or hook. So one of those that she leaves in goes unflagged. The sample's crane could be made read-only instead.
+- **Are scales past 1:500 worth offering?** They print true, but at 1:1000 the arm covers most of the sample's base, and at 1:5000 the tail swing's line covers the pads. They could be refused instead.
+- **Should Undo do more?** It has no Redo, doesn't show which box it changed, and forgets its steps at a reload or a change of units.
 
 ## The rules
 
@@ -32,8 +35,9 @@ These hold for whatever is typed. Each group takes up where the one before it st
 
 **From the form to a plan** (form/reading.stet, rules/chart.stet)
 
-- **The plan holds every chart row that was typed, and no other.** The scale, the crane's measures, the hook, the percentage, and each load's weight and rigging are the ones in their own boxes.
+- **The plan holds every chart row that was typed, and no other.** The scale, the crane's measures, the hook, the percentage, and each load's name, weight and rigging are the ones in their own boxes.
 - **A complete form is never refused,** whatever is wrong with its loads. One with a mistake in the scale, the crane or the chart gives no crane, and at least one problem.
+- **Every row that lists more than the one before it is found.** Showing the warning is only tested.
 
 **From the plan to its marks** (rules/plan.stet, rules/scale.stet)
 
@@ -42,11 +46,12 @@ These hold for whatever is typed. Each group takes up where the one before it st
 - **No load is held back.** If the chart covers a load all the way out to a listed radius, it's marked at least that far.
 - **A load has one mark, or else a warning.** The warning is that a weight is missing, if one is, and otherwise that it's too heavy for the chart's first row.
 
-**From the marks to the arm** (art/arm_shape.stet, rules/wording.stet)
+**From the plan and its marks to the pieces** (art/arm_shape.stet, art/base_shape.stet, rules/wording.stet)
 
-- **Each mark has a band that ends at it and carries its load,** and no band carries any other load. The bands run outward, end to end.
+- **Each mark has a band that ends at it and carries its load,** and no band carries any other load. The bands run outward, end to end. They start at the chart's first radius, unless that's itself a mark.
 - **The reach in words is the mark's radius,** and a load with no mark has none. The table, the key and the working all get it from `wording.reach`.
 - **The arm's ticks are the chart's radii,** and none has another's label.
+- **The outriggers' measures, the pad's size and the tail swing are the plan's,** rounded outward.
 
 **From the pieces to the sheets** (rules/joins.stet, rules/packing.stet, print/kit.stet, print/paper.stet)
 
@@ -59,12 +64,12 @@ They're about values, and calls that return. None says what a view draws, or tha
 
 - **Turning text into a number, and back.** The claims take the two readers in form/numbers.stet as given. Tests compare them with plain models on every short text made of a few telling characters, and read back every length.
 - **The limits,** which the claims take from the code, and which box a problem names.
-- **The last step to millimeters,** `in_mm`, which the bands' claims share with the code.
-- **The base's measures, the badges, where the first color starts, and that a piece fits inside its box.**
-- **All that the page says.** site/src/answers.tests makes up jobs whose loads are within a kilogram or a pound of a row's limit. It compares the marks, both tags, the table, the key and the working with a plain model.
-- **All that shows on paper.** test/cut_and_glue.mjs prints ten kits to PDF, from 1:15 to 1:5000. It cuts out the parts, glues them by their diamonds, and measures the colors, ticks, pads and tail swing from the pin. It also reads the key, the warnings, and that **each piece names its setup and says that it's only a planning aid**. Whatever is cropped, covered or cut off doesn't count. Ticks and badges' lines that are very near the pin aren't measured, and one text printed over another isn't noticed.
+- **The last step to millimeters,** `in_mm`, which the pieces' claims share with the code.
+- **Where the pads, the ticks and the badges are drawn, and that a piece fits inside its box.**
+- **All that the page says.** site/src/answers.tests makes up jobs whose loads are within a kilogram or a pound of a row's limit. It compares the marks, both tags, the table, the key, the working and the warning of a rise with a plain model.
+- **All that shows on paper.** test/cut_and_glue.mjs prints 13 kits to PDF, from 1:15 to 1:5000. It cuts out the parts, glues them by their diamonds, and measures the colors, ticks, pads and tail swing from the pin. It also reads the key, the warnings, and that **each piece names its setup and says that it's only a planning aid**. Whatever is cropped, covered or cut off doesn't count. No text on a piece may lie over another. Badges' lines that are very near the pin aren't measured.
 - **Printing true to scale.** test/true_to_scale.mjs prints on each paper, and measures every tick of both check rulers, the scale bar and the marks to 0.05 mm. Nothing has been through a real printer, so use the check rulers.
-- The flag on the fictional chart, spinning and dragging, saving, Undo, two tabs at once, and fitting a phone.
+- The flag on the fictional chart, spinning, dragging and the sliders, saving (test/killed_browser.mjs kills the browser), Undo, two tabs at once, and fitting a phone.
 
 ### Other things you'll notice
 
@@ -72,8 +77,10 @@ They're about values, and calls that return. None says what a view draws, or tha
 - Weights are whole kilograms or pounds, and lengths have at most two decimals. So "12,500" and "6,5" each have one meaning, and a weight of "12.5" is refused. Blank rigging isn't taken for zero.
 - A mistake in the scale, the crane or the chart takes the crane away until it's mended, on paper too. That includes a half-filled row, a radius that's listed twice, or a setup name of only spaces. A mistake in a load costs only that load its mark.
 - Both pieces say FICTIONAL CHART for as long as any row of the sample's chart remains.
-- The pads and the tail swing are rounded outward. The truck, the boom's width and the tags are only artwork.
-- At a small scale the crosshair shrinks, to stay inside the nearest mark and the tail swing. Two marks that are very close on paper leave only a sliver of color between them, so go by the key.
+- **Start my own crane** also clears the sample in the other units, if she hasn't changed it.
+- The truck, the boom's width and the tags are only artwork.
+- At a small scale the crosshair shrinks, to stay inside the nearest mark and the tail swing. Two marks that are very close on paper leave only a sliver of color between them, so go by the key. A radius that doesn't reach the boom's edge has no tick.
+- A long load name is squeezed to fit the key. Letters' widths are estimated, so a script that's much wider than Latin may run over.
 - The limits are ten loads, scales from 1:10 to 1:5000, and on paper, 3 m of boom and 50 cm for each measure of the base.
 
 ## The code
