@@ -47,19 +47,16 @@ fn check_words(tab: BrowserTab, job: Job) {
 }
 
 fn check_rises(tab: BrowserTab, job: Job) {
-  rows = job.chart.sorted()
-  var places = List<Text>()
-  for i in 1..rows.size {
-    if rows[i].1 > rows[i - 1].1 { places.push("at {job.length(rows[i].0)}") }
+  places = job.rises().map(radius => "at {job.length(radius)}").join(" and ")
+  warning = "The capacity goes up {places}. No mark ends there. Check it against your chart."
+  for shown in [".rise", ".stage .arm .doubt"] {
+    expect tab.texts(css(shown)).join(" ") == (if places.is_empty() { "" } else { warning })
   }
-
-  warning = "The capacity goes up {places.join(" and ")}. Check it against your chart."
-  expect tab.texts(css(".rise")).join("") == (if places.is_empty() { "" } else { warning })
 }
 
 fn check_tags(tab: BrowserTab, job: Job) {
   (banner, scale) = ("PLANNING AID ONLY · not a lift plan", "Scale 1:{decimal(job.ratio)}")
-  expect tab.texts(css(".stage .arm .tag text")) == [
+  expect tab.texts(css(".stage .arm .tag text:not(.doubt)")) == [
     banner,
     "Unit 7",
     "{scale} · Hook {job.weight(job.hook)} · Up to {job.limit}% of chart",

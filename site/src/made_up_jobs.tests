@@ -106,8 +106,18 @@ pub fn Job.on_paper(self, hundredths: Int) -> F64 {
 pub fn Job.gross(self, lift: Lift) -> Int? { @hook + (try lift.rigging) + (try lift.weight) }
 pub fn Job.allows(self, capacity: Int) -> Int { capacity * @limit / 100 }
 
-// The chart's farthest row that the load gets to without passing one that can't carry it.
+// The radii that list more than the row just before them, from the pin outward.
+pub fn Job.rises(self) -> List<Int> {
+  @chart.sorted().filter_map(row => {
+    before = try @chart.filter(other => other.0 < row.0).max()
+    if row.1 > before.1 { some(row.0) } else { none }
+  })
+}
+
+// The farthest row that doesn't rise, of those that the load gets to without passing one that can't
+// carry it.
 pub fn Job.last_row(self, lift: Lift) -> (Int, Int)? {
   gross = try @gross(lift)
-  @chart.filter(row => @chart.all(other => other.0 > row.0 or gross <= @allows(other.1))).max()
+  covered = @chart.filter(row => @chart.all(other => other.0 > row.0 or gross <= @allows(other.1)))
+  covered.filter(row => not @rises().has(row.0)).max()
 }

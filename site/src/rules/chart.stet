@@ -33,6 +33,13 @@ pub fn Chart.of(rows: [Row]) -> Chart? {
 pub fn Chart.innermost(self) -> Row { @rows[0] }
 pub fn Chart.outermost(self) -> Row { @rows[@rows.size - 1] }
 
+// Whether the row at this radius lists more than the row just before it.
+pub spec fn Chart.rises_at(self, radius: Int) -> Bool {
+  any outer in 1..@rows.size {
+    @rows[outer].radius == radius and @rows[outer].capacity > @rows[outer - 1].capacity
+  }
+}
+
 // The farthest row that `gross` can be taken out to. The load passes every shorter radius on its
 // way, so the first row that can't carry it stops it, whatever the rows beyond that say.
 pub fn Chart.reach(self, gross: Size, limit: Percent) -> Row? {
@@ -64,11 +71,7 @@ pub fn Chart.reach(self, gross: Size, limit: Percent) -> Row? {
 // The radii that list more than the row before, which is most often a slip in copying.
 pub fn Chart.rises(self) -> List<Length> {
   // Every rise is pointed out, and nothing else is.
-  claim every radius: Length {
-    result.has(radius) == any outer in 1..@rows.size {
-      @rows[outer].radius == radius and @rows[outer].capacity > @rows[outer - 1].capacity
-    }
-  }
+  claim every radius: Length { result.has(radius) == @rises_at(radius) }
 
   // If nothing is pointed out, no row lists more than any row nearer the pin.
   claim result.is_empty() == every outer in 0..@rows.size {

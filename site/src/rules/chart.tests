@@ -43,3 +43,17 @@ test "a capacity that rises is found, and one that stays level isn't" {
   expect chart_of([(300, 900), (400, 900), (600, 500)]).rises() == []
   expect chart_of([(300, 900), (400, 500), (600, 501)]).rises() == [600]
 }
+
+test "a slip that makes its row rise takes no load farther than the true chart would" (
+  drops: [u8; 6],
+  gross: u8,
+  extra: u8,
+) {
+  var rows: List<(Length, Weight)> = [(300, 255)]
+  for i, drop in drops { rows.push((rows[i].0 + 100, rows[i].1 - drop % 40)) }
+
+  true_reach = radius_for(rows, gross) else panic("the first row carries it")
+  slipped = each(1..=6)
+  rows[slipped].1 = rows[slipped - 1].1 + 1 + extra
+  expect radius_for(rows, gross) is some(reach) and reach <= true_reach
+}

@@ -59,6 +59,9 @@ pub fn Plan.marks(self) -> List<Mark> {
     0 <= mark.load < @loads.size and is_within_chart(self, @loads[mark.load], mark.radius)
   }
 
+  // None ends at a row that rises, since that row may be a slip.
+  claim every mark in result { not @chart.rises_at(mark.radius) }
+
   // Each stands for a radius that the chart lists, and is within a micrometer of it, on the inside.
   claim every mark in result {
     any row in @chart.rows { row.radius == mark.radius }
