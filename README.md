@@ -20,7 +20,6 @@ It has no server, and keeps the job in the browser. It's written in Stet, whose 
 
 The brief leaves these open. Each says what the page does today.
 
-- **What if a chart's capacity dips and rises again?** A load stops before the first row that can't carry it. So one that's too heavy at the shortest radius gets no mark, even if a later row would hold it. Each rise is pointed out under the Print button, but the row is still believed, and the paper has no warning. So 55,550 typed for 5,555 can mark a load one row too far. It could be held to the row before instead.
 - **What about the shortest radius?** The colors start at the chart's first radius, and the arm's tag says that no load may go nearer. But a load that can't leave that radius gets 2 mm of color just inside it, so that its mark shows. At 1:500 that's a meter where the chart allows no lift. It could have only a badge instead.
 - **What about charts that differ over the front, side and rear?** There's one chart, and the form asks for the 360° column.
 - **What if she types over the sample?** Only its chart is flagged as fictional, since a real crane could have the same pads, tail swing or hook. So one of those that she leaves in goes unflagged. The sample's crane could be made read-only instead.
@@ -43,7 +42,8 @@ These hold for whatever is typed. Each group takes up where the one before it st
 
 - **No mark invites an overload.** At every listed radius out to a load's mark, the load, its rigging and the hook together are within the chart, or within the percentage of it that was chosen.
 - **A mark is at a radius that the chart lists,** and never between two. Its distance on paper is rounded inward, by less than a micrometer.
-- **No load is held back.** If the chart covers a load all the way out to a listed radius, it's marked at least that far.
+- **No mark ends at a row that rises,** which is one that lists more than the row just before it. The reach steps inward to the nearest row that doesn't. A load may still pass a rising row.
+- **No load is held back for any other reason.** If the chart covers a load all the way out to a row that doesn't rise, it's marked at least that far.
 - **A load has one mark, or else a warning.** The warning is that a weight is missing, if one is, and otherwise that it's too heavy for the chart's first row.
 
 **From the plan and its marks to the pieces** (art/arm_shape.stet, art/base_shape.stet, rules/wording.stet)
@@ -76,6 +76,7 @@ They're about values, and calls that return. None says what a view draws, or tha
 - Meters and feet each keep their own job. Nothing is converted, since a converted radius is one that the chart doesn't list.
 - Weights are whole kilograms or pounds, and lengths have at most two decimals. So "12,500" and "6,5" each have one meaning, and a weight of "12.5" is refused. Blank rigging isn't taken for zero.
 - A mistake in the scale, the crane or the chart takes the crane away until it's mended, on paper too. That includes a half-filled row, a radius that's listed twice, or a setup name of only spaces. A mistake in a load costs only that load its mark.
+- The screen and the arm's tag name every rise, and say that no mark ends there. Some real charts do rise, but the page can't tell those from a slip. **A slip that makes no rise still goes unnoticed,** such as an extra digit in the first row, or 6,555 for 5,555 after 7,777.
 - Both pieces say FICTIONAL CHART for as long as any row of the sample's chart remains.
 - **Start my own crane** also clears the sample in the other units, if she hasn't changed it.
 - The truck, the boom's width and the tags are only artwork.

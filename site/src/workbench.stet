@@ -5,6 +5,7 @@ import ./print/kit { Kit }
 import ./print/preview { Preview }
 import ./reach_table { ReachTable }
 import ./rules/plan { Plan }
+import ./rules/wording
 import ./stage/stage { Stage }
 
 table Look | label: Str {
@@ -45,10 +46,7 @@ pub view Workbench(kit: Kit) {
 
 // This goes with the crane and not the form, so that it shows whichever step she's on.
 view RiseWarning(plan: Plan) {
-  places = plan.chart.rises().map(radius => "at {plan.scale.units.length_text(radius)}")
+  phrases = wording.rise_warning(plan)
 
-  if places.is_empty() { return }
-  <p class="alert warning rise">
-    "The capacity goes up {places.join(" and ")}. Check it against your chart."
-  </p>
+  if not phrases.is_empty() { <p class="alert warning rise">{phrases.join(" ")}</p> }
 }

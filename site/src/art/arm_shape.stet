@@ -2,6 +2,7 @@
 import ../rules/plan { Mark, Plan, is_within_chart }
 import ../rules/scale { Scale, in_mm }
 import ../rules/units { Length, hundredths_text }
+import ../rules/wording
 import ./geometry { Rect, disc_path, x_on_circle }
 import ./lettering
 import ./pen { cut_margin }
@@ -105,13 +106,15 @@ pub fn Arm.new(plan: Plan) -> Arm {
   facts =
     "Scale {scale.name()} · Hook {units.weight_text(plan.hook)} · Up to {plan.limit}% of chart"
   nearest = "No load may go nearer than {units.length_text(plan.chart.innermost().radius)}"
+  var tag = Tag(plan, tag_width, [facts, "Weights include the hook and rigging", nearest])
+  tag.add_doubt(wording.rise_warning(plan))
   Arm {
     tail_swing,
     half_width,
     bands,
     badges: badges_of(bands),
     ticks,
-    tag: Tag(plan, tag_width, [facts, "Weights include the hook and rigging", nearest]),
+    tag,
     load_count: plan.loads.size,
   }
 }

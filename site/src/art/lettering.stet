@@ -20,14 +20,18 @@ pub fn width(text: Str, size: F64) -> F64 {
   total * size
 }
 
-// A word that's wider than `room` is broken between its letters.
 pub fn wrap(text: Str, size: F64, room: F64) -> List<Text> {
+  wrap_phrases(text.words().list().map(word => Text(word)), size, room)
+}
+
+// Only a phrase that's wider than `room` is broken, and then between its letters.
+pub fn wrap_phrases(phrases: [Text], size: F64, room: F64) -> List<Text> {
   var lines = List<Text>()
-  for word in text.words() {
-    if lines.last() is some(last) and width("{last} {word}", size) <= room {
-      lines[lines.size - 1] += " {word}"
+  for phrase in phrases {
+    if lines.last() is some(last) and width("{last} {phrase}", size) <= room {
+      lines[lines.size - 1] += " {phrase}"
     } else {
-      lines.append(break_word(word, size, room))
+      lines.append(break_word(phrase, size, room))
     }
   }
 

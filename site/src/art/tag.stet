@@ -9,23 +9,24 @@ import ./pen { Block, Words }
 pub const tag_padding = 1.0
 
 const name_size = 2.9
+const doubt_size = 2.6
 const line_height = 3.6
 const banner_height = 5.0
 
-pub data Tag { width: F64, name: List<Text>, facts: List<Text>, is_fictional: Bool }
+// `doubts` are lines in red, about figures that shouldn't be believed.
+pub data Tag { width: F64, name: List<Text>, facts: List<Text>, doubts: List<Text> = [] }
 
 pub fn Tag.new(plan: Plan, width: F64, facts: [Text]) -> Tag {
-  Tag {
-    width,
-    name: lettering.wrap(plan.setup, name_size, width),
-    facts,
-    is_fictional: plan.is_fictional,
-  }
+  var tag = Tag { width, name: lettering.wrap(plan.setup, name_size, width), facts }
+  if plan.is_fictional { tag.add_doubt(["FICTIONAL CHART · no real crane"]) }
+  tag
 }
 
-pub fn Tag.height(self) -> F64 {
-  baseline(@name.size + @facts.size - (if @is_fictional { 0 } else { 1 })) + 1.0
+pub fn Tag.add_doubt(edit self, phrases: [Text]) {
+  @doubts.append(lettering.wrap_phrases(phrases, doubt_size, @width))
 }
+
+pub fn Tag.height(self) -> F64 { baseline(@name.size + @facts.size + @doubts.size - 1) + 1.0 }
 
 fn baseline(line: Int) -> F64 { banner_height + F64(line + 1) * line_height }
 
@@ -58,13 +59,15 @@ pub view TagArt(tag: Tag, x: F64, y: F64) {
     for i, fact in tag.facts key i {
       <Words text={fact} x={0.0} y={baseline(tag.name.size + i)} room={tag.width} class="fact"/>
     }
-    if tag.is_fictional {
+    for i, line in tag.doubts key i {
       <Words
-        text="FICTIONAL CHART · no real crane"
+        text={line}
         x={0.0}
-        y={baseline(tag.name.size + tag.facts.size)}
+        y={baseline(tag.name.size + tag.facts.size + i)}
+        size={doubt_size}
         is_bold
         color={warning_red}
+        class="doubt"
       />
     }
   </g>

@@ -64,7 +64,8 @@ test "a capacity that goes up is questioned" {
   tab.click("Chart")
   expect tab.count(css(".rise")) == 0
   tab.type("Capacity 5", "55,550")
-  expect tab.texts(css(".rise")) == ["The capacity goes up at 10 m. Check it against your chart."]
+  expect tab.texts(css(".rise"))
+    == ["The capacity goes up at 10 m. No mark ends there. Check it against your chart."]
 }
 
 test "it's questioned even if the chart was typed before the rest of the form" {
@@ -74,8 +75,9 @@ test "it's questioned even if the chart was typed before the rest of the form" {
   tab.type("Capacity 5", "55,550")
   tab.click("Drawing")
   tab.type("Scale", "200")
-  expect tab.texts(css(".reach"))[0] == "10 m"
-  expect tab.texts(css(".rise")) == ["The capacity goes up at 10 m. Check it against your chart."]
+  expect tab.texts(css(".reach"))[0] == "8 m"
+  expect tab.texts(css(".rise"))
+    == ["The capacity goes up at 10 m. No mark ends there. Check it against your chart."]
 }
 
 test "one rise doesn't hide another" {
@@ -84,7 +86,7 @@ test "one rise doesn't hide another" {
   tab.type("Capacity 2", "23,000")
   tab.type("Capacity 5", "55,550")
   expect tab.texts(css(".rise"))
-    == ["The capacity goes up at 4 m and at 10 m. Check it against your chart."]
+    == ["The capacity goes up at 4 m and at 10 m. No mark ends there. Check it against your chart."]
 }
 
 test "loads are added and removed, up to ten" {

@@ -41,7 +41,8 @@ pub spec fn Chart.rises_at(self, radius: Int) -> Bool {
 }
 
 // The farthest row that `gross` can be taken out to. The load passes every shorter radius on its
-// way, so the first row that can't carry it stops it, whatever the rows beyond that say.
+// way, so the first row that can't carry it stops it, whatever the rows beyond that say. A row
+// that rises may be a slip, so the load can pass it, but its reach never ends there.
 pub fn Chart.reach(self, gross: Size, limit: Percent) -> Row? {
   // The answer is one of the chart's own rows, and never a point between two.
   claim if result is some(found) { @rows.has(found) }
@@ -53,10 +54,12 @@ pub fn Chart.reach(self, gross: Size, limit: Percent) -> Row? {
     }
   }
 
-  // No reach is given away: each row farther out is at or beyond one that can't carry the load.
+  claim if result is some(found) { not @rises_at(found.radius) }
+
+  // No reach is given away: each row farther out rises, or is at or beyond one that's too weak.
   claim if result is some(found) {
     every row in @rows {
-      row.radius <= found.radius or any weak in @rows {
+      row.radius <= found.radius or @rises_at(row.radius) or any weak in @rows {
         weak.radius <= row.radius and gross * 100 > weak.capacity * limit
       }
     }
@@ -65,7 +68,12 @@ pub fn Chart.reach(self, gross: Size, limit: Percent) -> Row? {
   claim (result is none) == (gross * 100 > @rows[0].capacity * limit)
 
   covered = @rows.find_where(row => gross * 100 > row.capacity * limit) else @rows.size
-  if covered == 0 { none } else { @rows[covered - 1] }
+  if covered == 0 { return none }
+  for outer in reverse 1..covered {
+    if @rows[outer].capacity <= @rows[outer - 1].capacity { return @rows[outer] }
+  }
+
+  @innermost()
 }
 
 // The radii that list more than the row before, which is most often a slip in copying.

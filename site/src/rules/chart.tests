@@ -30,6 +30,17 @@ test "a load doesn't jump over a dip in the chart" {
   expect radius_for([(300, 900), (600, 5000)], 1000) is none
 }
 
+test "a load may pass a row that rises, but steps inward rather than end at one" {
+  rows: List<(Length, Weight)> = [(300, 9000), (400, 5000), (500, 5001), (600, 5002), (700, 4000)]
+  expect radius_for(rows, 4000) == 700
+  expect radius_for(rows, 4001) == 400
+}
+
+test "only the row just before counts, and an equal row doesn't rise" {
+  expect radius_for([(300, 5000), (400, 9000), (500, each(8000, 9000))], 1) == 500
+  expect radius_for([(300, 5000), (400, 9000), (500, 9001)], 1) == 300
+}
+
 test "rows may come in any order" {
   expect radius_for([(1000, 2000), (300, 9000), (600, 5000)], 3000) == 600
 }

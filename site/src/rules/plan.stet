@@ -75,10 +75,10 @@ pub fn Plan.marks(self) -> List<Mark> {
 
   claim every mark in result { mark.on_paper == @scale.inward(mark.radius) }
 
-  // No load is held back: if the chart covers it out to a listed radius, it's marked that far.
+  // No load is held back: if it's covered out to a row that doesn't rise, it's marked that far.
   claim every index in 0..@loads.size {
     every row in @chart.rows {
-      if is_within_chart(self, @loads[index], row.radius) {
+      if is_within_chart(self, @loads[index], row.radius) and not @chart.rises_at(row.radius) {
         any mark in result { mark.load == index and mark.radius >= row.radius }
       }
     }

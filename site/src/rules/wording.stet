@@ -40,3 +40,16 @@ fn allowance(plan: Plan, capacity: Int) -> Text {
   weight = plan.scale.units.weight_text(capacity * plan.limit / 100)
   if plan.limit == 100 { weight } else { "{weight} ({plan.limit}%)" }
 }
+
+// Names every rise in the chart, in phrases that each have to stay on one line.
+pub fn rise_warning(plan: Plan) -> List<Text> {
+  var phrases = List<Text>()
+  for i, radius in plan.chart.rises() {
+    phrases.push(if i == 0 { "The capacity goes up" } else { "and" })
+    phrases.push("at {plan.scale.units.length_text(radius)}")
+  }
+
+  if phrases.is_empty() { return [] }
+  phrases[phrases.size - 1] += "."
+  phrases + ["No mark ends there.", "Check it against your chart."]
+}
