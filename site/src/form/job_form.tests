@@ -16,6 +16,16 @@ test "a scale can be picked or typed, and is spelled out" {
   expect tab.value("Scale") == "360"
 }
 
+test "a scale past 1:1250 is refused, with advice to use a more detailed drawing" {
+  (usable, too_small) = each(("1200", "5000"), ("1250", "1250.01"))
+  tab = open_tab("/")
+  tab.type("Scale", usable)
+  expect tab.count(css(".base, .arm")) == 4 and tab.count(css(".advice")) == 0
+  tab.type("Scale", too_small)
+  expect tab.count(css(".base, .arm")) == 0 and tab.attribute("Scale", "aria-invalid") == "true"
+  expect tab.has_text(css("#ratio-advice"), "use a more detailed drawing")
+}
+
 test "a figure in meters is never read as feet" {
   tab = open_tab("/")
   tab.click("Crane")
