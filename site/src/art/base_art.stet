@@ -5,6 +5,8 @@ import ./geometry { Rect }
 import ./pen { Block, CuttingLine, PinHole }
 import ./tag { TagArt }
 
+const tail_swing_line = 0.6
+
 pub view BaseArt(base: Base) {
   <g class="base">
     <CuttingLine shapes={base.outline()}/>
@@ -18,7 +20,7 @@ pub view BaseArt(base: Base) {
       r={base.tail_swing}
       fill="none"
       stroke={warning_red}
-      stroke-width="0.6"
+      stroke-width={tail_swing_line}
     />
     <PinHole nearest={min(base.tail_swing, base.half_spread)}/>
     <TagArt tag={base.tag} x={base.tag_place().x} y={base.tag_place().y}/>
