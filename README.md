@@ -23,7 +23,6 @@ The brief leaves these open. Each says what the page does today.
 - **What about the shortest radius?** The colors start at the chart's first radius, and the arm's tag says that no load may go nearer. But a load that can't leave that radius gets 2 mm of color just inside it, so that its mark shows. At 1:500 that's a meter where the chart allows no lift. It could have only a badge instead.
 - **What about charts that differ over the front, side and rear?** There's one chart, and the form asks for the 360° column.
 - **What if she types over the sample?** Only its chart is flagged as fictional, since a real crane could have the same pads, tail swing or hook. So one of those that she leaves in goes unflagged. The sample's crane could be made read-only instead.
-- **Are scales past 1:500 worth offering?** They print true, but at 1:1000 the arm covers most of the sample's base, and at 1:5000 the tail swing's line covers the pads. They could be refused instead.
 - **Should Undo do more?** It has no Redo, doesn't show which box it changed, and forgets its steps at a reload or a change of units.
 
 ## The rules
@@ -67,7 +66,7 @@ They're about values, and calls that return. None says what a view draws, or tha
 - **The last step to millimeters,** `in_mm`, which the pieces' claims share with the code.
 - **Where the pads, the ticks and the badges are drawn, and that a piece fits inside its box.**
 - **All that the page says.** site/src/answers.tests makes up jobs whose loads are within a kilogram or a pound of a row's limit. It compares the marks, both tags, the table, the key, the working and the warning of a rise with a plain model.
-- **All that shows on paper.** test/cut_and_glue.mjs prints 13 kits to PDF, from 1:15 to 1:5000. It cuts out the parts, glues them by their diamonds, and measures the colors, ticks, pads and tail swing from the pin. It also reads the key, the warnings, and that **each piece names its setup and says that it's only a planning aid**. Whatever is cropped, covered or cut off doesn't count. No text on a piece may lie over another. Badges' lines that are very near the pin aren't measured.
+- **All that shows on paper.** test/cut_and_glue.mjs prints 13 kits to PDF, from 1:15 to 1:1250. It cuts out the parts, glues them by their diamonds, and measures the colors, ticks, pads and tail swing from the pin. It also reads the key, the warnings, and that **each piece names its setup and says that it's only a planning aid**. Whatever is cropped, covered or cut off doesn't count. No text on a piece may lie over another. Badges' lines that are very near the pin aren't measured.
 - **Printing true to scale.** test/true_to_scale.mjs prints on each paper, and measures every tick of both check rulers, the scale bar and the marks to 0.05 mm. Nothing has been through a real printer, so use the check rulers.
 - The flag on the fictional chart, spinning, dragging and the sliders, saving (test/killed_browser.mjs kills the browser), Undo, two tabs at once, and fitting a phone.
 
@@ -82,7 +81,7 @@ They're about values, and calls that return. None says what a view draws, or tha
 - The truck, the boom's width and the tags are only artwork.
 - At a small scale the crosshair shrinks, to stay inside the nearest mark and the tail swing. Two marks that are very close on paper leave only a sliver of color between them, so go by the key. A radius that doesn't reach the boom's edge has no tick.
 - A long load name is squeezed to fit the key. Letters' widths are estimated, so a script that's much wider than Latin may run over.
-- The limits are ten loads, scales from 1:10 to 1:5000, and on paper, 3 m of boom and 50 cm for each measure of the base.
+- The limits are ten loads, scales from 1:10 to 1:1250, and on paper, 3 m of boom and 50 cm for each measure of the base. Past 1:1250, she's told to use a more detailed drawing.
 
 ## The code
 

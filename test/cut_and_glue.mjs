@@ -15,9 +15,9 @@ const cases = [
   { job: sampleInFeet, prints: [[96, "Letter", 1, 2], [600, "11 × 17", 1, 1]] },
   {
     job: busyDay,
-    prints: [[50, "A4", 2, 3], [100, "Letter", 1, 2], [282.84, "A4", 1, 1], [2000, "A4", 1, 1], [5000, "A4", 1, 1]],
+    prints: [[50, "A4", 2, 3], [100, "Letter", 1, 2], [282.84, "A4", 1, 1], [1250, "A4", 1, 1]],
   },
-  { job: bigCrane, prints: [[200, "A4", 1, 1], [500, "A4", 1, 1], [1000, "A4", 1, 1]] },
+  { job: bigCrane, prints: [[200, "A4", 1, 1], [500, "A4", 1, 1], [1000, "A4", 1, 1], [1250, "A4", 1, 1]] },
 ];
 
 function checkWords(figure, texts, phrases) {

@@ -186,6 +186,28 @@ test "the jobs that an earlier version saved are kept" {
   expect tab.value("Scale") == "333"
 }
 
+test "a job that was saved at 1:2500 opens with a problem at the scale, and all its figures" {
+  draft = """
+    \{"ratio":"2500","setup":"Unit 7","spread":"7","front":"4","rear":"3.5","pad":"1",
+    "tail_swing":"4.25","hook":"300","limit":"90","chart":[\{"radius":"5","capacity":"9000"\},
+    \{"radius":"8","capacity":"5000"\}],"loads":[\{"name":"Beam","weight":"3600","rigging":"100"\}]\}
+    """
+  tab = open_tab("/")
+  tab.store(:unsent, "jobs", `{"us":{},"metric":` + draft + "\}")
+  tab.reload()
+  expect tab.value("Scale") == "2500" and tab.texts(css(".waiting button")) == ["Scale"]
+  expect tab.has_text(css("#ratio-advice"), "use a more detailed drawing")
+
+  tab.click("1:500")
+  expect tab.texts(css(".reach, .sum")) == ["8 m", "3,600 + 100 + 300 = 4,000 kg"]
+  expect tab.texts(css(".stage .base .setup, .stage .fact"))[..4] == [
+    "Unit 7",
+    "Outriggers 7 m wide, 7.5 m long",
+    "Tail swing 4.25 m · Scale 1:500",
+    "Scale 1:500 · Hook 300 kg · Up to 90% of chart",
+  ]
+}
+
 test "random use doesn't break the page" {
   set_time_limit(120s)
   open_tab("/").run_random_steps(80)

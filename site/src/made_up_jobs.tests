@@ -48,7 +48,7 @@ pub fn Job.new(seed: u32) -> Job {
 
   Job {
     is_metric: rng.below(2) == 0,
-    ratio: [9600, 20_000, 28_284, 50_000, 500_000][rng.below(5)],
+    ratio: [9600, 20_000, 28_284, 50_000, 125_000][rng.below(5)],
     spread: 300 + rng.below(600),
     front: 200 + rng.below(400),
     rear: 200 + rng.below(400),

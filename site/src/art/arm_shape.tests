@@ -17,8 +17,9 @@ test "a load at the first radius gets a band on the inner side of it" {
 }
 
 test "a load that can leave the first radius gets no color inside it, however short its band" {
-  expect Arm(plan_with([load_of(4000, 0)], ratio: 200_000)).bands
-    == [Band { radius: 600, from: 1.5, to: 3.0, loads: [0] }]
+  var plan = plan_with([load_of(4000, 0)], ratio: 100_000)
+  plan.chart = chart_of([(150, 9000), (300, 5000)])
+  expect Arm(plan).bands == [Band { radius: 300, from: 1.5, to: 3.0, loads: [0] }]
 }
 
 test "crowded ticks keep their places, and give up some labels" {

@@ -166,8 +166,8 @@ fn Reader.refuse<T>(edit self, field: Field, advice: Str) -> T? {
 }
 
 fn Reader.scale(edit self) -> Scale? {
-  ratio = Ratio.of(numbers.hundredths(@draft.ratio) else 0)
-    else return @refuse(:ratio, "Enter a number from 10 to 5000, such as 200.")
+  advice = "Enter a number from 10 to 1250, such as 200. Past 1:1250, use a more detailed drawing."
+  ratio = Ratio.of(numbers.hundredths(@draft.ratio) else 0) else return @refuse(:ratio, advice)
   Scale { ratio, units: @units }
 }
 

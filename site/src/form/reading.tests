@@ -69,7 +69,7 @@ test "a crane that's too big to print is refused" {
 // The claims take their limits from the code, so these hold them to the README's.
 test "each limit takes its last figure, and refuses the next" {
   (field, last, next): (Field, Str, Str) = each(
-    (:ratio, "5000", "5000.01"),
+    (:ratio, "1250", "1250.01"),
     (:limit, "100", "101"),
     (:limit, "1", "0"),
     (:radius(0), "0.01", "0"),

@@ -91,7 +91,7 @@ fn holds(outer: BoundingBox, inner: BoundingBox) -> Bool {
 
 test "a long name stays inside both pieces, however small the crane" {
   tab = open_tab("/")
-  tab.type("Scale", each("200", "5000"))
+  tab.type("Scale", each("200", "1250"))
   tab.click("Crane")
   tab.type("Setup name", "")
   tab.paste("Setup name", "W".repeat(40) + " ÅÄÖ Mmmm".repeat(5))
@@ -182,9 +182,12 @@ test "a big crane's shortest radius isn't cut off with the scraps" {
   expect shapes.any(shape => holds(shape, label))
 }
 
-test "at 1:5000, two radii aren't printed in one place" {
+test "close to the pin, two radii aren't printed in one place" {
   tab = open_tab("/")
-  tab.type("Scale", "5000")
+  tab.type("Scale", "1250")
+  tab.click("Chart")
+  for row in 1..=10 { tab.type("Radius {row}", "{F64(row) / 2.0}") }
+
   tab.set_printing(true)
   expect tab.count(css(".printout .tick[x='0']")) <= 1
 }

@@ -11,8 +11,8 @@ claim 100 * Units.metric.micrometers == 1000 * mm
 claim 100 * Units.us.micrometers == 12 * inch and 10 * inch == 254 * mm
 
 // The N of a scale of 1:N, in hundredths, since a drawing that was reduced to fit its paper can
-// have a scale such as 1:282.84.
-pub type Ratio = Int where 1000 <= it <= 500_000
+// have a scale such as 1:282.84. Past 1:1250, the pieces are too small to use.
+pub type Ratio = Int where 1000 <= it <= 125_000
 
 pub data Scale { ratio: Ratio, units: Units }
 
