@@ -1,4 +1,5 @@
 import test_tabs { BrowserTab, css, open_tab }
+import ./measures { line_end }
 
 with test_tabs
 
@@ -58,4 +59,13 @@ test "two loads with one reach get half of the boom each" {
   expect marks(tab) == ["60", "60", "90", "none"]
   expect tab.attribute(css(".stage svg:has(> .mark-1)"), "viewBox") == "0 -5.7 100 5.7"
   expect tab.attribute(css(".stage svg:has(> .mark-2)"), "viewBox") == "0 0 100 5.7"
+}
+
+test "a badge's line ends on its mark, even where that's inside the boom's width" {
+  (scale, on_paper) = each(("500", 6.0), ("1250", 2.4))
+  tab = open_tab("/")
+  tab.type("Scale", scale)
+  tab.click("Loads")
+  tab.type("Load 4 weight", "20,000")
+  expect line_end(tab, 3) == on_paper
 }
