@@ -1,5 +1,6 @@
 // Reads back every figure that the page gives for a made-up job, and compares it with the model's.
 import test_tabs { BrowserTab, css }
+import ./art/measures { badge_line, line_end }
 import ./made_up_jobs { Job, Lift, decimal }
 
 with test_tabs
@@ -93,6 +94,16 @@ fn check_circles(tab: BrowserTab, job: Job) {
   }
 }
 
+fn check_badge_lines(tab: BrowserTab, job: Job) {
+  for i, lift in job.lifts {
+    if job.last_row(lift) is some(row) {
+      expect -0.001 <= (line_end(tab, i) - job.on_paper(row.0)).round_to(6) <= 0.0
+    } else {
+      expect tab.count(badge_line(i)) == 0
+    }
+  }
+}
+
 test "the marks, the tags, the table, the key and the working agree with a plain model" (
   seed: u32,
 ) {
@@ -100,6 +111,7 @@ test "the marks, the tags, the table, the key and the working agree with a plain
   job = Job(seed)
   tab = job.open()
   check_circles(tab, job)
+  check_badge_lines(tab, job)
   check_rises(tab, job)
   check_tags(tab, job)
   check_words(tab, job)

@@ -1,7 +1,7 @@
 // Measures a finished piece from its pin, by the colors that show. `onPaper` turns one of the job's
 // lengths into millimeters.
 import assert from "node:assert/strict";
-import { black, isNear, loadColors, red, tolerance, white } from "./picture.mjs";
+import { black, distance, isNear, loadColors, red, tolerance, white } from "./picture.mjs";
 
 const steps = (from, to, count) => Array.from({ length: count + 1 }, (_, i) => from + ((to - from) * i) / count);
 const onCircle = (radius, y) => [Math.sqrt(radius ** 2 - y ** 2), y];
@@ -39,7 +39,7 @@ export function measureArm(arm, job, onPaper) {
   assert(halfBoom > 2, "the boom doesn't end at the chart's last radius");
   measureMarks(arm, job, onPaper, halfBoom);
   measureTicks(arm, job, onPaper, halfBoom);
-  readLabels(arm, job, onPaper, halfBoom);
+  readLabels(arm, job, onPaper);
 }
 
 // Each circle around the pin crosses the colors of just the loads whose mark is the next one out.
@@ -77,7 +77,7 @@ function measureTicks(arm, job, onPaper, halfBoom) {
 }
 
 // What's written on a load's color is about that load, and its badge points at its mark.
-function readLabels(arm, job, onPaper, halfBoom) {
+function readLabels(arm, job, onPaper) {
   job.loads.forEach((load, index) => {
     const labels = arm.texts.filter(({ start }) => arm.colorAt(start) === loadColors[index]);
     const [number, reach] = [`${index + 1}`, `${load.reach} ${job.unit}`];
@@ -88,8 +88,14 @@ function readLabels(arm, job, onPaper, halfBoom) {
 
     const mark = onPaper(load.reach);
     assert(badges[0].start[0] < mark, `load ${number}'s badge is beyond its mark`);
-    if (mark < 3 * halfBoom) return;
-    const pointing = job.loads[loadColors.indexOf(arm.colorAt(onCircle(mark, -halfBoom - 0.2)))];
+    const [end, atBadge] = arm.strokes.find((ink) => ink.color === loadColors[index]).paths[0];
+    const out = Math.hypot(...end);
+    assert(isNear(out, mark), `load ${number}'s line ends ${out} mm from the pin, and not ${mark}`);
+    assert(distance(atBadge, badges[0].start) < 2, `load ${number}'s line doesn't come from its badge`);
+
+    // Just short of its end, only the line of a load with the same reach may cover it.
+    const nearEnd = end.map((it, axis) => it + ((atBadge[axis] - it) * 0.2) / distance(end, atBadge));
+    const pointing = job.loads[loadColors.indexOf(arm.colorAt(nearEnd))];
     assert.equal(pointing?.reach, load.reach, `no line leads from a badge to load ${number}'s mark`);
   });
 }
