@@ -139,11 +139,12 @@ view TickArt(tick: Tick, edge: F64) {
   }
 }
 
+// The line ends where the mark's circle meets the boom's edge, or else at the top of that circle.
 view BadgeArt(badge: Badge, edge: F64) {
   y = edge - 4.2 - badge.rise
 
   <path
-    d="M{x_on_circle(badge.mark, edge)} {edge}L{badge.x} {y + 1.5}"
+    d="M{x_on_circle(badge.mark, edge)} {max(edge, -badge.mark)}L{badge.x} {y + 1.5}"
     stroke={colors.of_load(badge.load)}
     stroke-width="0.5"
   />
