@@ -69,3 +69,17 @@ test "a badge's line ends on its mark, even where that's inside the boom's width
   tab.type("Load 4 weight", "20,000")
   expect line_end(tab, 3) == on_paper
 }
+
+test "a load that can't leave the first radius has a badge and no band" {
+  tab = open_tab("/")
+  tab.click("1:500")
+  tab.click("Loads")
+  tab.type("Load 4 weight", "20,000")
+  expect marks(tab) == ["16", "24", "36", "none"]
+  expect tab.attribute(css(".stage .arm svg > circle[fill='{crane_yellow}']"), "r") == "6"
+  expect tab.texts(css(".stage .mark-badge text")) == ["4", "1", "2", "3"]
+  expect tab.texts(css(".stage .key-line > text"))[10..] == ["20,650 kg", "only at 3 m"]
+  expect tab.texts(css(".reach")) == ["8 m", "12 m", "18 m", "only at 3 m"]
+  tab.click("See the sheets")
+  expect tab.texts(css(".preview .working-line text"))[12..14] == ["4. Bronze whale", "only at 3 m"]
+}
