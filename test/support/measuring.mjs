@@ -43,19 +43,19 @@ export function measureArm(arm, job, onPaper) {
 }
 
 // Each circle around the pin crosses the colors of just the loads whose mark is the next one out.
+// One that's inside the chart's first radius crosses none.
 function measureMarks(arm, job, onPaper, halfBoom) {
   const marks = job.loads.map((load) => (load.warning ? -Infinity : onPaper(load.reach)));
   const [first, end] = [job.radii[0], job.radii.at(-1)].map(onPaper);
-  const start = marks.includes(first) ? first - 2 : first;
-  const edges = [start, ...marks, end].filter((radius) => radius > 0);
+  const edges = [first, ...marks, end].filter((radius) => radius > 0);
   const besideEdges = edges.flatMap((edge) => [edge - tolerance - (edge === end ? 0.2 : 0), edge + tolerance]);
-  const between = steps(first, end, 150).filter((radius) => edges.every((edge) => Math.abs(radius - edge) > 0.25));
+  const between = steps(0, end, 180).filter((radius) => edges.every((edge) => Math.abs(radius - edge) > 0.25));
 
   const crosshair = Math.min(1.5, first / 2) + 0.1;
   for (const radius of [...besideEdges, ...between].filter((it) => it > crosshair)) {
     const half = Math.min(halfBoom - 0.3, radius * 0.99);
     const showing = steps(-half, half, 40).map((y) => arm.colorAt(onCircle(radius, y)));
-    const next = radius < start ? NaN : Math.min(...marks.filter((mark) => mark >= radius));
+    const next = radius < first ? NaN : Math.min(...marks.filter((mark) => mark >= radius));
     const numbers = (isWanted) => loadColors.flatMap((color, load) => (isWanted(color, load) ? [load + 1] : []));
     const [found, wanted] = [numbers((color) => showing.includes(color)), numbers((_, load) => marks[load] === next)];
     assert.deepEqual(found, wanted, `${radius} mm from the pin shows loads [${found}], and not [${wanted}]`);

@@ -83,10 +83,12 @@ pub fn Arm.new(plan: Plan) -> Arm {
     }
   }
 
-  // The colors start at the chart's first radius, unless that radius is itself a mark.
-  claim if result.bands.first() is some(first) and first.radius != plan.chart.rows[0].radius {
+  // No color lies inside the chart's shortest radius: the bands start there, and end beyond it.
+  claim if result.bands.first() is some(first) {
     identical(first.from, in_mm(plan.scale.inward(plan.chart.rows[0].radius)))
   }
+
+  claim every band in result.bands { band.radius > plan.chart.rows[0].radius }
 
   // The ticks are the chart's radii, each under its own label or none.
   claim result.ticks.size == plan.chart.rows.size
