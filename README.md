@@ -20,7 +20,6 @@ It has no server, and keeps the job in the browser. It's written in Stet, whose 
 
 The brief leaves these open. Each says what the page does today.
 
-- **What about the shortest radius?** The colors start at the chart's first radius, and the arm's tag says that no load may go nearer. But a load that can't leave that radius gets 2 mm of color just inside it, so that its mark shows. At 1:500 that's a meter where the chart allows no lift. It could have only a badge instead.
 - **What about charts that differ over the front, side and rear?** There's one chart, and the form asks for the 360° column.
 - **What if she types over the sample?** Only its chart is flagged as fictional, since a real crane could have the same pads, tail swing or hook. So one of those that she leaves in goes unflagged. The sample's crane could be made read-only instead.
 - **Should Undo do more?** It has no Redo, doesn't show which box it changed, and forgets its steps at a reload or a change of units.
@@ -47,8 +46,10 @@ These hold for whatever is typed. Each group takes up where the one before it st
 
 **From the plan and its marks to the pieces** (art/arm_shape.stet, art/base_shape.stet, rules/wording.stet)
 
-- **Each mark has a band that ends at it and carries its load,** and no band carries any other load. The bands run outward, end to end. They start at the chart's first radius, unless that's itself a mark.
-- **The reach in words is the mark's radius,** and a load with no mark has none. The table, the key and the working all get it from `wording.reach`.
+- **Each mark has its load's badge,** and there are no other badges.
+- **Each mark beyond the chart's first radius has a band that ends at it and carries its load,** and no band carries any other load. So a load that can't leave the first radius has no band.
+- **No band starts inside the chart's first radius.** They start there, and run outward, end to end.
+- **The reach in words is the mark's radius,** as in "only at 3 m" if that's the first, and a load with no mark has none. The table, the key and the working all get it from `wording.reach`.
 - **The arm's ticks are the chart's radii,** and none has another's label.
 - **The outriggers' measures, the pad's size and the tail swing are the plan's,** rounded outward.
 
@@ -64,7 +65,7 @@ They're about values, and calls that return. None says what a view draws, or tha
 - **Turning text into a number, and back.** The claims take the two readers in form/numbers.stet as given. Tests compare them with plain models on every short text made of a few telling characters, and read back every length.
 - **The limits,** which the claims take from the code, and which box a problem names.
 - **The last step to millimeters,** `in_mm`, which the pieces' claims share with the code.
-- **Where the pads, the ticks and the badges are drawn, and that a piece fits inside its box.**
+- **Where the pads, the ticks and the badges are drawn, and that a piece fits inside its box.** A badge's line ends on its mark's radius, at every scale.
 - **All that the page says.** site/src/answers.tests makes up jobs whose loads are within a kilogram or a pound of a row's limit. It compares the marks, both tags, the table, the key, the working and the warning of a rise with a plain model.
 - **All that shows on paper.** test/cut_and_glue.mjs prints 13 kits to PDF, from 1:15 to 1:1250. It cuts out the parts, glues them by their diamonds, and measures the colors, badges' lines, ticks, pads and tail swing from the pin. It also reads the key, the warnings, and that **each piece names its setup and says that it's only a planning aid**. Whatever is cropped, covered or cut off doesn't count. No text on a piece may lie over another.
 - **Printing true to scale.** test/true_to_scale.mjs prints on each paper, and measures every tick of both check rulers, the scale bar and the marks to 0.05 mm. Nothing has been through a real printer, so use the check rulers.

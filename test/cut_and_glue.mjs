@@ -43,10 +43,11 @@ function check(sheets, job, ratio, counts) {
   measureArm(arm, job, onPaper);
 
   const onBoth = ["PLANNING AID ONLY · not a lift plan", job.setup, "FICTIONAL CHART · no real crane"];
-  const key = job.loads.flatMap((load) => [load.name, load.gross, load.warning ?? `to ${load.reach} ${job.unit}`]);
+  const reach = (load, lead) => `${load.reach === job.radii[0] ? "only at" : lead} ${load.reach} ${job.unit}`;
+  const key = job.loads.flatMap((load) => [load.name, load.gross, load.warning ?? reach(load, "to")]);
   const working = job.loads.flatMap((load, i) => [
     `${i + 1}. ${load.name}`,
-    load.warning ? "NO MARK" : `Out to ${load.reach} ${job.unit}`,
+    load.warning ? "NO MARK" : reach(load, "Out to"),
   ]);
   checkWords("The base", base.texts, [...onBoth, `Tail swing ${job.tailSwing} ${job.unit} · Scale 1:${ratio}`]);
   const nearest = `No load may go nearer than ${job.radii[0]} ${job.unit}`;

@@ -21,14 +21,18 @@ fn reason(job: Job, lift: Lift) -> Text {
   "Too heavy: chart allows {job.weight(job.allows(capacity))}{share} at {job.length(radius)}"
 }
 
+fn reach(job: Job, lift: Lift, lead: Str) -> Text? {
+  radius = job.length((try job.last_row(lift)).0)
+  if job.is_held_at_first(lift) { "only at {radius}" } else { "{lead}{radius}" }
+}
+
 fn check_words(tab: BrowserTab, job: Job) {
   var in_table = List<Text>(), in_key = List<Text>(), in_working = List<Text>()
   for i, lift in job.lifts {
-    reach = job.last_row(lift).map(row => job.length(row.0))
     warning = if job.gross(lift) is none { "NO WEIGHT" } else { "TOO HEAVY" }
-    in_table.append([reach else "No mark", sum(job, lift), reason(job, lift)])
-    in_key.append([lift.name, job.weight(job.gross(lift)), reach.map(it => "to {it}") else warning])
-    in_working.append(["{i + 1}. {lift.name}", reach.map(it => "Out to {it}") else "NO MARK"])
+    in_table.append([reach(job, lift, "") else "No mark", sum(job, lift), reason(job, lift)])
+    in_key.append([lift.name, job.weight(job.gross(lift)), reach(job, lift, "to ") else warning])
+    in_working.append(["{i + 1}. {lift.name}", reach(job, lift, "Out to ") else "NO MARK"])
     in_working.append([sum(job, lift), reason(job, lift)])
   }
 
@@ -84,8 +88,14 @@ fn check_circles(tab: BrowserTab, job: Job) {
   for i, lift in job.lifts {
     (mark, in_key) = (css(".stage .mark-{i + 1}"), ".stage .key-line:nth-child({i + 1})")
     if job.last_row(lift) is some(row) {
-      expect -1.0 < excess(tab, mark, job.on_paper(row.0)) <= 0.0
-      color = tab.attribute(mark, "fill")
+      color = tab.attribute(badge_line(i), "stroke")
+      if job.is_held_at_first(lift) {
+        expect tab.count(mark) == 0
+      } else {
+        expect -1.0 < excess(tab, mark, job.on_paper(row.0)) <= 0.0
+        expect tab.attribute(mark, "fill") == color
+      }
+
       expect color == tab.attribute(css("{in_key} circle"), "fill") and not colors.has(color)
       colors.add(color)
     } else {

@@ -1,4 +1,5 @@
 import test_tabs { BrowserTab, css, open_blank_tab, open_tab }
+import ./art/measures { line_end }
 
 with test_tabs
 
@@ -29,8 +30,8 @@ test "an operator makes her own crane from a blank form" {
   fill(tab, [("Load 1 name", "Beam"), ("Load 1 weight", "3600"), ("Load 1 rigging", "101")])
   tab.reload()
 
-  expect tab.texts(css(".reach")) == ["7.5 m"]
-  expect tab.attribute(css(".stage .mark-1"), "r") == "30"
+  expect tab.texts(css(".reach")) == ["only at 7.5 m"]
+  expect line_end(tab, 0) == 30.0
   expect tab.attribute(css(".stage .tail-swing"), "r") == "17"
   expect fictional_warnings(tab) == 0
 }

@@ -121,3 +121,5 @@ pub fn Job.last_row(self, lift: Lift) -> (Int, Int)? {
   covered = @chart.filter(row => @chart.all(other => other.0 > row.0 or gross <= @allows(other.1)))
   covered.filter(row => not @rises().has(row.0)).max()
 }
+
+pub fn Job.is_held_at_first(self, lift: Lift) -> Bool { @last_row(lift) == @chart.min() }

@@ -1,5 +1,6 @@
 // A row that lists more than the one before it may be a slip, so no mark ends there.
 import test_tabs { BrowserTab, css, open_tab }
+import ./made_up_jobs { Job, Lift }
 
 with test_tabs
 
@@ -23,4 +24,25 @@ test "an extra digit in the chart gives no extra reach, and is named on the prin
   tab.type("Capacity 6", "60,000")
   expect reaches(tab) == ["8 m", "8 m", "18 m", "No mark"]
   check_warnings(tab, "at 10 m and at 12 m")
+}
+
+test "on a chart that really rises, a load passes the rise or else steps back from it" {
+  tab = Job {
+    ..Job(0),
+    is_metric: true,
+    hook: 450,
+    limit: 80,
+    chart: [(600, 18_500), (700, 19_200), (800, 19_200), (900, 17_000)],
+    lifts: [
+      Lift { name: "Beam", weight: 13_500, rigging: 300 },
+      Lift { name: "Slab", weight: 14_300, rigging: 300 },
+    ],
+  }.open()
+
+  expect reaches(tab) == ["8 m", "No mark"]
+  expect tab.texts(css(".reason"))[1] == "Too heavy: chart allows 14,800 kg (80%) at 6 m"
+  tab.click("Chart")
+  tab.type("Capacity 3", "17,500")
+  expect reaches(tab) == ["only at 6 m", "No mark"]
+  check_warnings(tab, "at 7 m")
 }

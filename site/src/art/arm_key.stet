@@ -21,8 +21,8 @@ view KeyLine(plan: Plan, index: Int) {
 
   <Words text={load.name} x={5.2} y={0.9} room={34.0} is_bold/>
   <Words text={gross} x={54.5} y={0.9} room={14.0} anchor={:end}/>
-  if wording.reach(plan, index) is some(reach) {
-    <Words text="to {reach}" x={tag_width} y={0.9} room={14.0} is_bold anchor={:end}/>
+  if wording.reach(plan, index, lead: "to ") is some(reach) {
+    <Words text={reach} x={tag_width} y={0.9} room={14.0} is_bold anchor={:end}/>
     <g><LoadBadge load={index} x={2.0} y={0.0}/></g>
   } else {
     warning = if plan.verdict(load) == :too_heavy { "TOO HEAVY" } else { "NO WEIGHT" }

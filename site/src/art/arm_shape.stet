@@ -17,13 +17,12 @@ const margin_height = 6.0  // The strips beside the boom, for the badges and the
 const half_outline = 0.2
 const tick_length = 1.6
 const hook_length = 9.0
-const least_band_length = 2.0
 
 // A stretch of color that ends at a reach. The loads that share that reach get a stripe each.
 pub data Band { key radius: Length, from: F64, to: F64, loads: List<Int> }
 
 // A load's number, at `x` above the boom, with a line to the mark at `mark`. `rise` is how far its
-// row is above the lowest.
+// row is above the lowest. A load that can't leave the chart's first radius has this and no band.
 pub data Badge { key load: Int, x: F64, rise: F64, mark: F64 }
 
 // An arc of the circle that's `at` from the pin. It runs from the boom's edge to (`x`, `y`), and
@@ -67,6 +66,17 @@ spec fn run_outward(bands: [Band]) -> Bool {
   }
 }
 
+spec fn points_at(badge: Badge, mark: Mark) -> Bool {
+  badge.load == mark.load and identical(badge.mark, in_mm(mark.on_paper))
+}
+
+// Each mark has its load's badge, and there are no others.
+spec fn point_at_just(badges: [Badge], marks: [Mark]) -> Bool {
+  badges.size == marks.size and every mark in marks {
+    any badge in badges { points_at(badge, mark) }
+  }
+}
+
 spec fn stands_for(tick: Tick, radius: Length, scale: Scale) -> Bool {
   tick.radius == radius
     and identical(tick.at, in_mm(scale.inward(radius)))
@@ -74,7 +84,9 @@ spec fn stands_for(tick: Tick, radius: Length, scale: Scale) -> Bool {
 }
 
 pub fn Arm.new(plan: Plan) -> Arm {
-  claim show_just(result.bands, plan.marks()) and run_outward(result.bands)
+  spec beyond_first = plan.marks().filter(mark => mark.radius > plan.chart.rows[0].radius)
+  claim show_just(result.bands, beyond_first) and run_outward(result.bands)
+  claim point_at_just(result.badges, plan.marks())
 
   // No load's color ends anywhere but at a radius that the chart covers it out to.
   claim every band in result.bands {
@@ -100,36 +112,35 @@ pub fn Arm.new(plan: Plan) -> Arm {
   tail_swing = in_mm(scale.outward(plan.footprint.tail_swing))
   half_width = (tail_swing * 0.3).clamp(3.0, 9.0)
   ticks = ticks_of(plan, half_width)
-  bands = bands_of(plan.marks(), ticks[0])
+  (marks, first_radius) = (plan.marks(), plan.chart.innermost().radius)
+  bands = bands_of(marks.filter(mark => mark.radius > first_radius), ticks[0].at)
   prove every band in bands {
-    any mark in plan.marks() { mark.load == band.loads[0] and ends_at(band, mark) }
+    any mark in marks { mark.load == band.loads[0] and ends_at(band, mark) }
   }
 
   facts =
     "Scale {scale.name()} · Hook {units.weight_text(plan.hook)} · Up to {plan.limit}% of chart"
-  nearest = "No load may go nearer than {units.length_text(plan.chart.innermost().radius)}"
+  nearest = "No load may go nearer than {units.length_text(first_radius)}"
   var tag = Tag(plan, tag_width, [facts, "Weights include the hook and rigging", nearest])
   tag.add_doubt(wording.rise_warning(plan))
   Arm {
     tail_swing,
     half_width,
     bands,
-    badges: badges_of(bands),
+    badges: badges_of(marks),
     ticks,
     tag,
     load_count: plan.loads.size,
   }
 }
 
-fn bands_of(marks: [Mark], innermost: Tick) -> List<Band> {
+fn bands_of(marks: [Mark], start: F64) -> List<Band> {
   proved require every one in marks {
     every other in marks { one.radius != other.radius or one.on_paper == other.on_paper }
   }
 
   claim show_just(result, marks) and run_outward(result)
-  claim if result.size > 0 and result[0].radius != innermost.radius {
-    identical(result[0].from, innermost.at)
-  }
+  claim if result.size > 0 { identical(result[0].from, start) }
 
   sorted = marks.sorted_by(it => it.radius)
   var bands = List<Band>()
@@ -139,12 +150,7 @@ fn bands_of(marks: [Mark], innermost: Tick) -> List<Band> {
 
     spec before = bands
     if bands.last()?.radius != mark.radius {
-      to = in_mm(mark.on_paper)
-
-      // A load that can't leave the chart's first radius still needs some color to show it.
-      is_at_start = mark.radius == innermost.radius
-      start = if is_at_start { max(to - least_band_length, 0.0) } else { innermost.at }
-      from = bands.last()?.to else start
+      (from, to) = (bands.last()?.to else start, in_mm(mark.on_paper))
       bands.push(Band { radius: mark.radius, from, to, loads: [] })
     }
 
@@ -162,19 +168,24 @@ fn bands_of(marks: [Mark], innermost: Tick) -> List<Band> {
 
 // A badge beyond its mark would suggest more reach than there is. So badges that would overlap move
 // in toward the pin, and start another row when they get there.
-fn badges_of(bands: [Band]) -> List<Badge> {
-  var badges = List<Badge>(), row = 0, free_to = F64.infinity()
-  for band in reverse bands {
-    for load in reverse band.loads {
-      if free_to < badge_pitch {
-        row += 1
-        free_to = band.to
-      }
+fn badges_of(marks: [Mark]) -> List<Badge> {
+  claim point_at_just(result, marks)
 
-      x = min(band.to, free_to)
-      badges.push(Badge { load, x, rise: F64(row) * badge_pitch, mark: band.to })
-      free_to = x - badge_pitch
+  sorted = marks.sorted_by(it => it.radius)
+  var badges = List<Badge>(), row = 0, free_to = F64.infinity()
+  for index, mark in reverse sorted {
+    invariant badges.size == sorted.size - index
+      and every i, badge in badges { points_at(badge, sorted[sorted.size - 1 - i]) }
+
+    at = in_mm(mark.on_paper)
+    if free_to < badge_pitch {
+      row += 1
+      free_to = at
     }
+
+    x = min(at, free_to)
+    badges.push(Badge { load: mark.load, x, rise: F64(row) * badge_pitch, mark: at })
+    free_to = x - badge_pitch
   }
 
   badges.reversed()
@@ -203,7 +214,7 @@ fn ticks_of(plan: Plan, edge: F64) -> List<Tick> {
 pub fn Arm.boom(self) -> Rect { Rect.on_axis(0.0, @ticks[@ticks.size - 1].at, @half_width) }
 
 // Where the crane's own yellow gives way to the loads' colors.
-pub fn Arm.body_end(self) -> F64 { @bands.first()?.from else @ticks[0].at }
+pub fn Arm.body_end(self) -> F64 { @ticks[0].at }
 
 // At a small scale the turntable shrinks, so that it hides neither a mark nor the counterweight.
 pub fn Arm.turntable_radius(self) -> F64 {

@@ -11,9 +11,9 @@ test "each band ends at a reach, and loads with the same reach share one" {
   ]
 }
 
-test "a load at the first radius gets a band on the inner side of it" {
-  expect Arm(plan_with([load_of(8000, 0)])).bands
-    == [Band { radius: 300, from: 13.0, to: 15.0, loads: [0] }]
+test "a load at the first radius gets a badge, and no band" {
+  arm = Arm(plan_with([load_of(8000, 0)]))
+  expect arm.bands.is_empty() and arm.badges == [Badge { load: 0, x: 15.0, rise: 0.0, mark: 15.0 }]
 }
 
 test "a load that can leave the first radius gets no color inside it, however short its band" {

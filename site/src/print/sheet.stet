@@ -74,6 +74,6 @@ fn steps(kit: Kit) -> List<Text> {
   [
     cutting,
     "Push a pin through both crosshairs, with the arm on top. Measure the distance that's given above each piece.",
-    "A load may go from {nearest} out to the far edge of its color. The red circle is the counterweight's swing. The truck and the tags aren't to scale.",
+    "A load may go from {nearest} out to where its color and its badge's line end. The red circle is the counterweight's swing. The truck and the tags aren't to scale.",
   ]
 }

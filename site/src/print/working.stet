@@ -36,8 +36,8 @@ pub fn bounds(plan: Plan) -> Rect {
 
 pub view Working(plan: Plan) {
   for index, load in plan.loads key index {
-    (answer, color) = match wording.reach(plan, index) {
-      some(reach) => ("Out to {reach}", ink)
+    (answer, color) = match wording.reach(plan, index, lead: "Out to ") {
+      some(reach) => (reach, ink)
       none => (Text("NO MARK"), warning_red)
     }
     y = baseline(index)

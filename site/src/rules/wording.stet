@@ -1,19 +1,28 @@
 // The sentences that the screen and the paper share.
 import ./plan { Load, Plan }
 
-// How far out the load at `index` may go, as the table, the key and the working give it.
-pub fn reach(plan: Plan, index: Int) -> Text? {
+// How far out the load at `index` may go, as the table, the key and the working give it. `lead`,
+// such as "to ", goes before the radius, unless the load can't leave the chart's first one.
+pub fn reach(plan: Plan, index: Int, lead: Str = "") -> Text? {
   require 0 <= index < plan.loads.size
 
   // The words never differ from the mark on the arm, and a load with no mark is given no reach.
   claim every mark in plan.marks() {
-    if mark.load == index { result == plan.scale.units.length_text(mark.radius) }
+    if mark.load == index {
+      radius = plan.scale.units.length_text(mark.radius)
+      if mark.radius > plan.chart.rows[0].radius {
+        result == "{lead}{radius}"
+      } else {
+        result == "only at {radius}"
+      }
+    }
   }
 
   claim (result is none) == every mark in plan.marks() { mark.load != index }
 
   :reaches(row) = plan.verdict(plan.loads[index]) else return none
-  plan.scale.units.length_text(row.radius)
+  radius = plan.scale.units.length_text(row.radius)
+  if row == plan.chart.innermost() { "only at {radius}" } else { "{lead}{radius}" }
 }
 
 // How a load's gross weight was found, as in "6,200 + 180 + 250 = 6,630 kg".

@@ -128,16 +128,25 @@ view Scene(plan: Plan) {
   </svg>
 }
 
-// The circle that each mark traces as the arm goes around.
+// The ground that each load may cover as the arm goes around, and the circle that its mark traces.
 view Sweeps(arm: Arm, line: F64) {
   for band in arm.bands.reversed() {
-    color = colors.of_load(band.loads[0])
+    <circle
+      class="swept"
+      r={(arm.body_end() + band.to) / 2.0}
+      fill="none"
+      stroke={colors.of_load(band.loads[0])}
+      stroke-width={band.to - arm.body_end()}
+      stroke-opacity="0.07"
+    />
+  }
+  for badge in arm.badges.reversed() {
+    if arm.badges.any(other => other.mark == badge.mark and other.load < badge.load) { continue }
     <circle
       class="sweep"
-      r={band.to}
-      fill={color}
-      fill-opacity="0.07"
-      stroke={color}
+      r={badge.mark}
+      fill="none"
+      stroke={colors.of_load(badge.load)}
       stroke-width={line}
       stroke-dasharray="{line * 4.0} {line * 2.5}"
     />

@@ -119,3 +119,15 @@ test "the site and the circles of reach are at one scale" {
   circles = tab.bounding_boxes(css(".sweep"))
   expect circles.size == 3 and (circles[0].width / 2.0 / meter).is_near(reach_in_meters, 0.01)
 }
+
+test "the ground inside the first radius isn't tinted, and a load that's held there has a circle" {
+  tab = open_tab("/")
+  tab.click("Loads")
+  tab.type("Load 4 weight", "20,000")
+  for _ in 0..2 { tab.click("Remove load 2") }
+
+  // The stair's ring runs from 15 mm to 40 mm.
+  ring = ["r", "stroke-width", "fill"].filter_map(name => tab.attribute(css(".swept"), name))
+  expect ring == ["27.5", "25", "none"]
+  expect tab.count(css(".sweep[fill='none']")) == 2 and tab.count(css(".sweep[r='15']")) == 1
+}
