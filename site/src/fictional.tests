@@ -1,0 +1,61 @@
+// Each of the sample's six figures is flagged until she has made it her own.
+import test_tabs { BrowserTab, css, open_tab }
+
+with test_tabs
+
+table Given  | box: Str            | on_paper: Str {
+  spread     | "Outrigger spread"  | "outrigger spread"
+  front      | "Pin to front pads" | "front distance"
+  rear       | "Pin to rear pads"  | "rear distance"
+  pad        | "Pad size"          | "pad size"
+  tail_swing | "Tail swing radius" | "tail swing"
+  hook       | "Hook block"        | "hook"
+}
+
+fn Given.button(self) -> Text { "{@box}: it's mine too" }
+
+// Just these figures have their boxes marked, and are named on both of the printed pieces.
+fn check_flags(tab: BrowserTab, left: [Given]) {
+  flag = if left.is_empty() { "" } else { "FICTIONAL: {left.map(it => it.on_paper).join(", ")}" }
+  tab.set_printing(true)
+  for piece in ["base", "arm"] {
+    lines = tab.texts(css(".printout .{piece} .doubt"))
+    expect lines.filter(line => not line.starts_with("FICTIONAL CHART")).join(" ") == flag
+  }
+
+  tab.set_printing(false)
+  tab.click("Crane")
+  expect Given.all.filter(it => tab.count(css(".made-up [aria-label='{it.box}']")) > 0) == left
+  expect Given.all.filter(it => tab.is_visible(it.button())) == left
+}
+
+test "a crane that's typed over the sample is fictional until all six figures are hers" {
+  tab = open_tab("/")
+  tab.click("Chart")
+  for i, capacity in [22_000, 17_000, 11_000, 6700, 5500, 4400, 3300, 2600, 2200, 1700] {
+    tab.type("Capacity {i + 1}", capacity.with_commas())
+  }
+
+  expect not tab.has_text(css(".stage"), "FICTIONAL CHART") and tab.count(css(".fictional")) == 0
+  expect tab.texts(css(".reach"))[0] == "8 m"
+  check_flags(tab, Given.all)
+
+  five = Given.all.filter(it => it != :hook)
+  tab.type("Hook block", "450")
+  expect tab.texts(css(".reach"))[0] == "6 m"
+  check_flags(tab, five)
+
+  tab.click(Given.pad.button())
+  expect tab.value("Pad size") == "1.2"
+  check_flags(tab, [:spread, :front, :rear, :tail_swing])
+  tab.click("Undo")
+  check_flags(tab, five)
+  tab.reload()
+  check_flags(tab, five)
+
+  for given in five { tab.click(given.button()) }
+
+  check_flags(tab, [])
+  tab.set_printing(true)
+  expect not tab.has_text(css("body"), "FICTIONAL")
+}
