@@ -14,19 +14,27 @@ table Given  | box: Str            | on_paper: Str {
 
 fn Given.button(self) -> Text { "{@box}: it's mine too" }
 
-// Just these figures have their boxes marked, and are named on both of the printed pieces.
-fn check_flags(tab: BrowserTab, left: [Given]) {
+fn check_pieces(tab: BrowserTab, place: Str, left: [Given]) {
   flag = if left.is_empty() { "" } else { "FICTIONAL: {left.map(it => it.on_paper).join(", ")}" }
-  tab.set_printing(true)
   for piece in ["base", "arm"] {
-    lines = tab.texts(css(".printout .{piece} .doubt"))
+    lines = tab.texts(css("{place} .{piece} .doubt"))
+    expect tab.is_visible(css("{place} .{piece}"))
     expect lines.filter(line => not line.starts_with("FICTIONAL CHART")).join(" ") == flag
   }
+}
 
-  tab.set_printing(false)
+fn check_boxes(tab: BrowserTab, left: [Given]) {
   tab.click("Crane")
   expect Given.all.filter(it => tab.count(css(".made-up [aria-label='{it.box}']")) > 0) == left
   expect Given.all.filter(it => tab.is_visible(it.button())) == left
+}
+
+// Just these figures have their boxes marked, and are named on both of the printed pieces.
+fn check_flags(tab: BrowserTab, left: [Given]) {
+  tab.set_printing(true)
+  check_pieces(tab, ".printout", left)
+  tab.set_printing(false)
+  check_boxes(tab, left)
 }
 
 test "a crane that's typed over the sample is fictional until all six figures are hers" {
@@ -58,4 +66,64 @@ test "a crane that's typed over the sample is fictional until all six figures ar
   check_flags(tab, [])
   tab.set_printing(true)
   expect not tab.has_text(css("body"), "FICTIONAL")
+}
+
+type Move =
+  | type_other(Given)
+  | type_same(Given)
+  | confirm(Given)
+  | rename
+  | undo
+  | reload
+  | switch_units
+  | fresh_sample
+
+type Moves = List<Move> where it.size <= 6
+
+test "whatever she does, just the figures that she hasn't made her own are flagged" (moves: Moves) {
+  set_time_limit(5m)
+  tab = open_tab("/")
+  var left: List<Given> = Given.all, in_other_units = copy left, earlier = List<List<Given>>()
+  for move in moves {
+    tab.click("Crane")
+    match move {
+      :type_other(given) | :type_same(given) => {
+        tab.type(given.box, if move is :type_same(_) { tab.value(given.box) } else { "5" })
+        earlier.push(left)
+        left.retain(it => it != given)
+      }
+      :confirm(given) => if left.has(given) {
+        tab.click(given.button())
+        earlier.push(left)
+        left.retain(it => it != given)
+      }
+      :rename => {
+        tab.type("Setup name", "7")
+        earlier.push(left)
+      }
+      :undo => if earlier.pop() is some(before) {
+        tab.click("Undo")
+        left = before
+      }
+      :reload => {
+        tab.reload()
+        earlier.clear()
+      }
+      :switch_units => {
+        tab.click("Drawing")
+        tab.click(css("[aria-label=Units] [aria-pressed=false]"))
+        left = replace(edit in_other_units, left)
+        earlier.clear()
+      }
+      :fresh_sample => {
+        tab.click("Sample")
+        if tab.is_visible("Replace") { tab.click("Replace") }
+        earlier.push(left)
+        left = Given.all
+      }
+    }
+  }
+
+  check_pieces(tab, ".stage", left)
+  check_boxes(tab, left)
 }
