@@ -21,7 +21,6 @@ It has no server, and keeps the job in the browser. It's written in Stet, whose 
 The brief leaves these open. Each says what the page does today.
 
 - **What about charts that differ over the front, side and rear?** There's one chart, and the form asks for the 360° column.
-- **What if she types over the sample?** Only its chart is flagged as fictional, since a real crane could have the same pads, tail swing or hook. So one of those that she leaves in goes unflagged. The sample's crane could be made read-only instead.
 - **Should Undo do more?** It has no Redo, doesn't show which box it changed, and forgets its steps at a reload or a change of units.
 
 ## The rules
@@ -34,6 +33,7 @@ These hold for whatever is typed. Each group takes up where the one before it st
 
 - **The plan holds every chart row that was typed, and no other.** The scale, the crane's measures, the hook, the percentage, and each load's name, weight and rigging are the ones in their own boxes.
 - **A complete form is never refused,** whatever is wrong with its loads. One with a mistake in the scale, the crane or the chart gives no crane, and at least one problem.
+- **Each of the sample's six figures is flagged in the plan, unless she has made it her own,** and no other figure is. Typing in a box, or confirming it, makes just that figure hers (form/draft.stet). Printing the flag is only tested.
 - **Every row that lists more than the one before it is found.** Showing the warning is only tested.
 
 **From the plan to its marks** (rules/plan.stet, rules/scale.stet)
@@ -69,7 +69,7 @@ They're about values, and calls that return. None says what a view draws, or tha
 - **All that the page says.** site/src/answers.tests makes up jobs whose loads are within a kilogram or a pound of a row's limit. It compares the marks, both tags, the table, the key, the working and the warning of a rise with a plain model.
 - **All that shows on paper.** test/cut_and_glue.mjs prints 13 kits to PDF, from 1:15 to 1:1250. It cuts out the parts, glues them by their diamonds, and measures the colors, badges' lines, ticks, pads and tail swing from the pin. It also reads the key, the warnings, and that **each piece names its setup and says that it's only a planning aid**. Whatever is cropped, covered or cut off doesn't count. No text on a piece may lie over another.
 - **Printing true to scale.** test/true_to_scale.mjs prints on each paper, and measures every tick of both check rulers, the scale bar and the marks to 0.05 mm. Nothing has been through a real printer, so use the check rulers.
-- The flag on the fictional chart, spinning, dragging and the sliders, saving (test/killed_browser.mjs kills the browser), Undo, two tabs at once, and fitting a phone.
+- The flags on the fictional chart and figures, spinning, dragging and the sliders, saving (test/killed_browser.mjs kills the browser), Undo, two tabs at once, and fitting a phone.
 
 ### Other things you'll notice
 
@@ -78,6 +78,7 @@ They're about values, and calls that return. None says what a view draws, or tha
 - A mistake in the scale, the crane or the chart takes the crane away until it's mended, on paper too. That includes a half-filled row, a radius that's listed twice, or a setup name of only spaces. A mistake in a load costs only that load its mark.
 - The screen and the arm's tag name every rise, and say that no mark ends there. Some real charts do rise, but the page can't tell those from a slip. **A slip that makes no rise still goes unnoticed,** such as an extra digit in the first row, or 6,555 for 5,555 after 7,777.
 - Both pieces say FICTIONAL CHART for as long as any row of the sample's chart remains.
+- Six figures come with the sample: the outrigger spread, the front and rear distances, the pad size, the tail swing and the hook. Each is fictional until she types in its box, or taps **It's mine too**. Until then its box is marked, and both pieces say FICTIONAL and name it. The working says so of the hook. This outlasts a reload, and Undo covers it. In a job that an earlier version saved, each of the six that equals the sample's starts as fictional.
 - **Start my own crane** also clears the sample in the other units, if she hasn't changed it.
 - The truck, the boom's width and the tags are only artwork.
 - At a small scale the crosshair shrinks, to stay inside the nearest mark and the tail swing. Two marks that are very close on paper leave only a sliver of color between them, so go by the key. A radius that doesn't reach the boom's edge has no tick.

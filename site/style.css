@@ -68,7 +68,7 @@ main {
 
 .job-form [role=tab][aria-selected=true]::before { background: var(--crane-yellow) }
 
-.entry { display: grid; align-content: start; gap: .3rem; min-width: 0 }
+.entry { display: grid; align-content: start; gap: .3rem; min-width: 0; outline: none }
 .entry :is(label, .label) { font-size: .93rem; font-weight: 600 }
 .entry .segmented { justify-self: start }
 .entry small { margin: 0 }
@@ -76,6 +76,8 @@ main {
 .input { min-width: 0 }
 .input span { white-space: nowrap }
 .input input { width: 100%; font-variant-numeric: tabular-nums }
+.made-up .input { border: 1px dashed #d21f1f; background: #fff3f1 }
+.made-up .row { --gap: .3rem; justify-content: space-between }
 .advice:not(.danger) { color: #7a5200 }
 .pairs { display: grid; grid-template-columns: 1fr 1fr; gap: .9rem }
 .choices { display: flex; flex-wrap: wrap; gap: .35rem }

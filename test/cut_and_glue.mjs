@@ -34,6 +34,9 @@ function checkWords(figure, texts, phrases) {
   }
 }
 
+// The sentence may run over several lines.
+const says = (piece, sentence) => piece.texts.map(({ text }) => text).join(" ").includes(sentence);
+
 function check(sheets, job, ratio, counts) {
   const parts = sheets.flatMap(cutParts), pieces = ["Base", "Arm"];
   assert.deepEqual(pieces.map((piece) => parts.filter(({ name }) => name.startsWith(piece)).length), counts);
@@ -52,6 +55,8 @@ function check(sheets, job, ratio, counts) {
   checkWords("The base", base.texts, [...onBoth, `Tail swing ${job.tailSwing} ${job.unit} · Scale 1:${ratio}`]);
   const nearest = `No load may go nearer than ${job.radii[0]} ${job.unit}`;
   checkWords("The arm", arm.texts, [...onBoth, `Scale 1:${ratio} · ${job.facts}`, nearest, ...key]);
+  const flag = `FICTIONAL: ${job.fictional.join(", ")}`;
+  for (const piece of [base, arm]) assert(says(piece, flag), `a piece doesn't show "${flag}"`);
   const inWorking = legibleTexts(glue(parts, "The working"));
   checkWords("The working", inWorking, [...working, job.lastReason]);
   assert(inWorking.some(({ text }) => text.endsWith(job.lastRow)), "the chart's last row doesn't show");

@@ -13,7 +13,7 @@ const tooHeavyColor = loadColors[3];
 const cases = [
   { clicks: [], paper: [297, 210], sheets: 1, marks: [40, 60, 90],
     ruler: centimeters, bar: ["20 m at 1:200", 100] },
-  { clicks: ["1:50"], paper: [297, 210], sheets: 3, marks: [160, 240, 360],
+  { clicks: ["1:50"], paper: [297, 210], sheets: 4, marks: [160, 240, 360],
     ruler: centimeters, bar: ["5 m at 1:50", 100] },
   { clicks: ["1:100", "A3"], paper: [420, 297], sheets: 1, marks: [80, 120, 180],
     ruler: centimeters, bar: ["10 m at 1:100", 100] },

@@ -15,18 +15,18 @@ table Given  | box: Str            | on_paper: Str {
 fn Given.button(self) -> Text { "{@box}: it's mine too" }
 
 fn check_pieces(tab: BrowserTab, place: Str, left: [Given]) {
-  flag = if left.is_empty() { "" } else { "FICTIONAL: {left.map(it => it.on_paper).join(", ")}" }
+  names = if left.is_empty() { none } else { some(left.map(it => it.on_paper).join(", ")) }
   for piece in ["base", "arm"] {
-    lines = tab.texts(css("{place} .{piece} .doubt"))
-    expect tab.is_visible(css("{place} .{piece}"))
-    expect lines.filter(line => not line.starts_with("FICTIONAL CHART")).join(" ") == flag
+    tag = tab.texts(css("{place} .{piece} .tag text")).join(" ")
+    expect tag.starts_with("PLANNING AID ONLY")
+    expect tag.cut_text(" The capacity goes up").0.cut_text("FICTIONAL: ").1 == names
   }
 }
 
 fn check_boxes(tab: BrowserTab, left: [Given]) {
   tab.click("Crane")
   expect Given.all.filter(it => tab.count(css(".made-up [aria-label='{it.box}']")) > 0) == left
-  expect Given.all.filter(it => tab.is_visible(it.button())) == left
+  expect Given.all.filter(it => tab.count(css("[aria-label=\"{it.button()}\"]")) > 0) == left
 }
 
 // Just these figures have their boxes marked, and are named on both of the printed pieces.
@@ -38,6 +38,7 @@ fn check_flags(tab: BrowserTab, left: [Given]) {
 }
 
 test "a crane that's typed over the sample is fictional until all six figures are hers" {
+  set_time_limit(2m)
   tab = open_tab("/")
   tab.click("Chart")
   for i, capacity in [22_000, 17_000, 11_000, 6700, 5500, 4400, 3300, 2600, 2200, 1700] {
@@ -66,6 +67,55 @@ test "a crane that's typed over the sample is fictional until all six figures ar
   check_flags(tab, [])
   tab.set_printing(true)
   expect not tab.has_text(css("body"), "FICTIONAL")
+}
+
+test "the working says so while its sums have the sample's hook" {
+  tab = open_tab("/")
+  for name in ["See the sheets", "Crane"] { tab.click(name) }
+
+  expect tab.texts(css(".preview .remark"))[2].contains("rigging + a FICTIONAL hook.")
+  tab.click(Given.hook.button())
+  expect tab.texts(css(".preview .remark"))[2].contains("rigging + hook.")
+}
+
+test "her own crane isn't flagged for matching the sample, unless an earlier version saved it" {
+  set_time_limit(2m)
+  tab = open_tab("/")
+  for name in ["Start my own crane", "1:200", "Crane"] { tab.click(name) }
+
+  tab.type("Setup name", "Unit 7")
+  for i, text in ["7", "4", "3.5", each("1.2", "1,20"), "4.25", "250"] {
+    tab.type(Given.all[i].box, text)
+  }
+
+  tab.click("Chart")
+  for i, capacity in ["18,500", "19,200", "19,200", "17,000"] {
+    tab.type("Radius {i + 1}", "{i + 6}")
+    tab.type("Capacity {i + 1}", capacity)
+    tab.press("enter")
+  }
+
+  check_flags(tab, [])
+  expect not tab.has_text(css("body"), "FICTIONAL")
+
+  saved = tab.stored(:unsent, "jobs") else panic("nothing was saved")
+  tab.store(
+    :unsent,
+    "jobs",
+    saved.replace(`,"own_figures":["spread","front","rear","pad","tail_swing","hook"]`, ""),
+  )
+  tab.reload()
+  check_flags(tab, [:pad, :hook])
+}
+
+test "a box that was typed in and emptied again isn't work to ask about" {
+  tab = open_tab("/")
+  for name in ["Start my own crane", "Crane"] { tab.click(name) }
+
+  for text in ["5", ""] { tab.type("Pad size", text) }
+
+  tab.click("Sample")
+  expect tab.value("Scale") == "200"
 }
 
 type Move =

@@ -6,6 +6,7 @@ import ./form/draft { ChartLine, Draft, Field, LoadLine }
 import ./form/reading { read_draft }
 import ./form/sample
 import ./print/paper { Paper }
+import ./rules/crane_figure { CraneFigure }
 import ./rules/units { Units }
 
 // Each system of units has a job of its own, so that a figure in feet is never read as meters.
@@ -43,6 +44,7 @@ pub live can_undo = @history.can_undo()
 live reading = read_draft(@draft, @units)
 pub live plan = @reading.plan
 pub live problems = @reading.problems
+pub live fictional_figures = sample.figures_left(@draft, @units)
 
 pub fn use_units(chosen: Units) {
   if chosen == @units { return }
@@ -61,6 +63,7 @@ pub fn set(field: Field, text: Str) {
 pub fn end_typing() { @typing_in = none }
 
 pub fn use_scale(ratio: Int) { change(it => it.ratio = "{ratio}") }
+pub fn confirm(figure: CraneFigure) { change(it => it.make_own(figure)) }
 pub fn add_chart_line() { change(it => it.chart.push(ChartLine {})) }
 pub fn remove_chart_line(line: Int) { change(it => _ = it.chart.remove(line)) }
 pub fn add_load() { change(it => it.loads.push(LoadLine {})) }

@@ -4,6 +4,7 @@ import json
 import random
 import test_tabs { BrowserTab, open_tab }
 import ./form/draft { ChartLine, Draft, LoadLine }
+import ./rules/crane_figure { CraneFigure }
 
 pub data Lift { name: Text, weight: Int?, rigging: Int? }
 
@@ -80,6 +81,7 @@ pub fn Job.open(self) -> BrowserTab {
       weight: lift.weight?.with_commas() else "",
       rigging: lift.rigging?.with_commas() else "",
     }),
+    own_figures: CraneFigure.all,
   })
 
   blank = json.encode(Draft.blank())

@@ -9,7 +9,8 @@ action start_over(start: job.Start) {
   skip if running
 
   units = job.units
-  has_own_work = job.draft != sample.draft(units) and job.draft != Draft.blank()
+  is_blank = Draft { ..job.draft, own_figures: [] } == Draft.blank()
+  has_own_work = job.draft != sample.draft(units) and not is_blank
   if has_own_work {
     detail = "The crane, the chart and the loads that you've entered will be replaced."
     if not await dialog.confirm(

@@ -1,12 +1,15 @@
 // Jobs to print, with answers that were worked out by hand. Lengths are in the job's `unit`, which
 // is `unitSize` millimeters. A step is a button to click, or a box and what to type in it.
 
+const sixFigures = ["outrigger spread", "front distance", "rear distance", "pad size", "tail swing", "hook"];
+
 export const sampleInMeters = {
   setup: "Unit 7",
   steps: ["m · kg"],
   unit: "m",
   unitSize: 1000,
   spread: 6.4, front: 4.4, rear: 3, pad: 1.2, tailSwing: 3.8,
+  fictional: sixFigures,
   radii: [3, 4, 6, 8, 10, 12, 14, 16, 18, 20],
   lastRow: "1,777 kg at 20 m",
   facts: "Hook 250 kg · Up to 100% of chart",
@@ -25,6 +28,7 @@ export const sampleInFeet = {
   unit: "ft",
   unitSize: 304.8,
   spread: 22, front: 15, rear: 10, pad: 4, tailSwing: 13,
+  fictional: sixFigures,
   radii: [10, 15, 20, 30, 40, 50, 60, 70],
   lastRow: "3,555 lb at 70 ft",
   facts: "Hook 550 lb · Up to 100% of chart",
@@ -75,5 +79,6 @@ export const bigCrane = {
   setup: "Unit 10",
   steps: ["Crane", ["Tail swing radius", "6"], "Chart", "Add a radius", ["Radius 11", "2.5"], ["Capacity 11", "22,222"]],
   tailSwing: 6,
+  fictional: sixFigures.filter((name) => name !== "tail swing"),
   radii: [2.5, ...busyDay.radii],
 };

@@ -1,6 +1,7 @@
 // The label that each piece carries once it's cut out. It's the same size at every scale, so even a
 // tiny crane names its setup and says what it's good for.
 import ../rules/plan { Plan }
+import ../rules/wording
 import ./colors { crane_yellow, warning_red }
 import ./geometry { Rect }
 import ./lettering
@@ -19,6 +20,7 @@ pub data Tag { width: F64, name: List<Text>, facts: List<Text>, doubts: List<Tex
 pub fn Tag.new(plan: Plan, width: F64, facts: [Text]) -> Tag {
   var tag = Tag { width, name: lettering.wrap(plan.setup, name_size, width), facts }
   if plan.is_fictional { tag.add_doubt(["FICTIONAL CHART · no real crane"]) }
+  tag.add_doubt(wording.fictional_warning(plan))
   tag
 }
 

@@ -1,5 +1,6 @@
 // The form just as it was typed, so that a half-filled one can be saved and picked up again.
 import json { Json }
+import ../rules/crane_figure { CraneFigure }
 
 pub data ChartLine is Json { radius: Text = "", capacity: Text = "" }
 pub data LoadLine is Json { name: Text = "", weight: Text = "", rigging: Text = "" }
@@ -16,6 +17,7 @@ pub data Draft is Json {
   limit: Text = "100",
   chart: List<ChartLine> = [],
   loads: List<LoadLine> = [],
+  own_figures: List<CraneFigure> = [],  // Those that she has typed, or confirmed as hers.
 }
 
 // Names one box of the form. The cases that hold a number are in that line of the chart or loads.
@@ -64,8 +66,33 @@ pub fn Draft.entry(self, field: Field) -> edit Text {
 }
 
 pub fn Draft.set(edit self, field: Field, text: Str) {
+  // Typing makes that box's figure hers, and no other.
+  claim every figure: CraneFigure {
+    @own_figures.has(figure) == (old @own_figures.has(figure) or box_of(figure) == field)
+  }
+
   edit entry = @entry(field)
   entry = text
+  if CraneFigure.all.first_where(it => box_of(it) == field) is some(figure) { @make_own(figure) }
+}
+
+pub fn Draft.make_own(edit self, figure: CraneFigure) {
+  // No box changes, and no other figure becomes hers.
+  claim identical(self, Draft { ..old self, own_figures: @own_figures })
+  claim every other: CraneFigure {
+    @own_figures.has(other) == (old @own_figures.has(other) or other == figure)
+  }
+
+  if not @own_figures.has(figure) { @own_figures.push(figure) }
+}
+
+pub table box_of(figure: CraneFigure) -> Field {
+  :spread     => :spread
+  :front      => :front
+  :rear       => :rear
+  :pad        => :pad
+  :tail_swing => :tail_swing
+  :hook       => :hook
 }
 
 pub fn Field.label(self) -> Text {

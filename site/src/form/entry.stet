@@ -1,6 +1,6 @@
 // One box of the form, with its unit and whatever is wrong with it.
 import ../job
-import ./draft { Field }
+import ./draft { Field, box_of }
 import ./reading { max_name_letters }
 
 pub fn id_of(field: Field) -> HtmlName {
@@ -23,9 +23,23 @@ pub fn id_of(field: Field) -> HtmlName {
 }
 
 pub view Entry(field: Field, unit: Str = "", hint: Str = "", prefix: Str = "") {
-  <div class="entry">
+  live fictional = job.fictional_figures.first_where(figure => box_of(figure) == field)
+
+  <div class="entry" class.made-up={@fictional is not none} tabindex="-1">
     <label for={id_of(field)}>{field.label()}</label>
     <Box field={field} unit={unit} prefix={prefix}/>
+    if @fictional is some(figure) {
+      <div class="row">
+        <span class="badge danger">"Fictional"</span>
+        <button
+          class="small"
+          aria-label="{field.label()}: it's mine too"
+          on.click={job.confirm(figure)}
+        >
+          "It's mine too"
+        </button>
+      </div>
+    }
     if not hint.is_empty() { <small>{hint}</small> }
     <Advice field={field}/>
   </div>

@@ -1,5 +1,6 @@
 // Turns the form into a plan, or says what stands in the way.
 import ../rules/chart { Chart, Row }
+import ../rules/crane_figure { CraneFigure }
 import ../rules/plan { Footprint, Load, Plan }
 import ../rules/scale { Ratio, Scale, mm }
 import ../rules/units { Length, Percent, Units, Weight }
@@ -56,6 +57,17 @@ spec fn is_footprint_of(footprint: Footprint, draft: Draft) -> Bool {
     and numbers.hundredths(draft.rear) == footprint.rear
     and numbers.hundredths(draft.pad) == footprint.pad
     and numbers.hundredths(draft.tail_swing) == footprint.tail_swing
+}
+
+spec fn figure_of(plan: Plan, figure: CraneFigure) -> Int {
+  match figure {
+    :spread => plan.footprint.spread
+    :front => plan.footprint.front
+    :rear => plan.footprint.rear
+    :pad => plan.footprint.pad
+    :tail_swing => plan.footprint.tail_swing
+    :hook => plan.hook
+  }
 }
 
 spec fn is_length(text: Str, scale: Scale, longest: Int) -> Bool {
@@ -118,6 +130,16 @@ pub fn read_draft(draft: Draft, units: Units) -> Reading {
 
   claim if result.plan is some(plan) { plan.setup == on_one_line(draft.setup) }
 
+  // Each of the sample's figures that gets into the plan is flagged, unless she has made it her
+  // own.
+  claim if result.plan is some(plan) {
+    every figure: CraneFigure {
+      plan.fictional_figures.has(figure)
+        == (sample.number(units, figure) == figure_of(plan, figure)
+          and not draft.own_figures.has(figure))
+    }
+  }
+
   // A good form is never refused, and one with a mistake never gives a crane.
   claim (result.plan is not none) == is_complete(draft, units)
 
@@ -157,6 +179,7 @@ fn Reader.plan(edit self) -> Plan? {
     limit: try limit,
     loads,
     is_fictional,
+    fictional_figures: sample.figures_left(@draft, @units),
   }
 }
 

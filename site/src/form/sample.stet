@@ -1,4 +1,5 @@
 // A crane that doesn't exist. Its capacities are runs of one digit, as no real chart's are.
+import ../rules/crane_figure { CraneFigure }
 import ../rules/units { Units }
 import ./draft { ChartLine, Draft, LoadLine }
 import ./numbers
@@ -62,3 +63,29 @@ pub fn has_row(units: Units, radius: Int, capacity: Int) -> Bool {
 
 expect has_row(:metric, 800, 7777)
 expect not has_row(:metric, 800, 7800) and not has_row(:us, 800, 7777)
+
+fn number_in(typed: Draft, figure: CraneFigure) -> Int? {
+  match figure {
+    :spread => numbers.hundredths(typed.spread)
+    :front => numbers.hundredths(typed.front)
+    :rear => numbers.hundredths(typed.rear)
+    :pad => numbers.hundredths(typed.pad)
+    :tail_swing => numbers.hundredths(typed.tail_swing)
+    :hook => numbers.whole(typed.hook)
+  }
+}
+
+pub fn number(units: Units, figure: CraneFigure) -> Int? { number_in(draft(units), figure) }
+
+// The figures that equal the sample's, and that she hasn't made her own. A job from an earlier
+// version of the page has no `own_figures`, so there it's all that equal the sample's.
+pub fn figures_left(typed: Draft, units: Units) -> List<CraneFigure> {
+  claim every figure: CraneFigure {
+    result.has(figure)
+      == (number(units, figure) == number_in(typed, figure) and not typed.own_figures.has(figure))
+  }
+
+  CraneFigure.all.filter(figure => {
+    not typed.own_figures.has(figure) and number_in(typed, figure) == number(units, figure)
+  })
+}

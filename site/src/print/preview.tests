@@ -24,9 +24,12 @@ test "a larger scale takes more sheets, and larger paper fewer" {
   tab = open_tab("/")
   tab.click("See the sheets")
   tab.click("1:100")
+  expect tab.texts(css(".preview .part-name")) == ["Base"]
+  tab.click("Next sheet")
+  expect tab.texts(css(".preview .part-name")) == ["Arm 1 of 2", "Arm 2 of 2"]
   expect tab.texts(css(".preview .flap-name")) == ["Glue Arm 2 here"]
   tab.click("Next sheet")
-  expect tab.texts(css(".preview .part-name")) == ["Arm 2 of 2", "The working"]
+  expect tab.texts(css(".preview .part-name")) == ["The working"]
   tab.click("A3")
   expect tab.texts(css(".sheet-number")) == ["1 of 1"]
   expect tab.texts(css(".preview .part-name")) == ["Base", "Arm", "The working"]

@@ -1,5 +1,6 @@
 // A day's plan: one crane in one setup, its loads, and the marks that they earn on the arm.
 import ./chart { Chart, Row }
+import ./crane_figure { CraneFigure }
 import ./scale { Scale }
 import ./units { Length, Percent, Weight }
 
@@ -22,6 +23,7 @@ pub data Plan {
   limit: Percent,
   loads: List<Load>,
   is_fictional: Bool = false,  // Whether any row of the chart is the made-up sample's.
+  fictional_figures: List<CraneFigure> = [],
 }
 
 pub type Verdict = reaches(Row) | too_heavy | unweighed

@@ -62,3 +62,10 @@ pub fn rise_warning(plan: Plan) -> List<Text> {
   phrases[phrases.size - 1] += "."
   phrases + ["No mark ends there.", "Check it against your chart."]
 }
+
+// Names the figures that are still the sample's, in such phrases too.
+pub fn fictional_warning(plan: Plan) -> List<Text> {
+  var left = plan.fictional_figures
+  last = left.pop() else return []
+  ["FICTIONAL:"] + left.map(figure => "{figure.on_paper},") + [last.on_paper]
+}
