@@ -21,3 +21,27 @@ test "a saved job that's cut off gets a notice on screen, and is left alone" {
   tab.set_printing(true)
   expect not is_told(tab)
 }
+
+const good_job = `{"metric":{"ratio":"333"},"us":{"ratio":"444"}}`
+
+// Earlier versions saved in `:local`, and what's there only counts until this one has saved.
+test "however and wherever the job is damaged, she's told, and it's kept until she makes a change" {
+  set_time_limit(3m)
+  damaged = each("", `{"metric":{"ra`, `{"metric":{"ratio":333},"us":{}}`)
+  (older, newer): (Str?, Str?) = each((none, damaged), (damaged, none), (good_job, damaged))
+  tab = open_tab("/")
+  tab.store(:local, "jobs", older)
+  tab.store(:unsent, "jobs", newer)
+  tab.reload()
+  expect tab.value("Scale") == "200" and is_told(tab)
+
+  for name in ["m · kg", "1:200", "See the sheets", "A4", "Sample"] { tab.click(name) }
+
+  expect is_told(tab)
+  expect tab.stored(:local, "jobs") == older and tab.stored(:unsent, "jobs") == newer
+
+  tab.click("1:500")
+  expect not is_told(tab)
+  tab.reload()
+  expect tab.value("Scale") == "500" and not is_told(tab)
+}
