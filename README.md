@@ -80,6 +80,7 @@ They're about values, and calls that return. None says what a view draws, or tha
 - Both pieces say FICTIONAL CHART for as long as any row of the sample's chart remains.
 - Six figures come with the sample: the outrigger spread, the front and rear distances, the pad size, the tail swing and the hook. Each is fictional until she types in its box, or taps **It's mine too**. Until then its box is marked, and both pieces say FICTIONAL and name it. The working says so of the hook. This outlasts a reload, and Undo covers it. In a job that an earlier version saved, each of the six that equals the sample's starts as fictional.
 - **Start my own crane** also clears the sample in the other units, if she hasn't changed it.
+- If her saved job can't be read, the page shows the sample and says so, on screen only. What's stored is left alone until she changes something, which may be just the units or the paper.
 - The truck, the boom's width and the tags are only artwork.
 - At a small scale the crosshair shrinks, to stay inside the nearest mark and the tail swing. Two marks that are very close on paper leave only a sliver of color between them, so go by the key. A radius that doesn't reach the boom's edge has no tick.
 - A long load name is squeezed to fit the key. Letters' widths are estimated, so a script that's much wider than Latin may run over.

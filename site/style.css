@@ -48,6 +48,7 @@ main {
   }
 }
 
+.unreadable { grid-column: 1 / -1; margin: 0 }
 .small-print { grid-column: 1 / -1; color: var(--muted-foreground); font-size: .87rem; text-align: center }
 [role=tabpanel] { display: grid; grid-template-columns: minmax(0, 1fr); gap: .9rem; padding-top: 1rem }
 [role=tab] { font-weight: 600 }

@@ -13,6 +13,12 @@ view Page() {
   <div class="app light">
     <Masthead/>
     <main>
+      if job.is_unreadable {
+        <p class="alert danger unreadable" role="alert">
+          "Your saved job couldn't be read, so this is the sample. "
+          "What was saved is left alone until you change something."
+        </p>
+      }
       <JobForm/>
       <section class="result" aria-label="Your paper crane">
         if @kit is some(kit) { <Workbench kit={kit}/> } else { <Waiting/> }

@@ -33,12 +33,19 @@ live older_jobs = storage.slot("jobs", samples)
 live jobs =
   storage.slot("jobs", @older_jobs.value, area: :unsent, on.outside_change: forget_history())
 
+// This ends at her first change, even if that couldn't be saved.
+pub live is_unreadable = not @jobs.has_failed
+  and (@jobs.is_unreadable or (@jobs.found is none and @older_jobs.is_unreadable))
+
+// An older job is out of date, so it mustn't stand in for a newer one that can't be read.
+live shown = if @is_unreadable { samples } else { @jobs.value }
+
 var history = undo.History<Draft>.new(max_steps: 100)
 var typing_in: Field? = none
 
-pub live units = if @jobs.value.is_metric { Units.metric } else { Units.us }
-pub live draft = @jobs.value.in_units(@units)
-pub live paper = @jobs.value.paper else (if @units == :metric { Paper.a4 } else { Paper.letter })
+pub live units = if @shown.is_metric { Units.metric } else { Units.us }
+pub live draft = @shown.in_units(@units)
+pub live paper = @shown.paper else (if @units == :metric { Paper.a4 } else { Paper.letter })
 pub live can_undo = @history.can_undo()
 
 live reading = read_draft(@draft, @units)
@@ -49,10 +56,13 @@ pub live fictional_figures = sample.figures_left(@draft, @units)
 pub fn use_units(chosen: Units) {
   if chosen == @units { return }
   forget_history()
-  @jobs.change(it => it.is_metric = chosen == :metric)
+  save(it => it.is_metric = chosen == :metric)
 }
 
-pub fn use_paper(chosen: Paper) { @jobs.change(it => it.paper = chosen) }
+pub fn use_paper(chosen: Paper) {
+  if @is_unreadable and chosen == @paper { return }
+  save(it => it.paper = chosen)
+}
 
 // All that she types in one visit to a box is one step for Undo.
 pub fn set(field: Field, text: Str) {
@@ -78,7 +88,7 @@ pub fn start_over(chosen: Units, start: Start) {
     :sample => change(it => it = sample.draft(chosen))
     :own_crane => {
       change(it => it = Draft.blank())
-      @jobs.change(it => it.clear_samples())
+      save(it => it.clear_samples())
     }
   }
 }
@@ -97,7 +107,15 @@ fn change(make_change: fn(edit Draft), is_new_step: Bool = true) {
   shown_units = @units
   var changed = copy @draft
   make_change(edit changed)
-  @jobs.change(it => _ = replace(edit it.in_units(shown_units), changed))
+  save(it => _ = replace(edit it.in_units(shown_units), changed))
+}
+
+// Stored text that can't be read is left alone until she really changes something.
+fn save(make_change: pure fn(edit Jobs)) {
+  if not @is_unreadable { return @jobs.change(make_change) }
+  var changed = samples
+  make_change(edit changed)
+  if changed != samples { @jobs.set(changed) }
 }
 
 fn forget_history() {

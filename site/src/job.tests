@@ -32,6 +32,7 @@ test "however and wherever the job is damaged, she's told, and it's kept until s
   tab = open_tab("/")
   tab.store(:local, "jobs", older)
   tab.store(:unsent, "jobs", newer)
+  expect tab.value("Scale") == "200" and is_told(tab)
   tab.reload()
   expect tab.value("Scale") == "200" and is_told(tab)
 
@@ -44,4 +45,14 @@ test "however and wherever the job is damaged, she's told, and it's kept until s
   expect not is_told(tab)
   tab.reload()
   expect tab.value("Scale") == "500" and not is_told(tab)
+}
+
+test "the form still works over a damaged job when nothing can be saved" {
+  tab = open_tab("/")
+  tab.store(each(:local, :unsent), "jobs", "?")
+  tab.set_storage_full(true)
+  tab.type("Scale", "333")
+  tab.click("Crane")
+  tab.type("Hook block", "450")
+  expect tab.texts(css(".stage .arm .fact"))[0] == "Scale 1:333 · Hook 450 kg · Up to 100% of chart"
 }
