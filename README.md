@@ -67,7 +67,7 @@ They're about values, and calls that return. None says what a view draws, or tha
 - **The last step to millimeters,** `in_mm`, which the pieces' claims share with the code.
 - **Where the pads, the ticks and the badges are drawn, and that a piece fits inside its box.** A badge's line ends on its mark's radius, at every scale.
 - **All that the page says.** site/src/answers.tests makes up jobs whose loads are within a kilogram or a pound of a row's limit. It compares the marks, both tags, the table, the key, the working and the warning of a rise with a plain model.
-- **All that shows on paper.** test/cut_and_glue.mjs prints 13 kits to PDF, from 1:15 to 1:1250. It cuts out the parts, glues them by their diamonds, and measures the colors, badges' lines, ticks, pads and tail swing from the pin. It also reads the key, the warnings, and that **each piece names its setup and says that it's only a planning aid**. Whatever is cropped, covered or cut off doesn't count. No text on a piece may lie over another.
+- **All that shows on paper.** test/cut_and_glue.mjs prints 15 kits to PDF, from 1:15 to 1:1250. It cuts out the parts, glues them by their diamonds, and measures the colors, badges' lines, ticks, pads and tail swing from the pin. It also reads the key, the warnings, the rises, the fictional figures, and that **each piece names its setup and says that it's only a planning aid**. Whatever is cropped, covered or cut off doesn't count. No text on a piece may lie over another.
 - **Printing true to scale.** test/true_to_scale.mjs prints on each paper, and measures every tick of both check rulers, the scale bar and the marks to 0.05 mm. Nothing has been through a real printer, so use the check rulers.
 - The flags on the fictional chart and figures, spinning, dragging and the sliders, saving (test/killed_browser.mjs kills the browser), Undo, two tabs at once, and fitting a phone.
 

@@ -3,7 +3,7 @@
 // measures the finished pieces. Only what shows counts. Lengths are in millimeters.
 import assert from "node:assert/strict";
 import { click, type, withPage } from "./support/chromium.mjs";
-import { bigCrane, busyDay, sampleInFeet, sampleInMeters } from "./support/jobs.mjs";
+import { bigCrane, busyDay, sampleInFeet, sampleInMeters, slipsInFeet } from "./support/jobs.mjs";
 import { measureArm, measureBase } from "./support/measuring.mjs";
 import { readPages } from "./support/pdf.mjs";
 import { legibleTexts, overlap } from "./support/picture.mjs";
@@ -13,6 +13,7 @@ import { cutParts, cutPiece, glue } from "./support/scissors.mjs";
 const cases = [
   { job: sampleInMeters, prints: [[200, "A4", 1, 1], [40, "A4", 4, 3], [15, "A3", 6, 5]] },
   { job: sampleInFeet, prints: [[96, "Letter", 1, 2], [600, "11 × 17", 1, 1]] },
+  { job: slipsInFeet, prints: [[96, "Letter", 1, 2], [1200, "Letter", 1, 1]] },
   {
     job: busyDay,
     prints: [[50, "A4", 2, 3], [100, "Letter", 1, 2], [282.84, "A4", 1, 1], [1250, "A4", 1, 1]],
@@ -57,6 +58,8 @@ function check(sheets, job, ratio, counts) {
   checkWords("The arm", arm.texts, [...onBoth, `Scale 1:${ratio} · ${job.facts}`, nearest, ...key]);
   const flag = `FICTIONAL: ${job.fictional.join(", ")}`;
   for (const piece of [base, arm]) assert(says(piece, flag), `a piece doesn't show "${flag}"`);
+  const rises = `The capacity goes up ${job.rises}. No mark ends there.`;
+  if (job.rises) assert(says(arm, rises), `the arm doesn't show "${rises}"`);
   const inWorking = legibleTexts(glue(parts, "The working"));
   checkWords("The working", inWorking, [...working, job.lastReason]);
   assert(inWorking.some(({ text }) => text.endsWith(job.lastRow)), "the chart's last row doesn't show");

@@ -41,6 +41,21 @@ export const sampleInFeet = {
   lastReason: "Too heavy: chart allows 55,555 lb at 10 ft",
 };
 
+// The sample in feet, with extra digits in two rows. The stair and the chiller step back from them,
+// the trusses pass them, and a lighter whale can't leave the first radius.
+export const slipsInFeet = {
+  ...sampleInFeet,
+  steps: ["Chart", ["Capacity 5", "99,990"], ["Capacity 6", "666,600"], "Loads", ["Load 4 weight", "50,000"]],
+  rises: "at 40 ft and at 50 ft",
+  loads: [
+    { name: "Precast stair", gross: "14,650 lb", reach: 30 },
+    { name: "Rooftop chiller", gross: "7,230 lb", reach: 30 },
+    { name: "Roof trusses", gross: "4,050 lb", reach: 60 },
+    { name: "Bronze whale", gross: "51,450 lb", reach: 10 },
+  ],
+  lastReason: "Chart allows 55,555 lb there",
+};
+
 const addLoad = (number, weight, rigging) => [
   "Add a load",
   [`Load ${number} weight`, weight],
