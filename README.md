@@ -16,13 +16,6 @@ It has no server, and keeps the job in the browser. It's written in Stet, whose 
     stet test --thorough --scripts    # needs Node 22.15 or later, and Chromium
     stet release                      # writes the site to site/dist
 
-## Open questions
-
-The brief leaves these open. Each says what the page does today.
-
-- **What about charts that differ over the front, side and rear?** There's one chart, and the form asks for the 360° column.
-- **Should Undo do more?** It has no Redo, doesn't show which box it changed, and forgets its steps at a reload or a change of units.
-
 ## The rules
 
 ### Proved
@@ -42,7 +35,7 @@ These hold for whatever is typed. Each group takes up where the one before it st
 - **A mark is at a radius that the chart lists,** and never between two. Its distance on paper is rounded inward, by less than a micrometer.
 - **No mark ends at a row that rises,** which is one that lists more than the row just before it. The reach steps inward to the nearest row that doesn't. A load may still pass a rising row.
 - **No load is held back for any other reason.** If the chart covers a load all the way out to a row that doesn't rise, it's marked at least that far.
-- **A load has one mark, or else a warning.** The warning is that a weight is missing, if one is, and otherwise that it's too heavy for the chart's first row.
+- **A load has one mark, or else a warning.** The warning is that a weight is missing, if one is, and otherwise that it's too heavy for the chart's first row. Such a load gets no mark, whatever later rows list.
 
 **From the plan and its marks to the pieces** (art/arm_shape.stet, art/base_shape.stet, rules/wording.stet)
 
@@ -64,15 +57,17 @@ They're about values, and calls that return. None says what a view draws, or tha
 
 - **Turning text into a number, and back.** The claims take the two readers in form/numbers.stet as given. Tests compare them with plain models on every short text made of a few telling characters, and read back every length.
 - **The limits,** which the claims take from the code, and which box a problem names.
+- **What the sample's six figures are, and which box makes each one hers.** The claims take both from the code. site/src/fictional.tests makes up sessions, and compares the marked boxes and both tags with a plain model.
 - **The last step to millimeters,** `in_mm`, which the pieces' claims share with the code.
 - **Where the pads, the ticks and the badges are drawn, and that a piece fits inside its box.** A badge's line ends on its mark's radius, at every scale.
 - **All that the page says.** site/src/answers.tests makes up jobs whose loads are within a kilogram or a pound of a row's limit. It compares the marks, both tags, the table, the key, the working and the warning of a rise with a plain model.
 - **All that shows on paper.** test/cut_and_glue.mjs prints 15 kits to PDF, from 1:15 to 1:1250. It cuts out the parts, glues them by their diamonds, and measures the colors, badges' lines, ticks, pads and tail swing from the pin. It also reads the key, the warnings, the rises, the fictional figures, and that **each piece names its setup and says that it's only a planning aid**. Whatever is cropped, covered or cut off doesn't count. No text on a piece may lie over another.
 - **Printing true to scale.** test/true_to_scale.mjs prints on each paper, and measures every tick of both check rulers, the scale bar and the marks to 0.05 mm. Nothing has been through a real printer, so use the check rulers.
-- The flags on the fictional chart and figures, spinning, dragging and the sliders, saving (test/killed_browser.mjs kills the browser), Undo, two tabs at once, and fitting a phone.
+- The flag on the fictional chart, spinning, dragging and the sliders, saving (test/killed_browser.mjs kills the browser), the notice of a job that can't be read, Undo, two tabs at once, and fitting a phone.
 
 ### Other things you'll notice
 
+- A chart is for 360°. There's only one, and the form asks for that column.
 - Meters and feet each keep their own job. Nothing is converted, since a converted radius is one that the chart doesn't list.
 - Weights are whole kilograms or pounds, and lengths have at most two decimals. So "12,500" and "6,5" each have one meaning, and a weight of "12.5" is refused. Blank rigging isn't taken for zero.
 - A mistake in the scale, the crane or the chart takes the crane away until it's mended, on paper too. That includes a half-filled row, a radius that's listed twice, or a setup name of only spaces. A mistake in a load costs only that load its mark.
@@ -80,6 +75,7 @@ They're about values, and calls that return. None says what a view draws, or tha
 - Both pieces say FICTIONAL CHART for as long as any row of the sample's chart remains.
 - Six figures come with the sample: the outrigger spread, the front and rear distances, the pad size, the tail swing and the hook. Each is fictional until she types in its box, or taps **It's mine too**. Until then its box is marked, and both pieces say FICTIONAL and name it. The working says so of the hook. This outlasts a reload, and Undo covers it. In a job that an earlier version saved, each of the six that equals the sample's starts as fictional.
 - **Start my own crane** also clears the sample in the other units, if she hasn't changed it.
+- Undo has no Redo, doesn't show which box it changed, and forgets its steps at a reload or a change of units.
 - If her saved job can't be read, the page shows the sample and says so, on screen only. What's stored is left alone until she changes something, which may be just the units or the paper.
 - The truck, the boom's width and the tags are only artwork.
 - At a small scale the crosshair shrinks, to stay inside the nearest mark and the tail swing. Two marks that are very close on paper leave only a sliver of color between them, so go by the key. A radius that doesn't reach the boom's edge has no tick.
