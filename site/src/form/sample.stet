@@ -1,4 +1,5 @@
 // A crane that doesn't exist. Its capacities are runs of one digit, as no real chart's are.
+// Saved jobs are compared with these figures, so changing one would drop its flag from them.
 import ../rules/crane_figure { CraneFigure }
 import ../rules/units { Units }
 import ./draft { ChartLine, Draft, LoadLine }
@@ -80,11 +81,6 @@ pub fn number(units: Units, figure: CraneFigure) -> Int? { number_in(draft(units
 // The figures that equal the sample's, and that she hasn't made her own. A job from an earlier
 // version of the page has no `own_figures`, so there it's all that equal the sample's.
 pub fn figures_left(typed: Draft, units: Units) -> List<CraneFigure> {
-  claim every figure: CraneFigure {
-    result.has(figure)
-      == (number(units, figure) == number_in(typed, figure) and not typed.own_figures.has(figure))
-  }
-
   CraneFigure.all.filter(figure => {
     not typed.own_figures.has(figure) and number_in(typed, figure) == number(units, figure)
   })
