@@ -65,9 +65,33 @@ They're about values, and calls that return. None says what a view draws, or tha
 - **Printing true to scale.** test/true_to_scale.mjs prints on each paper, and measures every tick of both check rulers, the scale bar and the marks to 0.05 mm. Nothing has been through a real printer, so use the check rulers.
 - The flag on the fictional chart, spinning, dragging and the sliders, saving (test/killed_browser.mjs kills the browser), the notice of a job that can't be read, Undo, two tabs at once, and fitting a phone.
 
+### Setups
+
+- A job has one to six setups. Each has its own name, five measures, hook, chart and fictional flags, and they share the scale, the percentage and the loads. The chosen one is the one that she edits and spins, and the choice outlasts a reload.
+- **Add a setup** copies the chosen one's measures, hook and radii, with their flags, and leaves the name and the capacities blank. It comes last, and is chosen. **Remove this setup** removes the chosen one, unless it's the only one, and chooses the next, or else the last.
+- Undo shows the setup that it changed. If it changed only what they share, the choice stays. Choosing isn't a step.
+- Starting over replaces every setup. A job that an earlier version saved opens as one setup.
+- A mistake in a setup takes away only its own crane. Two names that differ only in case or in extra spaces are a mistake in both.
+
+### Needed radii, and the comparison
+
+- A load's needed radius is optional, and moves no mark. It's read as the chart's radii are, but it's never too big to print, since it isn't drawn. A mistake in it is shown at its box, and otherwise counts as blank.
+- Each load gets its reach in each setup, and the first of these that applies: "Too heavy" or "No weight" if it has no mark, nothing more if it has no needed radius, "Too near" if that's inside the chart's first radius, "Makes it" if its mark is at or beyond it, and otherwise "Short by 2 m", measured from its mark.
+- The last two say how much of the chart the lift uses. That's the gross weight over the smallest capacity out to the first row, at or beyond the needed radius, that doesn't rise, rounded up to a whole percent. With no such row, or a capacity of zero, there's no percentage.
+- A setup is headed by its name, its fictional flags and its rises. Once any load has a needed radius, the heading says "Makes 2 of 4 lifts", where a load with no needed radius counts among the four, and never among the two.
+- A setup with a mistake keeps its name and its fictional flags, says that it needs mending, and gives no answers and no rises.
+
+### Printing
+
+- With several setups, she picks **This setup** or **All setups**. The preview and the browser's own Print command follow that, until a reload.
+- Each setup has sheets of its own, numbered from 1, and its working gives each needed radius with its answer. Printing all ends with the comparison.
+- A setup with a mistake gets no pieces, and a notice by the Print button names it. If none has a crane, there's nothing to print.
+- Every glue flap names its setup in full. A part that's too low for that gets some blank paper at its foot.
+- A stripe of color names its load wherever the name fits, on one line with the reach if it's too thin for two.
+
 ### Other things you'll notice
 
-- A chart is for 360°. There's only one, and the form asks for that column.
+- A chart is for 360°. A setup has only one, and the form asks for that column.
 - Meters and feet each keep their own job. Nothing is converted, since a converted radius is one that the chart doesn't list.
 - Weights are whole kilograms or pounds, and lengths have at most two decimals. So "12,500" and "6,5" each have one meaning, and a weight of "12.5" is refused. Blank rigging isn't taken for zero.
 - A mistake in the scale, the crane or the chart takes the crane away until it's mended, on paper too. That includes a half-filled row, a radius that's listed twice, or a setup name of only spaces. A mistake in a load costs only that load its mark.
