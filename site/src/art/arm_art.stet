@@ -8,6 +8,9 @@ import ./lettering
 import ./pen { Block, Cropped, CuttingLine, LoadBadge, PinHole, Words }
 import ./tag { TagArt }
 
+const name_size = 2.6
+const name_gap = 1.2
+
 pub view ArmArt(arm: Arm, plan: Plan) {
   tag_place = arm.tag_place()
 
@@ -65,23 +68,38 @@ view BandArt(band: Band, boom: Rect, plan: Plan) {
 view BandLabel(room: Rect, name: Str, reach: Str) {
   (x, y, width) = (room.right() - 1.0, room.y + room.height / 2.0, room.width - 2.0)
   size = min(min(4.6, room.height * 0.8), width / lettering.width(reach, 1.0))
-  has_name = room.height >= 8.0 and lettering.width(name, 2.6) * 0.8 <= width
 
   if size < 2.0 { return }
   <g class="band-label">
-    if has_name {
-      <Words text={name} x={x} y={y - 1.3} room={width} is_bold anchor={:end} color="white"/>
+    if room.height >= 8.0 and fits(name, name_size, width) {
+      <OnColor text={name} x={x} y={y - 1.3} size={name_size} room={width}/>
+      <OnColor text={reach} x={x} y={y + 3.3} size={size}/>
+    } else {
+      <OneLineLabel name={name} reach={reach} x={x} y={y} width={width} largest={size}/>
     }
-    <Words
-      text={reach}
-      x={x}
-      y={y + (if has_name { 3.3 } else { size * 0.36 })}
-      size={size}
-      is_bold
-      anchor={:end}
-      color="white"
-    />
   </g>
+}
+
+// A name may be squeezed a little.
+fn fits(name: Str, size: F64, room: F64) -> Bool { lettering.width(name, size) * 0.8 <= room }
+
+// The reach shrinks as far as the name's size, if that makes room for the name.
+view OneLineLabel(name: Str, reach: Str, x: F64, y: F64, width: F64, largest: F64) {
+  small = min(name_size, largest)
+  spare = width - name_gap - lettering.width(name, small)
+  shrunk = (spare / lettering.width(reach, 1.0)).clamp(small, largest)
+  taken = lettering.width(reach, shrunk) + name_gap
+  has_name = fits(name, small, width - taken)
+  size = if has_name { shrunk } else { largest }
+
+  if has_name {
+    <OnColor text={name} x={x - taken} y={y + small * 0.36} size={small} room={width - taken}/>
+  }
+  <OnColor text={reach} x={x} y={y + size * 0.36} size={size}/>
+}
+
+view OnColor(text: Str, x: F64, y: F64, size: F64, room: F64 = 1000.0) {
+  <Words text={text} x={x} y={y} size={size} room={room} is_bold anchor={:end} color="white"/>
 }
 
 view House(arm: Arm) {

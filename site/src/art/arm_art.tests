@@ -61,6 +61,16 @@ test "two loads with one reach get half of the boom each" {
   expect tab.attribute(css(".stage svg:has(> .mark-2)"), "viewBox") == "0 0 100 5.7"
 }
 
+test "loads that share a reach are each named on their stripe, where the name fits" {
+  tab = open_tab("/")
+  tab.click("Loads")
+  tab.type("Load 1 weight", "3,000")
+  expect tab.texts(css(".stage .band-label text"))[2..]
+    == ["Precast stair", "12 m", "Rooftop chiller", "12 m"]
+  tab.type("Load 1 name", "W".repeat(20))
+  expect tab.texts(css(".stage .band-label text"))[2..] == ["12 m", "Rooftop chiller", "12 m"]
+}
+
 test "a badge's line ends on its mark, even where that's inside the boom's width" {
   (scale, on_paper) = each(("500", 6.0), ("1250", 2.4))
   tab = open_tab("/")
