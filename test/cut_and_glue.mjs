@@ -41,7 +41,7 @@ const says = (piece, sentence) => piece.texts.map(({ text }) => text).join(" ").
 function check(sheets, job, ratio, counts) {
   const parts = sheets.flatMap(cutParts), pieces = ["Base", "Arm"];
   assert.deepEqual(pieces.map((piece) => parts.filter(({ name }) => name.startsWith(piece)).length), counts);
-  const [base, arm] = pieces.map((piece) => cutPiece(glue(parts, piece)));
+  const [base, arm] = pieces.map((piece) => cutPiece(glue(parts, piece, job.setup)));
   const onPaper = (length) => (length * job.unitSize) / ratio;
   measureBase(base, job, onPaper);
   measureArm(arm, job, onPaper);
@@ -60,7 +60,7 @@ function check(sheets, job, ratio, counts) {
   for (const piece of [base, arm]) assert(says(piece, flag), `a piece doesn't show "${flag}"`);
   const rises = `The capacity goes up ${job.rises}. No mark ends there.`;
   if (job.rises) assert(says(arm, rises), `the arm doesn't show "${rises}"`);
-  const inWorking = legibleTexts(glue(parts, "The working"));
+  const inWorking = legibleTexts(glue(parts, "The working", job.setup));
   checkWords("The working", inWorking, [...working, job.lastReason]);
   assert(inWorking.some(({ text }) => text.endsWith(job.lastRow)), "the chart's last row doesn't show");
 }

@@ -74,14 +74,16 @@ function closeDiamonds(lower, flap, upper) {
   return shift;
 }
 
-// Joins a figure's parts into one picture.
-export function glue(allParts, figure) {
+// Joins a figure's parts into one picture. Each flap has to name this setup.
+export function glue(allParts, figure, setup) {
   const parts = allParts.filter(({ name }) => name.startsWith(figure));
   const places = new Map([[parts[0], [0, 0]]]);
   for (const lower of parts) {
     assert(places.has(lower), `no flap asks for ${lower.name}`);
     for (const flap of lower.picture.filter((ink) => ink.color === flapGray)) {
-      const words = legibleTexts(lower.picture).find(({ box }) => holds(flap.box, center(box)))?.text;
+      const onFlap = legibleTexts(lower.picture).filter(({ box }) => holds(flap.box, center(box)));
+      const [words, ...setupLines] = onFlap.map(({ text }) => text);
+      assert.equal(setupLines.join(" "), setup, `a flap of ${lower.name} doesn't name its setup`);
       const upper = parts.find(({ name }) => words === `Glue ${name.replace(` of ${parts.length}`, "")} here`);
       assert(upper, `a flap of ${lower.name} says ${words}`);
       const place = plus(places.get(lower), closeDiamonds(lower, flap.box, upper));

@@ -2,8 +2,9 @@
 import ../art/arm_shape { Arm }
 import ../art/base_shape { Base }
 import ../art/geometry { Rect }
-import ../rules/packing { Extent, Figure, Placed, cut, stack }
+import ../rules/packing { Area, Extent, Figure, Part, Placed, cut, stack }
 import ../rules/plan { Plan }
+import ./flap_label
 import ./paper { Paper }
 import ./working
 
@@ -35,10 +36,20 @@ pub fn Kit.new(plan: Plan, paper: Paper) -> Kit {
   }
 
   (base, arm, area) = (Base(plan), Arm(plan), paper.area())
-  parts = cut(:base, extent_of(base.bounds()), area)
-    + cut(:arm, extent_of(arm.bounds()), area)
-    + cut(:working, extent_of(working.bounds(plan)), area)
+  flap = flap_label.least_length(plan.setup)
+  parts = cut_for_flaps(:base, extent_of(base.bounds()), area, flap)
+    + cut_for_flaps(:arm, extent_of(arm.bounds()), area, flap)
+    + cut_for_flaps(:working, extent_of(working.bounds(plan)), area, flap)
   Kit { plan, paper, base, arm, parts: stack(parts, area) }
+}
+
+// The last row of parts may be too low for the name on its flaps, and then gets blank paper below.
+fn cut_for_flaps(figure: Figure, extent: Extent, area: Area, least_flap: Int) -> List<Part> {
+  parts = cut(figure, extent, area)
+  last = parts[parts.size - 1]
+  lacking = least_flap - last.down.length()
+  if last.columns == 1 or lacking <= 0 { return parts }
+  cut(figure, Extent { ..extent, bottom: extent.bottom + lacking }, area)
 }
 
 fn extent_of(bounds: Rect) -> Extent {

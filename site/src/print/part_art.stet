@@ -6,6 +6,7 @@ import ../art/geometry { Rect }
 import ../art/pen { Block, Cropped, Words }
 import ../rules/joins { flap_size }
 import ../rules/packing { Part }
+import ./flap_label
 import ./kit { Kit }
 import ./working { Working }
 
@@ -32,20 +33,20 @@ pub view PartArt(kit: Kit, part: Part) {
     </Cropped>
   </g>
   if part.count > 1 {
-    <Joins part={part} width={window.width} height={window.height}/>
+    <Joins part={part} setup={kit.plan.setup} width={window.width} height={window.height}/>
   }
 }
 
 // Each edge is drawn as though it ran along the top, and is turned into place.
-view Joins(part: Part, width: F64, height: F64) {
+view Joins(part: Part, setup: Str, width: F64, height: F64) {
   if part.across.flap > 0 {
     <g transform="translate({width} {height}) rotate(-90)">
-      <Flap length={height} under="{part.figure.title} {part.number + 1}"/>
+      <Flap length={height} under="{part.figure.title} {part.number + 1}" setup={setup}/>
     </g>
   }
   if part.down.flap > 0 {
     <g transform="translate(0 {height})">
-      <Flap length={width} under="{part.figure.title} {part.number + part.columns}"/>
+      <Flap length={width} under="{part.figure.title} {part.number + part.columns}" setup={setup}/>
     </g>
   }
   if part.is_glued_at_left() {
@@ -65,7 +66,9 @@ view Joins(part: Part, width: F64, height: F64) {
   />
 }
 
-view Flap(length: F64, under: Str) {
+view Flap(length: F64, under: Str, setup: Str) {
+  room = length - 2.0 * flap_label.margin
+
   <Block
     class="flap"
     at={Rect { x: 0.0, y: 0.0, width: length, height: F64(flap_size) }}
@@ -75,12 +78,23 @@ view Flap(length: F64, under: Str) {
   <Words
     text="Glue {under} here"
     x={length / 2.0}
-    y={7.0}
-    room={length - 2.0}
+    y={3.2}
+    room={room}
     is_bold
     anchor={:middle}
     class="flap-name"
   />
+  for i, line in flap_label.lines(setup, length) key i {
+    <Words
+      text={line}
+      x={length / 2.0}
+      y={6.0 + F64(i) * flap_label.line_height}
+      size={flap_label.size}
+      room={room}
+      anchor={:middle}
+      class="flap-setup"
+    />
+  }
   <HalfDiamonds length={length}/>
 }
 

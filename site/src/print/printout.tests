@@ -203,3 +203,27 @@ test "a base in four parts says where each goes, and its rows meet" {
   second_row = tab.bounding_boxes(css(".part:has(.base) .part-edge"))[2]
   expect in_millimeters(first_row_flap.y - pins[0].y) == in_millimeters(second_row.y - pins[2].y)
 }
+
+// At 1:52 the base's second row is only a sliver, and at 1:100 the arm is little higher than its
+// tag.
+test "every flap names its setup in full, unsqueezed, however low its part is" {
+  set_time_limit(3m)
+  name = each(
+    "Unit 7, 52 m boom with jib, 35 t counterweight, outriggers half out, at the north gate",
+    "W".repeat(90),
+  )
+  tab = open_tab("/")
+  tab.type("Scale", each("52", "100"))
+  tab.click("Crane")
+  tab.type("Pin to front pads", "7")
+  tab.type("Setup name", "")
+  tab.paste("Setup name", name)
+  tab.set_printing(true)
+  flaps = tab.bounding_boxes(css(".printout .flap"))
+  expect flaps.size > 0
+  expect tab.texts(css(".printout .flap-setup")).join("").replace(" ", "")
+    == name.replace(" ", "").repeat(flaps.size)
+  expect tab.count(css(".printout .flap-setup[textLength]")) == 0
+  expect tab.bounding_boxes(css(".printout .flap-setup"))
+    .all(words => flaps.any(flap => holds(flap, words)))
+}
