@@ -76,6 +76,45 @@ pub fn Chart.reach(self, gross: Size, limit: Percent) -> Row? {
   @innermost()
 }
 
+// Whether the row at this position is the first that's at or beyond `radius`, and doesn't rise.
+spec fn Chart.answers_for(self, at: Int, radius: Int) -> Bool {
+  @rows[at].radius >= radius
+    and not @rises_at(@rows[at].radius)
+    and every row in @rows[..at] { row.radius < radius or @rises_at(row.radius) }
+}
+
+// How much of the chart it takes to carry `gross` out to `radius`, in percent and rounded up. That
+// goes by the weakest row out to the first that could end such a reach.
+pub fn Chart.share(self, gross: Size, radius: Length) -> Int? {
+  // It's the least whole percentage of the chart that covers the load at all of those rows.
+  claim every at in 0..@rows.size {
+    if @answers_for(at, radius) {
+      match result {
+        some(percent) => @rows[..=at].all(
+          row => 0 < row.capacity and gross * 100 <= row.capacity * percent
+        ) and @rows[..=at].any(row => gross * 100 > row.capacity * (percent - 1))
+        none => @rows[..=at].any(row => row.capacity == 0)
+      }
+    }
+  }
+
+  claim result is none or any at in 0..@rows.size { @answers_for(at, radius) }
+
+  var weakest = @rows[0].capacity
+  for at, row in @rows {
+    invariant every passed in @rows[..at] { weakest <= passed.capacity }
+    invariant weakest == @rows[0].capacity
+      or any passed in @rows[..at] { weakest == passed.capacity }
+
+    weakest = min(weakest, row.capacity)
+    if row.radius >= radius and (at == 0 or row.capacity <= @rows[at - 1].capacity) {
+      return if weakest == 0 { none } else { (gross * 100).ceil_div(weakest) }
+    }
+  }
+
+  none
+}
+
 // The radii that list more than the row before, which is most often a slip in copying.
 pub fn Chart.rises(self) -> List<Length> {
   // Every rise is pointed out, and nothing else is.

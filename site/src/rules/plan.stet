@@ -11,8 +11,9 @@ pub const max_loads = 10
 // at the pin, which is the center of rotation.
 pub data Footprint { spread: Length, front: Length, rear: Length, pad: Length, tail_swing: Length }
 
-// A weight is none until she has given one. It's never taken to be zero.
-pub data Load { name: Text, weight: Weight?, rigging: Weight? }
+// A weight is none until she has given one. It's never taken to be zero. `needed` is the radius
+// that the load has to reach.
+pub data Load { name: Text, weight: Weight?, rigging: Weight?, needed: Length? = none }
 
 pub data Plan {
   setup: Text,
