@@ -94,7 +94,8 @@ main {
 .load-line { display: grid; grid-template-columns: 1fr 1fr; gap: .3rem .4rem }
 .load-title { grid-column: 1 / -1; display: grid; grid-template-columns: auto 1fr auto; align-items: center; gap: .4rem }
 .load-title input { font-weight: 600 }
-:is(.chart-line, .load-line) > .input input { text-align: end }
+.needed { grid-column: 1 / -1; margin-top: -.3rem }
+:is(.chart-line, .load-line, .needed) > .input input { text-align: end }
 
 .load-number {
   display: inline-grid;

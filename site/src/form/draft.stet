@@ -3,7 +3,13 @@ import json { Json }
 import ../rules/crane_figure { CraneFigure }
 
 pub data ChartLine is Json { radius: Text = "", capacity: Text = "" }
-pub data LoadLine is Json { name: Text = "", weight: Text = "", rigging: Text = "" }
+
+pub data LoadLine is Json {
+  name: Text = "",
+  weight: Text = "",
+  rigging: Text = "",
+  needed: Text = "",
+}
 
 pub data Draft is Json {
   ratio: Text = "",
@@ -36,6 +42,7 @@ pub type Field =
   | load_name(Int)
   | weight(Int)
   | rigging(Int)
+  | needed(Int)
 
 pub fn Draft.blank() -> Draft { Draft { chart: [ChartLine {}], loads: [LoadLine {}] } }
 
@@ -62,6 +69,7 @@ pub fn Draft.entry(self, field: Field) -> edit Text {
     :load_name(line) => @loads[line].name
     :weight(line) => @loads[line].weight
     :rigging(line) => @loads[line].rigging
+    :needed(line) => @loads[line].needed
   }
 }
 
@@ -111,13 +119,14 @@ pub fn Field.label(self) -> Text {
     :load_name(line) => "Load {line + 1} name"
     :weight(line) => "Load {line + 1} weight"
     :rigging(line) => "Load {line + 1} rigging"
+    :needed(line) => "Load {line + 1} needed radius"
   }
 }
 
 test "each field has a box of its own" {
   fields: List<Field> = [
     :ratio, :setup, :spread, :front, :rear, :pad, :tail_swing, :hook, :limit, :radius(0),
-    :capacity(0), :load_name(0), :weight(0), :rigging(0),
+    :capacity(0), :load_name(0), :weight(0), :rigging(0), :needed(0),
   ]
   var draft = Draft.blank()
   for field in fields { draft.set(field, field.label()) }

@@ -19,7 +19,14 @@ pub fn id_of(field: Field) -> HtmlName {
     :load_name(line) => "load-name-{line}"
     :weight(line) => "weight-{line}"
     :rigging(line) => "rigging-{line}"
+    :needed(line) => "needed-{line}"
   }
+}
+
+table placeholder_of(field: Field) -> Str {
+  :load_name(_) => "What is it?"
+  :needed(_)    => "optional"
+  else          => ""
 }
 
 pub view Entry(field: Field, unit: Str = "", hint: Str = "", prefix: Str = "") {
@@ -60,7 +67,7 @@ pub view Box(field: Field, unit: Str = "", prefix: Str = "", ...input) {
       autocomplete="off"
       inputmode={if @is_name { "text" } else { "decimal" }}
       maxlength={max_name_letters}
-      placeholder={if @is_name { "What is it?" } else { "" }}
+      placeholder={placeholder_of(field)}
       value={@text}
       on.input={job.set(field, value)}
       ...

@@ -17,10 +17,10 @@ table Step | label: Str | first_field: Field {
 }
 
 table step_of(field: Field) -> Step {
-  :ratio                                     => :drawing
-  :radius(_) or :capacity(_) or :limit       => :chart
-  :load_name(_) or :weight(_) or :rigging(_) => :loads
-  else                                       => :crane
+  :ratio                               => :drawing
+  :radius(_) or :capacity(_) or :limit => :chart
+  :load_name(_) or :weight(_) or :rigging(_) or :needed(_) => :loads
+  else                                 => :crane
 }
 
 var step = Step.drawing

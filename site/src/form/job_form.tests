@@ -50,6 +50,17 @@ test "a mistake is explained, and is still there to mend after a reload" {
   expect tab.count(css(".advice")) == 0
 }
 
+test "a mistake in a needed radius is shown at its box, and isn't what the crane waits for" {
+  tab = open_tab("/")
+  tab.click("Loads")
+  tab.type("Load 2 needed radius", "x")
+  expect tab.texts(css("#needed-1-advice")) == ["Enter 0.01 to 999 m, with at most two decimals."]
+  expect tab.count(css(".stage .arm")) == 1
+  tab.click("Drawing")
+  tab.type("Scale", "")
+  expect tab.texts(css(".waiting button")) == ["Scale"]
+}
+
 test "two tabs keep each other's changes" {
   (first, second) = (open_tab("/"), open_tab("/"))
   first.click("Crane")

@@ -41,5 +41,9 @@ view LoadForm(line: Int) {
     <Box field={:rigging(line)} prefix="Rigging" unit={job.units.weight_unit}/>
     <div><Advice field={:weight(line)}/></div>
     <div><Advice field={:rigging(line)}/></div>
+    <div class="needed">
+      <Box field={:needed(line)} prefix="Needed radius" unit={job.units.length_unit}/>
+      <Advice field={:needed(line)}/>
+    </div>
   </div>
 }

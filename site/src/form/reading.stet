@@ -38,15 +38,24 @@ spec fn are_rows_of(rows: [Row], lines: [ChartLine]) -> Bool {
 // A weight that can't be read is none, and never some other weight.
 spec fn weight_in(text: Str) -> Weight? { Weight.of(try numbers.whole(text)) }
 
+// Unlike the chart's radii, this isn't drawn, so it's never too big to print.
+fn needed_in(text: Str) -> Length? { Length.of(try numbers.hundredths(text)) }
+
+// A needed radius that can't be read counts as blank.
+fn is_empty(line: LoadLine) -> Bool {
+  line.name == "" and line.weight == "" and line.rigging == "" and needed_in(line.needed) is none
+}
+
 // Each line is the load with that number, unless it's empty.
 spec fn are_loads_of(loads: [Load], lines: [LoadLine]) -> Bool {
   loads.size <= lines.size and every i, line in lines {
     if i < loads.size {
       loads[i].weight == weight_in(line.weight)
         and loads[i].rigging == weight_in(line.rigging)
+        and loads[i].needed == needed_in(line.needed)
         and (line.name.trim().is_blank() or loads[i].name == line.name.trim())
     } else {
-      line == LoadLine {}
+      is_empty(line)
     }
   }
 }
@@ -169,6 +178,7 @@ fn Reader.plan(edit self) -> Plan? {
   chart = @chart(scale)
   limit = @limit()
   loads = @loads()
+  @check_needed()
   is_fictional = (try chart).rows.any(row => sample.has_row(@units, row.radius, row.capacity))
   Plan {
     setup: try setup,
@@ -227,6 +237,10 @@ fn Reader.weight(edit self, field: Field) -> Weight? {
   @refuse(field, "Enter a whole number of {@units.weight_unit}, such as 1,250.")
 }
 
+fn Reader.length_advice(self) -> Text {
+  "Enter 0.01 to 999 {@units.length_unit}, with at most two decimals."
+}
+
 fn Reader.length(edit self, field: Field, scale: Scale?, longest: Int) -> Length? {
   claim if result is some(length) { numbers.hundredths(@draft.entry(field)) == length }
   claim if scale is some(known) {
@@ -237,8 +251,7 @@ fn Reader.length(edit self, field: Field, scale: Scale?, longest: Int) -> Length
 
   text = @draft.entry(field)
   if text.is_blank() { return @refuse(field, "Enter this in {@units.length_unit}.") }
-  length = Length.of(numbers.hundredths(text) else 0)
-    else return @refuse(field, "Enter 0.01 to 999 {@units.length_unit}, with at most two decimals.")
+  length = Length.of(numbers.hundredths(text) else 0) else return @refuse(field, @length_advice())
   if scale is some(known) and known.outward(length) > longest {
     return @refuse(field, "That's too big to print at {known.name()}. Check it, and the scale.")
   }
@@ -303,15 +316,27 @@ fn Reader.loads(edit self) -> List<Load> {
   claim are_loads_of(result, @draft.loads)
   claim @has_noted(old self, false)
 
-  last = @draft.loads.find_last_where(line => line != LoadLine {}) else return []
+  last = @draft.loads.find_last_where(line => not is_empty(line)) else return []
   var loads = List<Load>()
   for line in 0..=last {
     invariant loads.size == line and are_loads_of(loads, @draft.loads[..line])
 
     typed = Text(@draft.loads[line].name.trim())
     name = if typed.is_blank() { "Load {line + 1}" } else { typed }
-    loads.push(Load { name, weight: @weight(:weight(line)), rigging: @weight(:rigging(line)) })
+    (weight, rigging) = (@weight(:weight(line)), @weight(:rigging(line)))
+    loads.push(Load { name, weight, rigging, needed: needed_in(@draft.loads[line].needed) })
   }
 
   loads
+}
+
+fn Reader.check_needed(edit self) {
+  claim @has_noted(old self, false)
+
+  for line in 0..@draft.loads.size {
+    text = @draft.loads[line].needed
+    if not text.is_blank() and needed_in(text) is none {
+      @problems.push(Problem { field: :needed(line), advice: @length_advice() })
+    }
+  }
 }

@@ -54,6 +54,22 @@ test "a load that can't be read loses only its own mark" {
   expect reading.plan.map(plan => plan.marks().map(mark => mark.load)) == some([0, 2])
 }
 
+test "a needed radius is read as the chart's radii are, but is never too big to print" {
+  (text, needed): (Str, Length?) = each((" ", none), ("6,5", 650), ("0.01", 1), ("999.99", 99_999))
+  reading = sample_with(:needed(1), text)
+  expect reading.faulty() == [] and reading.plan.map(plan => plan.loads[1].needed) == some(needed)
+}
+
+test "a mistake in a needed radius is a problem at its box, and otherwise counts as blank" {
+  var draft = sample.draft(:metric)
+  draft.loads.push(LoadLine {})
+  field: Field = each(:needed(1), :needed(4))
+  draft.set(field, each("x", "0", "6.555", "1000", "-4"))
+  reading = read_draft(draft, :metric)
+  expect reading.faulty() == [field]
+  expect reading.plan == read_draft(sample.draft(:metric), :metric).plan
+}
+
 test "a radius can't be listed twice, however it's spelled" {
   reading = sample_with(:radius(4), "8.0")
   expect reading.plan is none and reading.faulty() == [:radius(4)]

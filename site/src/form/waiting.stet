@@ -5,12 +5,14 @@ import ./job_form
 const most_listed = 6
 
 pub view Waiting() {
+  problems = job.problems.filter(problem => problem.field is not :needed(_))
+
   <div class="waiting">
     <img src="/crane.svg" alt=""/>
     <h2>"Not folded yet"</h2>
     <p>"The crane appears as soon as it has these."</p>
     <ul>
-      for problem in job.problems[..min(job.problems.size, most_listed)] {
+      for problem in problems[..min(problems.size, most_listed)] {
         <li>
           <button
             class="link"
@@ -23,6 +25,6 @@ pub view Waiting() {
         </li>
       }
     </ul>
-    if job.problems.size > most_listed { <p>"And {job.problems.size - most_listed} more."</p> }
+    if problems.size > most_listed { <p>"And {problems.size - most_listed} more."</p> }
   </div>
 }

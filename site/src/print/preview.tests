@@ -34,3 +34,26 @@ test "a larger scale takes more sheets, and larger paper fewer" {
   expect tab.texts(css(".sheet-number")) == ["1 of 1"]
   expect tab.texts(css(".preview .part-name")) == ["Base", "Arm", "The working"]
 }
+
+test "the working gives each needed radius with its answer, and no mark moves" {
+  tab = open_tab("/")
+  for name in ["See the sheets", "Loads"] { tab.click(name) }
+
+  expect tab.count(css(".working-need, .working-tally")) == 0
+  for (load, radius) in [(1, "7"), (3, "19"), (4, "5")] {
+    tab.type("Load {load} needed radius", radius)
+  }
+
+  expect tab.texts(css(".reach")) == ["8 m", "12 m", "18 m", "No mark"]
+  while tab.is_enabled("Next sheet") { tab.click("Next sheet") }
+
+  expect tab.texts(css(".preview :is(.working-need text, .working-tally)")) == [
+    "Needs 7 m",
+    "Makes it, 86% of chart",
+    "Needs 19 m",
+    "Short by 1 m, 104% of chart",
+    "Needs 5 m",
+    "Too heavy",
+    "Makes 1 of 4 lifts",
+  ]
+}

@@ -3,6 +3,7 @@ import ../art/colors { ink, warning_red }
 import ../art/geometry { Rect }
 import ../art/lettering
 import ../art/pen { Words }
+import ../rules/answer
 import ../rules/plan { Plan }
 import ../rules/wording
 
@@ -25,25 +26,36 @@ fn chart_lines(plan: Plan) -> List<Text> {
 
 fn baseline(line: Int) -> F64 { size + F64(line) * line_height }
 
+// Each load has a line, and another if it has a needed radius.
+fn lines_before(plan: Plan, index: Int) -> Int {
+  index + plan.loads[..index].count(load => load.needed is not none)
+}
+
+fn lines_before_chart(plan: Plan) -> Int {
+  lines_before(plan, plan.loads.size) + (if wording.tally(plan) is none { 0 } else { 1 })
+}
+
 pub fn bounds(plan: Plan) -> Rect {
   Rect {
     x: 0.0,
     y: 0.0,
     width,
-    height: F64(plan.loads.size + chart_lines(plan).size) * line_height,
+    height: F64(lines_before_chart(plan) + chart_lines(plan).size) * line_height,
   }
 }
 
 pub view Working(plan: Plan) {
+  chart_top = lines_before_chart(plan)
+
   for index, load in plan.loads key index {
-    (answer, color) = match wording.reach(plan, index, lead: "Out to ") {
+    (mark, color) = match wording.reach(plan, index, lead: "Out to ") {
       some(reach) => (reach, ink)
       none => (Text("NO MARK"), warning_red)
     }
-    y = baseline(index)
+    y = baseline(lines_before(plan, index))
     <g class="working-line">
       <Words text="{index + 1}. {load.name}" x={0.0} y={y} size={size} room={57.0} is_bold/>
-      <Words text={answer} x={60.0} y={y} size={size} room={24.0} is_bold color={color}/>
+      <Words text={mark} x={60.0} y={y} size={size} room={24.0} is_bold color={color}/>
       <Words text={wording.sum(plan, load)} x={86.0} y={y} size={size} room={61.0}/>
       <Words
         text={wording.reason(plan, load)}
@@ -54,8 +66,36 @@ pub view Working(plan: Plan) {
         color={color}
       />
     </g>
+    <Need plan={plan} index={index} y={y + line_height}/>
+  }
+  if wording.tally(plan) is some(tally) {
+    <Words
+      text={tally}
+      x={0.0}
+      y={baseline(chart_top - 1)}
+      size={size}
+      is_bold
+      class="working-tally"
+    />
   }
   for i, line in chart_lines(plan) key i {
-    <Words text={line} x={0.0} y={baseline(plan.loads.size + i)} size={size} class="chart-copy"/>
+    <Words text={line} x={0.0} y={baseline(chart_top + i)} size={size} class="chart-copy"/>
   }
+}
+
+view Need(plan: Plan, index: Int, y: F64) {
+  needed = plan.loads[index].needed else return
+  words = [wording.outcome(plan, index), wording.share(plan, index)].filter_map(it => it).join(", ")
+  color = if answer.of(plan, index) is :makes_it(_) { ink } else { warning_red }
+
+  <g class="working-need">
+    <Words
+      text="Needs {plan.scale.units.length_text(needed)}"
+      x={60.0}
+      y={y}
+      size={size}
+      room={24.0}
+    />
+    <Words text={words} x={86.0} y={y} size={size} is_bold color={color}/>
+  </g>
 }

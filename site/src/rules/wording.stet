@@ -1,4 +1,5 @@
 // The sentences that the screen and the paper share.
+import ./answer
 import ./plan { Load, Plan }
 
 // How far out the load at `index` may go, as the table, the key and the working give it. `lead`,
@@ -48,6 +49,30 @@ pub fn reason(plan: Plan, load: Load) -> Text {
 fn allowance(plan: Plan, capacity: Int) -> Text {
   weight = plan.scale.units.weight_text(capacity * plan.limit / 100)
   if plan.limit == 100 { weight } else { "{weight} ({plan.limit}%)" }
+}
+
+// Whether the load at `index` gets to its needed radius, or else its warning.
+pub fn outcome(plan: Plan, index: Int) -> Text? {
+  require 0 <= index < plan.loads.size
+
+  claim (result == "Makes it") == (answer.of(plan, index) is :makes_it(_))
+
+  match answer.of(plan, index) {
+    :too_heavy => "Too heavy"
+    :unweighed => "No weight"
+    :not_asked => none
+    :too_near => "Too near"
+    :makes_it(_) => "Makes it"
+    :short(by, _) => "Short by {plan.scale.units.length_text(by)}"
+  }
+}
+
+pub fn share(plan: Plan, index: Int) -> Text? {
+  "{(try answer.of(plan, index).used()).with_commas()}% of chart"
+}
+
+pub fn tally(plan: Plan) -> Text? {
+  "Makes {try answer.lifts_made(plan)} of {plan.loads.size.with_noun("lift", "lifts")}"
 }
 
 // Names every rise in the chart, in phrases that each have to stay on one line.
