@@ -2,7 +2,7 @@
 import json { Json }
 import storage
 import extra/undo
-import ./form/draft { ChartLine, Draft, Field, LoadLine }
+import ./form/draft { Draft, Field, LoadLine }
 import ./form/reading { read_draft }
 import ./form/sample
 import ./print/paper { Paper }
@@ -10,7 +10,8 @@ import ./rules/crane_figure { CraneFigure }
 import ./rules/units { Units }
 
 // Each system of units has a job of its own, so that a figure in feet is never read as meters.
-data Jobs is Json { is_metric: Bool = true, metric: Draft, us: Draft, paper: Paper? = none }
+data Jobs { is_metric: Bool = true, metric: Draft, us: Draft, paper: Paper? = none }
+Jobs is Json { is_saved = true }
 
 fn Jobs.in_units(self, wanted: Units) -> edit Draft {
   if wanted == :metric { @metric } else { @us }
@@ -45,13 +46,14 @@ var typing_in: Field? = none
 
 pub live units = if @shown.is_metric { Units.metric } else { Units.us }
 pub live draft = @shown.in_units(@units)
+pub live setup = @draft.setup()
 pub live paper = @shown.paper else (if @units == :metric { Paper.a4 } else { Paper.letter })
 pub live can_undo = @history.can_undo()
 
 live reading = read_draft(@draft, @units)
 pub live plan = @reading.plan
 pub live problems = @reading.problems
-pub live fictional_figures = sample.figures_left(@draft, @units)
+pub live fictional_figures = sample.figures_left(@setup, @units)
 
 pub fn use_units(chosen: Units) {
   if chosen == @units { return }
@@ -74,8 +76,8 @@ pub fn end_typing() { @typing_in = none }
 
 pub fn use_scale(ratio: Int) { change(it => it.ratio = "{ratio}") }
 pub fn confirm(figure: CraneFigure) { change(it => it.make_own(figure)) }
-pub fn add_chart_line() { change(it => it.chart.push(ChartLine {})) }
-pub fn remove_chart_line(line: Int) { change(it => _ = it.chart.remove(line)) }
+pub fn add_chart_line() { change(it => it.add_chart_line()) }
+pub fn remove_chart_line(line: Int) { change(it => it.remove_chart_line(line)) }
 pub fn add_load() { change(it => it.loads.push(LoadLine {})) }
 pub fn remove_load(line: Int) { change(it => _ = it.loads.remove(line)) }
 

@@ -3,7 +3,8 @@
 import json
 import random
 import test_tabs { BrowserTab, open_tab }
-import ./form/draft { ChartLine, Draft, LoadLine }
+import ./form/draft { ChartLine, LoadLine }
+import ./form/first_draft { DraftV1 }
 import ./rules/crane_figure { CraneFigure }
 
 pub data Lift { name: Text, weight: Int?, rigging: Int? }
@@ -65,7 +66,7 @@ pub fn Job.new(seed: u32) -> Job {
 pub fn decimal(hundredths: Int) -> Text { "{F64(hundredths) / 100.0}" }
 
 pub fn Job.open(self) -> BrowserTab {
-  draft = json.encode(Draft {
+  draft = json.encode(DraftV1 {
     ratio: decimal(@ratio),
     setup: "Unit 7",
     spread: decimal(@spread),
@@ -84,7 +85,7 @@ pub fn Job.open(self) -> BrowserTab {
     own_figures: CraneFigure.all,
   })
 
-  blank = json.encode(Draft.blank())
+  blank = "\{\}"
   (metric, us) = if @is_metric { (draft, blank) } else { (blank, draft) }
   tab = open_tab("/")
   tab.store(:unsent, "jobs", "\{\"is_metric\":{@is_metric},\"metric\":{metric},\"us\":{us}\}")

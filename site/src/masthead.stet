@@ -1,6 +1,6 @@
 import icons { Icon }
 import widgets/dialog
-import ./form/draft { Draft }
+import ./form/draft { Draft, Setup }
 import ./form/job_form
 import ./form/sample
 import ./job
@@ -9,7 +9,8 @@ action start_over(start: job.Start) {
   skip if running
 
   units = job.units
-  is_blank = Draft { ..job.draft, own_figures: [] } == Draft.blank()
+  setups = job.draft.setups.map(setup => Setup { ..setup, own_figures: [] })
+  is_blank = Draft { ..job.draft, setups } == Draft.blank()
   has_own_work = job.draft != sample.draft(units) and not is_blank
   if has_own_work {
     detail = "The crane, the chart and the loads that you've entered will be replaced."

@@ -4,7 +4,7 @@ import ./entry { Advice, Box, Entry, id_of }
 
 // Adds the line if it isn't there yet.
 fn go_to_line(line: Int) {
-  if line == job.draft.chart.size { job.add_chart_line() }
+  if line == job.setup.chart.size { job.add_chart_line() }
   Window.focus(id_of(:radius(line)))
 }
 
@@ -16,9 +16,9 @@ pub view ChartForm() {
     <div class="chart-line heads" aria-hidden="true">
       <span>"Radius"</span><span>"Gross capacity"</span>
     </div>
-    for line in 0..job.draft.chart.size { <ChartLineForm line={line}/> }
+    for line in 0..job.setup.chart.size { <ChartLineForm line={line}/> }
   </div>
-  <button on.click={go_to_line(job.draft.chart.size)}>
+  <button on.click={go_to_line(job.setup.chart.size)}>
     <Icon name={icons.plus}/>"Add a radius"
   </button>
   <Entry
@@ -43,7 +43,7 @@ view ChartLineForm(line: Int) {
     <button
       class="ghost icon"
       aria-label="Remove row {line + 1}"
-      disabled={job.draft.chart.size == 1}
+      disabled={job.setup.chart.size == 1}
       on.click={job.remove_chart_line(line)}
     >
       <Icon name={icons.x}/>

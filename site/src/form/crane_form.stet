@@ -11,7 +11,7 @@ pub view CraneForm() {
       id="setup"
       aria-describedby="setup-advice"
       placeholder="Crane, boom length, counterweight, outriggers"
-      value={job.draft.setup}
+      value={job.setup.name}
       on.input={job.set(:setup, value)}
     ></textarea>
     <Advice field={:setup}/>

@@ -1,6 +1,9 @@
 // The form just as it was typed, so that a half-filled one can be saved and picked up again.
 import json { Json }
 import ../rules/crane_figure { CraneFigure }
+import ./first_draft { DraftV1 }
+
+pub const max_setups = 6
 
 pub data ChartLine is Json { radius: Text = "", capacity: Text = "" }
 
@@ -11,19 +14,45 @@ pub data LoadLine is Json {
   needed: Text = "",
 }
 
-pub data Draft is Json {
-  ratio: Text = "",
-  setup: Text = "",
+pub data Setup is Json {
+  name: Text = "",
   spread: Text = "",
   front: Text = "",
   rear: Text = "",
   pad: Text = "",
   tail_swing: Text = "",
   hook: Text = "",
-  limit: Text = "100",
   chart: List<ChartLine> = [],
-  loads: List<LoadLine> = [],
   own_figures: List<CraneFigure> = [],  // Those that she has typed, or confirmed as hers.
+}
+
+// `chosen` is the position of the setup that's in the form's boxes.
+pub data Draft {
+  ratio: Text = "",
+  limit: Text = "100",
+  loads: List<LoadLine> = [],
+  setups: List<Setup>,
+  chosen: Int = 0,
+} where 0 <= chosen < setups.size <= max_setups
+
+pub Draft is Json {
+  version = 2
+
+  fn upgrade(take old: DraftV1) -> Draft {
+    setup = Setup {
+      name: old.setup,
+      spread: old.spread,
+      front: old.front,
+      rear: old.rear,
+      pad: old.pad,
+      tail_swing: old.tail_swing,
+      hook: old.hook,
+      chart: old.chart,
+      own_figures: old.own_figures,
+    }
+
+    Draft { ratio: old.ratio, limit: old.limit, loads: old.loads, setups: [setup] }
+  }
 }
 
 // Names one box of the form. The cases that hold a number are in that line of the chart or loads.
@@ -44,7 +73,11 @@ pub type Field =
   | rigging(Int)
   | needed(Int)
 
-pub fn Draft.blank() -> Draft { Draft { chart: [ChartLine {}], loads: [LoadLine {}] } }
+pub fn Draft.blank() -> Draft {
+  Draft { setups: [Setup { chart: [ChartLine {}] }], loads: [LoadLine {}] }
+}
+
+pub fn Draft.setup(self) -> edit Setup { @setups[@chosen] }
 
 pub fn ChartLine.is_blank(self) -> Bool {
   // The claims about reading the chart let off a blank line, so a half-filled one mustn't count.
@@ -56,16 +89,16 @@ pub fn ChartLine.is_blank(self) -> Bool {
 pub fn Draft.entry(self, field: Field) -> edit Text {
   match field {
     :ratio => @ratio
-    :setup => @setup
-    :spread => @spread
-    :front => @front
-    :rear => @rear
-    :pad => @pad
-    :tail_swing => @tail_swing
-    :hook => @hook
+    :setup => @setup().name
+    :spread => @setup().spread
+    :front => @setup().front
+    :rear => @setup().rear
+    :pad => @setup().pad
+    :tail_swing => @setup().tail_swing
+    :hook => @setup().hook
     :limit => @limit
-    :radius(line) => @chart[line].radius
-    :capacity(line) => @chart[line].capacity
+    :radius(line) => @setup().chart[line].radius
+    :capacity(line) => @setup().chart[line].capacity
     :load_name(line) => @loads[line].name
     :weight(line) => @loads[line].weight
     :rigging(line) => @loads[line].rigging
@@ -73,10 +106,20 @@ pub fn Draft.entry(self, field: Field) -> edit Text {
   }
 }
 
+// The same setup is chosen, and every other one is just as it was.
+spec fn Draft.keeps_others_of(self, before: Draft) -> Bool {
+  @chosen == before.chosen
+    and @setups.size == before.setups.size
+    and every i, setup in @setups { i == @chosen or identical(setup, before.setups[i]) }
+}
+
 pub fn Draft.set(edit self, field: Field, text: Str) {
+  claim @keeps_others_of(old self)
+
   // Typing makes that box's figure hers, and no other.
   claim every figure: CraneFigure {
-    @own_figures.has(figure) == (old @own_figures.has(figure) or box_of(figure) == field)
+    @setup().own_figures.has(figure)
+      == (old @setup().own_figures.has(figure) or box_of(figure) == field)
   }
 
   edit entry = @entry(field)
@@ -86,12 +129,25 @@ pub fn Draft.set(edit self, field: Field, text: Str) {
 
 pub fn Draft.make_own(edit self, figure: CraneFigure) {
   // No box changes, and no other figure becomes hers.
-  claim identical(self, Draft { ..old self, own_figures: @own_figures })
+  claim @keeps_others_of(old self) and identical(self, Draft { ..old self, setups: @setups })
+  claim identical(@setup(), Setup { ..old @setup(), own_figures: @setup().own_figures })
   claim every other: CraneFigure {
-    @own_figures.has(other) == (old @own_figures.has(other) or other == figure)
+    @setup().own_figures.has(other) == (old @setup().own_figures.has(other) or other == figure)
   }
 
-  if not @own_figures.has(figure) { @own_figures.push(figure) }
+  if not @setup().own_figures.has(figure) { @setup().own_figures.push(figure) }
+}
+
+pub fn Draft.add_chart_line(edit self) {
+  claim @keeps_others_of(old self)
+
+  @setup().chart.push(ChartLine {})
+}
+
+pub fn Draft.remove_chart_line(edit self, line: Int) {
+  claim @keeps_others_of(old self)
+
+  _ = @setup().chart.remove(line)
 }
 
 pub table box_of(figure: CraneFigure) -> Field {

@@ -4,7 +4,7 @@ import ../rules/crane_figure { CraneFigure }
 import ../rules/plan { Footprint, Load, Plan }
 import ../rules/scale { Ratio, Scale, mm }
 import ../rules/units { Length, Percent, Units, Weight }
-import ./draft { ChartLine, Draft, Field, LoadLine }
+import ./draft { ChartLine, Draft, Field, LoadLine, Setup }
 import ./numbers
 import ./sample
 
@@ -60,12 +60,12 @@ spec fn are_loads_of(loads: [Load], lines: [LoadLine]) -> Bool {
   }
 }
 
-spec fn is_footprint_of(footprint: Footprint, draft: Draft) -> Bool {
-  numbers.hundredths(draft.spread) == footprint.spread
-    and numbers.hundredths(draft.front) == footprint.front
-    and numbers.hundredths(draft.rear) == footprint.rear
-    and numbers.hundredths(draft.pad) == footprint.pad
-    and numbers.hundredths(draft.tail_swing) == footprint.tail_swing
+spec fn is_footprint_of(footprint: Footprint, setup: Setup) -> Bool {
+  numbers.hundredths(setup.spread) == footprint.spread
+    and numbers.hundredths(setup.front) == footprint.front
+    and numbers.hundredths(setup.rear) == footprint.rear
+    and numbers.hundredths(setup.pad) == footprint.pad
+    and numbers.hundredths(setup.tail_swing) == footprint.tail_swing
 }
 
 spec fn figure_of(plan: Plan, figure: CraneFigure) -> Int {
@@ -102,12 +102,12 @@ spec fn are_good_lines(lines: [ChartLine], scale: Scale) -> Bool {
   }
 }
 
-spec fn has_good_footprint(draft: Draft, scale: Scale) -> Bool {
-  is_length(draft.spread, scale, longest_base_measure)
-    and is_length(draft.front, scale, longest_base_measure)
-    and is_length(draft.rear, scale, longest_base_measure)
-    and is_length(draft.pad, scale, longest_base_measure)
-    and is_length(draft.tail_swing, scale, longest_base_measure)
+spec fn has_good_footprint(setup: Setup, scale: Scale) -> Bool {
+  is_length(setup.spread, scale, longest_base_measure)
+    and is_length(setup.front, scale, longest_base_measure)
+    and is_length(setup.rear, scale, longest_base_measure)
+    and is_length(setup.pad, scale, longest_base_measure)
+    and is_length(setup.tail_swing, scale, longest_base_measure)
 }
 
 // The loads aren't in this, since no mistake in one takes the crane away.
@@ -116,28 +116,29 @@ spec fn is_complete(draft: Draft, units: Units) -> Bool {
   ratio = Ratio.of(number) else return false
   limit = numbers.whole(draft.limit) else return false
   scale = Scale { ratio, units }
-  setup = on_one_line(draft.setup)
-  not setup.is_blank()
-    and setup.char_count() <= max_setup_letters
-    and has_good_footprint(draft, scale)
-    and is_good_chart(draft.chart, scale)
-    and weight_in(draft.hook) is not none
+  name = on_one_line(draft.setup().name)
+  not name.is_blank()
+    and name.char_count() <= max_setup_letters
+    and has_good_footprint(draft.setup(), scale)
+    and is_good_chart(draft.setup().chart, scale)
+    and weight_in(draft.setup().hook) is not none
     and 1 <= limit <= 100
 }
 
+// Reads the chosen setup.
 pub fn read_draft(draft: Draft, units: Units) -> Reading {
   // The plan holds just what she typed, with each figure in its own place.
-  claim if result.plan is some(plan) { are_rows_of(plan.chart.rows, draft.chart) }
+  claim if result.plan is some(plan) { are_rows_of(plan.chart.rows, draft.setup().chart) }
   claim if result.plan is some(plan) { are_loads_of(plan.loads, draft.loads) }
-  claim if result.plan is some(plan) { is_footprint_of(plan.footprint, draft) }
+  claim if result.plan is some(plan) { is_footprint_of(plan.footprint, draft.setup()) }
   claim if result.plan is some(plan) {
     numbers.hundredths(draft.ratio) == plan.scale.ratio
       and plan.scale.units == units
-      and numbers.whole(draft.hook) == plan.hook
+      and numbers.whole(draft.setup().hook) == plan.hook
       and numbers.whole(draft.limit) == plan.limit
   }
 
-  claim if result.plan is some(plan) { plan.setup == on_one_line(draft.setup) }
+  claim if result.plan is some(plan) { plan.setup == on_one_line(draft.setup().name) }
 
   // Each of the sample's figures that gets into the plan is flagged, unless she has made it her
   // own.
@@ -145,7 +146,7 @@ pub fn read_draft(draft: Draft, units: Units) -> Reading {
     every figure: CraneFigure {
       plan.fictional_figures.has(figure)
         == (sample.number(units, figure) == figure_of(plan, figure)
-          and not draft.own_figures.has(figure))
+          and not draft.setup().own_figures.has(figure))
     }
   }
 
@@ -189,7 +190,7 @@ fn Reader.plan(edit self) -> Plan? {
     limit: try limit,
     loads,
     is_fictional,
-    fictional_figures: sample.figures_left(@draft, @units),
+    fictional_figures: sample.figures_left(@draft.setup(), @units),
   }
 }
 
@@ -207,7 +208,7 @@ fn Reader.scale(edit self) -> Scale? {
 fn on_one_line(text: Str) -> Text { text.words().list().join(" ") }
 
 fn Reader.setup(edit self) -> Text? {
-  name = on_one_line(@draft.setup)
+  name = on_one_line(@draft.setup().name)
   if name.is_blank() {
     return @refuse(:setup, "Name the setup. It's printed on both pieces.")
   }
@@ -260,8 +261,11 @@ fn Reader.length(edit self, field: Field, scale: Scale?, longest: Int) -> Length
 }
 
 fn Reader.footprint(edit self, scale: Scale?) -> Footprint? {
-  claim if result is some(footprint) { is_footprint_of(footprint, @draft) }
-  claim if scale is some(known) { (result is not none) == has_good_footprint(@draft, known) }
+  claim if result is some(footprint) { is_footprint_of(footprint, @draft.setup()) }
+  claim if scale is some(known) {
+    (result is not none) == has_good_footprint(@draft.setup(), known)
+  }
+
   claim @has_noted(old self, result is none)
 
   spread = @length(:spread, scale, longest_base_measure)
@@ -280,20 +284,25 @@ fn Reader.footprint(edit self, scale: Scale?) -> Footprint? {
 
 // A line that can't be read is never skipped, since it may be the one that stops a load.
 fn Reader.chart(edit self, scale: Scale?) -> Chart? {
-  claim if result is some(chart) { are_rows_of(chart.rows, @draft.chart) }
-  claim if scale is some(known) { (result is not none) == is_good_chart(@draft.chart, known) }
+  claim if result is some(chart) { are_rows_of(chart.rows, @draft.setup().chart) }
+  claim if scale is some(known) {
+    (result is not none) == is_good_chart(@draft.setup().chart, known)
+  }
+
   claim @has_noted(old self, result is none)
 
   var rows = List<Row>(), is_whole = true
-  for line in 0..@draft.chart.size {
-    invariant if is_whole { are_rows_of(rows, @draft.chart[..line]) }
+  for line in 0..@draft.setup().chart.size {
+    invariant if is_whole { are_rows_of(rows, @draft.setup().chart[..line]) }
     invariant every later in 0..rows.size {
       every earlier in 0..later { rows[earlier].radius != rows[later].radius }
     }
 
-    invariant if scale is some(known) { is_whole == are_good_lines(@draft.chart[..line], known) }
+    invariant if scale is some(known) {
+      is_whole == are_good_lines(@draft.setup().chart[..line], known)
+    }
 
-    if @draft.chart[line].is_blank() { continue }
+    if @draft.setup().chart[line].is_blank() { continue }
     if @row(line, scale, rows) is some(row) { rows.push(row) } else { is_whole = false }
   }
 

@@ -97,10 +97,10 @@ test "each limit takes its last figure, and refuses the next" {
 
 test "blank lines are left out, but a chart needs a row" {
   var draft = sample.draft(:metric)
-  draft.chart.insert(0, Draft.blank().chart[0])
+  draft.setup().chart.insert(0, ChartLine {})
   draft.loads.push(LoadLine {})
   expect read_draft(draft, :metric) == read_draft(sample.draft(:metric), :metric)
-  draft.chart.truncate(1)
+  draft.setup().chart.truncate(1)
   expect read_draft(draft, :metric).faulty() == [:radius(0)]
 }
 

@@ -2,22 +2,26 @@
 // Saved jobs are compared with these figures, so changing one would drop its flag from them.
 import ../rules/crane_figure { CraneFigure }
 import ../rules/units { Units }
-import ./draft { ChartLine, Draft, LoadLine }
+import ./draft { ChartLine, Draft, LoadLine, Setup }
 import ./numbers
 
 const metric = Draft {
   ratio: "200",
-  setup: "Origami OC-1000 (fictional), 24 m boom, outriggers fully out",
-  spread: "6.4",
-  front: "4.4",
-  rear: "3",
-  pad: "1.2",
-  tail_swing: "3.8",
-  hook: "250",
-  chart: chart_lines([
-    ("3", "22,222"), ("4", "17,777"), ("6", "11,111"), ("8", "7,777"), ("10", "5,555"),
-    ("12", "4,444"), ("14", "3,333"), ("16", "2,666"), ("18", "2,222"), ("20", "1,777"),
-  ]),
+  setups: [
+    Setup {
+      name: "Origami OC-1000 (fictional), 24 m boom, outriggers fully out",
+      spread: "6.4",
+      front: "4.4",
+      rear: "3",
+      pad: "1.2",
+      tail_swing: "3.8",
+      hook: "250",
+      chart: chart_lines([
+        ("3", "22,222"), ("4", "17,777"), ("6", "11,111"), ("8", "7,777"), ("10", "5,555"),
+        ("12", "4,444"), ("14", "3,333"), ("16", "2,666"), ("18", "2,222"), ("20", "1,777"),
+      ]),
+    },
+  ],
   loads: [
     LoadLine { name: "Precast stair", weight: "6,200", rigging: "180" },
     LoadLine { name: "Rooftop chiller", weight: "3,100", rigging: "220" },
@@ -28,17 +32,21 @@ const metric = Draft {
 
 const us = Draft {
   ratio: "240",
-  setup: "Origami OC-1000 (fictional), 80 ft boom, outriggers fully out",
-  spread: "22",
-  front: "15",
-  rear: "10",
-  pad: "4",
-  tail_swing: "13",
-  hook: "550",
-  chart: chart_lines([
-    ("10", "55,555"), ("15", "33,333"), ("20", "24,444"), ("30", "15,555"), ("40", "9,999"),
-    ("50", "6,666"), ("60", "4,888"), ("70", "3,555"),
-  ]),
+  setups: [
+    Setup {
+      name: "Origami OC-1000 (fictional), 80 ft boom, outriggers fully out",
+      spread: "22",
+      front: "15",
+      rear: "10",
+      pad: "4",
+      tail_swing: "13",
+      hook: "550",
+      chart: chart_lines([
+        ("10", "55,555"), ("15", "33,333"), ("20", "24,444"), ("30", "15,555"), ("40", "9,999"),
+        ("50", "6,666"), ("60", "4,888"), ("70", "3,555"),
+      ]),
+    },
+  ],
   loads: [
     LoadLine { name: "Precast stair", weight: "13,700", rigging: "400" },
     LoadLine { name: "Rooftop chiller", weight: "6,200", rigging: "480" },
@@ -57,7 +65,7 @@ pub fn draft(units: Units) -> Draft {
 
 // Someone who types her own chart over the sample's may leave a row of it behind.
 pub fn has_row(units: Units, radius: Int, capacity: Int) -> Bool {
-  draft(units).chart.any(line => {
+  draft(units).setup().chart.any(line => {
     numbers.hundredths(line.radius) == radius and numbers.whole(line.capacity) == capacity
   })
 }
@@ -65,7 +73,7 @@ pub fn has_row(units: Units, radius: Int, capacity: Int) -> Bool {
 expect has_row(:metric, 800, 7777)
 expect not has_row(:metric, 800, 7800) and not has_row(:us, 800, 7777)
 
-fn number_in(typed: Draft, figure: CraneFigure) -> Int? {
+fn number_in(typed: Setup, figure: CraneFigure) -> Int? {
   match figure {
     :spread => numbers.hundredths(typed.spread)
     :front => numbers.hundredths(typed.front)
@@ -76,11 +84,11 @@ fn number_in(typed: Draft, figure: CraneFigure) -> Int? {
   }
 }
 
-pub fn number(units: Units, figure: CraneFigure) -> Int? { number_in(draft(units), figure) }
+pub fn number(units: Units, figure: CraneFigure) -> Int? { number_in(draft(units).setup(), figure) }
 
 // The figures that equal the sample's, and that she hasn't made her own. A job from an earlier
 // version of the page has no `own_figures`, so there it's all that equal the sample's.
-pub fn figures_left(typed: Draft, units: Units) -> List<CraneFigure> {
+pub fn figures_left(typed: Setup, units: Units) -> List<CraneFigure> {
   CraneFigure.all.filter(figure => {
     not typed.own_figures.has(figure) and number_in(typed, figure) == number(units, figure)
   })
