@@ -53,6 +53,30 @@ main {
 [role=tabpanel] { display: grid; grid-template-columns: minmax(0, 1fr); gap: .9rem; padding-top: 1rem }
 [role=tab] { font-weight: 600 }
 
+/* The setups */
+
+main > .setups { grid-column: 1 / -1; display: flex; flex-wrap: wrap; align-items: center; gap: .5rem 1rem; padding-block: .7rem }
+.setups h2 { margin: 0; font-size: 1rem }
+.setups .choices { flex: 1 1 16rem; min-width: 0 }
+.setups .row { --gap: .35rem }
+
+.setup-choice {
+  max-width: 100%;
+  height: auto;
+  min-height: 2.2rem;
+  padding-block: .3rem;
+  font-weight: 600;
+  text-align: start;
+  white-space: normal;
+  overflow-wrap: anywhere;
+
+  &[aria-pressed=true] { border-color: var(--ink); background: var(--crane-yellow); color: var(--ink) }
+}
+
+.chosen-setup { margin: 0; padding-inline-start: .6rem; border-inline-start: 5px solid var(--crane-yellow); overflow-wrap: anywhere }
+.chosen-setup small { display: block }
+.result > .chosen-setup { margin-block: .5rem .3rem }
+
 /* The form */
 
 .job-form [role=tablist] { counter-reset: step; justify-content: space-between; gap: 0 }

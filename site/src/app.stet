@@ -1,5 +1,6 @@
 import widgets/dialog
 import ./form/job_form { JobForm }
+import ./form/setup_bar { ChosenSetup, SetupBar }
 import ./form/waiting { Waiting }
 import ./job
 import ./masthead { Masthead }
@@ -19,8 +20,10 @@ view Page() {
           "What was saved is left alone until you change something."
         </p>
       }
+      <SetupBar/>
       <JobForm/>
       <section class="result" aria-label="Your paper crane">
+        <ChosenSetup/>
         if @kit is some(kit) { <Workbench kit={kit}/> } else { <Waiting/> }
       </section>
       <p class="small-print">

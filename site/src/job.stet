@@ -3,7 +3,7 @@ import json { Json }
 import storage
 import extra/undo
 import ./form/draft { Draft, Field, LoadLine }
-import ./form/reading { read_draft }
+import ./form/reading { read_draft, title_of }
 import ./form/sample
 import ./print/paper { Paper }
 import ./rules/crane_figure { CraneFigure }
@@ -47,6 +47,7 @@ var typing_in: Field? = none
 pub live units = if @shown.is_metric { Units.metric } else { Units.us }
 pub live draft = @shown.in_units(@units)
 pub live setup = @draft.setup()
+pub live titles = List.filled_by(@draft.setups.size, index => title_of(@draft, index))
 pub live paper = @shown.paper else (if @units == :metric { Paper.a4 } else { Paper.letter })
 pub live can_undo = @history.can_undo()
 
@@ -81,6 +82,13 @@ pub fn remove_chart_line(line: Int) { change(it => it.remove_chart_line(line)) }
 pub fn add_load() { change(it => it.loads.push(LoadLine {})) }
 pub fn remove_load(line: Int) { change(it => _ = it.loads.remove(line)) }
 
+pub fn add_setup() { change(it => it.add_setup()) }
+pub fn remove_setup() { change(it => it.remove_setup()) }
+
+pub fn choose_setup(index: Int) {
+  if index != @draft.chosen { change(it => it.chosen = index, is_new_step: false) }
+}
+
 pub type Start = sample | own_crane
 
 // The caller names the units, since another tab may have switched them while she was being asked.
@@ -95,9 +103,13 @@ pub fn start_over(chosen: Units, start: Start) {
   }
 }
 
+// Each step was recorded with the setup that it changed chosen. One that changed only what the
+// setups share leaves her where she is.
 pub fn undo_step() {
   var earlier = copy @draft
-  if @history.undo(edit earlier) { change(it => it = copy earlier, is_new_step: false) }
+  if not @history.undo(edit earlier) { return }
+  if earlier.setups == @draft.setups { earlier.chosen = @draft.chosen }
+  change(it => it = copy earlier, is_new_step: false)
 }
 
 // This starts from the job on her screen, and not from what another tab may have saved since.

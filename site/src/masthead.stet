@@ -13,7 +13,9 @@ action start_over(start: job.Start) {
   is_blank = Draft { ..job.draft, setups } == Draft.blank()
   has_own_work = job.draft != sample.draft(units) and not is_blank
   if has_own_work {
-    detail = "The crane, the chart and the loads that you've entered will be replaced."
+    count = job.draft.setups.size
+    cranes = if count == 1 { "The crane, the chart" } else { "All {count} setups" }
+    detail = "{cranes} and the loads that you've entered will be replaced."
     if not await dialog.confirm(
       "Replace this job?",
       detail: detail,

@@ -1,6 +1,7 @@
 import icons { Icon }
 import ../job
 import ./entry { Advice, Box, Entry, id_of }
+import ./setup_bar { ChosenSetup }
 
 // Adds the line if it isn't there yet.
 fn go_to_line(line: Int) {
@@ -9,6 +10,7 @@ fn go_to_line(line: Int) {
 }
 
 pub view ChartForm() {
+  <ChosenSetup/>
   <p class="tip">
     "Copy the one column of your crane's chart that matches this setup, for a full 360° swing."
   </p>
@@ -24,7 +26,7 @@ pub view ChartForm() {
   <Entry
     field={:limit}
     unit="% of the chart"
-    hint="Lower this if your site or company sets a limit."
+    hint="Lower this if your site or company sets a limit. It holds for every setup."
   />
 }
 

@@ -1,10 +1,12 @@
 import ../job
 import ./draft { Field }
 import ./entry { Advice, Entry }
+import ./setup_bar { ChosenSetup }
 
 pub view CraneForm() {
   live length = job.units.length_unit
 
+  <ChosenSetup/>
   <div class="entry">
     <label for="setup">{Field.setup.label()}</label>
     <textarea

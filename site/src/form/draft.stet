@@ -150,6 +150,38 @@ pub fn Draft.remove_chart_line(edit self, line: Int) {
   _ = @setup().chart.remove(line)
 }
 
+// The new setup is left for her to name, and to give its own capacities.
+pub fn Draft.add_setup(edit self) {
+  require @setups.size < max_setups
+
+  claim identical(self, Draft { ..old self, setups: @setups, chosen: old @setups.size })
+  claim @setups.size == old @setups.size + 1
+    and every i, setup in old @setups { identical(@setups[i], setup) }
+
+  claim identical(@setup(), Setup { ..old @setup(), name: "", chart: @setup().chart })
+  claim @setup().chart.size == old @setup().chart.size and every i, line in @setup().chart {
+    line.radius == (old @setup().chart)[i].radius and line.capacity == ""
+  }
+
+  chart = @setup().chart.map(line => ChartLine { radius: line.radius })
+  @setups.push(Setup { ..@setup(), name: "", chart })
+  @chosen = @setups.size - 1
+}
+
+// Removes the chosen setup, and chooses the next, or else the last.
+pub fn Draft.remove_setup(edit self) {
+  require @setups.size > 1
+
+  claim identical(self, Draft { ..old self, setups: @setups, chosen: @chosen })
+  claim @setups.size == old @setups.size - 1 and every i, setup in @setups {
+    identical(setup, (old @setups)[if i < old @chosen { i } else { i + 1 }])
+  }
+
+  removed = @chosen
+  @chosen = min(removed, @setups.size - 2)
+  _ = @setups.remove(removed)
+}
+
 pub table box_of(figure: CraneFigure) -> Field {
   :spread     => :spread
   :front      => :front

@@ -207,6 +207,19 @@ fn Reader.scale(edit self) -> Scale? {
 
 fn on_one_line(text: Str) -> Text { text.words().list().join(" ") }
 
+// What a setup is called, even while its name is missing or too long.
+pub fn title_of(draft: Draft, index: Int) -> Text {
+  name = on_one_line(draft.setups[index].name)
+  if name.is_blank() { return "Setup {index + 1} (no name yet)" }
+  var title = ""
+  for letter in name.chars {
+    if title.char_count() == max_setup_letters { return "{title}…" }
+    title.push_char(letter)
+  }
+
+  title
+}
+
 fn Reader.setup(edit self) -> Text? {
   name = on_one_line(@draft.setup().name)
   if name.is_blank() {

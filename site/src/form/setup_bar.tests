@@ -1,0 +1,110 @@
+import test_tabs { BrowserTab, css, open_tab }
+import ../the_day { choose, chosen, day, full, half, long, open_job, titles }
+
+with test_tabs
+
+fn reaches(tab: BrowserTab) -> List<Text> { tab.texts(css(".reach")) }
+
+test "the chosen setup is in the boxes and on the stage, and is still chosen after a reload" {
+  tab = open_job(day)
+  expect titles(tab) == [full, half, long] and chosen(tab) == full
+  choose(tab, 1)
+  expect tab.is_disabled("Undo")
+  tab.reload()
+  tab.click("Crane")
+  expect chosen(tab) == half and tab.value("Hook block") == "300"
+  expect tab.texts(css(".chosen-setup strong, .stage .setup")) == List.filled(4, Text(half))
+  expect reaches(tab) == ["6 m", "10 m", "only at 4 m", "18 m"]
+}
+
+test "a new setup has the chosen one's measures, radii and flags, and no name or capacities" {
+  tab = open_tab("/")
+  for name in ["Crane", "Pad size: it's mine too", "Add a setup"] { tab.click(name) }
+
+  expect titles(tab).size == 2 and chosen(tab) == "Setup 2 (no name yet)"
+  expect tab.is_focused("Setup name") and tab.value("Setup name") == ""
+  expect tab.count(css(".base, .arm")) == 0 and tab.count(css(".made-up")) == 5
+  tab.type("Setup name", "Mine")
+  tab.type("Hook block", "450")
+  tab.click("Chart")
+  expect tab.count(css(".chart-line input")) == 20
+  for i, capacity in [22_000, 17_000, 11_000, 6700, 5500, 4400, 3300, 2600, 2200, 1700] {
+    expect tab.value("Radius {i + 1}") == "{[3, 4, 6, 8, 10, 12, 14, 16, 18, 20][i]}"
+    expect tab.value("Capacity {i + 1}") == ""
+    tab.type("Capacity {i + 1}", capacity.with_commas())
+  }
+
+  tab.reload()
+  four = "FICTIONAL: outrigger spread, front distance, rear distance, tail swing"
+  expect chosen(tab) == "Mine" and reaches(tab)[0] == "6 m"
+  expect tab.texts(css(".stage .doubt")).join(" ") == "{four} {four}"
+
+  choose(tab, 0)
+  five = "FICTIONAL CHART · no real crane {four}, hook"
+  expect reaches(tab)[0] == "8 m" and tab.texts(css(".stage .doubt")).join(" ") == "{five} {five}"
+}
+
+test "Undo brings a removed setup back whole, in its place, and chosen" {
+  tab = open_job(day)
+  choose(tab, 1)
+  before = tab.stored(:unsent, "jobs")
+  tab.click("Remove this setup")
+  expect titles(tab) == [full, long] and chosen(tab) == long
+  choose(tab, 0)
+  tab.click("Undo")
+  expect titles(tab) == [full, half, long] and chosen(tab) == half
+  expect tab.stored(:unsent, "jobs") == before
+}
+
+test "Undo shows the setup that it changed, and stays put for what they share" {
+  tab = open_job(day)
+  tab.click("1:500")
+  tab.click("Crane")
+  tab.type("Hook block", "451")
+  choose(tab, 1)
+  tab.type("Hook block", "301")
+  choose(tab, 2)
+  for (name, hook) in [(half, "300"), (full, "450")] {
+    tab.click("Undo")
+    expect chosen(tab) == name and tab.value("Hook block") == hook
+  }
+
+  choose(tab, 2)
+  for name in ["Undo", "Drawing"] { tab.click(name) }
+
+  expect chosen(tab) == long and tab.value("Scale") == "200" and tab.is_disabled("Undo")
+}
+
+test "a job has one to six setups, and starting over replaces them all once she agrees" {
+  tab = open_job(day)
+  for _ in 0..3 { tab.click("Add a setup") }
+
+  expect titles(tab).size == 6 and tab.is_disabled("Add a setup")
+  tab.click("Start my own crane")
+  expect tab.has_text(css("dialog"), "All 6 setups and the loads") and titles(tab).size == 6
+  tab.click("Replace")
+  expect titles(tab) == ["Setup 1 (no name yet)"] and tab.is_disabled("Remove this setup")
+  tab.click("Undo")
+  expect titles(tab).size == 6 and chosen(tab) == "Setup 6 (no name yet)"
+}
+
+test "a tab that missed a removal doesn't type into another setup" {
+  tab = open_job(day)
+  tab.click("Remove this setup")
+  without_first = tab.stored(:unsent, "jobs")
+  for name in ["Undo", "Crane"] { tab.click(name) }
+
+  tab.store(:unsent, "jobs", without_first, is_heard: false)
+  tab.type("Hook block", "451")
+  expect titles(tab) == [full, half, long] and chosen(tab) == full
+  choose(tab, 1)
+  expect tab.value("Hook block") == "300"
+}
+
+test "two tabs keep each other's setups" {
+  (first, second) = (open_job(day), open_tab("/"))
+  first.click("Add a setup")
+  choose(second, 0)
+  second.click("Remove this setup")
+  expect titles(first) == [half, long, "Setup 3 (no name yet)"] and first.is_disabled("Undo")
+}

@@ -1,0 +1,65 @@
+// A day with three setups and four loads, for the tests of several modules.
+import json { Json }
+import test_tabs { BrowserTab, css, open_tab }
+import ./form/draft { ChartLine, Draft, LoadLine, Setup }
+import ./rules/crane_figure { CraneFigure }
+
+pub const full = "Full outriggers"
+pub const half = "Half outriggers"
+pub const long = "Long boom"
+
+fn setup(name: Str, spread: Str, hook: Str, rows: [(Int, Int)]) -> Setup {
+  Setup {
+    name,
+    spread,
+    front: "4.9",
+    rear: "3.1",
+    pad: "1.5",
+    tail_swing: "4.1",
+    hook,
+    chart: rows.map(row => ChartLine { radius: "{row.0}", capacity: row.1.with_commas() }),
+    own_figures: CraneFigure.all,
+  }
+}
+
+pub const day = Draft {
+  ratio: "200",
+  limit: "80",
+  setups: [
+    setup(full, "7", "450", [
+      (4, 30_000), (6, 22_000), (8, 16_000), (10, 12_000), (14, 8000), (18, 5500), (22, 4000),
+    ]),
+    setup(half, "5", "300", [
+      (4, 24_000), (6, 15_000), (8, 10_000), (10, 7000), (14, 4200), (18, 2600),
+    ]),
+    setup(long, "7", "200", [
+      (6, 14_000), (8, 14_500), (10, 11_000), (14, 7800), (18, 5600), (22, 4200), (28, 2800),
+    ]),
+  ],
+  loads: [
+    LoadLine { name: "Generator", weight: "8,800", rigging: "350", needed: "10" },
+    LoadLine { name: "Chiller", weight: "3,900", rigging: "250", needed: "14.5" },
+    LoadLine { name: "Stair", weight: "12,000", rigging: "300", needed: "5" },
+    LoadLine { name: "Steel", weight: "1,500", rigging: "100", needed: "24" },
+  ],
+}
+
+data Stored { is_metric: Bool, metric: Draft, us: Draft }
+Stored is Json { is_saved = true }
+
+pub fn open_job(draft: Draft, is_metric: Bool = true) -> BrowserTab {
+  (metric, us) = if is_metric { (draft, Draft.blank()) } else { (Draft.blank(), draft) }
+  tab = open_tab("/")
+  tab.store(:unsent, "jobs", json.encode(Stored { is_metric, metric, us }))
+  tab
+}
+
+pub fn titles(tab: BrowserTab) -> List<Text> { tab.texts(css(".setups .setup-choice")) }
+
+pub fn chosen(tab: BrowserTab) -> Text {
+  tab.texts(css(".setups [aria-pressed=true]")).join(" and ")
+}
+
+pub fn choose(tab: BrowserTab, index: Int) {
+  tab.click(css(".setups .setup-choice:nth-child({index + 1})"))
+}
