@@ -3,8 +3,9 @@ import json { Json }
 import storage
 import extra/undo
 import ./form/draft { Draft, Field, LoadLine }
-import ./form/reading { read_draft, title_of }
+import ./form/reading { title_of }
 import ./form/sample
+import ./form/setups { read_setups }
 import ./print/paper { Paper }
 import ./rules/crane_figure { CraneFigure }
 import ./rules/units { Units }
@@ -51,7 +52,8 @@ pub live titles = List.filled_by(@draft.setups.size, index => title_of(@draft, i
 pub live paper = @shown.paper else (if @units == :metric { Paper.a4 } else { Paper.letter })
 pub live can_undo = @history.can_undo()
 
-live reading = read_draft(@draft, @units)
+pub live readings = read_setups(@draft, @units)
+live reading = @readings[@draft.chosen]
 pub live plan = @reading.plan
 pub live problems = @reading.problems
 pub live fictional_figures = sample.figures_left(@setup, @units)

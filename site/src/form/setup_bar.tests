@@ -5,6 +5,16 @@ with test_tabs
 
 fn reaches(tab: BrowserTab) -> List<Text> { tab.texts(css(".reach")) }
 
+// What each of three setups is waiting for, which is nothing just if it has a crane.
+fn obstacles(tab: BrowserTab) -> List<Text> {
+  [0, 1, 2].map(index => {
+    choose(tab, index)
+    boxes = tab.texts(css(".waiting li button"))
+    expect (tab.count(css(".stage .arm")) == 1) == boxes.is_empty()
+    boxes.join(", ")
+  })
+}
+
 test "the chosen setup is in the boxes and on the stage, and is still chosen after a reload" {
   tab = open_job(day)
   expect titles(tab) == [full, half, long] and chosen(tab) == full
@@ -86,6 +96,23 @@ test "a job has one to six setups, and starting over replaces them all once she 
   expect titles(tab) == ["Setup 1 (no name yet)"] and tab.is_disabled("Remove this setup")
   tab.click("Undo")
   expect titles(tab).size == 6 and chosen(tab) == "Setup 6 (no name yet)"
+}
+
+test "a mistake takes away only its own setup's crane, unless it's in what they share" {
+  tab = open_job(day)
+  choose(tab, 1)
+  tab.click("Chart")
+  tab.type("Capacity 3", "")
+  expect obstacles(tab) == ["", "Capacity 3", ""]
+  for name in ["Undo", "Crane"] { tab.click(name) }
+
+  tab.type("Setup name", "full  OUTRIGGERS")
+  expect tab.texts(css("#setup-advice")) == ["Another setup has this name. Give each its own."]
+  expect obstacles(tab) == ["Setup name", "Setup name", ""]
+  for name in ["Undo", "Drawing"] { tab.click(name) }
+
+  tab.type("Scale", "5000")
+  expect obstacles(tab) == ["Scale", "Scale", "Scale"]
 }
 
 test "a tab that missed a removal doesn't type into another setup" {

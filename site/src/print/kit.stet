@@ -2,7 +2,7 @@
 import ../art/arm_shape { Arm }
 import ../art/base_shape { Base }
 import ../art/geometry { Rect }
-import ../rules/packing { Area, Extent, Figure, Part, Placed, cut, stack }
+import ../rules/packing { Area, Extent, Figure, Part, Placed, cut, fits, stack }
 import ../rules/plan { Plan }
 import ./flap_label
 import ./paper { Paper }
@@ -45,6 +45,13 @@ pub fn Kit.new(plan: Plan, paper: Paper) -> Kit {
 
 // The last row of parts may be too low for the name on its flaps, and then gets blank paper below.
 fn cut_for_flaps(figure: Figure, extent: Extent, area: Area, least_flap: Int) -> List<Part> {
+  claim every part in result { part.figure == figure and fits(part, area) }
+  claim every x: Int, y: Int {
+    if extent.has(x, y) {
+      any part in result { part.shows(x, y) }
+    }
+  }
+
   parts = cut(figure, extent, area)
   last = parts[parts.size - 1]
   lacking = least_flap - last.down.length()

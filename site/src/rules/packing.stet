@@ -29,7 +29,7 @@ pub fn Part.is_glued_at_top(self) -> Bool { @number > @columns }
 // `top` is where the part itself starts, below its caption.
 pub data Placed { part: Part, sheet: Int, top: Int }
 
-spec fn fits(part: Part, area: Area) -> Bool {
+pub spec fn fits(part: Part, area: Area) -> Bool {
   part.across.length() <= area.width and 0 < part.down.length() <= area.height - caption_height
 }
 
