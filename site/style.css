@@ -58,6 +58,7 @@ main {
 main > .setups { grid-column: 1 / -1; display: flex; flex-wrap: wrap; align-items: center; gap: .5rem 1rem; padding-block: .7rem }
 .setups h2 { margin: 0; font-size: 1rem }
 .setups .choices { flex: 1 1 16rem; min-width: 0 }
+.setups .setup-choice { max-width: min(100%, 28rem) }
 .setups .row { --gap: .35rem }
 
 .setup-choice {
@@ -158,6 +159,34 @@ main > .setups { grid-column: 1 / -1; display: flex; flex-wrap: wrap; align-item
   img { width: 5rem }
   ul { display: grid; gap: .5rem; padding: 0; list-style: none }
   li small { display: block }
+}
+
+/* The comparison */
+
+main > .comparison { grid-column: 1 / -1; padding-top: .9rem; font-variant-numeric: tabular-nums }
+.comparison h2 { margin: 0 0 .4rem; font-size: 1.2rem }
+.comparison > p { margin: 0 0 .4rem }
+.comparison small { display: block; font-weight: 400 }
+.setup-heading { display: grid; justify-items: start; gap: .3rem; color: var(--ink); white-space: normal }
+.tally { display: flex; align-items: center; gap: .3rem }
+.answer { display: grid; justify-items: start }
+.across table { width: 100%; table-layout: fixed }
+.across :is(th, td) { min-width: 0; padding: .5rem .4rem; vertical-align: top; white-space: normal }
+.across th:first-child { width: 12rem }
+.by-setup { max-width: 32rem }
+.by-setup td:has(.answer) { margin-top: .2rem; padding-top: .3rem; border-top: 1px dotted #c9c3b2 }
+
+/* The setups stand side by side if there's room, and otherwise each is a card. */
+.comparison .by-setup { display: none }
+
+@media (width < 42rem) {
+  .comparison .across { display: none }
+  .comparison .by-setup { display: block }
+}
+
+@media (width < 64rem) {
+  .crowded .across { display: none }
+  .crowded .by-setup { display: block }
 }
 
 /* The artwork's text is laid out by Arial's widths. */

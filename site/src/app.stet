@@ -1,4 +1,6 @@
 import widgets/dialog
+import ./compare/comparison { Comparison }
+import ./compare/comparison_table { ComparisonTable }
 import ./form/job_form { JobForm }
 import ./form/setup_bar { ChosenSetup, SetupBar }
 import ./form/waiting { Waiting }
@@ -9,6 +11,7 @@ import ./print/printout { Printout }
 import ./workbench { Workbench }
 
 live kit = job.plan.map(plan => Kit(plan, job.paper))
+live comparison = Comparison(job.draft, job.units, job.readings)
 
 view Page() {
   <div class="app light">
@@ -26,6 +29,7 @@ view Page() {
         <ChosenSetup/>
         if @kit is some(kit) { <Workbench kit={kit}/> } else { <Waiting/> }
       </section>
+      <ComparisonTable comparison={@comparison}/>
       <p class="small-print">
         <strong>"This is only a planning aid. "</strong>
         "It knows nothing of ground, wind, height, boom clearance or power lines. The crane's own "

@@ -2,6 +2,7 @@
 import json { Json }
 import test_tabs { BrowserTab, css, open_tab }
 import ./form/draft { ChartLine, Draft, LoadLine, Setup }
+import ./form/sample
 import ./rules/crane_figure { CraneFigure }
 
 pub const full = "Full outriggers"
@@ -44,6 +45,22 @@ pub const day = Draft {
   ],
 }
 
+// Six setups with long names, two of them fictional, one with a mistake, and ten loads.
+pub const crowded_day = Draft {
+  ..day,
+  setups: List.filled_by(6, index => {
+    like = if index < 2 { sample.draft(:metric).setup() } else { day.setups[index % 3] }
+    Setup {
+      ..like,
+      name: "Unit {index + 1}, 52 m boom with jib, 35 t counterweight, outriggers half out, at the north gate",
+      hook: if index == 4 { "" } else { like.hook },
+    }
+  }),
+  loads: List.filled_by(10, index => {
+    LoadLine { ..day.loads[index % 4], name: "Precast stair flight, east core, {index + 101}" }
+  }),
+}
+
 data Stored { is_metric: Bool, metric: Draft, us: Draft }
 Stored is Json { is_saved = true }
 
@@ -62,4 +79,23 @@ pub fn chosen(tab: BrowserTab) -> Text {
 
 pub fn choose(tab: BrowserTab, index: Int) {
   tab.click(css(".setups .setup-choice:nth-child({index + 1})"))
+}
+
+// Each setup's answers for the day, which were worked out by hand.
+pub const day_answers: List<List<Text>> = [
+  ["10 m, Makes it, 80%", "14 m, Short by 0.5 m, 84%", "8 m, Makes it, 58%", "22 m, Short by 2 m"],
+  [
+    "6 m, Short by 4 m, 135%",
+    "10 m, Short by 4.5 m, 172%",
+    "only at 4 m, Short by 1 m, 84%",
+    "18 m, Short by 6 m",
+  ],
+  ["only at 6 m, Short by 4 m, 85%", "18 m, Makes it, 78%", "Too heavy", "28 m, Makes it, 65%"],
+]
+
+// The words of one of the comparison's cells, with commas between them.
+pub fn cell(tab: BrowserTab, table: Str, row: Int, column: Int) -> Text {
+  words =
+    tab.texts(css("{table} tbody tr:nth-child({row + 1}) > :nth-child({column + 2}) .answer > *"))
+  words.join(", ").replace("% of chart", "%")
 }

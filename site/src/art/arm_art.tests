@@ -1,4 +1,5 @@
 import test_tabs { BrowserTab, css, open_tab }
+import ../the_day { choose, day, open_job }
 import ./measures { line_end }
 
 with test_tabs
@@ -69,6 +70,15 @@ test "loads that share a reach are each named on their stripe, where the name fi
     == ["Precast stair", "12 m", "Rooftop chiller", "12 m"]
   tab.type("Load 1 name", "W".repeat(20))
   expect tab.texts(css(".stage .band-label text"))[2..] == ["12 m", "Rooftop chiller", "12 m"]
+}
+
+test "two loads on a band of 60 mm are both named, with their reach" {
+  tab = open_job(day)
+  choose(tab, 2)
+  tab.click("Loads")
+  tab.type("Load 4 weight", "3,900")
+  tab.type("Load 4 rigging", "250")
+  expect tab.texts(css(".stage .band-label text")) == ["Chiller", "18 m", "Steel", "18 m"]
 }
 
 test "a badge's line ends on its mark, even where that's inside the boom's width" {

@@ -19,8 +19,10 @@ pub data Tag { width: F64, name: List<Text>, facts: List<Text>, doubts: List<Tex
 
 pub fn Tag.new(plan: Plan, width: F64, facts: [Text]) -> Tag {
   var tag = Tag { width, name: lettering.wrap(plan.setup, name_size, width), facts }
-  if plan.is_fictional { tag.add_doubt(["FICTIONAL CHART · no real crane"]) }
-  tag.add_doubt(wording.fictional_warning(plan))
+  for flag in wording.fictional_flags(plan.is_fictional, plan.fictional_figures) {
+    tag.add_doubt(flag)
+  }
+
   tag
 }
 

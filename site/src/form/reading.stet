@@ -161,6 +161,12 @@ pub fn read_draft(draft: Draft, units: Units) -> Reading {
   Reading { plan, problems: reader.problems }
 }
 
+// The loads are there to list, even if no setup has a plan.
+pub fn read_loads(draft: Draft, units: Units) -> List<Load> {
+  var reader = Reader { draft, units }
+  reader.loads()
+}
+
 // Each method notes a problem whenever it returns none. Each reads all its fields before it gives
 // up, so that she sees every problem at once.
 type Reader { draft: Draft, units: Units, problems: List<Problem> = [] }
@@ -180,7 +186,6 @@ fn Reader.plan(edit self) -> Plan? {
   limit = @limit()
   loads = @loads()
   @check_needed()
-  is_fictional = (try chart).rows.any(row => sample.has_row(@units, row.radius, row.capacity))
   Plan {
     setup: try setup,
     scale: try scale,
@@ -189,7 +194,7 @@ fn Reader.plan(edit self) -> Plan? {
     chart: try chart,
     limit: try limit,
     loads,
-    is_fictional,
+    is_fictional: sample.has_chart_row(@draft.setup(), @units),
     fictional_figures: sample.figures_left(@draft.setup(), @units),
   }
 }

@@ -63,8 +63,7 @@ pub fn draft(units: Units) -> Draft {
   if units == :metric { metric } else { us }
 }
 
-// Someone who types her own chart over the sample's may leave a row of it behind.
-pub fn has_row(units: Units, radius: Int, capacity: Int) -> Bool {
+fn has_row(units: Units, radius: Int, capacity: Int) -> Bool {
   draft(units).setup().chart.any(line => {
     numbers.hundredths(line.radius) == radius and numbers.whole(line.capacity) == capacity
   })
@@ -72,6 +71,15 @@ pub fn has_row(units: Units, radius: Int, capacity: Int) -> Bool {
 
 expect has_row(:metric, 800, 7777)
 expect not has_row(:metric, 800, 7800) and not has_row(:us, 800, 7777)
+
+// Someone who types her own chart over the sample's may leave a row of it behind.
+pub fn has_chart_row(typed: Setup, units: Units) -> Bool {
+  typed.chart.any(line => {
+    numbers.hundredths(line.radius) is some(radius)
+      and numbers.whole(line.capacity) is some(capacity)
+      and has_row(units, radius, capacity)
+  })
+}
 
 fn number_in(typed: Setup, figure: CraneFigure) -> Int? {
   match figure {

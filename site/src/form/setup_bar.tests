@@ -48,9 +48,11 @@ test "a new setup has the chosen one's measures, radii and flags, and no name or
   four = "FICTIONAL: outrigger spread, front distance, rear distance, tail swing"
   expect chosen(tab) == "Mine" and reaches(tab)[0] == "6 m"
   expect tab.texts(css(".stage .doubt")).join(" ") == "{four} {four}"
+  expect tab.texts(css(".across th:nth-child(3) .setup-heading > *")) == ["Mine", four]
 
   choose(tab, 0)
   five = "FICTIONAL CHART · no real crane {four}, hook"
+  expect tab.texts(css(".across th:nth-child(2) .setup-heading > *"))[1..].join(" ") == five
   expect reaches(tab)[0] == "8 m" and tab.texts(css(".stage .doubt")).join(" ") == "{five} {five}"
 }
 

@@ -84,18 +84,12 @@ pub view Working(plan: Plan) {
 }
 
 view Need(plan: Plan, index: Int, y: F64) {
-  needed = plan.loads[index].needed else return
+  need = wording.need(plan.loads[index], plan.scale.units) else return
   words = [wording.outcome(plan, index), wording.share(plan, index)].filter_map(it => it).join(", ")
   color = if answer.of(plan, index) is :makes_it(_) { ink } else { warning_red }
 
   <g class="working-need">
-    <Words
-      text="Needs {plan.scale.units.length_text(needed)}"
-      x={60.0}
-      y={y}
-      size={size}
-      room={24.0}
-    />
+    <Words text={need} x={60.0} y={y} size={size} room={24.0}/>
     <Words text={words} x={86.0} y={y} size={size} is_bold color={color}/>
   </g>
 }

@@ -1,6 +1,8 @@
 // The sentences that the screen and the paper share.
 import ./answer
+import ./crane_figure { CraneFigure }
 import ./plan { Load, Plan }
+import ./units { Units }
 
 // How far out the load at `index` may go, as the table, the key and the working give it. `lead`,
 // such as "to ", goes before the radius, unless the load can't leave the chart's first one.
@@ -51,6 +53,8 @@ fn allowance(plan: Plan, capacity: Int) -> Text {
   if plan.limit == 100 { weight } else { "{weight} ({plan.limit}%)" }
 }
 
+pub fn need(load: Load, units: Units) -> Text? { "Needs {units.length_text(try load.needed)}" }
+
 // Whether the load at `index` gets to its needed radius, or else its warning.
 pub fn outcome(plan: Plan, index: Int) -> Text? {
   require 0 <= index < plan.loads.size
@@ -88,9 +92,14 @@ pub fn rise_warning(plan: Plan) -> List<Text> {
   phrases + ["No mark ends there.", "Check it against your chart."]
 }
 
-// Names the figures that are still the sample's, in such phrases too.
-pub fn fictional_warning(plan: Plan) -> List<Text> {
-  var left = plan.fictional_figures
-  last = left.pop() else return []
-  ["FICTIONAL:"] + left.map(figure => "{figure.on_paper},") + [last.on_paper]
+// A flag for a chart that's the sample's, and one that names the figures that are. Each is in such
+// phrases too.
+pub fn fictional_flags(is_fictional: Bool, take figures: List<CraneFigure>) -> List<List<Text>> {
+  var flags = List<List<Text>>()
+  if is_fictional { flags.push(["FICTIONAL CHART · no real crane"]) }
+  if figures.pop() is some(last) {
+    flags.push(["FICTIONAL:"] + figures.map(figure => "{figure.on_paper},") + [last.on_paper])
+  }
+
+  flags
 }
