@@ -1,7 +1,8 @@
 // Reads back every figure that the page gives for a made-up job, and compares it with the model's.
 import test_tabs { BrowserTab, css }
 import ./art/measures { badge_line, line_end }
-import ./made_up_jobs { Job, Lift, decimal }
+import ./made_up_jobs { Job, Lift, decimal, open_setups }
+import ./the_day { cell }
 
 with test_tabs
 
@@ -42,6 +43,16 @@ fn check_words(tab: BrowserTab, job: Job) {
   while tab.is_enabled("Next sheet") { tab.click("Next sheet") }
 
   expect tab.texts(css(".preview .working-line text")) == in_working
+  needs = job.lifts.flat_map(lift => {
+    if lift.needed is some(needed) {
+      ["Needs {job.length(needed)}", job.answer(lift) else ""]
+    } else {
+      []
+    }
+  })
+
+  expect tab.texts(css(".preview .working-need text")) == needs
+  expect tab.texts(css(".preview .working-tally")).first() == job.tally()
   expect tab.has_text(
     css(".preview"),
     "A load may go from {job.length(job.chart.sorted()[0].0)} out",
@@ -51,11 +62,15 @@ fn check_words(tab: BrowserTab, job: Job) {
     == "Chart as entered: {rows.join(" · ")}"
 }
 
-fn check_rises(tab: BrowserTab, job: Job) {
+fn rise_warning(job: Job) -> Text {
   places = job.rises().map(radius => "at {job.length(radius)}").join(" and ")
-  warning = "The capacity goes up {places}. No mark ends there. Check it against your chart."
+  if places.is_empty() { return "" }
+  "The capacity goes up {places}. No mark ends there. Check it against your chart."
+}
+
+fn check_rises(tab: BrowserTab, job: Job) {
   for shown in [".rise", ".stage .arm .doubt"] {
-    expect tab.texts(css(shown)).join(" ") == (if places.is_empty() { "" } else { warning })
+    expect tab.texts(css(shown)).join(" ") == rise_warning(job)
   }
 }
 
@@ -125,4 +140,28 @@ test "the marks, the tags, the table, the key and the working agree with a plain
   check_rises(tab, job)
   check_tags(tab, job)
   check_words(tab, job)
+}
+
+test "each setup's column, and the chosen one's marks, are those of that setup alone" (seed: u32) {
+  set_time_limit(5m)
+  first = Job(seed)
+  jobs = List.filled_by(Int(seed) % 6 + 1, i => if i == 0 {
+    first
+  } else {
+    first.variant(seed +% u32(i))
+  })
+
+  chosen = Int(seed) / 6 % jobs.size
+  tab = open_setups(jobs, chosen)
+  check_circles(tab, jobs[chosen])
+  for setup, job in jobs {
+    heading = ".across th:nth-child({setup + 2})"
+    expect tab.texts(css("{heading} button")) == ["Unit {setup + 7}"]
+    expect tab.texts(css("{heading} .tally")).first() == job.tally()
+    expect tab.texts(css("{heading} small")).join(" ") == rise_warning(job)
+    for load, lift in job.lifts {
+      words = [reach(job, lift, ""), job.answer(lift)].filter_map(it => it).join(", ")
+      expect cell(tab, ".across", load, setup) == words.replace("% of chart", "%")
+    }
+  }
 }

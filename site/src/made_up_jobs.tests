@@ -1,13 +1,12 @@
 // Jobs made up from a seed, and a plain model of their answers. The model is written from the spec,
 // and has to stay clear of the code in rules/, or one slip would be in both.
-import json
 import random
-import test_tabs { BrowserTab, open_tab }
-import ./form/draft { ChartLine, LoadLine }
-import ./form/first_draft { DraftV1 }
+import test_tabs { BrowserTab }
+import ./form/draft { ChartLine, Draft, LoadLine, Setup }
 import ./rules/crane_figure { CraneFigure }
+import ./the_day { open_job }
 
-pub data Lift { name: Text, weight: Int?, rigging: Int? }
+pub data Lift { name: Text, weight: Int?, rigging: Int?, needed: Int? = none }
 
 // Lengths and the ratio are in hundredths. The chart's pairs are a radius and a capacity, unsorted.
 pub data Job {
@@ -25,7 +24,7 @@ pub data Job {
 }
 
 // The chart mostly falls, with some dips. Each load is within a kilogram or a pound of what some
-// row allows, since that's where a slip would show.
+// row allows, and most need a radius within a step of some row's, since that's where a slip would show.
 pub fn Job.new(seed: u32) -> Job {
   var rng = random.new(seed)
   (hook, limit) = (rng.below(1200), if rng.below(3) == 0 { 100 } else { 40 + rng.below(60) })
@@ -40,11 +39,12 @@ pub fn Job.new(seed: u32) -> Job {
   for number in 1..=rng.below(11) {
     (capacity, rigging) = (chart[rng.below(chart.size)].1, rng.below(4) * 350)
     weight = max(capacity * limit / 100 - hook - rigging + rng.below(3) - 1, 0)
-    missing = rng.below(12)
+    (missing, needed) = (rng.below(12), chart[rng.below(chart.size)].0 + rng.below(3) - 1)
     lifts.push(Lift {
       name: "Crate {number}",
       weight: if missing == 0 { none } else { weight },
       rigging: if missing == 1 { none } else { rigging },
+      needed: if rng.below(4) == 0 { none } else { needed },
     })
   }
 
@@ -65,31 +65,50 @@ pub fn Job.new(seed: u32) -> Job {
 
 pub fn decimal(hundredths: Int) -> Text { "{F64(hundredths) / 100.0}" }
 
-pub fn Job.open(self) -> BrowserTab {
-  draft = json.encode(DraftV1 {
-    ratio: decimal(@ratio),
-    setup: "Unit 7",
+pub fn Job.open(self) -> BrowserTab { open_setups([self], 0) }
+
+// Opens jobs that differ only in their cranes, as the setups "Unit 7", "Unit 8" and so on.
+pub fn open_setups(jobs: [Job], chosen: Int) -> BrowserTab {
+  first = jobs[0]
+  draft = Draft {
+    ratio: decimal(first.ratio),
+    limit: "{first.limit}",
+    loads: first.lifts.map(lift => LoadLine {
+      name: lift.name,
+      weight: lift.weight?.with_commas() else "",
+      rigging: lift.rigging?.with_commas() else "",
+      needed: lift.needed.map(decimal) else "",
+    }),
+    setups: List.filled_by(jobs.size, i => jobs[i].setup("Unit {i + 7}")),
+    chosen,
+  }
+
+  open_job(draft, is_metric: first.is_metric)
+}
+
+fn Job.setup(self, name: Str) -> Setup {
+  Setup {
+    name,
     spread: decimal(@spread),
     front: decimal(@front),
     rear: decimal(@rear),
     pad: decimal(@pad),
     tail_swing: decimal(@tail_swing),
     hook: "{@hook}",
-    limit: "{@limit}",
     chart: @chart.map(row => ChartLine { radius: decimal(row.0), capacity: "{row.1}" }),
-    loads: @lifts.map(lift => LoadLine {
-      name: lift.name,
-      weight: lift.weight?.with_commas() else "",
-      rigging: lift.rigging?.with_commas() else "",
-    }),
     own_figures: CraneFigure.all,
-  })
+  }
+}
 
-  blank = "\{\}"
-  (metric, us) = if @is_metric { (draft, blank) } else { (blank, draft) }
-  tab = open_tab("/")
-  tab.store(:unsent, "jobs", "\{\"is_metric\":{@is_metric},\"metric\":{metric},\"us\":{us}\}")
-  tab
+// The same day with another crane. Its chart has most of the same rows, so the loads stay close.
+pub fn Job.variant(self, seed: u32) -> Job {
+  var rng = random.new(seed), chart = List<(Int, Int)>()
+  for (radius, capacity) in @chart {
+    if not chart.is_empty() and rng.below(5) == 0 { continue }
+    chart.push((radius, [capacity, capacity, capacity, capacity - 1, capacity * 2, capacity / 2, 0][rng.below(7)]))
+  }
+
+  Job { ..self, spread: 300 + rng.below(600), hook: @hook + rng.below(2), chart }
 }
 
 pub fn Job.length(self, hundredths: Int) -> Text {
@@ -126,3 +145,30 @@ pub fn Job.last_row(self, lift: Lift) -> (Int, Int)? {
 }
 
 pub fn Job.is_held_at_first(self, lift: Lift) -> Bool { @last_row(lift) == @chart.min() }
+
+// What the lift uses of the chart, found by trying each percentage.
+fn Job.share(self, gross: Int, needed: Int) -> Int? {
+  end = try @chart.filter(row => row.0 >= needed and not @rises().has(row.0)).min()
+  weakest = try @chart.filter(row => row.0 <= end.0).map(row => row.1).min()
+  if weakest == 0 { return none }
+  var percent = 0
+  while weakest * percent < gross * 100 { percent += 1 }
+
+  percent
+}
+
+// The answer for a load after its reach, such as "Short by 4 m, 135% of chart".
+pub fn Job.answer(self, lift: Lift) -> Text? {
+  gross = @gross(lift) else return "No weight"
+  (mark, _) = @last_row(lift) else return "Too heavy"
+  needed = try lift.needed
+  if @chart.all(row => needed < row.0) { return "Too near" }
+  share = @share(gross, needed).map(percent => ", {percent.with_commas()}% of chart") else ""
+  if mark >= needed { "Makes it{share}" } else { "Short by {@length(needed - mark)}{share}" }
+}
+
+pub fn Job.tally(self) -> Text? {
+  if @lifts.all(lift => lift.needed is none) { return none }
+  made = @lifts.count(lift => (@answer(lift) else "").starts_with("Makes it"))
+  "Makes {made} of {@lifts.size} lift" + (if @lifts.size == 1 { "" } else { "s" })
+}

@@ -137,3 +137,60 @@ test "two tabs keep each other's setups" {
   second.click("Remove this setup")
   expect titles(first) == [half, long, "Setup 3 (no name yet)"] and first.is_disabled("Undo")
 }
+
+type Move = choose(u8) | add | remove | type_hook | type_scale | undo | reload
+type Moves = List<Move> where it.size <= 8
+
+// Each step for Undo keeps the hooks from before it, and the setup to show then, if any.
+test "whatever she does, each setup keeps its own hook, and Undo goes back a step" (moves: Moves) {
+  set_time_limit(5m)
+  tab = open_job(day)
+  var hooks: List<Text> = ["450", "300", "200"], at = 0, steps = List<(List<Text>, Int?)>()
+  for number, move in moves {
+    match move {
+      :choose(index) => {
+        at = Int(index) % hooks.size
+        choose(tab, at)
+      }
+      :add => if hooks.size < 6 {
+        tab.click("Add a setup")
+        steps.push((hooks, at))
+        hooks.push(hooks[at])
+        at = hooks.size - 1
+      }
+      :remove => if hooks.size > 1 {
+        tab.click("Remove this setup")
+        steps.push((hooks, at))
+        _ = hooks.remove(at)
+        at = min(at, hooks.size - 1)
+      }
+      :type_hook => {
+        tab.click("Crane")
+        tab.type("Hook block", "{number}")
+        steps.push((hooks, at))
+        hooks[at] = "{number}"
+      }
+      :type_scale => {
+        for name in ["Drawing", "1:500"] { tab.click(name) }
+
+        steps.push((hooks, none))
+      }
+      :undo => if steps.pop() is some((before, changed)) {
+        tab.click("Undo")
+        (hooks, at) = (before, changed else at)
+      }
+      :reload => {
+        tab.reload()
+        steps.clear()
+      }
+    }
+  }
+
+  expect titles(tab).size == hooks.size and tab.is_disabled("Undo") == steps.is_empty()
+  expect tab.attribute(css(".setups .setup-choice:nth-child({at + 1})"), "aria-pressed") == "true"
+  tab.click("Crane")
+  for index, hook in hooks {
+    choose(tab, index)
+    expect tab.value("Hook block") == hook
+  }
+}
