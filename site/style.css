@@ -76,7 +76,6 @@ main > .setups { grid-column: 1 / -1; display: flex; flex-wrap: wrap; align-item
 
 .chosen-setup { margin: 0; padding-inline-start: .6rem; border-inline-start: 5px solid var(--crane-yellow); overflow-wrap: anywhere }
 .chosen-setup small { display: block }
-.result > .chosen-setup { margin-block: .5rem .3rem }
 
 /* The form */
 
@@ -138,6 +137,10 @@ main > .setups { grid-column: 1 / -1; display: flex; flex-wrap: wrap; align-item
 
 /* The answers */
 
+.result-title { display: flex; flex-wrap: wrap; align-items: center; gap: .5rem 1rem }
+.result-title:has(*) { margin-block: .5rem }
+.result-title .chosen-setup { flex: 1 1 14rem }
+.left-out { margin-block: .5rem; overflow-wrap: anywhere }
 .result > header { display: flex; flex-wrap: wrap; align-items: center; gap: .75rem }
 .result [role=tablist] { flex: 1 0 auto }
 .result [role=tabpanel] { gap: .6rem; padding-top: .6rem }

@@ -2,15 +2,13 @@ import widgets/dialog
 import ./compare/comparison { Comparison }
 import ./compare/comparison_table { ComparisonTable }
 import ./form/job_form { JobForm }
-import ./form/setup_bar { ChosenSetup, SetupBar }
-import ./form/waiting { Waiting }
+import ./form/setup_bar { SetupBar }
 import ./job
 import ./masthead { Masthead }
-import ./print/kit { Kit }
+import ./print/print_choice
 import ./print/printout { Printout }
 import ./workbench { Workbench }
 
-live kit = job.plan.map(plan => Kit(plan, job.paper))
 live comparison = Comparison(job.draft, job.units, job.readings)
 
 view Page() {
@@ -26,8 +24,7 @@ view Page() {
       <SetupBar/>
       <JobForm/>
       <section class="result" aria-label="Your paper crane">
-        <ChosenSetup/>
-        if @kit is some(kit) { <Workbench kit={kit}/> } else { <Waiting/> }
+        <Workbench plan={job.plan} batch={print_choice.to_print}/>
       </section>
       <ComparisonTable comparison={@comparison}/>
       <p class="small-print">
@@ -38,5 +35,5 @@ view Page() {
     </main>
     <dialog.ConfirmDialog/>
   </div>
-  <Printout kit={@kit}/>
+  <Printout batch={print_choice.to_print}/>
 }

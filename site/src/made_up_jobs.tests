@@ -24,7 +24,8 @@ pub data Job {
 }
 
 // The chart mostly falls, with some dips. Each load is within a kilogram or a pound of what some
-// row allows, and most need a radius within a step of some row's, since that's where a slip would show.
+// row allows, and most need a radius within a step of some row's, since that's where a slip would
+// show.
 pub fn Job.new(seed: u32) -> Job {
   var rng = random.new(seed)
   (hook, limit) = (rng.below(1200), if rng.below(3) == 0 { 100 } else { 40 + rng.below(60) })
@@ -105,7 +106,12 @@ pub fn Job.variant(self, seed: u32) -> Job {
   var rng = random.new(seed), chart = List<(Int, Int)>()
   for (radius, capacity) in @chart {
     if not chart.is_empty() and rng.below(5) == 0 { continue }
-    chart.push((radius, [capacity, capacity, capacity, capacity - 1, capacity * 2, capacity / 2, 0][rng.below(7)]))
+    chart.push(
+      (
+        radius,
+        [capacity, capacity, capacity, capacity - 1, capacity * 2, capacity / 2, 0][rng.below(7)],
+      )
+    )
   }
 
   Job { ..self, spread: 300 + rng.below(600), hook: @hook + rng.below(2), chart }

@@ -1,8 +1,11 @@
 // What the form has made: the crane to spin, its sheets, and the reach of each load.
 import icons { Icon }
 import widgets/tabs
-import ./print/kit { Kit }
+import ./form/setup_bar { ChosenSetup }
+import ./form/waiting { Waiting }
+import ./print/batch { Batch }
 import ./print/preview { Preview }
+import ./print/print_choice { LeftOut, PrintChoice }
 import ./reach_table { ReachTable }
 import ./rules/plan { Plan }
 import ./rules/wording
@@ -16,7 +19,14 @@ table Look | label: Str {
 // This isn't the view's own, since the view goes whenever a box of the form is emptied.
 var look = Look.stage
 
-pub view Workbench(kit: Kit) {
+// `plan` is the chosen setup's. The batch may have sheets even if that has a mistake.
+pub view Workbench(plan: Plan?, batch: Batch) {
+  <div class="result-title"><ChosenSetup/><PrintChoice/></div>
+  <LeftOut/>
+  if batch.kits.is_empty() { <Waiting/> } else { <Looks plan={plan} batch={batch}/> }
+}
+
+view Looks(plan: Plan?, batch: Batch) {
   <header>
     <tabs.Tabs
       id="looks"
@@ -27,21 +37,21 @@ pub view Workbench(kit: Kit) {
     >
       view label(tab) { {tab.label} }
     </tabs.Tabs>
-    if kit.plan.is_fictional {
+    if plan?.is_fictional == true {
       <span class="badge danger fictional">"Fictional sample chart"</span>
     }
     <button class="primary" on.click={Window.print()}>
-      <Icon name={icons.printer}/>"Print {kit.sheet_count().with_noun("sheet", "sheets")}"
+      <Icon name={icons.printer}/>"Print {batch.leaves().size.with_noun("sheet", "sheets")}"
     </button>
   </header>
-  <RiseWarning plan={kit.plan}/>
+  if plan is some(ready) { <RiseWarning plan={ready}/> }
   <tabs.Panel id="looks">
     match @look {
-      :stage => <Stage plan={kit.plan}/>
-      :sheets => <Preview kit={kit}/>
+      :stage => if plan is some(ready) { <Stage plan={ready}/> } else { <Waiting/> }
+      :sheets => <Preview batch={batch}/>
     }
   </tabs.Panel>
-  <ReachTable plan={kit.plan}/>
+  if plan is some(ready) { <ReachTable plan={ready}/> }
 }
 
 // This goes with the crane and not the form, so that it shows whichever step she's on.

@@ -2,28 +2,29 @@
 import icons { Icon }
 import extra/zoomable { Zoomable }
 import ../job
-import ./kit { Kit }
+import ./batch { Batch }
 import ./paper { Paper }
-import ./sheet { Sheet }
+import ./printout { LeafArt }
 
-pub view Preview(kit: Kit) {
+pub view Preview(batch: Batch) {
   var wanted = 0
-  live last = kit.sheet_count() - 1
+  live leaves = batch.leaves()
+  live last = @leaves.size - 1
   live shown = min(@wanted, @last)
 
   <Zoomable
     label="Sheets"
     class="picture preview"
     index={@shown}
-    count={kit.sheet_count()}
+    count={@leaves.size}
     on.swipe={@wanted = value}
   >
-    <div class="desk"><Sheet kit={kit} index={@shown}/></div>
+    <div class="desk"><LeafArt batch={batch} leaf={@leaves[@shown]}/></div>
   </Zoomable>
   <div class="stage-controls">
     <div class="segmented" role="group" aria-label="Paper">
       for paper in Paper.all {
-        <button aria-pressed={paper == kit.paper} on.click={job.use_paper(paper)}>
+        <button aria-pressed={paper == batch.paper} on.click={job.use_paper(paper)}>
           {paper.label}
         </button>
       }
@@ -38,7 +39,7 @@ pub view Preview(kit: Kit) {
       >
         <Icon name={icons.chevron_left}/>
       </button>
-      <span class="sheet-number">"{@shown + 1} of {kit.sheet_count()}"</span>
+      <span class="sheet-number">"{@shown + 1} of {@leaves.size}"</span>
       <button
         class="icon"
         aria-label="Next sheet"
