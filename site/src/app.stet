@@ -1,5 +1,4 @@
 import widgets/dialog
-import ./compare/comparison { Comparison }
 import ./compare/comparison_table { ComparisonTable }
 import ./form/job_form { JobForm }
 import ./form/setup_bar { SetupBar }
@@ -8,8 +7,6 @@ import ./masthead { Masthead }
 import ./print/print_choice
 import ./print/printout { Printout }
 import ./workbench { Workbench }
-
-live comparison = Comparison(job.draft, job.units, job.readings)
 
 view Page() {
   <div class="app light">
@@ -26,7 +23,7 @@ view Page() {
       <section class="result" aria-label="Your paper crane">
         <Workbench plan={job.plan} batch={print_choice.to_print}/>
       </section>
-      <ComparisonTable comparison={@comparison}/>
+      <ComparisonTable comparison={job.comparison}/>
       <p class="small-print">
         <strong>"This is only a planning aid. "</strong>
         "It knows nothing of ground, wind, height, boom clearance or power lines. The crane's own "

@@ -2,6 +2,7 @@
 import json { Json }
 import storage
 import extra/undo
+import ./compare/comparison { Comparison }
 import ./form/draft { Draft, Field, LoadLine }
 import ./form/reading { title_of }
 import ./form/sample
@@ -56,6 +57,7 @@ pub live readings = read_setups(@draft, @units)
 live reading = @readings[@draft.chosen]
 pub live plan = @reading.plan
 pub live problems = @reading.problems
+pub live comparison = Comparison(@draft, @units, @readings)
 pub live fictional_figures = sample.figures_left(@setup, @units)
 
 pub fn use_units(chosen: Units) {

@@ -13,7 +13,8 @@ live has_choice = job.draft.setups.size > 1
 live prints_all = @has_choice and @scope == :every_setup
 live plans = if @prints_all { job.readings.map(reading => reading.plan) } else { [job.plan] }
 
-pub live to_print = Batch(@plans.filter_map(plan => plan), job.paper)
+pub live to_print =
+  Batch(@plans.filter_map(plan => plan), if @prints_all { job.comparison } else { none }, job.paper)
 
 pub view PrintChoice() {
   if not @has_choice { return }

@@ -12,6 +12,12 @@ fn sheets(tab: BrowserTab) -> List<Text> {
   found
 }
 
+fn before_comparison(tab: BrowserTab) -> List<Text> {
+  var found = sheets(tab)
+  expect (found.pop() else "").starts_with("The comparison")
+  found
+}
+
 fn printed_alone(index: Int) -> List<Text> {
   sheets(open_job(Draft { ..day, setups: [day.setups[index]] }))
 }
@@ -24,8 +30,8 @@ test "the chosen setup, or each in turn, prints just as it would alone in the jo
   expect sheets(tab) == alone[1]
   tab.click("All setups")
   expected = alone[0] + alone[1] + alone[2]
-  expect sheets(tab) == expected and tab.count(css(".left-out")) == 0
-  tab.click("Print {expected.size} sheets")
+  expect before_comparison(tab) == expected and tab.count(css(".left-out")) == 0
+  tab.click("Print {expected.size + 1} sheets")
   tab.click("This setup")
   expect sheets(tab) == alone[1]
 }
@@ -41,8 +47,8 @@ test "a setup with a mistake gets no pieces, and she's told before she prints" {
   tab.click("All setups")
   expect tab.texts(css(".left-out"))
     == ["“{half}” needs mending, so its pieces are left out of the print."]
-  expect tab.is_visible("Not folded yet") and tab.is_visible("Print {expected.size} sheets")
-  expect sheets(tab) == expected
+  expect tab.is_visible("Not folded yet") and tab.is_visible("Print {expected.size + 1} sheets")
+  expect before_comparison(tab) == expected
 
   tab.click("Drawing")
   tab.type("Scale", "5000")
@@ -60,7 +66,7 @@ test "the preview leafs through all that will print" {
     headings += tab.texts(css(".preview .heading text:first-child"))
   }
 
-  expect headings == [full, half, long]
+  expect headings == [full, half, long, "The comparison"]
 }
 
 test "with one setup there's nothing to pick" {

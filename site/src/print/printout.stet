@@ -1,5 +1,6 @@
 // What the printer gets in place of the page. It's always drawn, so that the browser's own Print
 // command works as well as the button does.
+import ../compare/comparison_sheet { ComparisonSheet }
 import ./batch { Batch, Leaf }
 import ./sheet { Sheet }
 
@@ -17,5 +18,8 @@ pub view Printout(batch: Batch) {
 pub view LeafArt(batch: Batch, leaf: Leaf) {
   match leaf {
     :pieces(kit, sheet) => <Sheet kit={batch.kits[kit]} index={sheet}/>
+    :comparison(sheet) => if batch.comparison is some(layout) {
+      <ComparisonSheet layout={layout} paper={batch.paper} index={sheet}/>
+    }
   }
 }

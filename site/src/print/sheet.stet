@@ -2,13 +2,43 @@
 import ../art/colors { crane_yellow }
 import ../art/pen { Words }
 import ./kit { Kit }
-import ./paper { footer_height, heading_height, side_ruler_width }
+import ./paper { Paper, footer_height, heading_height, side_ruler_width }
 import ./part_art { PartArt }
 import ./rulers { CheckRuler, ScaleBar }
 
 pub view Sheet(kit: Kit, index: Int) {
-  (width, height) = (kit.paper.printed_width(), kit.paper.printed_height())
-  name = "Sheet {index + 1} of {kit.sheet_count()}"
+  (scale, height) = (kit.plan.scale, kit.paper.printed_height())
+
+  <HeadedSheet
+    paper={kit.paper}
+    title={kit.plan.setup}
+    note="Scale {scale.name()} · {scale.meaning()}"
+    index={index}
+    count={kit.sheet_count()}
+  >
+    for i, placed in kit.parts key i {
+      if placed.sheet != index { continue }
+      <g class="part" transform="translate({side_ruler_width} {heading_height + placed.top})">
+        <PartArt kit={kit} part={placed.part}/>
+      </g>
+    }
+    <g transform="translate(0 {height - footer_height - 4}) rotate(-90)">
+      <CheckRuler units={scale.units}/>
+    </g>
+    <g transform="translate(0 {height - footer_height + 3})"><Footer kit={kit}/></g>
+  </HeadedSheet>
+}
+
+pub view HeadedSheet(
+  paper: Paper,
+  title: Str,
+  note: Str,
+  index: Int,
+  count: Int,
+  children: view(),
+) {
+  (width, height) = (F64(paper.printed_width()), paper.printed_height())
+  name = "Sheet {index + 1} of {count}"
 
   <svg
     class="sheet"
@@ -18,41 +48,20 @@ pub view Sheet(kit: Kit, index: Int) {
     height="{height}mm"
     viewBox="0 0 {width} {height}"
   >
-    <Heading kit={kit} name={name} width={F64(width)}/>
-    for i, placed in kit.parts key i {
-      if placed.sheet != index { continue }
-      <g class="part" transform="translate({side_ruler_width} {heading_height + placed.top})">
-        <PartArt kit={kit} part={placed.part}/>
-      </g>
-    }
-    <g transform="translate(0 {height - footer_height - 4}) rotate(-90)">
-      <CheckRuler units={kit.plan.scale.units}/>
+    <g class="heading">
+      <Words text={title} x={0.0} y={4.0} size={4.4} room={width - 60.0} is_bold/>
+      <Words
+        text="Only a planning aid. The crane's own chart and the lift plan decide every lift."
+        x={0.0}
+        y={8.2}
+        size={2.9}
+      />
+      <Words text="{name} · {paper.label}" x={width} y={4.0} size={3.4} is_bold anchor={:end}/>
+      <Words text={note} x={width} y={8.2} size={2.9} anchor={:end}/>
+      <rect y={heading_height - 1} width={width} height="1" fill={crane_yellow}/>
     </g>
-    <g transform="translate(0 {height - footer_height + 3})"><Footer kit={kit}/></g>
+    children()
   </svg>
-}
-
-view Heading(kit: Kit, name: Str, width: F64) {
-  scale = kit.plan.scale
-
-  <g class="heading">
-    <Words text={kit.plan.setup} x={0.0} y={4.0} size={4.4} room={width - 60.0} is_bold/>
-    <Words
-      text="Only a planning aid. The crane's own chart and the lift plan decide every lift."
-      x={0.0}
-      y={8.2}
-      size={2.9}
-    />
-    <Words text="{name} · {kit.paper.label}" x={width} y={4.0} size={3.4} is_bold anchor={:end}/>
-    <Words
-      text="Scale {scale.name()} · {scale.meaning()}"
-      x={width}
-      y={8.2}
-      size={2.9}
-      anchor={:end}
-    />
-    <rect y={heading_height - 1} width={width} height="1" fill={crane_yellow}/>
-  </g>
 }
 
 view Footer(kit: Kit) {
