@@ -56,4 +56,5 @@ test "the working gives each needed radius with its answer, and no mark moves" {
     "Too heavy",
     "Makes 1 of 4 lifts",
   ]
+  expect tab.texts(css(".preview .working-flag")) == ["FICTIONAL CHART · no real crane"]
 }

@@ -68,16 +68,7 @@ pub view Working(plan: Plan) {
     </g>
     <Need plan={plan} index={index} y={y + line_height}/>
   }
-  if wording.tally(plan) is some(tally) {
-    <Words
-      text={tally}
-      x={0.0}
-      y={baseline(chart_top - 1)}
-      size={size}
-      is_bold
-      class="working-tally"
-    />
-  }
+  <Tally plan={plan} y={baseline(chart_top - 1)}/>
   for i, line in chart_lines(plan) key i {
     <Words text={line} x={0.0} y={baseline(chart_top + i)} size={size} class="chart-copy"/>
   }
@@ -92,4 +83,23 @@ view Need(plan: Plan, index: Int, y: F64) {
     <Words text={need} x={60.0} y={y} size={size} room={24.0}/>
     <Words text={words} x={86.0} y={y} size={size} is_bold color={color}/>
   </g>
+}
+
+// The working may be on a sheet with neither tag, where a made-up chart mustn't seem to make a
+// lift.
+view Tally(plan: Plan, y: F64) {
+  tally = wording.tally(plan) else return
+
+  <Words text={tally} x={0.0} y={y} size={size} is_bold class="working-tally"/>
+  if plan.is_fictional {
+    <Words
+      text={wording.fictional_chart}
+      x={60.0}
+      y={y}
+      size={size}
+      is_bold
+      color={warning_red}
+      class="working-flag"
+    />
+  }
 }

@@ -4,6 +4,8 @@ import ./crane_figure { CraneFigure }
 import ./plan { Load, Plan }
 import ./units { Units }
 
+pub const fictional_chart = "FICTIONAL CHART · no real crane"
+
 // How far out the load at `index` may go, as the table, the key and the working give it. `lead`,
 // such as "to ", goes before the radius, unless the load can't leave the chart's first one.
 pub fn reach(plan: Plan, index: Int, lead: Str = "") -> Text? {
@@ -96,7 +98,7 @@ pub fn rise_warning(plan: Plan) -> List<Text> {
 // phrases too.
 pub fn fictional_flags(is_fictional: Bool, take figures: List<CraneFigure>) -> List<List<Text>> {
   var flags = List<List<Text>>()
-  if is_fictional { flags.push(["FICTIONAL CHART · no real crane"]) }
+  if is_fictional { flags.push([fictional_chart]) }
   if figures.pop() is some(last) {
     flags.push(["FICTIONAL:"] + figures.map(figure => "{figure.on_paper},") + [last.on_paper])
   }
