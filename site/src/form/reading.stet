@@ -38,13 +38,7 @@ spec fn are_rows_of(rows: [Row], lines: [ChartLine]) -> Bool {
 // A weight that can't be read is none, and never some other weight.
 spec fn weight_in(text: Str) -> Weight? { Weight.of(try numbers.whole(text)) }
 
-// Unlike the chart's radii, this isn't drawn, so it's never too big to print.
-fn needed_in(text: Str) -> Length? { Length.of(try numbers.hundredths(text)) }
-
-// A needed radius that can't be read counts as blank.
-fn is_empty(line: LoadLine) -> Bool {
-  line.name == "" and line.weight == "" and line.rigging == "" and needed_in(line.needed) is none
-}
+spec fn length_in(text: Str) -> Length? { Length.of(try numbers.hundredths(text)) }
 
 // Each line is the load with that number, unless it's empty.
 spec fn are_loads_of(loads: [Load], lines: [LoadLine]) -> Bool {
@@ -52,10 +46,10 @@ spec fn are_loads_of(loads: [Load], lines: [LoadLine]) -> Bool {
     if i < loads.size {
       loads[i].weight == weight_in(line.weight)
         and loads[i].rigging == weight_in(line.rigging)
-        and loads[i].needed == needed_in(line.needed)
+        and loads[i].needed == length_in(line.needed)
         and (line.name.trim().is_blank() or loads[i].name == line.name.trim())
     } else {
-      is_empty(line)
+      line == LoadLine { needed: line.needed } and length_in(line.needed) is none
     }
   }
 }
@@ -336,6 +330,14 @@ fn Reader.row(edit self, line: Int, scale: Scale?, earlier: [Row]) -> Row? {
   }
 
   Row { radius: try radius, capacity: try capacity }
+}
+
+// Unlike the chart's radii, this isn't drawn, so it's never too big to print.
+fn needed_in(text: Str) -> Length? { Length.of(try numbers.hundredths(text)) }
+
+// A needed radius that can't be read counts as blank.
+fn is_empty(line: LoadLine) -> Bool {
+  line.name == "" and line.weight == "" and line.rigging == "" and needed_in(line.needed) is none
 }
 
 // Empty lines at the end are left out. Others stay, so that each load keeps its number and color.
