@@ -58,7 +58,7 @@ main {
 main > .setups { grid-column: 1 / -1; display: flex; flex-wrap: wrap; align-items: center; gap: .5rem 1rem; padding-block: .7rem }
 .setups h2 { margin: 0; font-size: 1rem }
 .setups .choices { flex: 1 1 16rem; min-width: 0 }
-.setups .setup-choice { max-width: min(100%, 28rem) }
+.setups .setup-choice { max-width: min(100%, 30rem) }
 .setups .row { --gap: .35rem }
 
 .setup-choice {

@@ -78,6 +78,7 @@ test "a job from before there were setups opens with its marks and flags, and is
       "FICTIONAL: front distance",
     ]
     expect tab.texts(css(".stage .arm .fact"))[0].ends_with("Up to 90% of chart")
+    expect tab.texts(css(".setups .setup-choice")) == ["Unit 7"]
     tab.click("Loads")
     expect tab.value("Load 1 needed radius") == ""
     tab.type("Load 1 name", "Girder")
