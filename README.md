@@ -6,8 +6,9 @@ Makes a scale cut-out of a mobile crane, to slide over a printed site drawing. T
 
 1. Choose **Start my own crane**, and enter the drawing's scale, the crane, its chart and the day's loads.
 2. Drag the arm to spin it, and the base to move it around the practice site, or use the sliders.
-3. Print in landscape at 100%, on A4, A3, Letter or 11 × 17. Measure the check rulers.
-4. Glue any joins, cut out both pieces, and push a pin through the crosshairs.
+3. To try half outriggers or another boom, **Add a setup**. Give each load its needed radius, and the comparison shows which setup does the day's lifts.
+4. Print in landscape at 100%, on A4, A3, Letter or 11 × 17. Measure the check rulers.
+5. Glue any joins, cut out both pieces, and push a pin through the crosshairs.
 
 It has no server, and keeps the job in the browser. It's written in Stet, whose pages are experimental, and it has only been tried in Chromium.
 
@@ -22,9 +23,14 @@ It has no server, and keeps the job in the browser. It's written in Stet, whose 
 
 These hold for whatever is typed. Each group takes up where the one before it stops.
 
-**From the form to a plan** (form/reading.stet, rules/chart.stet)
+**From the job to one setup** (form/draft.stet, form/setups.stet)
 
-- **The plan holds every chart row that was typed, and no other.** The scale, the crane's measures, the hook, the percentage, and each load's name, weight and rigging are the ones in their own boxes.
+- **Typing in a setup, confirming a figure, and adding or removing a row or a setup leave every other setup just as it was,** flags and all. A new setup has the chosen one's measures, hook and radii, and a blank name and capacities. Undo and starting over are only tested.
+- **Each setup is read as it would be alone in the job, unless its name clashes.** Then it has no crane, and a problem at its name. Which names count as the same is only tested.
+
+**From the form to a plan** (form/reading.stet, rules/chart.stet), for a setup alone
+
+- **The plan holds every chart row that was typed, and no other.** The scale, the crane's measures, the hook, the percentage, and each load's name, weight, rigging and needed radius are the ones in their own boxes.
 - **A complete form is never refused,** whatever is wrong with its loads. One with a mistake in the scale, the crane or the chart gives no crane, and at least one problem.
 - **Each of the sample's six figures is flagged in the plan, unless she has made it her own,** and no other figure is. Typing in a box, or confirming it, makes just that figure hers (form/draft.stet). Printing the flag is only tested.
 - **Every row that lists more than the one before it is found.** Showing the warning is only tested.
@@ -37,6 +43,12 @@ These hold for whatever is typed. Each group takes up where the one before it st
 - **No load is held back for any other reason.** If the chart covers a load all the way out to a row that doesn't rise, it's marked at least that far.
 - **A load has one mark, or else a warning.** The warning is that a weight is missing, if one is, and otherwise that it's too heavy for the chart's first row. Such a load gets no mark, whatever later rows list.
 
+**From the marks to the answers** (rules/answer.stet, rules/chart.stet, compare/comparison.stet)
+
+- **The answer is "Makes it" just when the needed radius lies from the chart's first radius out to the load's mark.** The load is then within her limit at every listed radius on the way, and **its percentage is never over that limit.**
+- **The other answers, the shortfall and the percentage are as the rules below give them,** and the count of lifts is the number that make it. Putting those into words is only tested, but for "Makes it".
+- **Each column of the comparison has the reaches and answers of its own setup's plan,** and none if that has a mistake. Its heading is only tested.
+
 **From the plan and its marks to the pieces** (art/arm_shape.stet, art/base_shape.stet, rules/wording.stet)
 
 - **Each mark has its load's badge,** and there are no other badges.
@@ -46,10 +58,11 @@ These hold for whatever is typed. Each group takes up where the one before it st
 - **The arm's ticks are the chart's radii,** and none has another's label.
 - **The outriggers' measures, the pad's size and the tail swing are the plan's,** rounded outward.
 
-**From the pieces to the sheets** (rules/joins.stet, rules/packing.stet, print/kit.stet, print/paper.stet)
+**From the pieces to the sheets** (rules/joins.stet, rules/packing.stet, print/kit.stet, print/paper.stet, print/batch.stet)
 
 - **The box around a piece is cut into parts with nothing lost and nothing repeated.** Every cut has a flap, which a neighbor's edge fits, and the parts are numbered in order. The same goes for the working.
 - **Every part gets one place,** on one of the sheets that are counted, and clear of the others. It leaves the room that's set aside for the margins, the heading and the rulers.
+- **Each plan that's printed with others gets the kit that it would get alone,** in their order. Picking the plans, and drawing each kit under its own name, are only tested.
 
 ### Where the proofs stop
 
@@ -60,17 +73,18 @@ They're about values, and calls that return. None says what a view draws, or tha
 - **What the sample's six figures are, and which box makes each one hers.** The claims take both from the code. site/src/fictional.tests makes up sessions, and compares the marked boxes and both tags with a plain model.
 - **The last step to millimeters,** `in_mm`, which the pieces' claims share with the code.
 - **Where the pads, the ticks and the badges are drawn, and that a piece fits inside its box.** A badge's line ends on its mark's radius, at every scale.
-- **All that the page says.** site/src/answers.tests makes up jobs whose loads are within a kilogram or a pound of a row's limit. It compares the marks, both tags, the table, the key, the working and the warning of a rise with a plain model.
+- **All that the page says.** site/src/answers.tests makes up jobs whose loads are within a kilogram or a pound of a row's limit. It compares the marks, both tags, the table, the key, the working and the warning of a rise with a plain model. It does the same for the comparison of up to six setups, with needed radii within a step of a row's.
 - **All that shows on paper.** test/cut_and_glue.mjs prints 15 kits to PDF, from 1:15 to 1:1250. It cuts out the parts, glues them by their diamonds, and measures the colors, badges' lines, ticks, pads and tail swing from the pin. It also reads the key, the warnings, the rises, the fictional figures, and that **each piece names its setup and says that it's only a planning aid**. Whatever is cropped, covered or cut off doesn't count. No text on a piece may lie over another.
+- **That nothing of one setup is printed under another's name.** test/several_setups.mjs types a day with three setups, prints it, and makes and measures each setup's pieces from the sheets that bear its name. It reads each flap, each working and the comparison. The page tests compare each setup's sheets with those that it has alone, and check that a long comparison loses nothing.
 - **Printing true to scale.** test/true_to_scale.mjs prints on each paper, and measures every tick of both check rulers, the scale bar and the marks to 0.05 mm. Nothing has been through a real printer, so use the check rulers.
-- The flag on the fictional chart, spinning, dragging and the sliders, saving (test/killed_browser.mjs kills the browser), the notice of a job that can't be read, Undo, two tabs at once, and fitting a phone.
+- The flag on the fictional chart, spinning, dragging and the sliders, saving (test/killed_browser.mjs kills the browser), opening an older job, the notice of a job that can't be read, choosing a setup, Undo, two tabs at once, and fitting a phone.
 
 ### Setups
 
 - A job has one to six setups. Each has its own name, five measures, hook, chart and fictional flags, and they share the scale, the percentage and the loads. The chosen one is the one that she edits and spins, and the choice outlasts a reload.
 - **Add a setup** copies the chosen one's measures, hook and radii, with their flags, and leaves the name and the capacities blank. It comes last, and is chosen. **Remove this setup** removes the chosen one, unless it's the only one, and chooses the next, or else the last.
 - Undo shows the setup that it changed. If it changed only what they share, the choice stays. Choosing isn't a step.
-- Starting over replaces every setup. A job that an earlier version saved opens as one setup.
+- Starting over replaces every setup. A job that an earlier version saved opens as one setup. Those versions can't read a job that this one has saved, and say so.
 - A mistake in a setup takes away only its own crane. Two names that differ only in case or in extra spaces are a mistake in both.
 
 ### Needed radii, and the comparison
@@ -80,11 +94,12 @@ They're about values, and calls that return. None says what a view draws, or tha
 - The last two say how much of the chart the lift uses. That's the gross weight over the smallest capacity out to the first row, at or beyond the needed radius, that doesn't rise, rounded up to a whole percent. With no such row, or a capacity of zero, there's no percentage.
 - A setup is headed by its name, its fictional flags and its rises. Once any load has a needed radius, the heading says "Makes 2 of 4 lifts", where a load with no needed radius counts among the four, and never among the two.
 - A setup with a mistake keeps its name and its fictional flags, says that it needs mending, and gives no answers and no rises.
+- The setups stand side by side, or as cards on a narrow screen. A click on a setup's name chooses it.
 
 ### Printing
 
 - With several setups, she picks **This setup** or **All setups**. The preview and the browser's own Print command follow that, until a reload.
-- Each setup has sheets of its own, numbered from 1, and its working gives each needed radius with its answer. Printing all ends with the comparison.
+- Each setup has sheets of its own, numbered from 1, and its working gives each needed radius with its answer, and the count of lifts, with a flag if the chart is fictional. Printing all ends with the comparison, which repeats its headings if it needs more than one sheet.
 - A setup with a mistake gets no pieces, and a notice by the Print button names it. If none has a crane, there's nothing to print.
 - Every glue flap names its setup in full. A part that's too low for that gets some blank paper at its foot.
 - A stripe of color names its load wherever the name fits, on one line with the reach if it's too thin for two.
@@ -104,20 +119,22 @@ They're about values, and calls that return. None says what a view draws, or tha
 - The truck, the boom's width and the tags are only artwork.
 - At a small scale the crosshair shrinks, to stay inside the nearest mark and the tail swing. Two marks that are very close on paper leave only a sliver of color between them, so go by the key. A radius that doesn't reach the boom's edge has no tick.
 - A long load name is squeezed to fit the key. Letters' widths are estimated, so a script that's much wider than Latin may run over.
-- The limits are ten loads, scales from 1:10 to 1:1250, and on paper, 3 m of boom and 50 cm for each measure of the base. Past 1:1250, she's told to use a more detailed drawing.
+- The limits are six setups, ten loads, scales from 1:10 to 1:1250, and on paper, 3 m of boom and 50 cm for each measure of the base. Past 1:1250, she's told to use a more detailed drawing.
 
 ## The code
 
 | In site/src/ | |
 |-|-|
-| rules/ | The chart, the marks, the scale, the joins and the packing, with no vars or views |
-| form/ | The form as it's typed, how it's read into a plan, and its views |
+| rules/ | The chart, the marks, the answers, the scale, the joins and the packing, with no vars or views |
+| form/ | The form as it's typed, how each setup is read into a plan, and its views |
 | art/ | The two pieces: their measurements, and then their drawings |
 | stage/ | The crane on screen |
+| compare/ | The comparison, on screen and on paper |
 | print/ | The sheets |
 | job.stet | The saved job, and Undo |
 
-It uses Stet's look, icons, tabs, dialog, data_table, zoomable and undo. Two parts that might fit were left out:
+It uses Stet's look, icons, tabs, dialog, data_table, zoomable and undo. These parts might fit, but were left out:
 
 - **data_table's grid,** for typing in the chart. It keeps an edit on Enter or Tab, and is driven by a spreadsheet's keys. Plain boxes bring up a phone's number pad at a tap, and save and redraw at every key.
 - **Toasts,** for undoing a removal. One Undo button covers typing too, and doesn't time out.
+- **Tabs,** for choosing a setup. They show one panel, but the choice changes the form, the crane and the print, and is made from the comparison too.
