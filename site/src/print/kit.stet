@@ -40,7 +40,12 @@ pub fn Kit.new(plan: Plan, paper: Paper) -> Kit {
   parts = cut_for_flaps(:base, extent_of(base.bounds()), area, flap)
     + cut_for_flaps(:arm, extent_of(arm.bounds()), area, flap)
     + cut_for_flaps(:working, extent_of(working.bounds(plan)), area, flap)
-  Kit { plan, paper, base, arm, parts: stack(parts, area) }
+  stacked = stack(parts, area)
+  prove every part in parts {
+    any placed in stacked { placed.part == part }
+  }
+
+  Kit { plan, paper, base, arm, parts: stacked }
 }
 
 // The last row of parts may be too low for the name on its flaps, and then gets blank paper below.
