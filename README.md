@@ -79,6 +79,14 @@ They're about values, and calls that return. None says what a view draws, or tha
 - **Printing true to scale.** test/true_to_scale.mjs prints on each paper, and measures every tick of both check rulers, the scale bar and the marks to 0.05 mm. Nothing has been through a real printer, so use the check rulers.
 - The flag on the fictional chart, spinning, dragging and the sliders, saving (test/killed_browser.mjs kills the browser), opening an older job, the notice of a job that can't be read, choosing a setup, Undo, two tabs at once, and fitting a phone.
 
+### Feet and inches
+
+- In a job in feet, the five measures, the chart's radii and the needed radii take `13' 9"`, `13'9"`, `13'-9"` and `13 ft 9 in`, with whole feet and 0 to 11 whole inches. The closing mark may be left off. They also take feet alone, as `13'` or `13.75 ft`, and whole inches alone, as `30"` or `30 in`. A bare number is feet.
+- Capitals don't matter, nor do spaces around the marks and the dash, even no-break ones. Curly quotes and primes count as the straight marks, and marks and letters may be mixed, as in `13' 9 in`. Anything else is a mistake, such as `13' 9''`, `13 feet` or `1,200"`. The scale, the weights and a job in meters take none of these forms.
+- **No length is rounded, and how she writes it changes nothing but its box.** `13' 1"` is a little more than 13.08, so a load that's marked at 13.08 is short of it, and a chart may list both.
+- **The page writes a length in decimal feet if two decimals give it exactly, and otherwise in feet and inches.** So `13' 9"` is written 13.75 ft, and `13' 8"` is written 13' 8", since 13.67 ft would be farther than her chart lists. A sum or a shortfall that mixes the two kinds may have decimals in its inches, as in "Short by 0' 0.04"".
+- A box keeps what she typed, and drops the "ft" beside it once she has typed a mark. On a phone these boxes bring up the full keyboard, since the number pad has no marks.
+
 ### Setups
 
 - A job has one to six setups. Each has its own name, five measures, hook, chart and fictional flags, and they share the scale, the percentage and the loads. The chosen one is the one that she edits and spins, and the choice outlasts a reload.
@@ -94,7 +102,7 @@ They're about values, and calls that return. None says what a view draws, or tha
 - The last two say how much of the chart the lift uses. That's the gross weight over the smallest capacity out to the first row, at or beyond the needed radius, that doesn't rise, rounded up to a whole percent. With no such row, or a capacity of zero, there's no percentage.
 - A setup is headed by its name, its fictional flags and its rises. Once any load has a needed radius, the heading says "Makes 2 of 4 lifts", where a load with no needed radius counts among the four, and never among the two.
 - A setup with a mistake keeps its name and its fictional flags, says that it needs mending, and gives no answers and no rises.
-- The setups stand side by side, or as cards on a narrow screen. A click on a setup's name chooses it.
+- The setups stand side by side, or as cards on a narrow screen. Both give each load's number and color. A click on a setup's name chooses it.
 
 ### Printing
 
@@ -108,7 +116,7 @@ They're about values, and calls that return. None says what a view draws, or tha
 
 - A chart is for 360°. A setup has only one, and the form asks for that column.
 - Meters and feet each keep their own job. Nothing is converted, since a converted radius is one that the chart doesn't list.
-- Weights are whole kilograms or pounds, and lengths have at most two decimals. So "12,500" and "6,5" each have one meaning, and a weight of "12.5" is refused. Blank rigging isn't taken for zero.
+- Weights are whole kilograms or pounds, and lengths run from 0.01 to 999.99, with at most two decimals. So "12,500" and "6,5" each have one meaning, and a weight of "12.5" is refused. Blank rigging isn't taken for zero.
 - A mistake in the scale, the crane or the chart takes the crane away until it's mended, on paper too. That includes a half-filled row, a radius that's listed twice, or a setup name of only spaces. A mistake in a load costs only that load its mark.
 - The screen and the arm's tag name every rise, and say that no mark ends there. Some real charts do rise, but the page can't tell those from a slip. **A slip that makes no rise still goes unnoticed,** such as an extra digit in the first row, or 6,555 for 5,555 after 7,777.
 - Both pieces say FICTIONAL CHART for as long as any row of the sample's chart remains.
