@@ -1,7 +1,7 @@
 // The arm's measurements on paper. It points right, and ends in a tag with the key to its colors.
 import ../rules/plan { Mark, Plan, is_within_chart }
 import ../rules/scale { Scale, in_mm }
-import ../rules/units { Length, hundredths_text }
+import ../rules/units { Length }
 import ../rules/wording
 import ./geometry { Rect, disc_path, x_on_circle }
 import ./lettering
@@ -80,7 +80,7 @@ spec fn point_at_just(badges: [Badge], marks: [Mark]) -> Bool {
 spec fn stands_for(tick: Tick, radius: Length, scale: Scale) -> Bool {
   tick.radius == radius
     and identical(tick.at, in_mm(scale.inward(radius)))
-    and (tick.label is none or tick.label == hundredths_text(radius))
+    and (tick.label is none or tick.label == scale.units.tick_text(radius))
 }
 
 pub fn Arm.new(plan: Plan) -> Arm {
@@ -201,7 +201,7 @@ fn ticks_of(plan: Plan, edge: F64) -> List<Tick> {
 
     at = in_mm(plan.scale.inward(row.radius))
     y = min(at, edge + tick_length)
-    (x, label) = (x_on_circle(at, y), hundredths_text(row.radius))
+    (x, label) = (x_on_circle(at, y), plan.scale.units.tick_text(row.radius))
     has_label = at >= edge + tick_length and x + half_label_width(label) <= taken_from
     if has_label { taken_from = x - half_label_width(label) }
     ticks.push(Tick { radius: row.radius, at, x, y, label: if has_label { label } else { none } })

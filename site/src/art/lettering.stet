@@ -3,8 +3,9 @@
 import unicode
 
 table letter_width(letter: Char) -> F64 {
-  ' ' or '\u{a0}' or 'i' or 'j' or 'l' or 'I' or '.' or ',' or '/' => 0.28
+  ' ' or '\u{a0}' or 'i' or 'j' or 'l' or 'I' or '.' or ',' or '/' or '\'' => 0.28
   'f' or 'r' or 't' or '(' or ')' or '-' or ':' or '·' => 0.39
+  '"'                      => 0.48
   '0'..='9'                => 0.56
   'm' or 'w' or 'M' or 'W' => 0.95
   'a'..='z' or '+' or '='  => 0.61

@@ -1,6 +1,9 @@
 // Reads numbers as people copy them from a chart. A comma can mark thousands or decimals, and a
 // wrong guess is off a thousandfold. So weights are whole and lengths have at most two decimals,
 // which leaves only one way to read anything that's accepted.
+import ../rules/units { Length, Units }
+
+const most_hundredths = 99_999
 
 // More digits than any field allows, and few enough that nothing here overflows.
 const max_digits = 12
@@ -28,4 +31,10 @@ pub fn hundredths(text: Str) -> Int? {
   decimals = after else ""
   if decimals.size > 2 or (before.is_empty() and decimals.is_empty()) { return none }
   digits("{before}{decimals}{"0".repeat(2 - decimals.size)}")
+}
+
+// Reads a box for a length, which is from 0.01 to 999.99 meters or feet.
+pub fn length(text: Str, units: Units) -> Length? {
+  steps = (try hundredths(text)) * units.hundredth
+  if units.hundredth <= steps <= most_hundredths * units.hundredth { Length(steps) } else { none }
 }

@@ -1,4 +1,4 @@
-import ../rules/units { Length, Weight, hundredths_text }
+import ../rules/units { Length, Units, Weight, hundredths_text }
 
 test "a weight may have its thousands marked" {
   expect whole(each("12500", "12,500", " 12 500 ")) == 12_500
@@ -22,13 +22,21 @@ test "other text is no number" {
   expect whole(text) is none and hundredths(text) is none
 }
 
-test "what the page writes, it reads back" (length: Length, weight: Weight) {
-  expect hundredths(hundredths_text(length)) == length
+test "what the page writes, it reads back" (steps: Length, weight: Weight) {
+  expect hundredths(hundredths_text(steps)) == steps
   expect whole(weight.with_commas()) == weight
 }
 
 test "every length is read back as it's written" {
-  for length in 1..=99_999 { expect hundredths(hundredths_text(length)) == length }
+  for number in 1..=99_999 { expect hundredths(hundredths_text(number)) == number }
+}
+
+test "a bare number is the length that it always was, within the same limits" {
+  (units, hundredth) = each((Units.metric, 10_000), (Units.us, 3048))
+  for number in 0..=100_000 {
+    micrometers = length(hundredths_text(number), units).map(it => it * units.micrometers)
+    expect micrometers == (if 1 <= number <= 99_999 { some(number * hundredth) } else { none })
+  }
 }
 
 // The proofs about the form stop at these two readers, so each is compared with a plain model.

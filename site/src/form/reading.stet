@@ -20,46 +20,44 @@ pub data Problem { key field: Field, advice: Text }
 // A problem with a load costs just that load its mark. Any other leaves no plan at all.
 pub data Reading { plan: Plan?, problems: List<Problem> }
 
-spec fn says(line: ChartLine, row: Row) -> Bool {
-  numbers.hundredths(line.radius) == row.radius and numbers.whole(line.capacity) == row.capacity
+spec fn says(line: ChartLine, row: Row, units: Units) -> Bool {
+  numbers.length(line.radius, units) == row.radius and numbers.whole(line.capacity) == row.capacity
 }
 
 // Every line that isn't blank is a row, and there are no other rows.
-spec fn are_rows_of(rows: [Row], lines: [ChartLine]) -> Bool {
+spec fn are_rows_of(rows: [Row], lines: [ChartLine], units: Units) -> Bool {
   has_all = every line in lines {
-    line.is_blank() or any row in rows { says(line, row) }
+    line.is_blank() or any row in rows { says(line, row, units) }
   }
 
   has_all and every row in rows {
-    any line in lines { not line.is_blank() and says(line, row) }
+    any line in lines { not line.is_blank() and says(line, row, units) }
   }
 }
 
 // A weight that can't be read is none, and never some other weight.
 spec fn weight_in(text: Str) -> Weight? { Weight.of(try numbers.whole(text)) }
 
-spec fn length_in(text: Str) -> Length? { Length.of(try numbers.hundredths(text)) }
-
 // Each line is the load with that number, unless it's empty.
-spec fn are_loads_of(loads: [Load], lines: [LoadLine]) -> Bool {
+spec fn are_loads_of(loads: [Load], lines: [LoadLine], units: Units) -> Bool {
   loads.size <= lines.size and every i, line in lines {
     if i < loads.size {
       loads[i].weight == weight_in(line.weight)
         and loads[i].rigging == weight_in(line.rigging)
-        and loads[i].needed == length_in(line.needed)
+        and loads[i].needed == numbers.length(line.needed, units)
         and (line.name.trim().is_blank() or loads[i].name == line.name.trim())
     } else {
-      line == LoadLine { needed: line.needed } and length_in(line.needed) is none
+      line == LoadLine { needed: line.needed } and numbers.length(line.needed, units) is none
     }
   }
 }
 
-spec fn is_footprint_of(footprint: Footprint, setup: Setup) -> Bool {
-  numbers.hundredths(setup.spread) == footprint.spread
-    and numbers.hundredths(setup.front) == footprint.front
-    and numbers.hundredths(setup.rear) == footprint.rear
-    and numbers.hundredths(setup.pad) == footprint.pad
-    and numbers.hundredths(setup.tail_swing) == footprint.tail_swing
+spec fn is_footprint_of(footprint: Footprint, setup: Setup, units: Units) -> Bool {
+  numbers.length(setup.spread, units) == footprint.spread
+    and numbers.length(setup.front, units) == footprint.front
+    and numbers.length(setup.rear, units) == footprint.rear
+    and numbers.length(setup.pad, units) == footprint.pad
+    and numbers.length(setup.tail_swing, units) == footprint.tail_swing
 }
 
 spec fn figure_of(plan: Plan, figure: CraneFigure) -> Int {
@@ -74,8 +72,7 @@ spec fn figure_of(plan: Plan, figure: CraneFigure) -> Int {
 }
 
 spec fn is_length(text: Str, scale: Scale, longest: Int) -> Bool {
-  number = numbers.hundredths(text) else return false
-  Length.of(number) is some(length) and scale.outward(length) <= longest
+  numbers.length(text, scale.units) is some(length) and scale.outward(length) <= longest
 }
 
 spec fn is_good_chart(lines: [ChartLine], scale: Scale) -> Bool {
@@ -90,7 +87,8 @@ spec fn are_good_lines(lines: [ChartLine], scale: Scale) -> Bool {
         and weight_in(line.capacity) is not none
         and every earlier in lines[..i] {
           earlier.is_blank()
-            or numbers.hundredths(earlier.radius) != numbers.hundredths(line.radius)
+            or numbers.length(earlier.radius, scale.units)
+              != numbers.length(line.radius, scale.units)
         }
     }
   }
@@ -122,9 +120,9 @@ spec fn is_complete(draft: Draft, units: Units) -> Bool {
 // Reads the chosen setup.
 pub fn read_draft(draft: Draft, units: Units) -> Reading {
   // The plan holds just what she typed, with each figure in its own place.
-  claim if result.plan is some(plan) { are_rows_of(plan.chart.rows, draft.setup().chart) }
-  claim if result.plan is some(plan) { are_loads_of(plan.loads, draft.loads) }
-  claim if result.plan is some(plan) { is_footprint_of(plan.footprint, draft.setup()) }
+  claim if result.plan is some(plan) { are_rows_of(plan.chart.rows, draft.setup().chart, units) }
+  claim if result.plan is some(plan) { are_loads_of(plan.loads, draft.loads, units) }
+  claim if result.plan is some(plan) { is_footprint_of(plan.footprint, draft.setup(), units) }
   claim if result.plan is some(plan) {
     numbers.hundredths(draft.ratio) == plan.scale.ratio
       and plan.scale.units == units
@@ -255,8 +253,8 @@ fn Reader.length_advice(self) -> Text {
 }
 
 fn Reader.length(edit self, field: Field, scale: Scale?, longest: Int) -> Length? {
-  claim if result is some(length) { numbers.hundredths(@draft.entry(field)) == length }
-  claim if scale is some(known) {
+  claim if result is some(length) { numbers.length(@draft.entry(field), @units) == length }
+  claim if scale is some(known) and known.units == @units {
     (result is not none) == is_length(@draft.entry(field), known, longest)
   }
 
@@ -264,7 +262,7 @@ fn Reader.length(edit self, field: Field, scale: Scale?, longest: Int) -> Length
 
   text = @draft.entry(field)
   if text.is_blank() { return @refuse(field, "Enter this in {@units.length_unit}.") }
-  length = Length.of(numbers.hundredths(text) else 0) else return @refuse(field, @length_advice())
+  length = numbers.length(text, @units) else return @refuse(field, @length_advice())
   if scale is some(known) and known.outward(length) > longest {
     return @refuse(field, "That's too big to print at {known.name()}. Check it, and the scale.")
   }
@@ -273,8 +271,8 @@ fn Reader.length(edit self, field: Field, scale: Scale?, longest: Int) -> Length
 }
 
 fn Reader.footprint(edit self, scale: Scale?) -> Footprint? {
-  claim if result is some(footprint) { is_footprint_of(footprint, @draft.setup()) }
-  claim if scale is some(known) {
+  claim if result is some(footprint) { is_footprint_of(footprint, @draft.setup(), @units) }
+  claim if scale is some(known) and known.units == @units {
     (result is not none) == has_good_footprint(@draft.setup(), known)
   }
 
@@ -296,8 +294,8 @@ fn Reader.footprint(edit self, scale: Scale?) -> Footprint? {
 
 // A line that can't be read is never skipped, since it may be the one that stops a load.
 fn Reader.chart(edit self, scale: Scale?) -> Chart? {
-  claim if result is some(chart) { are_rows_of(chart.rows, @draft.setup().chart) }
-  claim if scale is some(known) {
+  claim if result is some(chart) { are_rows_of(chart.rows, @draft.setup().chart, @units) }
+  claim if scale is some(known) and known.units == @units {
     (result is not none) == is_good_chart(@draft.setup().chart, known)
   }
 
@@ -305,12 +303,12 @@ fn Reader.chart(edit self, scale: Scale?) -> Chart? {
 
   var rows = List<Row>(), is_whole = true
   for line in 0..@draft.setup().chart.size {
-    invariant if is_whole { are_rows_of(rows, @draft.setup().chart[..line]) }
+    invariant if is_whole { are_rows_of(rows, @draft.setup().chart[..line], @units) }
     invariant every later in 0..rows.size {
       every earlier in 0..later { rows[earlier].radius != rows[later].radius }
     }
 
-    invariant if scale is some(known) {
+    invariant if scale is some(known) and known.units == @units {
       is_whole == are_good_lines(@draft.setup().chart[..line], known)
     }
 
@@ -332,39 +330,41 @@ fn Reader.row(edit self, line: Int, scale: Scale?, earlier: [Row]) -> Row? {
   Row { radius: try radius, capacity: try capacity }
 }
 
-// Unlike the chart's radii, this isn't drawn, so it's never too big to print.
-fn needed_in(text: Str) -> Length? { Length.of(try numbers.hundredths(text)) }
-
 // A needed radius that can't be read counts as blank.
-fn is_empty(line: LoadLine) -> Bool {
-  line.name == "" and line.weight == "" and line.rigging == "" and needed_in(line.needed) is none
+fn is_empty(line: LoadLine, units: Units) -> Bool {
+  line.name == ""
+    and line.weight == ""
+    and line.rigging == ""
+    and numbers.length(line.needed, units) is none
 }
 
 // Empty lines at the end are left out. Others stay, so that each load keeps its number and color.
 fn Reader.loads(edit self) -> List<Load> {
-  claim are_loads_of(result, @draft.loads)
+  claim are_loads_of(result, @draft.loads, @units)
   claim @has_noted(old self, false)
 
-  last = @draft.loads.find_last_where(line => not is_empty(line)) else return []
+  last = @draft.loads.find_last_where(line => not is_empty(line, @units)) else return []
   var loads = List<Load>()
   for line in 0..=last {
-    invariant loads.size == line and are_loads_of(loads, @draft.loads[..line])
+    invariant loads.size == line and are_loads_of(loads, @draft.loads[..line], @units)
 
     typed = Text(@draft.loads[line].name.trim())
     name = if typed.is_blank() { "Load {line + 1}" } else { typed }
     (weight, rigging) = (@weight(:weight(line)), @weight(:rigging(line)))
-    loads.push(Load { name, weight, rigging, needed: needed_in(@draft.loads[line].needed) })
+    needed = numbers.length(@draft.loads[line].needed, @units)
+    loads.push(Load { name, weight, rigging, needed })
   }
 
   loads
 }
 
+// Unlike the chart's radii, a needed radius isn't drawn, so it's never too big to print.
 fn Reader.check_needed(edit self) {
   claim @has_noted(old self, false)
 
   for line in 0..@draft.loads.size {
     text = @draft.loads[line].needed
-    if not text.is_blank() and needed_in(text) is none {
+    if not text.is_blank() and numbers.length(text, @units) is none {
       @problems.push(Problem { field: :needed(line), advice: @length_advice() })
     }
   }

@@ -65,7 +65,7 @@ pub fn draft(units: Units) -> Draft {
 
 fn has_row(units: Units, radius: Int, capacity: Int) -> Bool {
   draft(units).setup().chart.any(line => {
-    numbers.hundredths(line.radius) == radius and numbers.whole(line.capacity) == capacity
+    numbers.length(line.radius, units) == radius and numbers.whole(line.capacity) == capacity
   })
 }
 
@@ -75,29 +75,31 @@ expect not has_row(:metric, 800, 7800) and not has_row(:us, 800, 7777)
 // Someone who types her own chart over the sample's may leave a row of it behind.
 pub fn has_chart_row(typed: Setup, units: Units) -> Bool {
   typed.chart.any(line => {
-    numbers.hundredths(line.radius) is some(radius)
+    numbers.length(line.radius, units) is some(radius)
       and numbers.whole(line.capacity) is some(capacity)
       and has_row(units, radius, capacity)
   })
 }
 
-fn number_in(typed: Setup, figure: CraneFigure) -> Int? {
+fn number_in(typed: Setup, units: Units, figure: CraneFigure) -> Int? {
   match figure {
-    :spread => numbers.hundredths(typed.spread)
-    :front => numbers.hundredths(typed.front)
-    :rear => numbers.hundredths(typed.rear)
-    :pad => numbers.hundredths(typed.pad)
-    :tail_swing => numbers.hundredths(typed.tail_swing)
+    :spread => numbers.length(typed.spread, units)
+    :front => numbers.length(typed.front, units)
+    :rear => numbers.length(typed.rear, units)
+    :pad => numbers.length(typed.pad, units)
+    :tail_swing => numbers.length(typed.tail_swing, units)
     :hook => numbers.whole(typed.hook)
   }
 }
 
-pub fn number(units: Units, figure: CraneFigure) -> Int? { number_in(draft(units).setup(), figure) }
+pub fn number(units: Units, figure: CraneFigure) -> Int? {
+  number_in(draft(units).setup(), units, figure)
+}
 
 // The figures that equal the sample's, and that she hasn't made her own. A job from an earlier
 // version of the page has no `own_figures`, so there it's all that equal the sample's.
 pub fn figures_left(typed: Setup, units: Units) -> List<CraneFigure> {
   CraneFigure.all.filter(figure => {
-    not typed.own_figures.has(figure) and number_in(typed, figure) == number(units, figure)
+    not typed.own_figures.has(figure) and number_in(typed, units, figure) == number(units, figure)
   })
 }

@@ -5,7 +5,7 @@ import ../art/pen { Words }
 import ../rules/scale { Scale, in_mm, mm }
 import ../rules/units { Length, Units }
 
-const round_lengths: List<Length> = [100, 200, 500, 1000, 2000, 5000, 10_000, 20_000, 50_000]
+const round_lengths = [1, 2, 5, 10, 20, 50, 100, 200, 500]  // In meters or feet.
 const longest_bar = 125 * mm
 const bar_blocks = 5
 
@@ -45,7 +45,8 @@ pub view CheckRuler(units: Units) {
 }
 
 pub view ScaleBar(scale: Scale) {
-  length = round_lengths.last_where(it => scale.inward(it) <= longest_bar) else round_lengths[0]
+  lengths = round_lengths.map(it => Length(it * 100 * scale.units.hundredth))
+  length = lengths.last_where(it => scale.inward(it) <= longest_bar) else lengths[0]
   width = in_mm(scale.inward(length))
   block = width / F64(bar_blocks)
 

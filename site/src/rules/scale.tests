@@ -6,7 +6,7 @@ test "12 m is 60 mm at 1:200" {
 
 test "40 ft is two inches at 1:240" {
   scale = Scale { ratio: 24_000, units: :us }
-  expect scale.inward(4000) == 2 * inch
+  expect scale.inward(40 * 300) == 2 * inch
   expect scale.meaning() == "1 in = 20 ft"
 }
 

@@ -1,8 +1,12 @@
 // Lengths and weights are whole numbers in the units of the operator's own chart. Nothing is ever
 // converted, since a converted radius would be one that her chart doesn't list.
 
-// In hundredths of a meter or of a foot.
-pub type Length = Int where 1 <= it <= 99_999
+// In steps of a hundredth of a meter, or a three-hundredth of a foot. An inch and a hundredth of a
+// foot are both whole steps, so neither is ever rounded. The longest is 999.99 ft.
+pub type Length = Int where 1 <= it <= 299_997
+
+pub const steps_in_inch = 25
+pub const steps_in_foot = 12 * steps_in_inch
 
 // In kilograms or pounds.
 pub type Weight = Int where 0 <= it <= 99_999_999
@@ -10,10 +14,11 @@ pub type Weight = Int where 0 <= it <= 99_999_999
 // How much of the chart's capacity a lift may use.
 pub type Percent = Int where 1 <= it <= 100
 
-// `micrometers` is the size of one step of a Length.
-pub table Units | label: Str | length_unit: Str | weight_unit: Str | micrometers: Int {
-  metric        | "m · kg"   | "m"              | "kg"             | 10_000
-  us            | "ft · lb"  | "ft"             | "lb"             | 3048
+// `micrometers` is the size of one step of a Length, and `hundredth` is the steps in 0.01 m or ft.
+pub table Units | label: Str | length_unit: Str | weight_unit: Str | micrometers: Int
+    | hundredth: Int {
+  metric | "m · kg"  | "m"  | "kg" | 10_000 | 1
+  us     | "ft · lb" | "ft" | "lb" | 1016   | 3
 }
 
 // Writes a number of hundredths without trailing zeros, so 650 is "6.5".
@@ -23,10 +28,21 @@ pub fn hundredths_text(hundredths: Int) -> Text {
   if part % 10 == 0 { "{whole}.{part / 10}" } else { "{whole}.{part.zero_pad(2)}" }
 }
 
-pub fn Units.length_text(self, length: Int) -> Text { "{hundredths_text(length)} {@length_unit}" }
+// A rounded radius would be one that her chart doesn't list. So a length that two decimals can't
+// give exactly is written in feet and inches, which have their own marks and need no `unit`.
+fn Units.written(self, length: Int, unit: Str) -> Text {
+  if length % @hundredth == 0 { return "{hundredths_text(length / @hundredth)}{unit}" }
+  inches = hundredths_text(length % steps_in_foot * 100 / steps_in_inch)
+  "{length / steps_in_foot}' {inches}\""
+}
+
+pub fn Units.length_text(self, length: Int) -> Text { @written(length, " {@length_unit}") }
+pub fn Units.tick_text(self, length: Int) -> Text { @written(length, "") }
 pub fn Units.weight_text(self, weight: Int) -> Text { "{weight.with_commas()} {@weight_unit}" }
 
 expect Units.metric.length_text(1200) == "12 m"
 expect Units.metric.length_text(650) == "6.5 m"
-expect Units.us.length_text(605) == "6.05 ft"
+expect Units.us.length_text(1815) == "6.05 ft" and Units.us.tick_text(1815) == "6.05"
+expect Units.us.length_text(4100) == `13' 8"` and Units.us.tick_text(4100) == `13' 8"`
+expect Units.us.length_text(1) == `0' 0.04"`
 expect Units.us.weight_text(12_500) == "12,500 lb"
