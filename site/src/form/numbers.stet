@@ -1,7 +1,8 @@
 // Reads numbers as people copy them from a chart. A comma can mark thousands or decimals, and a
 // wrong guess is off a thousandfold. So weights are whole and lengths have at most two decimals,
 // which leaves only one way to read anything that's accepted.
-import ../rules/units { Length, Units }
+import unicode
+import ../rules/units { Length, Units, steps_in_foot, steps_in_inch }
 
 const most_hundredths = 99_999
 
@@ -33,8 +34,38 @@ pub fn hundredths(text: Str) -> Int? {
   digits("{before}{decimals}{"0".repeat(2 - decimals.size)}")
 }
 
+// Leaves ' as the only mark for feet, and " for inches. A phone curls quotes as they're typed.
+fn with_straight_marks(text: Str) -> Text {
+  var spelled = text.lower_ascii()
+  for mark in ["ft", "‘", "’", "′"] { spelled = spelled.replace(mark, "'") }
+  for mark in ["in", "“", "”", "\u{2033}"] { spelled = spelled.replace(mark, `"`) }
+
+  spelled
+}
+
+// Reads 13' 9", 13'-9, 13.75' or 165", in a Length's steps.
+fn feet_and_inches(text: Str) -> Int? {
+  spelled = with_straight_marks(text)
+  (before, after) = unicode.trim(spelled).cut('\'')
+  if after is none {
+    return (try digits(unicode.trim(try before.strip_suffix(`"`)))) * steps_in_inch
+  }
+
+  (feet, rest) = (unicode.trim(before), unicode.trim(try after))
+  if rest.is_empty() { return (try hundredths(feet)) * Units.us.hundredth }
+
+  undashed = rest.strip_prefix("-") else rest
+  inches = try digits(unicode.trim(undashed.strip_suffix(`"`) else undashed))
+  if inches < 12 { (try digits(feet)) * steps_in_foot + inches * steps_in_inch } else { none }
+}
+
 // Reads a box for a length, which is from 0.01 to 999.99 meters or feet.
 pub fn length(text: Str, units: Units) -> Length? {
-  steps = (try hundredths(text)) * units.hundredth
+  steps = match hundredths(text) {
+    some(bare) => bare * units.hundredth
+    none if units == :us => try feet_and_inches(text)
+    none => return none
+  }
+
   if units.hundredth <= steps <= most_hundredths * units.hundredth { Length(steps) } else { none }
 }

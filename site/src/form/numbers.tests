@@ -13,7 +13,7 @@ test "a length may have either decimal mark" {
   expect hundredths(".05") == 5 and hundredths("6.") == 600
 }
 
-test "a length is never rounded, and feet and inches aren't guessed at" {
+test "a bare number is never rounded, and has no feet and inches" {
   expect hundredths(each("6.499", "1,000", "20'6", "20 6", "1.2.3")) is none
 }
 
@@ -39,7 +39,7 @@ test "a bare number is the length that it always was, within the same limits" {
   }
 }
 
-// The proofs about the form stop at these two readers, so each is compared with a plain model.
+// The proofs about the form stop at these readers, so each is compared with a plain model.
 // A weight is plain digits, or else is spelled just as its number would be with thousands marked.
 fn model_whole(text: Str) -> Int? {
   typed = text.trim()
@@ -85,5 +85,116 @@ test "every short text is read as a plain model reads it" {
   for text in all_texts(["0", "7", ",", ".", " ", "-"], 6) + all_texts(["0", "3", ","], 10) {
     expect (text, whole(text), hundredths(text))
       == (text, model_whole(text), model_hundredths(text))
+  }
+}
+
+// A foot is 304,800 micrometers, and an inch is 25,400.
+fn micrometers_in(text: Str) -> Int? { (try length(text, :us)) * Units.us.micrometers }
+
+test "13.75 ft may be written in any of the forms, but only in a job in feet" {
+  text = each(
+    `13' 9"`,
+    `13'9"`,
+    `13'-9"`,
+    `13' 9`,
+    "13'-9",
+    "13 ft 9 in",
+    "13 FT 9 IN",
+    "13ft9",
+    `13’ 9”`,
+    `13‘ 9“`,
+    "13′ 9\u{2033}",
+    ` 13 ' - 09 " `,
+    "13' 9 in",
+    "13\u{a0}ft\u{2009}9\u{a0}in",
+    `165"`,
+    "165 In",
+    "13.75 ft",
+    "13,75'",
+  )
+  expect micrometers_in(text) == 4_191_000 and length(text, :metric) is none
+}
+
+test "nothing else is guessed at" {
+  text = each(
+    `13' 12"`,
+    `13.5' 3"`,
+    `13.0' 3"`,
+    `13' 9.5"`,
+    `13' 9 1/2"`,
+    "13 9",
+    "13-9",
+    `13 9"`,
+    `13-9"`,
+    `9" 13'`,
+    "13' 9'",
+    "13' 9''",
+    `13' 9""`,
+    `13' "`,
+    "13'-",
+    `' 9"`,
+    `-9"`,
+    `-13' 9"`,
+    `13'--9"`,
+    `13' +9"`,
+    `13' 1 1"`,
+    `30.5"`,
+    `1,200"`,
+    "1,000'",
+    "13.755 ft",
+    "13 feet",
+    "13 f t",
+    "13 m",
+    "'",
+    "in",
+    "99999999999999999999999'",
+    `99999999999999999999999"`,
+    `99999999999999999999999' 1"`,
+  )
+  expect length(text, :us) is none
+}
+
+test "the limits are the same in feet and inches" {
+  expect length(each(`0' 0"`, "0'", `0"`, "1000'", `1000' 0"`, `12000"`), :us) is none
+  expect length("0.01'", :us) == length("0.01", :us) and length("999.99 ft", :us) == 299_997
+}
+
+test "every whole number of inches is read exactly, and is one length however it's written" {
+  for inches in 1..12_000 {
+    for text in ["{inches}\"", "{inches / 12}' {inches % 12}\"", "{inches / 12} ft {inches % 12}"] {
+      expect micrometers_in(text) == inches * 25_400
+    }
+
+    if inches % 3 == 0 {
+      expect micrometers_in("{F64(inches) / 12.0}") == inches * 25_400
+    }
+  }
+}
+
+// Splits a text into its numbers and its marks, and looks their order up in the ticket's list.
+fn model_micrometers(text: Str) -> Int? {
+  spaced = text.replace("'", " ' ").replace(`"`, ` " `).replace("-", " - ")
+  micrometers = match spaced.words().list() {
+    [feet] | [feet, "'"] => (try model_hundredths(feet)) * 3048
+    [inches, "\""] => (try inches.parse_digits(10)) * 25_400
+    [feet, "'", inches]
+        | [feet, "'", inches, "\""]
+        | [feet, "'", "-", inches]
+        | [feet, "'", "-", inches, "\""] => {
+      if (try inches.parse_digits(10)) > 11 { return none }
+      (try feet.parse_digits(10)) * 304_800 + (try inches.parse_digits(10)) * 25_400
+    }
+    else => return none
+  }
+
+  if 0 < micrometers < 1000 * 304_800 { micrometers } else { none }
+}
+
+test "every short text in feet is read as a plain model reads it, with marks or with letters" {
+  set_time_limit(2m)
+  for text in all_texts(["1", "2", ".", " ", "-", "'", `"`], 6) {
+    in_letters = text.replace("'", "Ft").replace(`"`, "iN")
+    expected = model_micrometers(text)
+    expect (text, micrometers_in(text), micrometers_in(in_letters)) == (text, expected, expected)
   }
 }

@@ -117,3 +117,41 @@ test "whatever is typed gives a plan or a problem" (draft: Draft, units: Units) 
   reading = read_draft(draft, units)
   expect reading.plan is not none or not reading.problems.is_empty()
 }
+
+fn in_feet_with(entries: [(Field, Str)]) -> Reading {
+  var draft = sample.draft(:us)
+  for (field, text) in entries { draft.set(field, text) }
+
+  read_draft(draft, :us)
+}
+
+test "each box for a length takes feet and inches, but not in meters" {
+  field: Field = each(:spread, :front, :rear, :pad, :tail_swing, :radius(1), :needed(2))
+  reading = in_feet_with([(field, `13' 9"`)])
+  expect reading.faulty() == [] and reading == in_feet_with([(field, "13.75")])
+  expect sample_with(field, `13' 9"`).faulty() == [field]
+}
+
+test "no other box takes them" {
+  field: Field = each(:ratio, :limit, :hook, :capacity(1), :weight(1), :rigging(1))
+  expect in_feet_with([(field, each("50'", "50 in", `50' 0"`))]).faulty() == [field]
+}
+
+test "a radius in inches is listed twice only if it's the very same length" {
+  expect in_feet_with([(:radius(0), `12' 6"`), (:radius(1), each("12.5", `150"`))]).faulty()
+    == [:radius(1)]
+  expect in_feet_with([(:radius(0), `12' 1"`), (:radius(1), each("12.08", "12.09"))]).faulty() == []
+}
+
+// At 1:240, the 50 cm that a measure may take on paper are 393 ft 8.4 in.
+test "what's too big to print is the same in feet and inches" {
+  expect in_feet_with([(:spread, each(`393' 8"`, "393.7"))]).faulty() == []
+  expect in_feet_with([(:spread, each(`393' 9"`, "393.71"))]).faulty() == [:spread]
+}
+
+test "the sample's last row is still fictional in feet and inches" {
+  capacities = List.filled_by(7, line => (Field.capacity(line), "9000"))
+  radius = each("70'", `70' 0"`, `840"`, `70' 1"`)
+  reading = in_feet_with(capacities + [(:radius(7), radius)])
+  expect reading.plan?.is_fictional == (radius != `70' 1"`)
+}
