@@ -1,6 +1,6 @@
 import icons { Icon }
 import ../job
-import ./entry { Advice, Box, Entry, id_of }
+import ./entry { Advice, Box, Entry, InchesTip, id_of }
 import ./setup_bar { ChosenSetup }
 
 // Adds the line if it isn't there yet.
@@ -13,6 +13,7 @@ pub view ChartForm() {
   <ChosenSetup/>
   <p class="tip">
     "Copy the one column of your crane's chart that matches this setup, for a full 360° swing."
+    <InchesTip/>
   </p>
   <div class="lines" tabindex="-1">
     <div class="chart-line heads" aria-hidden="true">

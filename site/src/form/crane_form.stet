@@ -1,6 +1,6 @@
 import ../job
 import ./draft { Field }
-import ./entry { Advice, Entry }
+import ./entry { Advice, Entry, InchesTip }
 import ./setup_bar { ChosenSetup }
 
 pub view CraneForm() {
@@ -18,7 +18,9 @@ pub view CraneForm() {
     ></textarea>
     <Advice field={:setup}/>
   </div>
-  <p class="tip">"The pin is the center of rotation. Measure to the middle of each pad."</p>
+  <p class="tip">
+    "The pin is the center of rotation. Measure to the middle of each pad."<InchesTip/>
+  </p>
   <div class="pairs">
     <Entry field={:spread} unit={@length} hint="Left pad to right pad"/>
     <Entry field={:pad} unit={@length} hint="One side of a square mat"/>

@@ -191,6 +191,10 @@ pub table box_of(figure: CraneFigure) -> Field {
   :hook       => :hook
 }
 
+pub fn Field.is_length(self) -> Bool {
+  self is :spread | :front | :rear | :pad | :tail_swing | :radius(_) | :needed(_)
+}
+
 pub fn Field.label(self) -> Text {
   match self {
     :ratio => "Scale"

@@ -1,6 +1,7 @@
 // One box of the form, with its unit and whatever is wrong with it.
 import ../job
 import ./draft { Field, box_of }
+import ./numbers
 import ./reading { max_name_letters }
 
 pub fn id_of(field: Field) -> HtmlName {
@@ -55,7 +56,13 @@ pub view Entry(field: Field, unit: Str = "", hint: Str = "", prefix: Str = "") {
 pub view Box(field: Field, unit: Str = "", prefix: Str = "", ...input) {
   live text = job.draft.entry(field)
   live is_wrong = job.problems.any(problem => problem.field == field) and not @text.is_blank()
-  live is_name = field is :load_name(_)
+  live takes_inches = job.units == :us and field.is_length()
+
+  // A phone's number pad has no marks for feet and inches.
+  live needs_letters = field is :load_name(_) or @takes_inches
+
+  // Beside 30", an "ft" would mislead.
+  live has_own_unit = @takes_inches and numbers.has_mark(@text)
 
   <div class="input">
     if not prefix.is_empty() { <span>{prefix}</span> }
@@ -65,15 +72,23 @@ pub view Box(field: Field, unit: Str = "", prefix: Str = "", ...input) {
       aria-invalid={@is_wrong}
       aria-describedby="{id_of(field)}-advice"
       autocomplete="off"
-      inputmode={if @is_name { "text" } else { "decimal" }}
+      spellcheck={if @takes_inches { some(false) } else { none }}
+      inputmode={if @needs_letters { "text" } else { "decimal" }}
       maxlength={max_name_letters}
       placeholder={placeholder_of(field)}
       value={@text}
       on.input={job.set(field, value)}
       ...
     />
-    if not unit.is_empty() { <span>{unit}</span> }
+    if not unit.is_empty() and not @has_own_unit { <span>{unit}</span> }
   </div>
+}
+
+// Ends a tip that's above some boxes for lengths.
+pub view InchesTip() {
+  if job.units == :us {
+    " Lengths can be in feet and inches, such as 13'\u{a0}9\" or 30\"."
+  }
 }
 
 // A box that's only empty gets a quiet prompt, and not a red one.

@@ -119,3 +119,55 @@ test "loads are added and removed, up to ten" {
 
   expect tab.is_focused("Load 10 name") and tab.is_disabled("Add a load")
 }
+
+test "just the boxes for lengths in feet mention inches, and leave the number pad" {
+  (units, for_length) = each(("m · kg", "decimal"), ("ft · lb", "text"))
+  tab = open_tab("/")
+  tab.click(units)
+  expect tab.attribute("Scale", "inputmode") == "decimal"
+  steps: List<(Str, List<Str>, List<Str>)> = [
+    (
+      "Crane",
+      [
+        "Outrigger spread", "Pad size", "Pin to front pads", "Pin to rear pads",
+        "Tail swing radius",
+      ],
+      ["Hook block"],
+    ),
+    ("Chart", ["Radius 1", "Radius 8"], ["Capacity 1", "Plan up to"]),
+    ("Loads", ["Load 2 needed radius"], ["Load 2 weight", "Load 2 rigging"]),
+  ]
+  for (step, lengths, others) in steps {
+    tab.click(step)
+    expect tab.has_text(css(".job-form .tip"), "feet and inches") == (units == "ft · lb")
+    for box in lengths { expect tab.attribute(box, "inputmode") == for_length }
+    for box in others { expect tab.attribute(box, "inputmode") == "decimal" }
+  }
+
+  expect tab.attribute("Load 2 name", "inputmode") == "text"
+}
+
+test "the advice for a length has an example in feet and inches, but not in meters" {
+  tab = open_tab("/")
+  tab.click("Crane")
+  tab.type("Outrigger spread", "21'")
+  tab.type("Pad size", "")
+  expect tab.texts(css(".advice"))
+    == ["Enter 0.01 to 999 m, with at most two decimals.", "Enter this in m."]
+  for name in ["Drawing", "ft · lb", "Crane"] { tab.click(name) }
+
+  tab.type("Outrigger spread", "21 3")
+  tab.type("Pad size", "")
+  expect tab.texts(css(".advice")).map(advice => advice.ends_with(`such as 13' 9".`))
+    == [true, true]
+}
+
+test "a box that has its own mark isn't followed by ft, and keeps the focus" {
+  tab = open_tab("/")
+  for name in ["ft · lb", "Crane"] { tab.click(name) }
+
+  for (text, unit) in [(`30"`, ""), ("30", "ft"), ("2 FT 6", ""), ("", "ft")] {
+    tab.type("Pad size", text)
+    expect tab.texts(css("#pad + span")).join("") == unit and tab.is_focused("Pad size")
+  }
+}

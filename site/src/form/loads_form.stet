@@ -2,7 +2,7 @@ import icons { Icon }
 import ../job
 import ../load_number { LoadNumber }
 import ../rules/plan { max_loads }
-import ./entry { Advice, Box, id_of }
+import ./entry { Advice, Box, InchesTip, id_of }
 
 pub view LoadsForm() {
   live is_full = job.draft.loads.size >= max_loads
@@ -14,6 +14,7 @@ pub view LoadsForm() {
 
   <p class="tip">
     "Rigging is the slings, shackles and spreader. The hook block is added for you."
+    <InchesTip/>
   </p>
   <div class="lines loads" tabindex="-1">
     for line in 0..job.draft.loads.size { <LoadForm line={line}/> }

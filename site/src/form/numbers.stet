@@ -43,6 +43,10 @@ fn with_straight_marks(text: Str) -> Text {
   spelled
 }
 
+pub fn has_mark(text: Str) -> Bool {
+  with_straight_marks(text).bytes.any(byte => byte is '\'' | '"')
+}
+
 // Reads 13' 9", 13'-9, 13.75' or 165", in a Length's steps.
 fn feet_and_inches(text: Str) -> Int? {
   spelled = with_straight_marks(text)

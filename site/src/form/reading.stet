@@ -248,8 +248,14 @@ fn Reader.weight(edit self, field: Field) -> Weight? {
   @refuse(field, "Enter a whole number of {@units.weight_unit}, such as 1,250.")
 }
 
-fn Reader.length_advice(self) -> Text {
-  "Enter 0.01 to 999 {@units.length_unit}, with at most two decimals."
+table length_prompt(units: Units) -> Str {
+  :metric => "Enter this in m."
+  :us     => `Enter this in ft, or in feet and inches, such as 13' 9".`
+}
+
+table length_advice(units: Units) -> Str {
+  :metric => "Enter 0.01 to 999 m, with at most two decimals."
+  :us     => `Enter 0.01 to 999 ft, with at most two decimals, or whole feet and 0 to 11 whole inches, such as 13' 9".`
 }
 
 fn Reader.length(edit self, field: Field, scale: Scale?, longest: Int) -> Length? {
@@ -261,8 +267,8 @@ fn Reader.length(edit self, field: Field, scale: Scale?, longest: Int) -> Length
   claim @has_noted(old self, result is none)
 
   text = @draft.entry(field)
-  if text.is_blank() { return @refuse(field, "Enter this in {@units.length_unit}.") }
-  length = numbers.length(text, @units) else return @refuse(field, @length_advice())
+  if text.is_blank() { return @refuse(field, length_prompt(@units)) }
+  length = numbers.length(text, @units) else return @refuse(field, length_advice(@units))
   if scale is some(known) and known.outward(length) > longest {
     return @refuse(field, "That's too big to print at {known.name()}. Check it, and the scale.")
   }
@@ -365,7 +371,7 @@ fn Reader.check_needed(edit self) {
   for line in 0..@draft.loads.size {
     text = @draft.loads[line].needed
     if not text.is_blank() and numbers.length(text, @units) is none {
-      @problems.push(Problem { field: :needed(line), advice: @length_advice() })
+      @problems.push(Problem { field: :needed(line), advice: length_advice(@units) })
     }
   }
 }
