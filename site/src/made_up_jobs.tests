@@ -8,7 +8,11 @@ import ./the_day { open_job }
 
 pub data Lift { name: Text, weight: Int?, rigging: Int?, needed: Int? = none }
 
-// Lengths and the ratio are in hundredths. The chart's pairs are a radius and a capacity, unsorted.
+// Lengths are in 1,200ths of a meter or a foot.
+const hundredth = 12
+const inch = 100
+
+// The ratio is in hundredths. The chart's pairs are a radius and a capacity, unsorted.
 pub data Job {
   is_metric: Bool,
   ratio: Int,
@@ -23,16 +27,33 @@ pub data Job {
   lifts: List<Lift>,
 }
 
+// What she could type that's nearest to this length, and no shorter. Half of those in feet are in
+// whole inches.
+fn at_least(length: Int, is_metric: Bool, edit rng: random.Rng) -> Int {
+  step = if is_metric or rng.below(2) == 0 { hundredth } else { inch }
+  length.ceil_div(step) * step
+}
+
+// The nearest length that she could type, on one side of this one.
+fn beside(length: Int, side: Int, is_metric: Bool) -> Int {
+  var next = length + side
+  while next % hundredth != 0 and (is_metric or next % inch != 0) { next += side }
+
+  next
+}
+
 // The chart mostly falls, with some dips. Each load is within a kilogram or a pound of what some
 // row allows, and most need a radius within a step of some row's, since that's where a slip would
 // show.
-pub fn Job.new(seed: u32) -> Job {
+pub fn Job.new(seed: u32, may_be_in_feet: Bool = true) -> Job {
   var rng = random.new(seed)
+  is_metric = rng.below(2) == 0 or not may_be_in_feet
   (hook, limit) = (rng.below(1200), if rng.below(3) == 0 { 100 } else { 40 + rng.below(60) })
-  var chart = List<(Int, Int)>(), radius = 200
+  var chart = List<(Int, Int)>(), radius = 200 * hundredth
   for _ in 0..=rng.below(7) {
-    radius += [1, 50, 100, 305, 1000][rng.below(5)]
-    chart.push((radius, 10_000_000 / radius + rng.below(6000)))
+    gap = [1, 600, 1200, 3660, 12_000][rng.below(5)]
+    radius = at_least(radius + gap, is_metric, edit rng)
+    chart.push((radius, 120_000_000 / radius + rng.below(6000)))
   }
 
   rng.shuffle(edit chart)
@@ -40,7 +61,8 @@ pub fn Job.new(seed: u32) -> Job {
   for number in 1..=rng.below(11) {
     (capacity, rigging) = (chart[rng.below(chart.size)].1, rng.below(4) * 350)
     weight = max(capacity * limit / 100 - hook - rigging + rng.below(3) - 1, 0)
-    (missing, needed) = (rng.below(12), chart[rng.below(chart.size)].0 + rng.below(3) - 1)
+    missing = rng.below(12)
+    needed = beside(chart[rng.below(chart.size)].0, rng.below(3) - 1, is_metric)
     lifts.push(Lift {
       name: "Crate {number}",
       weight: if missing == 0 { none } else { weight },
@@ -50,13 +72,13 @@ pub fn Job.new(seed: u32) -> Job {
   }
 
   Job {
-    is_metric: rng.below(2) == 0,
+    is_metric,
     ratio: [9600, 20_000, 28_284, 50_000, 125_000][rng.below(5)],
-    spread: 300 + rng.below(600),
-    front: 200 + rng.below(400),
-    rear: 200 + rng.below(400),
-    pad: 50 + rng.below(150),
-    tail_swing: 200 + rng.below(400),
+    spread: at_least(3600 + rng.below(7200), is_metric, edit rng),
+    front: at_least(2400 + rng.below(4800), is_metric, edit rng),
+    rear: at_least(2400 + rng.below(4800), is_metric, edit rng),
+    pad: at_least(600 + rng.below(1800), is_metric, edit rng),
+    tail_swing: at_least(2400 + rng.below(4800), is_metric, edit rng),
     hook,
     limit,
     chart,
@@ -65,6 +87,28 @@ pub fn Job.new(seed: u32) -> Job {
 }
 
 pub fn decimal(hundredths: Int) -> Text { "{F64(hundredths) / 100.0}" }
+
+// One of the ways to type a length. Which one varies with the length and the job.
+fn Job.typed(self, length: Int) -> Text {
+  var ways = List<Text>()
+  if length % hundredth == 0 {
+    number = decimal(length / hundredth)
+    if @is_metric { return number }
+    ways.append([number, "{number}'", "{number} ft"])
+  }
+
+  if length % inch == 0 {
+    (feet, inches) = (length / inch / 12, length / inch % 12)
+    ways.append([
+      "{feet}' {inches}\"",
+      "{feet}’-{inches}",
+      "{feet} FT {inches} in",
+      "{length / inch}”",
+    ])
+  }
+
+  ways[random.new(length + @hook).below(ways.size)]
+}
 
 pub fn Job.open(self) -> BrowserTab { open_setups([self], 0) }
 
@@ -78,7 +122,7 @@ pub fn open_setups(jobs: [Job], chosen: Int) -> BrowserTab {
       name: lift.name,
       weight: lift.weight?.with_commas() else "",
       rigging: lift.rigging?.with_commas() else "",
-      needed: lift.needed.map(decimal) else "",
+      needed: lift.needed.map(it => first.typed(it)) else "",
     }),
     setups: List.filled_by(jobs.size, i => jobs[i].setup("Unit {i + 7}")),
     chosen,
@@ -90,13 +134,13 @@ pub fn open_setups(jobs: [Job], chosen: Int) -> BrowserTab {
 fn Job.setup(self, name: Str) -> Setup {
   Setup {
     name,
-    spread: decimal(@spread),
-    front: decimal(@front),
-    rear: decimal(@rear),
-    pad: decimal(@pad),
-    tail_swing: decimal(@tail_swing),
+    spread: @typed(@spread),
+    front: @typed(@front),
+    rear: @typed(@rear),
+    pad: @typed(@pad),
+    tail_swing: @typed(@tail_swing),
     hook: "{@hook}",
-    chart: @chart.map(row => ChartLine { radius: decimal(row.0), capacity: "{row.1}" }),
+    chart: @chart.map(row => ChartLine { radius: @typed(row.0), capacity: "{row.1}" }),
     own_figures: CraneFigure.all,
   }
 }
@@ -114,11 +158,17 @@ pub fn Job.variant(self, seed: u32) -> Job {
     )
   }
 
-  Job { ..self, spread: 300 + rng.below(600), hook: @hook + rng.below(2), chart }
+  Job {
+    ..self,
+    spread: at_least(3600 + rng.below(7200), @is_metric, edit rng),
+    hook: @hook + rng.below(2),
+    chart,
+  }
 }
 
-pub fn Job.length(self, hundredths: Int) -> Text {
-  decimal(hundredths) + (if @is_metric { " m" } else { " ft" })
+pub fn Job.length(self, length: Int) -> Text {
+  if length % hundredth != 0 { return "{length / 1200}' {decimal(length % 1200)}\"" }
+  decimal(length / hundredth) + (if @is_metric { " m" } else { " ft" })
 }
 
 pub fn Job.weight(self, weight: Int?) -> Text {
@@ -127,8 +177,8 @@ pub fn Job.weight(self, weight: Int?) -> Text {
 }
 
 // In millimeters, and not rounded.
-pub fn Job.on_paper(self, hundredths: Int) -> F64 {
-  F64(hundredths) * (if @is_metric { 1000.0 } else { 304.8 }) / F64(@ratio)
+pub fn Job.on_paper(self, length: Int) -> F64 {
+  F64(length) / F64(hundredth) * (if @is_metric { 1000.0 } else { 304.8 }) / F64(@ratio)
 }
 
 pub fn Job.gross(self, lift: Lift) -> Int? { @hook + (try lift.rigging) + (try lift.weight) }

@@ -28,11 +28,10 @@ test "an extra digit in the chart gives no extra reach, and is named on the prin
 
 test "on a chart that really rises, a load passes the rise or else steps back from it" {
   tab = Job {
-    ..Job(0),
-    is_metric: true,
+    ..Job(0, may_be_in_feet: false),
     hook: 450,
     limit: 80,
-    chart: [(600, 18_500), (700, 19_200), (800, 19_200), (900, 17_000)],
+    chart: [(6 * 1200, 18_500), (7 * 1200, 19_200), (8 * 1200, 19_200), (9 * 1200, 17_000)],
     lifts: [
       Lift { name: "Beam", weight: 13_500, rigging: 300 },
       Lift { name: "Slab", weight: 14_300, rigging: 300 },
