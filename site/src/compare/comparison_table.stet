@@ -4,7 +4,7 @@ import icons { Icon }
 import extra/data_table
 import ../form/setup_bar { SetupChoice }
 import ../load_number { LoadNumber }
-import ./comparison { Column, Comparison, needs_mending }
+import ./comparison { Column, Comparison, LoadHeading, needs_mending }
 
 // A row is a position in the loads or the setups, and so is the name of each column but the first.
 data Place { index: Int }
@@ -57,32 +57,36 @@ view SetupsAcross(comparison: Comparison) {
       if field.to_int() is some(setup) {
         <AnswerCell column={comparison.columns[setup]} load={load.index}/>
       } else {
-        heading = comparison.loads[load.index]
-        <span class="load-name">
-          <LoadNumber index={load.index}/>
-          <span>{heading.name}<small class="need">{heading.need else ""}</small></span>
-        </span>
+        <LoadName index={load.index} heading={comparison.loads[load.index]}/>
       }
     }
   </data_table.Table>
 }
 
 view SetupCards(comparison: Comparison) {
-  live columns = columns_for("Setup", comparison.loads.map(load => {
-    if load.need is some(need) { "{load.name} · {need}" } else { load.name }
-  }))
-
+  live columns = columns_for("Setup", comparison.loads.map(load => load.name))
   live table = data_table.table(places(comparison.columns.size), it => "{it.index}", @columns)
 
   <data_table.Table table={@table} label="Comparison by setup" class="by-setup in-pane">
     view cell(setup, field) {
+      column = comparison.columns[setup.index]
       if field.to_int() is some(load) {
-        <AnswerCell column={comparison.columns[setup.index]} load={load}/>
+        if column.answers is not none {
+          <LoadName index={load} heading={comparison.loads[load]}/>
+        }
+        <AnswerCell column={column} load={load}/>
       } else {
-        <SetupHeading index={setup.index} column={comparison.columns[setup.index]}/>
+        <SetupHeading index={setup.index} column={column}/>
       }
     }
   </data_table.Table>
+}
+
+view LoadName(index: Int, heading: LoadHeading) {
+  <span class="load-name">
+    <LoadNumber index={index}/>
+    <span>{heading.name}<small class="need">{heading.need else ""}</small></span>
+  </span>
 }
 
 view SetupHeading(index: Int, column: Column) {
