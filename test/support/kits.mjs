@@ -1,6 +1,6 @@
 // Makes one setup's pieces from its sheets, and reads and measures them.
 import assert from "node:assert/strict";
-import { measureArm, measureBase } from "./measuring.mjs";
+import { inWords, measureArm, measureBase } from "./measuring.mjs";
 import { legibleTexts, overlap } from "./picture.mjs";
 import { cutParts, cutPiece, glue } from "./scissors.mjs";
 
@@ -32,14 +32,14 @@ export function checkKit(sheets, job, ratio, counts) {
 
   const onBoth = ["PLANNING AID ONLY · not a lift plan", job.setup];
   if (!job.isReal) onBoth.push("FICTIONAL CHART · no real crane");
-  const reach = (load, lead) => `${load.reach === job.radii[0] ? "only at" : lead} ${load.reach} ${job.unit}`;
+  const reach = (load, lead) => `${load.reach === job.radii[0] ? "only at" : lead} ${inWords(job, load.reach)}`;
   const key = job.loads.flatMap((load) => [load.name, load.gross, load.warning ?? reach(load, "to")]);
   const working = job.loads.flatMap((load, i) => [
     `${i + 1}. ${load.name}`,
     load.warning ? "NO MARK" : reach(load, "Out to"),
   ]);
-  checkWords("The base", base.texts, [...onBoth, `Tail swing ${job.tailSwing} ${job.unit} · Scale 1:${ratio}`]);
-  const nearest = `No load may go nearer than ${job.radii[0]} ${job.unit}`;
+  checkWords("The base", base.texts, [...onBoth, `Tail swing ${inWords(job, job.tailSwing)} · Scale 1:${ratio}`]);
+  const nearest = `No load may go nearer than ${inWords(job, job.radii[0])}`;
   checkWords("The arm", arm.texts, [...onBoth, `Scale 1:${ratio} · ${job.facts}`, nearest, ...key]);
   for (const piece of [base, arm]) {
     if (job.isReal) assert(!says(piece, "FICTIONAL"), "a real crane is flagged");

@@ -6,6 +6,12 @@ import { black, distance, isNear, loadColors, red, tolerance, white } from "./pi
 const steps = (from, to, count) => Array.from({ length: count + 1 }, (_, i) => from + ((to - from) * i) / count);
 const onCircle = (radius, y) => [Math.sqrt(radius ** 2 - y ** 2), y];
 
+// A length as the pieces give it. One that two decimals can't give is in feet and whole inches.
+export function inWords(job, length) {
+  if (Number(length.toFixed(2)) === length) return `${length} ${job.unit}`;
+  return `${Math.floor(length)}' ${Math.round((length % 1) * 12)}"`;
+}
+
 export function measureBase(base, job, onPaper) {
   // The tail swing's line is 0.6 wide, and is drawn over the pads.
   const tailSwing = onPaper(job.tailSwing);
@@ -80,7 +86,7 @@ function measureTicks(arm, job, onPaper, halfBoom) {
 function readLabels(arm, job, onPaper) {
   job.loads.forEach((load, index) => {
     const labels = arm.texts.filter(({ start }) => arm.colorAt(start) === loadColors[index]);
-    const [number, reach] = [`${index + 1}`, `${load.reach} ${job.unit}`];
+    const [number, reach] = [`${index + 1}`, load.reach && inWords(job, load.reach)];
     for (const { text } of labels) assert([number, load.name, reach].includes(text), `load ${number} says "${text}"`);
     const badges = labels.filter(({ text }) => text === number);
     assert.equal(badges.length, load.warning ? 0 : 2, `load ${number} should have a badge on the boom and in the key, or neither`);
