@@ -65,6 +65,22 @@ fn feet_and_inches(text: Str) -> Int? {
 
 // Reads a box for a length, which is from 0.01 to 999.99 meters or feet.
 pub fn length(text: Str, units: Units) -> Length? {
+  spec true_hundredth = if units == :metric { 10_000 } else { 3048 }  // In micrometers.
+
+  // A bare number is that many meters or feet, and is refused only if it's outside the limits.
+  claim if hundredths(text) is some(bare) {
+    match result {
+      some(found) => found * units.micrometers == bare * true_hundredth
+      none => not (1 <= bare <= 99_999)
+    }
+  }
+
+  // A job in meters takes nothing else, and no way of writing a length gets past the limits.
+  claim if units == :metric and hundredths(text) is none { result is none }
+  claim if result is some(found) {
+    true_hundredth <= found * units.micrometers <= 99_999 * true_hundredth
+  }
+
   steps = match hundredths(text) {
     some(bare) => bare * units.hundredth
     none if units == :us => try feet_and_inches(text)

@@ -142,6 +142,13 @@ pub fn read_draft(draft: Draft, units: Units) -> Reading {
     }
   }
 
+  // No way of writing one of the sample's rows hides that it's fictional.
+  claim if result.plan is some(plan) {
+    every row in plan.chart.rows {
+      if sample.has_row(units, row.radius, row.capacity) { plan.is_fictional }
+    }
+  }
+
   // A good form is never refused, and one with a mistake never gives a crane.
   claim (result.plan is not none) == is_complete(draft, units)
 
@@ -267,8 +274,11 @@ fn Reader.length(edit self, field: Field, scale: Scale?, longest: Int) -> Length
   claim @has_noted(old self, result is none)
 
   text = @draft.entry(field)
-  if text.is_blank() { return @refuse(field, length_prompt(@units)) }
-  length = numbers.length(text, @units) else return @refuse(field, length_advice(@units))
+  length = numbers.length(text, @units) else return @refuse(
+    field,
+    if text.is_blank() { length_prompt(@units) } else { length_advice(@units) },
+  )
+
   if scale is some(known) and known.outward(length) > longest {
     return @refuse(field, "That's too big to print at {known.name()}. Check it, and the scale.")
   }

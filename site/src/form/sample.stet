@@ -63,7 +63,7 @@ pub fn draft(units: Units) -> Draft {
   if units == :metric { metric } else { us }
 }
 
-fn has_row(units: Units, radius: Int, capacity: Int) -> Bool {
+pub fn has_row(units: Units, radius: Int, capacity: Int) -> Bool {
   draft(units).setup().chart.any(line => {
     numbers.length(line.radius, units) == radius and numbers.whole(line.capacity) == capacity
   })
@@ -74,6 +74,12 @@ expect not has_row(:metric, 800, 7800) and not has_row(:us, 800, 7777)
 
 // Someone who types her own chart over the sample's may leave a row of it behind.
 pub fn has_chart_row(typed: Setup, units: Units) -> Bool {
+  claim result == any line in typed.chart {
+    numbers.length(line.radius, units) is some(radius)
+      and numbers.whole(line.capacity) is some(capacity)
+      and has_row(units, radius, capacity)
+  }
+
   typed.chart.any(line => {
     numbers.length(line.radius, units) is some(radius)
       and numbers.whole(line.capacity) is some(capacity)
@@ -99,6 +105,12 @@ pub fn number(units: Units, figure: CraneFigure) -> Int? {
 // The figures that equal the sample's, and that she hasn't made her own. A job from an earlier
 // version of the page has no `own_figures`, so there it's all that equal the sample's.
 pub fn figures_left(typed: Setup, units: Units) -> List<CraneFigure> {
+  claim every figure: CraneFigure {
+    result.has(figure)
+      == (not typed.own_figures.has(figure)
+        and number_in(typed, units, figure) == number(units, figure))
+  }
+
   CraneFigure.all.filter(figure => {
     not typed.own_figures.has(figure) and number_in(typed, units, figure) == number(units, figure)
   })
