@@ -4,7 +4,7 @@ Makes a scale cut-out of a mobile crane, to slide over a printed site drawing. T
 
 **It's only a planning aid.** It knows nothing of ground, wind, height, boom clearance or power lines. The sample crane, the Origami OC-1000, is fictional.
 
-1. Choose **Start my own crane**, and enter the drawing's scale, the crane, its chart and the day's loads.
+1. Choose **Start my own crane**, and enter the drawing's scale, the crane, its chart and the day's loads. In a job in feet, a length can be typed as `13' 9"`.
 2. Drag the arm to spin it, and the base to move it around the practice site, or use the sliders.
 3. To try half outriggers or another boom, **Add a setup**. Give each load its needed radius, and the comparison shows which setup does the day's lifts.
 4. Print in landscape at 100%, on A4, A3, Letter or 11 × 17. Measure the check rulers.
@@ -28,11 +28,13 @@ These hold for whatever is typed. Each group takes up where the one before it st
 - **Typing in a setup, confirming a figure, and adding or removing a row or a setup leave every other setup just as it was,** flags and all. A new setup has the chosen one's measures, hook and radii, and a blank name and capacities. Undo and starting over are only tested.
 - **Each setup is read as it would be alone in the job, unless its name clashes.** Then it has no crane, and a problem at its name. Which names count as the same is only tested.
 
-**From the form to a plan** (form/reading.stet, rules/chart.stet), for a setup alone
+**From the form to a plan** (form/numbers.stet, form/reading.stet, rules/chart.stet), for a setup alone
 
+- **A bare number is that many meters or feet, and a job in meters takes nothing else.** However a length is written, it's from 0.01 to 999.99. Reading the digits, and reading feet and inches, are only tested.
 - **The plan holds every chart row that was typed, and no other.** The scale, the crane's measures, the hook, the percentage, and each load's name, weight, rigging and needed radius are the ones in their own boxes.
 - **A complete form is never refused,** whatever is wrong with its loads. One with a mistake in the scale, the crane or the chart gives no crane, and at least one problem.
 - **Each of the sample's six figures is flagged in the plan, unless she has made it her own,** and no other figure is. Typing in a box, or confirming it, makes just that figure hers (form/draft.stet). Printing the flag is only tested.
+- **A plan with a row of the sample's chart is flagged, however that row is written.** That no other plan is flagged is only tested.
 - **Every row that lists more than the one before it is found.** Showing the warning is only tested.
 
 **From the plan to its marks** (rules/plan.stet, rules/scale.stet)
@@ -68,8 +70,9 @@ These hold for whatever is typed. Each group takes up where the one before it st
 
 They're about values, and calls that return. None says what a view draws, or that nothing panics. So all of these are only tested:
 
-- **Turning text into a number, and back.** The claims take the two readers in form/numbers.stet as given. Tests compare them with plain models on every short text made of a few telling characters, and read back every length.
-- **The limits,** which the claims take from the code, and which box a problem names.
+- **Turning text into a number, and back.** The claims take the readers of weights, decimals, and feet and inches in form/numbers.stet as given. Tests compare them with plain models on every short text made of a few telling characters, read every whole number of inches, and read back every length.
+- **That a length gives the same pieces and answers however it's written.** The made-up jobs below mix the spellings. test/feet_and_inches.mjs prints a job both ways, compares the sheets, and measures its pieces, with odd inches too.
+- **The other limits,** which the claims take from the code, and which box a problem names.
 - **What the sample's six figures are, and which box makes each one hers.** The claims take both from the code. site/src/fictional.tests makes up sessions, and compares the marked boxes and both tags with a plain model.
 - **The last step to millimeters,** `in_mm`, which the pieces' claims share with the code.
 - **Where the pads, the ticks and the badges are drawn, and that a piece fits inside its box.** A badge's line ends on its mark's radius, at every scale.
@@ -77,14 +80,14 @@ They're about values, and calls that return. None says what a view draws, or tha
 - **All that shows on paper.** test/cut_and_glue.mjs prints 15 kits to PDF, from 1:15 to 1:1250. It cuts out the parts, glues them by their diamonds, and measures the colors, badges' lines, ticks, pads and tail swing from the pin. It also reads the key, the warnings, the rises, the fictional figures, and that **each piece names its setup and says that it's only a planning aid**. Whatever is cropped, covered or cut off doesn't count. No text on a piece may lie over another.
 - **That nothing of one setup is printed under another's name.** test/several_setups.mjs types a day with three setups, prints it, and makes and measures each setup's pieces from the sheets that bear its name. It reads each flap, each working and the comparison. The page tests compare each setup's sheets with those that it has alone, and check that a long comparison loses nothing.
 - **Printing true to scale.** test/true_to_scale.mjs prints on each paper, and measures every tick of both check rulers, the scale bar and the marks to 0.05 mm. Nothing has been through a real printer, so use the check rulers.
-- The flag on the fictional chart, spinning, dragging and the sliders, saving (test/killed_browser.mjs kills the browser), opening an older job, the notice of a job that can't be read, choosing a setup, Undo, two tabs at once, and fitting a phone.
+- Showing the flag on the fictional chart, which keyboard a box asks for, spinning, dragging and the sliders, saving (test/killed_browser.mjs kills the browser), opening an older job, the notice of a job that can't be read, choosing a setup, Undo, two tabs at once, and fitting a phone.
 
 ### Feet and inches
 
 - In a job in feet, the five measures, the chart's radii and the needed radii take `13' 9"`, `13'9"`, `13'-9"` and `13 ft 9 in`, with whole feet and 0 to 11 whole inches. The closing mark may be left off. They also take feet alone, as `13'` or `13.75 ft`, and whole inches alone, as `30"` or `30 in`. A bare number is feet.
 - Capitals don't matter, nor do spaces around the marks and the dash, even no-break ones. Curly quotes and primes count as the straight marks, and marks and letters may be mixed, as in `13' 9 in`. Anything else is a mistake, such as `13' 9''`, `13 feet` or `1,200"`. The scale, the weights and a job in meters take none of these forms.
 - **No length is rounded, and how she writes it changes nothing but its box.** `13' 1"` is a little more than 13.08, so a load that's marked at 13.08 is short of it, and a chart may list both.
-- **The page writes a length in decimal feet if two decimals give it exactly, and otherwise in feet and inches.** So `13' 9"` is written 13.75 ft, and `13' 8"` is written 13' 8", since 13.67 ft would be farther than her chart lists. A sum or a shortfall that mixes the two kinds may have decimals in its inches, as in "Short by 0' 0.04"".
+- **The page writes a length in decimal feet if two decimals give it exactly, and otherwise in feet and inches.** So `13' 9"` is written `13.75 ft`, and `13' 8"` stays as it is, since 13.67 ft would be farther than her chart lists. A sum or a shortfall that mixes the two kinds may have decimals in its inches, as in `Short by 0' 0.04"`.
 - A box keeps what she typed, and drops the "ft" beside it once she has typed a mark. On a phone these boxes bring up the full keyboard, since the number pad has no marks.
 
 ### Setups
