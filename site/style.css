@@ -177,7 +177,7 @@ main > .comparison { grid-column: 1 / -1; padding-top: .9rem; font-variant-numer
 .across :is(th, td) { min-width: 0; padding: .5rem .4rem; vertical-align: top; white-space: normal }
 .across th:first-child { width: 12rem }
 .by-setup { max-width: 32rem }
-.by-setup td:has(.answer) { display: grid; flex-basis: 100%; grid-template-columns: minmax(0, 1fr) 8rem; align-items: start; gap: .5rem; margin-top: .2rem; padding-top: .3rem; border-top: 1px dotted #c9c3b2 }
+.by-setup td:has(.answer) { display: grid; flex-basis: 100%; grid-template-columns: minmax(0, 1fr) 8rem; align-items: start; gap: .5rem; margin-top: .2rem; padding: .3rem 0 0; border-top: 1px dotted #c9c3b2 }
 .by-setup td::before { content: none } /* The table's own label can't show a load's color. */
 
 /* The setups stand side by side if there's room, and otherwise each is a card. */

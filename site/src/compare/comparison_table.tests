@@ -1,4 +1,5 @@
 import test_tabs { BrowserTab, css, open_tab }
+import ../form/draft { Draft }
 import ../the_day {
   cell, choose, chosen, crowded_day, day, day_answers, full, half, long, open_job,
 }
@@ -114,5 +115,21 @@ test "six setups and ten loads fit any screen" {
     expect not tab.overflows_horizontally(
       css("html, .setups, .across, .by-setup, .answer, .setup-heading")
     )
+  }
+}
+
+// The table lays out a card in another way once it has many cells.
+test "on a card, each load's name has room beside its answer, however many loads there are" {
+  set_time_limit(2m)
+  count = each(1, 4, 10)
+  tab = open_job(Draft { ..day, loads: crowded_day.loads[..count] })
+  for width in [320, 600] {
+    tab.resize(width, 740)
+    names = tab.bounding_boxes(css(".by-setup .load-name"))
+    answers = tab.bounding_boxes(css(".by-setup .answer"))
+    expect names.size == 3 * count
+    for i, name in names {
+      expect name.x < 40.0 and name.width > 120.0 and name.x + name.width <= answers[i].x
+    }
   }
 }
