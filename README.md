@@ -21,7 +21,9 @@ It has no server, and keeps the job in the browser. It's written in Stet, whose 
 
 ### Proved
 
-These hold for whatever is typed. Each group takes up where the one before it stops.
+These hold for whatever is typed, but **they take her figures as she typed them.** A miscopied figure that can still be read, such as `10"` for `10'`, counts as true. The gaps that several rules share are under [Where the proofs stop](#where-the-proofs-stop).
+
+Below, a *plan* is what the page has read from the form for one setup. A *mark* is how far out a load may go, and the arm shows it by a *band* of color and a numbered *badge*. The *working* is the printed arithmetic.
 
 **From the job to one setup** (form/draft.stet, form/setups.stet)
 
@@ -30,53 +32,54 @@ These hold for whatever is typed. Each group takes up where the one before it st
 
 **From the form to a plan** (form/numbers.stet, form/reading.stet, rules/chart.stet), for a setup alone
 
-- **A bare number is that many meters or feet, and a job in meters takes nothing else.** However a length is written, it's from 0.01 to 999.99. Reading the digits, and reading feet and inches, are only tested.
+- **A bare number is that many meters or feet, and a job in meters takes nothing else.** However a length is written, it's from 0.01 to 999.99.
 - **The plan holds every chart row that was typed, and no other.** The scale, the crane's measures, the hook, the percentage, and each load's name, weight, rigging and needed radius are the ones in their own boxes.
-- **A complete form is never refused,** whatever is wrong with its loads. One with a mistake in the scale, the crane or the chart gives no crane, and at least one problem.
-- **Each of the sample's six figures is flagged in the plan, unless she has made it her own,** and no other figure is. Typing in a box, or confirming it, makes just that figure hers (form/draft.stet). Printing the flag is only tested.
-- **A plan with a row of the sample's chart is flagged, however that row is written.** That no other plan is flagged is only tested.
-- **Every row that lists more than the one before it is found.** Showing the warning is only tested.
+- **A complete form is never refused,** whatever is wrong with its loads. One with a mistake in the scale, the crane or the chart gives no crane, and at least one problem. A mistake is a figure or name that's missing, unreadable or past a limit, or a radius that's listed twice.
+- **The sample's five measures and its hook are each flagged as fictional, until she makes them her own,** and no other figure is. Typing in a box, or confirming it, makes just that figure hers (form/draft.stet).
+- **A plan is flagged as fictional if any of its rows is recognized as the sample's,** however that row is written. Recognizing the rows, and flagging no other plan, are only tested.
+- **Every row that rises is found.** A row *rises* if it lists more capacity than the row just before it.
 
 **From the plan to its marks** (rules/plan.stet, rules/scale.stet)
 
-- **No mark invites an overload.** At every listed radius out to a load's mark, the load, its rigging and the hook together are within the chart, or within the percentage of it that was chosen.
+- **No mark invites an overload of the chart that she typed.** At every listed radius out to a load's mark, the load, its rigging and the hook together are within the chart, or within the percentage of it that was chosen.
 - **A mark is at a radius that the chart lists,** and never between two. Its distance on paper is rounded inward, by less than a micrometer.
-- **No mark ends at a row that rises,** which is one that lists more than the row just before it. The reach steps inward to the nearest row that doesn't. A load may still pass a rising row.
+- **No mark ends at a row that rises.** The reach steps inward to the nearest row that doesn't. A load may still pass a rising row and end at the next, even if that one is miscopied too.
 - **No load is held back for any other reason.** If the chart covers a load all the way out to a row that doesn't rise, it's marked at least that far.
 - **A load has one mark, or else a warning.** The warning is that a weight is missing, if one is, and otherwise that it's too heavy for the chart's first row. Such a load gets no mark, whatever later rows list.
 
 **From the marks to the answers** (rules/answer.stet, rules/chart.stet, compare/comparison.stet)
 
 - **The answer is "Makes it" just when the needed radius lies from the chart's first radius out to the load's mark.** The load is then within her limit at every listed radius on the way, and **its percentage is never over that limit.**
-- **The other answers, the shortfall and the percentage are as the rules below give them,** and the count of lifts is the number that make it. Putting those into words is only tested, but for "Makes it".
-- **Each column of the comparison has the reaches and answers of its own setup's plan,** and none if that has a mistake. Its heading is only tested.
+- **The other answers, the shortfall and the percentage are as the rules below give them,** and the count of lifts is the number that make it. Apart from "Makes it", their wording is only tested.
+- **Each column of the comparison has the reaches and answers of its own setup's plan,** and none if that has a mistake. Its heading, and the load that's named beside each answer, are only tested.
 
 **From the plan and its marks to the pieces** (art/arm_shape.stet, art/base_shape.stet, rules/wording.stet)
 
 - **Each mark has its load's badge,** and there are no other badges.
 - **Each mark beyond the chart's first radius has a band that ends at it and carries its load,** and no band carries any other load. So a load that can't leave the first radius has no band.
 - **No band starts inside the chart's first radius.** They start there, and run outward, end to end.
-- **The reach in words is the mark's radius,** as in "only at 3 m" if that's the first, and a load with no mark has none. The table, the key and the working all get it from `wording.reach`.
+- **The reach in words is the mark's radius,** as in "only at 3 m" if that's the first, and a load with no mark has none.
 - **The arm's ticks are the chart's radii,** and none has another's label.
 - **The outriggers' measures, the pad's size and the tail swing are the plan's,** rounded outward.
 
 **From the pieces to the sheets** (rules/joins.stet, rules/packing.stet, print/kit.stet, print/paper.stet, print/batch.stet)
 
-- **The box around a piece is cut into parts with nothing lost and nothing repeated.** Every cut has a flap, which a neighbor's edge fits, and the parts are numbered in order. The same goes for the working.
-- **Every part gets one place,** on one of the sheets that are counted, and clear of the others. It leaves the room that's set aside for the margins, the heading and the rulers.
-- **Each plan that's printed with others gets the kit that it would get alone,** in their order. Picking the plans, and drawing each kit under its own name, are only tested.
+- **Nothing is lost when a piece or the working is split into parts.** All of the box around it is on some part, and every part fits a sheet, clear of the margins, the heading and the rulers.
+- **Splitting repeats nothing, and gives every join a flap that its neighbor fits.** The parts are numbered in order. **Placing them puts each in one place, clear of the others.** These two steps are each proved alone. That the finished sheets keep to them is only tested.
+- **A setup that's printed with others gets the same parts and sheets as it would alone,** and the setups keep their order. Picking the setups, and printing every sheet under its own setup's name, are only tested.
 
 ### Where the proofs stop
 
-They're about values, and calls that return. None says what a view draws, or that nothing panics. So all of these are only tested:
+The proofs are about what the page works out. None says what it shows or prints, or that it never stops with an error. So all of these are only tested:
 
-- **Turning text into a number, and back.** The claims take the readers of weights, decimals, and feet and inches in form/numbers.stet as given. Tests compare them with plain models on every short text made of a few telling characters, read every whole number of inches, and read back every length.
+- **That what she types lands in its own box,** and that the crane on screen is the chosen setup's.
+- **Reading a number, and writing one.** No proof says that `13' 9"` is read as 13.75 ft, or that a reach or a tick's label is written without rounding. Tests compare the readers in form/numbers.stet with plain models on every short text made of a few telling characters, read every whole number of inches, and read back every length that the page can write.
 - **That a length gives the same pieces and answers however it's written.** The made-up jobs below mix the spellings. test/feet_and_inches.mjs prints a job both ways, compares the sheets, and measures its pieces, with odd inches too.
-- **The other limits,** which the claims take from the code, and which box a problem names.
+- **The limits on the scale, the weights, the names and the size on paper,** which the claims take from the code, and which box a problem names.
 - **What the sample's six figures are, and which box makes each one hers.** The claims take both from the code. site/src/fictional.tests makes up sessions, and compares the marked boxes and both tags with a plain model.
-- **The last step to millimeters,** `in_mm`, which the pieces' claims share with the code.
+- **The last step from micrometers to millimeters,** `in_mm`, which the pieces' claims share with the code.
 - **Where the pads, the ticks and the badges are drawn, and that a piece fits inside its box.** A badge's line ends on its mark's radius, at every scale.
-- **All that the page says.** site/src/answers.tests makes up jobs whose loads are within a kilogram or a pound of a row's limit. It compares the marks, both tags, the table, the key, the working and the warning of a rise with a plain model. It does the same for the comparison of up to six setups, with needed radii within a step of a row's.
+- **All that the page says, including every flag and warning.** site/src/answers.tests makes up jobs whose loads are within a kilogram or a pound of a row's limit. It compares the marks, both tags, the table, the key, the working and the warning of a rise with a plain model. It does the same for the comparison of up to six setups, with needed radii within a step of a row's.
 - **All that shows on paper.** test/cut_and_glue.mjs prints 15 kits to PDF, from 1:15 to 1:1250. It cuts out the parts, glues them by their diamonds, and measures the colors, badges' lines, ticks, pads and tail swing from the pin. It also reads the key, the warnings, the rises, the fictional figures, and that **each piece names its setup and says that it's only a planning aid**. Whatever is cropped, covered or cut off doesn't count. No text on a piece may lie over another.
 - **That nothing of one setup is printed under another's name.** test/several_setups.mjs types a day with three setups, prints it, and makes and measures each setup's pieces from the sheets that bear its name. It reads each flap, each working and the comparison. The page tests compare each setup's sheets with those that it has alone, and check that a long comparison loses nothing.
 - **Printing true to scale.** test/true_to_scale.mjs prints on each paper, and measures every tick of both check rulers, the scale bar and the marks to 0.05 mm. Nothing has been through a real printer, so use the check rulers.
