@@ -1,5 +1,45 @@
 # Reviews
 
+## 2027-01-08, a second look, with real keys, mouse and touch
+
+I found one way to get a wrong mark with no warning, one way to lose a fictional flag, and one blemish. The first two come from Ctrl+Z. There was no panic. The program hasn't changed since the review below, so its findings stand.
+
+### What I tried
+
+All of it was on the built site in Chromium, with key, mouse and touch events sent through the browser. Phones were emulated, and nothing went through a real printer.
+
+- Typing a job with Tab and Enter, editing in the middle of a box, pasting, composing as a phone's keyboard does, double clicks, and Ctrl+Z after seven kinds of edit.
+- Dragging the pieces out of the frame and while zoomed in, taking the crane away during a drag or a spin, and swiping and pinching at three phone sizes.
+- Printing with the dialog open, from a zoomed preview, from a phone, in dark mode, with a large minimum font, and with the browser's own headers. The check ruler was true each time.
+- Going back to a cached page and waking a frozen tab after another tab had changed the job, blocked storage, and no network. Neither old page overwrote the newer job.
+- A job with no loads, and one with 24 rows and ten loads, whose sheets I read.
+
+### Bugs
+
+1. **Ctrl+Z can add digits to a figure that she didn't touch, even in another setup, and so mark a load far past the chart.**
+   - Input: in a fresh sample in meters, give the roof trusses a weight of `1400` and a needed radius of `30`. They're marked at 20 m, and are "Short by 10 m". On the Chart step, empty Radius 9 with two Backspaces, click that row's ✕, and press Ctrl+Z.
+   - Right answer: the row comes back, or nothing happens. The chart ends at 20 m, and SPEC.md says that reach "uses only radii her chart lists".
+   - What it did: the last row's radius went from `20` to `201`. The trusses are marked at 201 m, and the comparison says "Makes it, 98% of chart". There's no problem or warning, and it outlasts a reload.
+   - Across setups: in a fresh sample in meters, add a setup named `Half`, and empty its "Pin to rear pads" with Backspace. Choose the first setup, and press Ctrl+Z. The first setup's `3` becomes `33`, and its tag says "37.4 m long", while Half's box stays empty. README.md says that typing in a setup leaves every other just as it was.
+   - Emptying a box and then removing a load, clicking Undo or changing the units sets up the same thing. After the units, Ctrl+Z turned the other job's scale from `240` into `240200`.
+2. **Ctrl+Z takes the flag off a fictional figure that she never made her own.**
+   - Input: in a fresh sample in meters, add a setup, and type `4.5` over its tail swing. Choose the first setup, and press Ctrl+Z.
+   - Right answer: the first setup keeps all six flags. README.md says that each figure is fictional until she types in its box or taps "It's mine too".
+   - What it did: no figure changed, but the first setup's made-up tail swing of 3.8 m is no longer flagged.
+   - With one setup, type `5` over the tail swing and press Ctrl+Z. The sample's 3.8 comes back with no flag, where the Undo button brings back both. Pressing Ctrl+Z after that button takes the flag off again, on both pieces too.
+3. **On a phone that's held sideways, the practice site stops the page from scrolling.** This is a blemish.
+   - Input: on a touch screen of 844 × 340, scroll to the practice site, and swipe up on its empty ground, without zooming in.
+   - Right answer: the page scrolls on to the reaches and the comparison, since that swipe has nothing to drag.
+   - What it did: nothing moved. The site is taller than the screen, so only a strip of 26 px at each side still scrolls. Upright, the swipe does nothing either, but there's room around the site.
+
+### For the owner to decide
+
+- **A made-up capacity loses its flag as soon as its radius changes.** Type a real crane over the sample in meters, with 1,800 at 14 m as its ninth row. Change the last radius from 20 to `16`, and miss its capacity. A load of 1,690 kg gross is marked at 16 m, because "Chart allows 1,777 kg there", and the word "fictional" is nowhere on the screen or the sheets. README.md flags only whole rows. Should a capacity be flagged until she types in its box, as the six figures are?
+- **The sample's loads are never flagged.** In that job, a load that she renames and reweighs keeps the sample's rigging of 90 kg.
+- **The Print button doesn't say which paper it's for.** The paper shows only under "See the sheets", and a job in meters starts on A4. Fitted to Letter, it printed at 94%, and only measuring the print would tell her.
+- **A double click on "Remove this setup" removes two setups,** with their charts and with no question. Like the chart's ✕ below, it leaves her only Undo, which a reload forgets.
+- **The page doesn't open without a network,** though the job is on her device and she may be on a site with no signal. A page that's already open still works and prints.
+
 ## 2027-01-08, after feet and inches
 
 I found no wrong mark, answer or measure, and no panic. There's one missing warning, and two blemishes.
