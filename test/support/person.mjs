@@ -1,0 +1,112 @@
+// Uses the page as a person does, with keys and clicks that go through the browser. The steps in
+// chromium.mjs only call the page's handlers, so the browser's own editing has no part in them.
+import { withPage } from "./chromium.mjs";
+
+const modifierBits = { alt: 1, ctrl: 2, meta: 4, shift: 8 };
+const keyCodes = { Backspace: 8, Tab: 9, Enter: 13, Escape: 27, End: 35 };
+
+// Runs in the page. A target is a control's whole label, or a selector that starts with a dot.
+async function find(target) {
+  const labelOf = (it) => it.ariaLabel ?? it.labels[0]?.textContent ?? it.textContent;
+  const matches = () => target.startsWith(".")
+    ? [...document.querySelectorAll(target)]
+    : [...document.querySelectorAll("button, input, textarea")].filter((it) => labelOf(it) === target);
+  for (let tries = 0; tries < 200; tries++) {
+    const found = matches().find((it) => it.checkVisibility());
+    if (found) return found;
+    await new Promise((resolve) => setTimeout(resolve, 50));
+  }
+  throw new Error(`the page has no "${target}"`);
+}
+
+class Person {
+  constructor(page) {
+    this.page = page;
+  }
+
+  // Runs a function in the page, once that has drawn what came before.
+  async run(inPage, ...args) {
+    const drawn = "new Promise(requestAnimationFrame)";
+    const expression = `{ const find = ${find}; ${drawn}.then(() => (${inPage})(...${JSON.stringify(args)})) }`;
+    return (await this.page("Runtime.evaluate", { expression, awaitPromise: true, returnByValue: true })).result.value;
+  }
+
+  // Scrolls to a target, and returns its middle.
+  aim(target) {
+    return this.run(async (wanted) => {
+      const element = await find(wanted);
+      element.scrollIntoView({ block: "nearest", behavior: "instant" });
+      const { x, y, width, height } = element.getBoundingClientRect();
+      return { x: x + width / 2, y: y + height / 2 };
+    }, target);
+  }
+
+  async clickAt(point, clickCount = 1) {
+    for (const type of ["mousePressed", "mouseReleased"]) {
+      await this.page("Input.dispatchMouseEvent", { type, ...point, button: "left", clickCount });
+    }
+  }
+
+  async click(...targets) {
+    for (const target of targets) await this.clickAt(await this.aim(target));
+  }
+
+  // Presses a key such as "Backspace" or "ctrl+shift+z". `extra` is for DevTools' key event.
+  async press(chord, extra = {}) {
+    const names = chord.split("+"), key = names.pop();
+    const modifiers = names.reduce((bits, name) => bits | modifierBits[name], 0);
+    const isLetter = /^[a-z]$/i.test(key);
+    const event = {
+      key, modifiers,
+      code: isLetter ? `Key${key.toUpperCase()}` : undefined,
+      windowsVirtualKeyCode: isLetter ? key.toUpperCase().charCodeAt(0) : keyCodes[key],
+    };
+    const text = modifiers ? undefined : key.length === 1 ? key : { Enter: "\r" }[key];
+    await this.page("Input.dispatchKeyEvent", { type: "keyDown", ...event, text, ...extra });
+    await this.page("Input.dispatchKeyEvent", { type: "keyUp", ...event });
+  }
+
+  async typeOver(box, text) {
+    await this.click(box);
+    for (const key of ["ctrl+a", ...text]) await this.press(key);
+  }
+
+  async backspaceAway(box) {
+    await this.click(box);
+    await this.press("End");
+    for (const _ of await this.value(box)) await this.press("Backspace");
+  }
+
+  async reload() {
+    await this.run(() => document.querySelector(".app").classList.add("left"));
+    await this.page("Page.reload");
+    const isBack = () => this.run(() => Boolean(document.querySelector(".app:not(.left)"))).catch(() => false);
+    while (!(await isBack()));
+  }
+
+  value(box) {
+    return this.run(async (wanted) => (await find(wanted)).value, box);
+  }
+
+  isDisabled(button) {
+    return this.run(async (wanted) => (await find(wanted)).disabled, button);
+  }
+
+  // The text of each match that shows.
+  texts(selector) {
+    return this.run((wanted) => {
+      return [...document.querySelectorAll(wanted)].filter((it) => it.checkVisibility()).map((it) => it.textContent);
+    }, selector);
+  }
+}
+
+// Gives `use` a person at a fresh sample in meters.
+export function inSample(title, use) {
+  console.log(title);
+  return withPage(process.env.SITE, async (page) => {
+    await page("Emulation.setDeviceMetricsOverride", { width: 1280, height: 900, deviceScaleFactor: 1, mobile: false });
+    const she = new Person(page);
+    await she.click("Drawing");
+    await use(she);
+  });
+}
