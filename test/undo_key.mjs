@@ -1,7 +1,7 @@
 #!/usr/bin/env node
 // Presses Ctrl+Z in the built site. The browser has an undo of its own, which page tests don't have.
 import assert from "node:assert/strict";
-import { inSample } from "./support/person.mjs";
+import { browsersOwnUndos, inSample } from "./support/person.mjs";
 
 const chosen = (she) => she.texts(".setups [aria-pressed=true]");
 const flagCount = async (she) => (await she.texts(".made-up")).length;
@@ -46,4 +46,32 @@ await inSample("Undoing from another setup, and from the other units", async (sh
   assert.equal(await she.value("Scale"), "240");
   await she.click("m · kg");
   assert.equal(await she.value("Scale"), "");
+});
+
+await inSample("Undoing a figure that was typed over one of the sample's", async (she) => {
+  const checkUntouched = async () => {
+    assert.deepEqual([await she.value("Tail swing radius"), await flagCount(she)], ["3.8", 6]);
+  };
+  await she.click("Crane");
+  await she.typeOver("Tail swing radius", "5");
+  await she.press("ctrl+z");
+  await checkUntouched();
+  assert(await she.isDisabled("Undo"));
+
+  await she.typeOver("Tail swing radius", "5");
+  await she.click("Undo");
+  for (const press of [() => she.press("ctrl+z"), ...browsersOwnUndos(she)]) {
+    await press();
+    await checkUntouched();
+    assert(await she.isDisabled("Undo"));
+  }
+
+  await she.click("Add a setup");
+  await she.typeOver("Tail swing radius", "4.5");
+  await chooseFirst(she);
+  await she.press("ctrl+z");
+  assert.deepEqual(await chosen(she), ["Setup 2 (no name yet)"]);
+  await checkUntouched();
+  await chooseFirst(she);
+  await checkUntouched();
 });

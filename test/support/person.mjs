@@ -100,6 +100,18 @@ class Person {
   }
 }
 
+// The ways, besides Ctrl+Z, to ask for the browser's own undo or redo. A menu sends a command, as a
+// key may, and an extension calls execCommand.
+export function browsersOwnUndos(she) {
+  return [
+    ...["ctrl+y", "ctrl+shift+z", "alt+Backspace"].map((chord) => () => she.press(chord)),
+    ...["undo", "redo"].flatMap((command) => [
+      () => she.press("Unidentified", { commands: [command] }),
+      () => she.run((name) => document.execCommand(name), command),
+    ]),
+  ];
+}
+
 // Gives `use` a person at a fresh sample in meters.
 export function inSample(title, use) {
   console.log(title);
