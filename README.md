@@ -83,7 +83,8 @@ The proofs are about what the page works out. None says what it shows or prints,
 - **All that shows on paper.** test/cut_and_glue.mjs prints 15 kits to PDF, from 1:15 to 1:1250. It cuts out the parts, glues them by their diamonds, and measures the colors, badges' lines, ticks, pads and tail swing from the pin. It also reads the key, the warnings, the rises, the fictional figures, and that **each piece names its setup and says that it's only a planning aid**. Whatever is cropped, covered or cut off doesn't count. No text on a piece may lie over another.
 - **That nothing of one setup is printed under another's name.** test/several_setups.mjs types a day with three setups, prints it, and makes and measures each setup's pieces from the sheets that bear its name. It reads each flap, each working and the comparison. The page tests compare each setup's sheets with those that it has alone, and check that a long comparison loses nothing.
 - **Printing true to scale.** test/true_to_scale.mjs prints on each paper, and measures every tick of both check rulers, the scale bar and the marks to 0.05 mm. Nothing has been through a real printer, so use the check rulers.
-- Showing the flag on the fictional chart, which keyboard a box asks for, spinning, dragging and the sliders, saving (test/killed_browser.mjs kills the browser), opening an older job, the notice of a job that can't be read, choosing a setup, Undo, two tabs at once, and fitting a phone.
+- **That undoing only brings back an earlier job.** test/undo_sessions.mjs makes up sessions of real keys and clicks, which ask for the browser's own undo too. After each move it compares the whole saved job, and the boxes that show, with a plain model.
+- Showing the flag on the fictional chart, which keyboard a box asks for, spinning, dragging and the sliders, saving (test/killed_browser.mjs kills the browser), opening an older job, the notice of a job that can't be read, choosing a setup, two tabs at once, and fitting a phone.
 
 ### Feet and inches
 
@@ -118,6 +119,13 @@ The proofs are about what the page works out. None says what it shows or prints,
 - Every glue flap names its setup in full. A part that's too low for that gets some blank paper at its foot.
 - A stripe of color names its load wherever the name fits, on one line with the reach if it's too thin for two.
 
+### Undoing and removing
+
+- **Undoing only ever brings back the job as it once was,** flags and all, so it never makes a figure hers.
+- Ctrl+Z or ⌘Z does just what the Undo button does, wherever the cursor is. It does nothing while that button is disabled, or behind a question. Holding it down takes back only one step.
+- There's no Redo, and the browser's own undo and redo change nothing.
+- Undo doesn't show which box it changed, and forgets its steps at a reload or a change of units.
+
 ### Other things you'll notice
 
 - A chart is for 360°. A setup has only one, and the form asks for that column.
@@ -128,7 +136,6 @@ The proofs are about what the page works out. None says what it shows or prints,
 - Both pieces say FICTIONAL CHART for as long as any row of the sample's chart remains.
 - Six figures come with the sample: the outrigger spread, the front and rear distances, the pad size, the tail swing and the hook. Each is fictional until she types in its box, or taps **It's mine too**. Until then its box is marked, and both pieces say FICTIONAL and name it. The working says so of the hook. This outlasts a reload, and Undo covers it. In a job that an earlier version saved, each of the six that equals the sample's starts as fictional.
 - **Start my own crane** also clears the sample in the other units, if she hasn't changed it.
-- Undo has no Redo, doesn't show which box it changed, and forgets its steps at a reload or a change of units.
 - If her saved job can't be read, the page shows the sample and says so, on screen only. What's stored is left alone until she changes something, which may be just the units or the paper.
 - The truck, the boom's width and the tags are only artwork.
 - At a small scale the crosshair shrinks, to stay inside the nearest mark and the tail swing. Two marks that are very close on paper leave only a sliver of color between them, so go by the key. A radius that doesn't reach the boom's edge has no tick.
@@ -146,9 +153,11 @@ The proofs are about what the page works out. None says what it shows or prints,
 | compare/ | The comparison, on screen and on paper |
 | print/ | The sheets |
 | job.stet | The saved job, and Undo |
+| undo_keys.stet | Ctrl+Z, in place of the browser's own undo |
 
-It uses Stet's look, icons, tabs, dialog, data_table, zoomable and undo. These parts might fit, but were left out:
+It uses Stet's look, icons, tabs, dialog, shortcuts, data_table, zoomable and undo. These parts might fit, but were left out:
 
 - **data_table's grid,** for typing in the chart. It keeps an edit on Enter or Tab, and is driven by a spreadsheet's keys. Plain boxes bring up a phone's number pad at a tap, and save and redraw at every key.
 - **Toasts,** for undoing a removal. One Undo button covers typing too, and doesn't time out.
+- **shortcuts' Listener,** for Ctrl+Z. It leaves that key to the browser while the cursor is in a box, so the page uses only `keys_of`.
 - **Tabs,** for choosing a setup. They show one panel, but the choice changes the form, the crane and the print, and is made from the comparison too.

@@ -75,3 +75,16 @@ await inSample("Undoing a figure that was typed over one of the sample's", async
   await chooseFirst(she);
   await checkUntouched();
 });
+
+await inSample("Cutting and pasting, and undoing each", async (she) => {
+  const measures = async () => [await she.value("Pad size"), await she.value("Pin to rear pads")];
+  await she.click("Crane", "Pad size");
+  for (const key of ["ctrl+a", "ctrl+x"]) await she.press(key);
+  await she.click("Pin to rear pads");
+  for (const key of ["ctrl+a", "ctrl+v"]) await she.press(key);
+  assert.deepEqual(await measures(), ["", "1.2"]);
+  for (const earlier of [["", "3"], ["1.2", "3"]]) {
+    await she.press("ctrl+z");
+    assert.deepEqual(await measures(), earlier);
+  }
+});

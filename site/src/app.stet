@@ -6,10 +6,15 @@ import ./job
 import ./masthead { Masthead }
 import ./print/print_choice
 import ./print/printout { Printout }
+import ./undo_keys
 import ./workbench { Workbench }
 
 view Page() {
-  <div class="app light">
+  <div
+    class="app light"
+    on.keydown={undo_keys.hear(event)}
+    on.beforeinput={if undo_keys.is_browsers_own(event) { event.prevent_default() }}
+  >
     <Masthead/>
     <main>
       if job.is_unreadable {

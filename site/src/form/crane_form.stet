@@ -1,6 +1,6 @@
 import ../job
 import ./draft { Field }
-import ./entry { Advice, Entry, InchesTip }
+import ./entry { Advice, Entry, InchesTip, take_input }
 import ./setup_bar { ChosenSetup }
 
 pub view CraneForm() {
@@ -14,7 +14,7 @@ pub view CraneForm() {
       aria-describedby="setup-advice"
       placeholder="Crane, boom length, counterweight, outriggers"
       value={job.setup.name}
-      on.input={job.set(:setup, value)}
+      on.input={take_input(:setup, value, event)}
     ></textarea>
     <Advice field={:setup}/>
   </div>

@@ -1,5 +1,6 @@
 // One box of the form, with its unit and whatever is wrong with it.
 import ../job
+import ../undo_keys
 import ./draft { Field, box_of }
 import ./numbers
 import ./reading { max_name_letters }
@@ -22,6 +23,11 @@ pub fn id_of(field: Field) -> HtmlName {
     :rigging(line) => "rigging-{line}"
     :needed(line) => "needed-{line}"
   }
+}
+
+// The browser doesn't always ask before its own undo. The box then goes back to the job's text.
+pub fn take_input(field: Field, text: Str, input: TextEvent) {
+  if not undo_keys.is_browsers_own(input) { job.set(field, text) }
 }
 
 table placeholder_of(field: Field) -> Str {
@@ -77,7 +83,7 @@ pub view Box(field: Field, unit: Str = "", prefix: Str = "", ...input) {
       maxlength={max_name_letters}
       placeholder={placeholder_of(field)}
       value={@text}
-      on.input={job.set(field, value)}
+      on.input={take_input(field, value, event)}
       ...
     />
     if not unit.is_empty() and not @has_own_unit { <span>{unit}</span> }
