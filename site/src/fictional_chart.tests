@@ -1,0 +1,81 @@
+// A chart is flagged while any of its capacities is one of the sample's.
+import test_tabs { BrowserTab, css, open_tab }
+import ./form/draft { ChartLine }
+import ./the_day { day, open_job }
+
+with test_tabs
+
+const everywhere: List<Text> = [".fictional", ".base", ".arm", ".comparison"]
+
+fn flagged(tab: BrowserTab) -> List<Text> {
+  everywhere.filter(place => {
+    tab.count(
+      css(place),
+      showing: if place == ".fictional" { "Fictional" } else { "FICTIONAL CHART" },
+    ) > 0
+  })
+}
+
+// Her own crane, typed over the sample, apart from its last capacity of 1,777 kg.
+fn type_over_sample() -> BrowserTab {
+  tab = open_tab("/")
+  tab.click("Crane")
+  tab.type("Setup name", "Unit 7")
+  for _ in 0..6 { tab.click(css(".entry:nth-child(1 of .made-up) button")) }
+
+  tab.click("Chart")
+  rows = [
+    (3, 20_000), (4, 15_000), (5, 11_000), (6, 8000), (7, 6000), (8, 4800), (10, 3300), (12, 2400),
+    (14, 1800),
+  ]
+  for i, row in rows {
+    tab.type("Radius {i + 1}", "{row.0}")
+    tab.type("Capacity {i + 1}", row.1.with_commas())
+  }
+
+  tab.type("Radius 10", "16")
+  tab.click("Loads")
+  tab.type("Load 3 weight", "1,350")
+  tab.click("Chart")
+  tab
+}
+
+test "a capacity that's left from the sample is flagged, though its radius has changed" {
+  set_time_limit(2m)
+  tab = type_over_sample()
+  for _ in 0..2 {
+    expect tab.texts(css(".reach"))[2] == "16 m" and flagged(tab) == everywhere
+    tab.reload()
+  }
+
+  tab.click("Chart")
+  tab.type("Capacity 10", "1,400")
+  expect tab.texts(css(".reach"))[2] == "14 m"
+  expect not tab.screen().lower_ascii().contains("fictional")
+}
+
+test "the sample's capacity is flagged even if she typed it, or it has no radius" {
+  set_time_limit(2m)
+  tab = type_over_sample()
+  for capacity in ["1,400", "1777"] { tab.type("Capacity 10", capacity) }
+
+  expect flagged(tab) == everywhere
+  tab.type("Radius 10", "")
+  expect tab.texts(css(".across .setup-heading > *"))
+    == ["Unit 7", "Needs mending", "FICTIONAL CHART · no real crane"]
+
+  tab.type("Radius 10", "16")
+  tab.type("Capacity 10", "1,776")
+  expect flagged(tab) == []
+  tab.type("Capacity 3", "9,999")
+  expect flagged(tab) == []
+}
+
+test "a saved job in feet is flagged for the sample's capacities in pounds, and not in kilograms" {
+  (capacity, places) = each(("9,999", everywhere), ("7,777", []))
+  var hers = day
+  hers.setups.truncate(1)
+  hers.setup().chart = [ChartLine { radius: `12' 6"`, capacity }]
+  tab = open_job(hers, is_metric: false)
+  expect tab.is_visible(css(".stage")) and flagged(tab) == places
+}
