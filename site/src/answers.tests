@@ -69,9 +69,9 @@ fn rise_warning(job: Job) -> Text {
 }
 
 fn check_rises(tab: BrowserTab, job: Job) {
-  for shown in [".rise", ".stage .arm .doubt"] {
-    expect tab.texts(css(shown)).join(" ") == rise_warning(job)
-  }
+  expect tab.texts(css(".rise")).join(" ") == rise_warning(job)
+  expect tab.texts(css(".stage .arm .doubt")).join(" ")
+    == (job.flags() + [rise_warning(job)]).join(" ").trim()
 }
 
 fn check_tags(tab: BrowserTab, job: Job) {
@@ -83,12 +83,14 @@ fn check_tags(tab: BrowserTab, job: Job) {
     "Weights include the hook and rigging",
     "No load may go nearer than {job.length(job.chart.sorted()[0].0)}",
   ]
-  expect tab.texts(css(".stage .base .tag text")) == [
-    banner,
-    "Unit 7",
-    "Outriggers {job.length(job.spread)} wide, {job.length(job.front + job.rear)} long",
-    "Tail swing {job.length(job.tail_swing)} · {scale}",
-  ]
+  expect tab.texts(css(".stage .base .tag text"))
+    == [
+      banner,
+      "Unit 7",
+      "Outriggers {job.length(job.spread)} wide, {job.length(job.front + job.rear)} long",
+      "Tail swing {job.length(job.tail_swing)} · {scale}",
+    ] + job.flags()
+  expect tab.count(css(".fictional")) == job.flags().size
 }
 
 // How much larger a circle is drawn than its true size, in micrometers.
@@ -158,7 +160,8 @@ test "each setup's column, and the chosen one's marks, are those of that setup a
     heading = ".across th:nth-child({setup + 2})"
     expect tab.texts(css("{heading} button")) == ["Unit {setup + 7}"]
     expect tab.texts(css("{heading} .tally")).first() == job.tally()
-    expect tab.texts(css("{heading} small")).join(" ") == rise_warning(job)
+    expect tab.texts(css("{heading} small")).join(" ")
+      == ([rise_warning(job)] + job.flags()).join(" ").trim()
     for load, lift in job.lifts {
       words = [reach(job, lift, ""), job.answer(lift)].filter_map(it => it).join(", ")
       expect cell(tab, ".across", load, setup) == words.replace("% of chart", "%")

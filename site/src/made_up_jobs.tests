@@ -12,6 +12,9 @@ pub data Lift { name: Text, weight: Int?, rigging: Int?, needed: Int? = none }
 const hundredth = 12
 const inch = 100
 
+const sample_kilograms = [22_222, 17_777, 11_111, 7777, 5555, 4444, 3333, 2666, 2222, 1777]
+const sample_pounds = [55_555, 33_333, 24_444, 15_555, 9999, 6666, 4888, 3555]
+
 // The ratio is in hundredths. The chart's pairs are a radius and a capacity, unsorted.
 pub data Job {
   is_metric: Bool,
@@ -44,7 +47,7 @@ fn beside(length: Int, side: Int, is_metric: Bool) -> Int {
 
 // The chart mostly falls, with some dips. Each load is within a kilogram or a pound of what some
 // row allows, and most need a radius within a step of some row's, since that's where a slip would
-// show.
+// show. A third of the charts have a capacity from one of the two samples.
 pub fn Job.new(seed: u32, may_be_in_feet: Bool = true) -> Job {
   var rng = random.new(seed)
   is_metric = rng.below(2) == 0 or not may_be_in_feet
@@ -57,6 +60,11 @@ pub fn Job.new(seed: u32, may_be_in_feet: Bool = true) -> Job {
   }
 
   rng.shuffle(edit chart)
+  if rng.below(3) == 0 {
+    chart[0].1 = if rng.below(2) == 0 { sample_kilograms[rng.below(10)] } else { sample_pounds[rng.below(8)] }
+    rng.shuffle(edit chart)
+  }
+
   var lifts = List<Lift>()
   for number in 1..=rng.below(11) {
     (capacity, rigging) = (chart[rng.below(chart.size)].1, rng.below(4) * 350)
@@ -183,6 +191,11 @@ pub fn Job.on_paper(self, length: Int) -> F64 {
 
 pub fn Job.gross(self, lift: Lift) -> Int? { @hook + (try lift.rigging) + (try lift.weight) }
 pub fn Job.allows(self, capacity: Int) -> Int { capacity * @limit / 100 }
+
+pub fn Job.flags(self) -> List<Text> {
+  made_up = if @is_metric { sample_kilograms[..] } else { sample_pounds[..] }
+  if @chart.any(row => made_up.has(row.1)) { ["FICTIONAL CHART · no real crane"] } else { [] }
+}
 
 // The radii that list more than the row just before them, from the pin outward.
 pub fn Job.rises(self) -> List<Int> {

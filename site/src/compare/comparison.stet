@@ -1,5 +1,6 @@
 // Every load against every setup, in the words that the screen and the paper share.
 import ../form/draft { Draft }
+import ../form/numbers
 import ../form/reading { Reading, read_loads, title_of }
 import ../form/sample
 import ../rules/answer
@@ -37,6 +38,14 @@ pub fn Comparison.new(draft: Draft, units: Units, readings: [Reading]) -> Compar
     column.title == title_of(draft, index) and match readings[index].plan {
       some(plan) => column.answers is some(answers) and are_answers_of(answers, plan)
       none => column.answers is none
+    }
+  }
+
+  // A setup is headed as fictional just if it lists one of the sample's capacities, even while it
+  // needs mending.
+  claim every index, column in result.columns {
+    column.flags.has([wording.fictional_chart]) == any line in draft.setups[index].chart {
+      numbers.whole(line.capacity) is some(capacity) and sample.is_made_up(capacity, units)
     }
   }
 

@@ -149,6 +149,11 @@ pub fn read_draft(draft: Draft, units: Units) -> Reading {
     }
   }
 
+  // None of the sample's capacities gets into a plan unflagged, and no other chart is flagged.
+  claim if result.plan is some(plan) {
+    plan.is_fictional == any row in plan.chart.rows { sample.is_made_up(row.capacity, units) }
+  }
+
   // A good form is never refused, and one with a mistake never gives a crane.
   claim (result.plan is not none) == is_complete(draft, units)
 

@@ -63,6 +63,14 @@ pub fn draft(units: Units) -> Draft {
   if units == :metric { metric } else { us }
 }
 
+// The claims have a list of their own, so that they don't share the code's way of recognizing one.
+pub spec fn is_made_up(capacity: Int, units: Units) -> Bool {
+  match units {
+    :metric => capacity is 22_222 | 17_777 | 11_111 | 7777 | 5555 | 4444 | 3333 | 2666 | 2222 | 1777
+    :us => capacity is 55_555 | 33_333 | 24_444 | 15_555 | 9999 | 6666 | 4888 | 3555
+  }
+}
+
 pub fn has_row(units: Units, radius: Int, capacity: Int) -> Bool {
   draft(units).setup().chart.any(line => {
     numbers.length(line.radius, units) == radius and numbers.whole(line.capacity) == capacity
