@@ -36,7 +36,7 @@ Below, a *plan* is what the page has read from the form for one setup. A *mark* 
 - **The plan holds every chart row that was typed, and no other.** The scale, the crane's measures, the hook, the percentage, and each load's name, weight, rigging and needed radius are the ones in their own boxes.
 - **A complete form is never refused,** whatever is wrong with its loads. One with a mistake in the scale, the crane or the chart gives no crane, and at least one problem. A mistake is a figure or name that's missing, unreadable or past a limit, or a radius that's listed twice.
 - **The sample's five measures and its hook are each flagged as fictional, until she makes them her own,** and no other figure is. Typing in a box, or confirming it, makes just that figure hers (form/draft.stet).
-- **A plan is flagged as fictional if any of its rows is recognized as the sample's,** however that row is written. Recognizing the rows, and flagging no other plan, are only tested.
+- **A plan's chart is flagged as fictional just when one of its capacities equals one of the sample's in those units,** whatever radius is beside it.
 - **Every row that rises is found.** A row *rises* if it lists more capacity than the row just before it.
 
 **From the plan to its marks** (rules/plan.stet, rules/scale.stet)
@@ -51,7 +51,7 @@ Below, a *plan* is what the page has read from the form for one setup. A *mark* 
 
 - **The answer is "Makes it" just when the needed radius lies from the chart's first radius out to the load's mark.** The load is then within her limit at every listed radius on the way, and **its percentage is never over that limit.**
 - **The other answers, the shortfall and the percentage are as the rules below give them,** and the count of lifts is the number that make it. Apart from "Makes it", their wording is only tested.
-- **Each column of the comparison has the reaches and answers of its own setup's plan,** and none if that has a mistake. Its heading, and the load that's named beside each answer, are only tested.
+- **Each column of the comparison has the reaches and answers of its own setup's plan,** and none if that has a mistake. **Its heading has the flag for a fictional chart just when the setup lists one of the sample's capacities,** even while it has a mistake. The rest of the heading, and the load that's named beside each answer, are only tested.
 
 **From the plan and its marks to the pieces** (art/arm_shape.stet, art/base_shape.stet, rules/wording.stet)
 
@@ -79,7 +79,7 @@ The proofs are about what the page works out. None says what it shows or prints,
 - **What the sample's six figures are, and which box makes each one hers.** The claims take both from the code. site/src/fictional.tests makes up sessions, and compares the marked boxes and both tags with a plain model.
 - **The last step from micrometers to millimeters,** `in_mm`, which the pieces' claims share with the code.
 - **Where the pads, the ticks and the badges are drawn, and that a piece fits inside its box.** A badge's line ends on its mark's radius, at every scale.
-- **All that the page says, including every flag and warning.** site/src/answers.tests makes up jobs whose loads are within a kilogram or a pound of a row's limit. It compares the marks, both tags, the table, the key, the working and the warning of a rise with a plain model. It does the same for the comparison of up to six setups, with needed radii within a step of a row's.
+- **All that the page says, including every flag and warning.** site/src/answers.tests makes up jobs whose loads are within a kilogram or a pound of a row's limit, some with one of the sample's capacities. It compares the marks, both tags, the table, the key, the working and the warning of a rise with a plain model. It does the same for the comparison of up to six setups, with needed radii within a step of a row's.
 - **All that shows on paper.** test/cut_and_glue.mjs prints 15 kits to PDF, from 1:15 to 1:1250. It cuts out the parts, glues them by their diamonds, and measures the colors, badges' lines, ticks, pads and tail swing from the pin. It also reads the key, the warnings, the rises, the fictional figures, and that **each piece names its setup and says that it's only a planning aid**. Whatever is cropped, covered or cut off doesn't count. No text on a piece may lie over another.
 - **That nothing of one setup is printed under another's name.** test/several_setups.mjs types a day with three setups, prints it, and makes and measures each setup's pieces from the sheets that bear its name. It reads each flap, each working and the comparison. The page tests compare each setup's sheets with those that it has alone, and check that a long comparison loses nothing.
 - **Printing true to scale.** test/true_to_scale.mjs prints on each paper, and measures every tick of both check rulers, the scale bar and the marks to 0.05 mm. Nothing has been through a real printer, so use the check rulers.
@@ -133,7 +133,7 @@ The proofs are about what the page works out. None says what it shows or prints,
 - Weights are whole kilograms or pounds, and lengths run from 0.01 to 999.99, with at most two decimals. So "12,500" and "6,5" each have one meaning, and a weight of "12.5" is refused. Blank rigging isn't taken for zero.
 - A mistake in the scale, the crane or the chart takes the crane away until it's mended, on paper too. That includes a half-filled row, a radius that's listed twice, or a setup name of only spaces. A mistake in a load costs only that load its mark.
 - The screen and the arm's tag name every rise, and say that no mark ends there. Some real charts do rise, but the page can't tell those from a slip. **A slip that makes no rise still goes unnoticed,** such as an extra digit in the first row, or 6,555 for 5,555 after 7,777.
-- Both pieces say FICTIONAL CHART for as long as any row of the sample's chart remains.
+- **A chart is fictional while any of its capacities equals one of the sample's in those units,** whatever radius is beside it, and in a saved job too. The screen, both pieces and the comparison then say so. This has two limits. A real chart that happens to list such a figure is flagged, and a radius or a load that's left over from the sample isn't.
 - Six figures come with the sample: the outrigger spread, the front and rear distances, the pad size, the tail swing and the hook. Each is fictional until she types in its box, or taps **It's mine too**. Until then its box is marked, and both pieces say FICTIONAL and name it. The working says so of the hook. This outlasts a reload, and Undo covers it. In a job that an earlier version saved, each of the six that equals the sample's starts as fictional.
 - **Start my own crane** also clears the sample in the other units, if she hasn't changed it.
 - If her saved job can't be read, the page shows the sample and says so, on screen only. What's stored is left alone until she changes something, which may be just the units or the paper.

@@ -61,7 +61,12 @@ pub fn Job.new(seed: u32, may_be_in_feet: Bool = true) -> Job {
 
   rng.shuffle(edit chart)
   if rng.below(3) == 0 {
-    chart[0].1 = if rng.below(2) == 0 { sample_kilograms[rng.below(10)] } else { sample_pounds[rng.below(8)] }
+    chart[0].1 = if rng.below(2) == 0 {
+      sample_kilograms[rng.below(10)]
+    } else {
+      sample_pounds[rng.below(8)]
+    }
+
     rng.shuffle(edit chart)
   }
 

@@ -62,7 +62,7 @@ pub fn Comparison.new(draft: Draft, units: Units, readings: [Reading]) -> Compar
       Column {
         title: title_of(draft, index),
         flags: wording.fictional_flags(
-          sample.has_chart_row(setup, units),
+          sample.is_chart_fictional(setup, units),
           sample.figures_left(setup, units),
         ),
         answers: readings[index].plan.map(plan => answers_of(plan)),

@@ -142,13 +142,6 @@ pub fn read_draft(draft: Draft, units: Units) -> Reading {
     }
   }
 
-  // No way of writing one of the sample's rows hides that it's fictional.
-  claim if result.plan is some(plan) {
-    every row in plan.chart.rows {
-      if sample.has_row(units, row.radius, row.capacity) { plan.is_fictional }
-    }
-  }
-
   // None of the sample's capacities gets into a plan unflagged, and no other chart is flagged.
   claim if result.plan is some(plan) {
     plan.is_fictional == any row in plan.chart.rows { sample.is_made_up(row.capacity, units) }
@@ -198,7 +191,7 @@ fn Reader.plan(edit self) -> Plan? {
     chart: try chart,
     limit: try limit,
     loads,
-    is_fictional: sample.has_chart_row(@draft.setup(), @units),
+    is_fictional: (try chart).rows.any(row => sample.has_capacity(@units, row.capacity)),
     fictional_figures: sample.figures_left(@draft.setup(), @units),
   }
 }

@@ -104,7 +104,7 @@ test "blank lines are left out, but a chart needs a row" {
   expect read_draft(draft, :metric).faulty() == [:radius(0)]
 }
 
-test "a plan is fictional until the last of the sample's rows has gone" {
+test "a plan is fictional until the last of the sample's capacities has gone" {
   var draft = sample.draft(:metric)
   for line in 0..9 { draft.set(:capacity(line), "9000") }
 
@@ -149,9 +149,9 @@ test "what's too big to print is the same in feet and inches" {
   expect in_feet_with([(:spread, each(`393' 9"`, "393.71"))]).faulty() == [:spread]
 }
 
-test "the sample's last row is still fictional in feet and inches" {
+test "the sample's last capacity is fictional at any radius, however that's written" {
   capacities = List.filled_by(7, line => (Field.capacity(line), "9000"))
   radius = each("70'", `70' 0"`, `840"`, `70' 1"`)
   reading = in_feet_with(capacities + [(:radius(7), radius)])
-  expect reading.plan?.is_fictional == (radius != `70' 1"`)
+  expect reading.plan?.is_fictional == true
 }

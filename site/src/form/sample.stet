@@ -71,27 +71,28 @@ pub spec fn is_made_up(capacity: Int, units: Units) -> Bool {
   }
 }
 
-pub fn has_row(units: Units, radius: Int, capacity: Int) -> Bool {
-  draft(units).setup().chart.any(line => {
-    numbers.length(line.radius, units) == radius and numbers.whole(line.capacity) == capacity
-  })
+fn capacities_of(setup: Setup) -> List<Int> {
+  setup.chart.filter_map(line => numbers.whole(line.capacity))
 }
 
-expect has_row(:metric, 800, 7777)
-expect not has_row(:metric, 800, 7800) and not has_row(:us, 800, 7777)
+const metric_capacities = capacities_of(metric.setup())
+const us_capacities = capacities_of(us.setup())
 
-// Someone who types her own chart over the sample's may leave a row of it behind.
-pub fn has_chart_row(typed: Setup, units: Units) -> Bool {
+// Someone who types her own chart over the sample's may leave a capacity behind, beside any radius.
+pub fn has_capacity(units: Units, capacity: Int) -> Bool {
+  claim result == is_made_up(capacity, units)
+
+  if units == :metric { metric_capacities.has(capacity) } else { us_capacities.has(capacity) }
+}
+
+// This goes by the boxes, so that a setup keeps its flag while it has a mistake.
+pub fn is_chart_fictional(typed: Setup, units: Units) -> Bool {
   claim result == any line in typed.chart {
-    numbers.length(line.radius, units) is some(radius)
-      and numbers.whole(line.capacity) is some(capacity)
-      and has_row(units, radius, capacity)
+    numbers.whole(line.capacity) is some(capacity) and is_made_up(capacity, units)
   }
 
   typed.chart.any(line => {
-    numbers.length(line.radius, units) is some(radius)
-      and numbers.whole(line.capacity) is some(capacity)
-      and has_row(units, radius, capacity)
+    numbers.whole(line.capacity) is some(capacity) and has_capacity(units, capacity)
   })
 }
 

@@ -23,7 +23,7 @@ pub data Plan {
   chart: Chart,
   limit: Percent,
   loads: List<Load>,
-  is_fictional: Bool = false,  // Whether any row of the chart is the made-up sample's.
+  is_fictional: Bool = false,  // Whether any of the chart's capacities is the made-up sample's.
   fictional_figures: List<CraneFigure> = [],
 }
 
