@@ -7,10 +7,6 @@ import { browsersOwnUndos, inSample } from "./support/person.mjs";
 const seeds = [1, 2, 3];
 const movesInSession = 70;
 
-const savedJobs = (she) => she.run(() => {
-  return JSON.parse(Object.entries(localStorage).find(([key]) => key.endsWith("/jobs"))[1]);
-});
-
 const unitsOf = (jobs) => (jobs.is_metric ? "metric" : "us");
 
 // What a box should hold, by its id.
@@ -35,12 +31,12 @@ async function session(she, seed) {
   }, selector);
 
   await she.click("ft · lb", "m · kg"); // Nothing is saved until something changes.
-  let jobs = await savedJobs(she), earlier = [];
+  let jobs = await she.savedJobs(), earlier = [];
 
   async function step(make) {
     earlier.push(jobs);
     await make();
-    jobs = await savedJobs(she);
+    jobs = await she.savedJobs();
   }
 
   async function edit(make) {
@@ -90,7 +86,7 @@ async function session(she, seed) {
     made.push(pick(Object.keys(moves)));
     try {
       await moves[made.at(-1)]();
-      assert.deepEqual(await savedJobs(she), jobs);
+      assert.deepEqual(await she.savedJobs(), jobs);
       assert.equal(await she.isDisabled("Undo"), earlier.length === 0);
       await checkBoxes(she, jobs[unitsOf(jobs)]);
     } catch (error) {

@@ -53,6 +53,7 @@ fn check_words(tab: BrowserTab, job: Job) {
 
   expect tab.texts(css(".preview .working-need text")) == needs
   expect tab.texts(css(".preview .working-tally")).first() == job.tally()
+  expect tab.texts(css(".preview .working-flag")) == job.flags()
   expect tab.has_text(
     css(".preview"),
     "A load may go from {job.length(job.chart.sorted()[0].0)} out",

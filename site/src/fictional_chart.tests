@@ -5,9 +5,10 @@ import ./the_day { day, open_job }
 
 with test_tabs
 
-const everywhere: List<Text> = [".fictional", ".base", ".arm", ".comparison"]
+const everywhere: List<Text> = [".fictional", ".base", ".arm", ".comparison", ".working-flag"]
 
 fn flagged(tab: BrowserTab) -> List<Text> {
+  tab.click("See the sheets")
   everywhere.filter(place => {
     tab.count(
       css(place),

@@ -30,8 +30,8 @@ export function checkKit(sheets, job, ratio, counts) {
   measureBase(base, job, onPaper);
   measureArm(arm, job, onPaper);
 
-  const onBoth = ["PLANNING AID ONLY · not a lift plan", job.setup];
-  if (!job.isReal) onBoth.push("FICTIONAL CHART · no real crane");
+  const flags = job.isReal ? [] : ["FICTIONAL CHART · no real crane"];
+  const onBoth = ["PLANNING AID ONLY · not a lift plan", job.setup, ...flags];
   const reach = (load, lead) => `${load.reach === job.radii[0] ? "only at" : lead} ${inWords(job, load.reach)}`;
   const key = job.loads.flatMap((load) => [load.name, load.gross, load.warning ?? reach(load, "to")]);
   const working = job.loads.flatMap((load, i) => [
@@ -48,7 +48,8 @@ export function checkKit(sheets, job, ratio, counts) {
   const rises = `The capacity goes up ${job.rises}. No mark ends there.`;
   if (job.rises) assert(says(arm, rises), `the arm doesn't show "${rises}"`);
   const inWorking = legibleTexts(glue(parts, "The working", job.setup));
-  checkWords("The working", inWorking, [...working, job.lastReason]);
+  checkWords("The working", inWorking, [...working, job.lastReason, ...flags]);
+  if (job.isReal) assert(!says({ texts: inWorking }, "FICTIONAL"), "a real crane's working is flagged");
   assert(inWorking.some(({ text }) => text.endsWith(job.lastRow)), "the chart's last row doesn't show");
   return { arm, working: inWorking.map(({ text }) => text) };
 }

@@ -2,6 +2,7 @@
 // chromium.mjs only call the page's handlers, so the browser's own editing has no part in them.
 import { withPage } from "./chromium.mjs";
 
+const jobsKey = "stet-account/:unsent/jobs";
 const modifierBits = { alt: 1, ctrl: 2, meta: 4, shift: 8 };
 const keyCodes = { Backspace: 8, Tab: 9, Enter: 13, Escape: 27, End: 35 };
 
@@ -82,6 +83,16 @@ class Person {
     await this.page("Page.reload");
     const isBack = () => this.run(() => Boolean(document.querySelector(".app:not(.left)"))).catch(() => false);
     while (!(await isBack()));
+  }
+
+  savedJobs() {
+    return this.run((key) => JSON.parse(localStorage[key]), jobsKey);
+  }
+
+  // Comes back to the page, with these jobs saved.
+  async open(jobs) {
+    await this.run((key, text) => localStorage.setItem(key, text), jobsKey, JSON.stringify(jobs));
+    await this.reload();
   }
 
   value(box) {
