@@ -80,7 +80,7 @@ The proofs are about what the page works out. None says what it shows or prints,
 - **The last step from micrometers to millimeters,** `in_mm`, which the pieces' claims share with the code.
 - **Where the pads, the ticks and the badges are drawn, and that a piece fits inside its box.** A badge's line ends on its mark's radius, at every scale.
 - **All that the page says, including every flag and warning.** site/src/answers.tests makes up jobs whose loads are within a kilogram or a pound of a row's limit, some with one of the sample's capacities. It compares the marks, both tags, the table, the key, the working and the warning of a rise with a plain model. It does the same for the comparison of up to six setups, with needed radii within a step of a row's.
-- **All that shows on paper.** test/cut_and_glue.mjs prints 15 kits to PDF, from 1:15 to 1:1250. It cuts out the parts, glues them by their diamonds, and measures the colors, badges' lines, ticks, pads and tail swing from the pin. It also reads the key, the warnings, the rises, the fictional figures, and that **each piece names its setup and says that it's only a planning aid**. Whatever is cropped, covered or cut off doesn't count. No text on a piece may lie over another.
+- **All that shows on paper.** test/cut_and_glue.mjs prints 15 kits to PDF, from 1:15 to 1:1250. It cuts out the parts, glues them by their diamonds, and measures the colors, badges' lines, ticks, pads and tail swing from the pin. It also reads the key, the warnings, the rises, the fictional figures, and that **each piece names its setup and says that it's only a planning aid**. Whatever is cropped, covered or cut off doesn't count. No text on a piece may lie over another. test/flagged_sheets.mjs finds the flag on each sheet of the working that shows one of the sample's capacities.
 - **That nothing of one setup is printed under another's name.** test/several_setups.mjs types a day with three setups, prints it, and makes and measures each setup's pieces from the sheets that bear its name. It reads each flap, each working and the comparison. The page tests compare each setup's sheets with those that it has alone, and check that a long comparison loses nothing.
 - **Printing true to scale.** test/true_to_scale.mjs prints on each paper, and measures every tick of both check rulers, the scale bar and the marks to 0.05 mm. Nothing has been through a real printer, so use the check rulers.
 - **That undoing only brings back an earlier job.** test/undo_sessions.mjs makes up sessions of real keys and clicks, which ask for the browser's own undo too. After each move it compares the whole saved job, and the boxes that show, with a plain model.
@@ -114,7 +114,7 @@ The proofs are about what the page works out. None says what it shows or prints,
 ### Printing
 
 - With several setups, she picks **This setup** or **All setups**. The preview and the browser's own Print command follow that, until a reload.
-- Each setup has sheets of its own, numbered from 1, and its working gives each needed radius with its answer, and the count of lifts, with a flag if the chart is fictional. Printing all ends with the comparison, which repeats its headings if it needs more than one sheet.
+- Each setup has sheets of its own, numbered from 1, and its working gives each needed radius with its answer, and the count of lifts. Printing all ends with the comparison, which repeats its headings if it needs more than one sheet.
 - A setup with a mistake gets no pieces, and a notice by the Print button names it. If none has a crane, there's nothing to print.
 - Every glue flap names its setup in full. A part that's too low for that gets some blank paper at its foot.
 - A stripe of color names its load wherever the name fits, on one line with the reach if it's too thin for two.
@@ -133,7 +133,7 @@ The proofs are about what the page works out. None says what it shows or prints,
 - Weights are whole kilograms or pounds, and lengths run from 0.01 to 999.99, with at most two decimals. So "12,500" and "6,5" each have one meaning, and a weight of "12.5" is refused. Blank rigging isn't taken for zero.
 - A mistake in the scale, the crane or the chart takes the crane away until it's mended, on paper too. That includes a half-filled row, a radius that's listed twice, or a setup name of only spaces. A mistake in a load costs only that load its mark.
 - The screen and the arm's tag name every rise, and say that no mark ends there. Some real charts do rise, but the page can't tell those from a slip. **A slip that makes no rise still goes unnoticed,** such as an extra digit in the first row, or 6,555 for 5,555 after 7,777.
-- **A chart is fictional while any of its capacities equals one of the sample's in those units,** whatever radius is beside it, and in a saved job too. The screen, both pieces and the comparison then say so. This has two limits. A real chart that happens to list such a figure is flagged, and a radius or a load that's left over from the sample isn't.
+- **A chart is fictional while any of its capacities equals one of the sample's in those units,** whatever radius is beside it, and in a saved job too. The screen, both pieces, each sheet of the working and the comparison then say so. This has two limits. A real chart that happens to list such a figure is flagged, and a radius or a load that's left over from the sample isn't.
 - Six figures come with the sample: the outrigger spread, the front and rear distances, the pad size, the tail swing and the hook. Each is fictional until she types in its box, or taps **It's mine too**. Until then its box is marked, and both pieces say FICTIONAL and name it. The working says so of the hook. This outlasts a reload, and Undo covers it. In a job that an earlier version saved, each of the six that equals the sample's starts as fictional.
 - **Start my own crane** also clears the sample in the other units, if she hasn't changed it.
 - If her saved job can't be read, the page shows the sample and says so, on screen only. What's stored is left alone until she changes something, which may be just the units or the paper.

@@ -21,15 +21,17 @@ pub fn width(text: Str, size: F64) -> F64 {
   total * size
 }
 
-pub fn wrap(text: Str, size: F64, room: F64) -> List<Text> {
-  wrap_phrases(text.words().list().map(word => Text(word)), size, room)
+// The first line has `indent` less room than the others.
+pub fn wrap(text: Str, size: F64, room: F64, indent: F64 = 0.0) -> List<Text> {
+  wrap_phrases(text.words().list().map(word => Text(word)), size, room, indent: indent)
 }
 
 // Only a phrase that's wider than `room` is broken, and then between its letters.
-pub fn wrap_phrases(phrases: [Text], size: F64, room: F64) -> List<Text> {
+pub fn wrap_phrases(phrases: [Text], size: F64, room: F64, indent: F64 = 0.0) -> List<Text> {
   var lines = List<Text>()
   for phrase in phrases {
-    if lines.last() is some(last) and width("{last} {phrase}", size) <= room {
+    line_room = if lines.size == 1 { room - indent } else { room }
+    if lines.last() is some(last) and width("{last} {phrase}", size) <= line_room {
       lines[lines.size - 1] += " {phrase}"
     } else {
       lines.append(break_word(phrase, size, room))
@@ -53,4 +55,5 @@ fn break_word(word: Str, size: F64, room: F64) -> List<Text> {
 }
 
 expect wrap("11 22 33 4444444 5", 1.0, 3.0) == ["11 22", "33", "44444", "44 5"]
+expect wrap("11 22 33 44", 1.0, 3.0, indent: 1.0) == ["11", "22 33", "44"]
 expect wrap("", 1.0, 3.0).is_empty()

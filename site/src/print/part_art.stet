@@ -8,7 +8,7 @@ import ../rules/joins { flap_size }
 import ../rules/packing { Part }
 import ./flap_label
 import ./kit { Kit }
-import ./working { Working }
+import ./working { ChartFlag, Working }
 
 pub view PartArt(kit: Kit, part: Part) {
   (across, down) = (part.across, part.down)
@@ -23,6 +23,9 @@ pub view PartArt(kit: Kit, part: Part) {
 
   <Words text={name} x={0.0} y={-1.6} size={3.4} room={23.0} is_bold class="part-name"/>
   <Words text={kit.remark(part.figure)} x={25.0} y={-1.6} class="remark"/>
+
+  // A very long chart runs on to later sheets, away from the working's own flag.
+  if part.figure == :working and part.number > 1 { <ChartFlag plan={kit.plan} x={180.0} y={-1.6}/> }
   <g class="window" transform="translate({-across.from} {-down.from})">
     <Cropped to={window}>
       match part.figure {

@@ -12,6 +12,12 @@ const line_height = 4.2
 const size = 2.9
 const no_break_space = "\u{a0}"
 
+// The flag leads the chart's first line. On a line of its own, it would push the sample onto a
+// second sheet.
+fn chart_indent(plan: Plan) -> F64 {
+  if plan.is_fictional { 60.0 } else { 0.0 }
+}
+
 fn chart_lines(plan: Plan) -> List<Text> {
   units = plan.scale.units
   rows = plan.chart.rows.map(row => {
@@ -21,7 +27,7 @@ fn chart_lines(plan: Plan) -> List<Text> {
     )
   })
 
-  lettering.wrap("Chart as entered: {rows.join(" · ")}", size, width)
+  lettering.wrap("Chart as entered: {rows.join(" · ")}", size, width, indent: chart_indent(plan))
 }
 
 fn baseline(line: Int) -> F64 { size + F64(line) * line_height }
@@ -68,9 +74,20 @@ pub view Working(plan: Plan) {
     </g>
     <Need plan={plan} index={index} y={y + line_height}/>
   }
-  <Tally plan={plan} y={baseline(chart_top - 1)}/>
+  if wording.tally(plan) is some(tally) {
+    <Words
+      text={tally}
+      x={0.0}
+      y={baseline(chart_top - 1)}
+      size={size}
+      is_bold
+      class="working-tally"
+    />
+  }
+  <ChartFlag plan={plan} x={0.0} y={baseline(chart_top)}/>
   for i, line in chart_lines(plan) key i {
-    <Words text={line} x={0.0} y={baseline(chart_top + i)} size={size} class="chart-copy"/>
+    x = if i == 0 { chart_indent(plan) } else { 0.0 }
+    <Words text={line} x={x} y={baseline(chart_top + i)} size={size} class="chart-copy"/>
   }
 }
 
@@ -85,21 +102,16 @@ view Need(plan: Plan, index: Int, y: F64) {
   </g>
 }
 
-// The working may be on a sheet with neither tag, where a made-up chart mustn't seem to make a
-// lift.
-view Tally(plan: Plan, y: F64) {
-  tally = wording.tally(plan) else return
-
-  <Words text={tally} x={0.0} y={y} size={size} is_bold class="working-tally"/>
-  if plan.is_fictional {
-    <Words
-      text={wording.fictional_chart}
-      x={60.0}
-      y={y}
-      size={size}
-      is_bold
-      color={warning_red}
-      class="working-flag"
-    />
-  }
+// The working may be on a sheet with neither tag, where a made-up chart mustn't seem real.
+pub view ChartFlag(plan: Plan, x: F64, y: F64) {
+  if not plan.is_fictional { return }
+  <Words
+    text={wording.fictional_chart}
+    x={x}
+    y={y}
+    size={size}
+    is_bold
+    color={warning_red}
+    class="working-flag"
+  />
 }
