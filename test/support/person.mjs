@@ -52,6 +52,14 @@ class Person {
     for (const target of targets) await this.clickAt(await this.aim(target));
   }
 
+  // The page is drawn again between the two clicks, but the pointer stays where it is.
+  async doubleClick(target) {
+    const point = await this.aim(target);
+    await this.clickAt(point);
+    await this.run(() => {});
+    await this.clickAt(point, 2);
+  }
+
   // Presses a key such as "Backspace" or "ctrl+shift+z". `extra` is for DevTools' key event.
   async press(chord, extra = {}) {
     const names = chord.split("+"), key = names.pop();
