@@ -25,10 +25,6 @@ async function checkBoxes(she, job) {
 
 async function session(she, seed) {
   const pick = (list) => list[(seed = (seed * 48_271 + 12_345) % 2_147_483_647) % list.length];
-  const usable = (selector) => she.run((wanted) => {
-    const controls = [...document.querySelectorAll(wanted)].filter((it) => !it.disabled);
-    return controls.map((it) => (it.id ? `.app #${it.id}` : it.ariaLabel ?? it.textContent));
-  }, selector);
 
   await she.click("ft · lb", "m · kg"); // Nothing is saved until something changes.
   let jobs = await she.savedJobs(), earlier = [];
@@ -41,12 +37,12 @@ async function session(she, seed) {
 
   async function edit(make) {
     await she.click(pick(["Drawing", "Crane", "Chart", "Loads"]));
-    const boxes = await usable(".job-form :is(input, textarea)");
+    const boxes = await she.labels(".job-form :is(input, textarea)");
     if (boxes.length > 0) await step(() => make(pick(boxes)));
   }
 
   async function clickOne(selector) {
-    const buttons = await usable(selector);
+    const buttons = await she.labels(selector);
     if (buttons.length > 0) await step(() => she.click(pick(buttons)));
   }
 

@@ -1,14 +1,16 @@
 // Uses the page as a person does, with keys and clicks that go through the browser. The steps in
 // chromium.mjs only call the page's handlers, so the browser's own editing has no part in them.
+import { setTimeout as sleep } from "node:timers/promises";
 import { withPage } from "./chromium.mjs";
 
 const jobsKey = "stet-account/:unsent/jobs";
 const modifierBits = { alt: 1, ctrl: 2, meta: 4, shift: 8 };
 const keyCodes = { Backspace: 8, Tab: 9, Enter: 13, Escape: 27, End: 35 };
 
-// Runs in the page. A target is a control's whole label, or a selector that starts with a dot.
+// These two run in the page. A target is a control's whole label, or a selector that starts with a dot.
+const labelOf = (control) => control.ariaLabel ?? control.labels[0]?.textContent ?? control.textContent;
+
 async function find(target) {
-  const labelOf = (it) => it.ariaLabel ?? it.labels[0]?.textContent ?? it.textContent;
   const matches = () => target.startsWith(".")
     ? [...document.querySelectorAll(target)]
     : [...document.querySelectorAll("button, input, textarea")].filter((it) => labelOf(it) === target);
@@ -28,7 +30,7 @@ class Person {
   // Runs a function in the page, once that has drawn what came before.
   async run(inPage, ...args) {
     const drawn = "new Promise(requestAnimationFrame)";
-    const expression = `{ const find = ${find}; ${drawn}.then(() => (${inPage})(...${JSON.stringify(args)})) }`;
+    const expression = `{ const labelOf = ${labelOf}, find = ${find}; ${drawn}.then(() => (${inPage})(...${JSON.stringify(args)})) }`;
     return (await this.page("Runtime.evaluate", { expression, awaitPromise: true, returnByValue: true })).result.value;
   }
 
@@ -58,6 +60,23 @@ class Person {
     await this.clickAt(point);
     await this.run(() => {});
     await this.clickAt(point, 2);
+  }
+
+  // The browser makes the clicks, and goes by these times to count the taps in a row.
+  async tap(target, count = 1) {
+    await this.page("Emulation.setTouchEmulationEnabled", { enabled: true }); // This changes the layout.
+    const point = await this.aim(target);
+    let timestamp = Date.now() / 1000;
+    for (const type of Array(count).fill(["touchStart", "touchEnd"]).flat()) {
+      await this.page("Input.dispatchTouchEvent", { type, touchPoints: type === "touchStart" ? [point] : [], timestamp });
+      await sleep(60);
+      timestamp += 0.06;
+    }
+    await sleep(500); // A tap that came sooner would be one more in the row.
+  }
+
+  resize(width, height) {
+    return this.page("Emulation.setDeviceMetricsOverride", { width, height, deviceScaleFactor: 1, mobile: false });
   }
 
   // Presses a key such as "Backspace" or "ctrl+shift+z". `extra` is for DevTools' key event.
@@ -111,6 +130,13 @@ class Person {
     return this.run(async (wanted) => (await find(wanted)).disabled, button);
   }
 
+  // The target for each control that matches, and that can be used.
+  labels(selector) {
+    return this.run((wanted) => {
+      return [...document.querySelectorAll(wanted)].filter((it) => !it.disabled).map(labelOf);
+    }, selector);
+  }
+
   // The text of each match that shows.
   texts(selector) {
     return this.run((wanted) => {
@@ -135,8 +161,8 @@ export function browsersOwnUndos(she) {
 export function inSample(title, use) {
   console.log(title);
   return withPage(process.env.SITE, async (page) => {
-    await page("Emulation.setDeviceMetricsOverride", { width: 1280, height: 900, deviceScaleFactor: 1, mobile: false });
     const she = new Person(page);
+    await she.resize(1280, 900);
     await she.click("Drawing");
     await use(she);
   });
