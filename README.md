@@ -84,7 +84,8 @@ The proofs are about what the page works out. None says what it shows or prints,
 - **That nothing of one setup is printed under another's name.** test/several_setups.mjs types a day with three setups, prints it, and makes and measures each setup's pieces from the sheets that bear its name. It reads each flap, each working and the comparison. The page tests compare each setup's sheets with those that it has alone, and check that a long comparison loses nothing.
 - **Printing true to scale.** test/true_to_scale.mjs prints on each paper, and measures every tick of both check rulers, the scale bar and the marks to 0.05 mm. Nothing has been through a real printer, so use the check rulers.
 - **That undoing only brings back an earlier job.** test/undo_sessions.mjs makes up sessions of real keys and clicks, which ask for the browser's own undo too. After each move it compares the whole saved job, and the boxes that show, with a plain model.
-- Showing the flag on the fictional chart, which keyboard a box asks for, spinning, dragging and the sliders, saving (test/killed_browser.mjs kills the browser), opening an older job, the notice of a job that can't be read, choosing a setup, two tabs at once, and fitting a phone.
+- **That a double click removes just one.** test/double_clicks.mjs compares a real one with a single click, on each button that removes something.
+- Which keyboard a box asks for, spinning, dragging and the sliders, saving (test/killed_browser.mjs kills the browser), opening an older job, the notice of a job that can't be read, choosing a setup, two tabs at once, and fitting a phone.
 
 ### Feet and inches
 
@@ -125,6 +126,7 @@ The proofs are about what the page works out. None says what it shows or prints,
 - Ctrl+Z or ⌘Z does just what the Undo button does, wherever the cursor is. It does nothing while that button is disabled, or behind a question. Holding it down takes back only one step.
 - There's no Redo, and the browser's own undo and redo change nothing.
 - Undo doesn't show which box it changed, and forgets its steps at a reload or a change of units.
+- A double click or tap on a row's ✕, a load's ✕ or **Remove this setup** removes just one, and so does any longer run that the browser counts as one. Separate clicks, taps and key presses remove one each.
 
 ### Other things you'll notice
 

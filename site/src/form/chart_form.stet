@@ -1,6 +1,7 @@
 import icons { Icon }
 import ../job
 import ./entry { Advice, Box, Entry, InchesTip, id_of }
+import ./remove_button { RemoveButton }
 import ./setup_bar { ChosenSetup }
 
 // Adds the line if it isn't there yet.
@@ -43,14 +44,11 @@ view ChartLineForm(line: Int) {
       unit={job.units.weight_unit}
       on.keydown.enter={go_to_line(line + 1)}
     />
-    <button
-      class="ghost icon"
+    <RemoveButton
       aria-label="Remove row {line + 1}"
       disabled={job.setup.chart.size == 1}
-      on.click={job.remove_chart_line(line)}
-    >
-      <Icon name={icons.x}/>
-    </button>
+      on.remove={job.remove_chart_line(line)}
+    />
     <Advice field={:radius(line)}/>
     <Advice field={:capacity(line)}/>
   </div>

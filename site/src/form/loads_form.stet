@@ -3,6 +3,7 @@ import ../job
 import ../load_number { LoadNumber }
 import ../rules/plan { max_loads }
 import ./entry { Advice, Box, InchesTip, id_of }
+import ./remove_button { RemoveButton }
 
 pub view LoadsForm() {
   live is_full = job.draft.loads.size >= max_loads
@@ -30,13 +31,7 @@ view LoadForm(line: Int) {
     <div class="load-title">
       <LoadNumber index={line}/>
       <Box field={:load_name(line)}/>
-      <button
-        class="ghost icon"
-        aria-label="Remove load {line + 1}"
-        on.click={job.remove_load(line)}
-      >
-        <Icon name={icons.x}/>
-      </button>
+      <RemoveButton aria-label="Remove load {line + 1}" on.remove={job.remove_load(line)}/>
     </div>
     <Box field={:weight(line)} prefix="Load" unit={job.units.weight_unit}/>
     <Box field={:rigging(line)} prefix="Rigging" unit={job.units.weight_unit}/>

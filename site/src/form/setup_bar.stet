@@ -3,6 +3,7 @@ import icons { Icon }
 import ../job
 import ./draft { max_setups }
 import ./job_form
+import ./remove_button { RemoveButton }
 
 fn add_setup() {
   job.add_setup()
@@ -21,9 +22,11 @@ pub view SetupBar() {
       <button disabled={@count == max_setups} on.click={add_setup()}>
         <Icon name={icons.plus}/>"Add a setup"
       </button>
-      <button class="ghost" disabled={@count == 1} on.click={job.remove_setup()}>
-        <Icon name={icons.x}/>"Remove this setup"
-      </button>
+      <RemoveButton
+        label="Remove this setup"
+        disabled={@count == 1}
+        on.remove={job.remove_setup()}
+      />
     </div>
   </section>
 }
