@@ -10,7 +10,7 @@ Makes a scale cut-out of a mobile crane, to slide over a printed site drawing. T
 4. Print in landscape at 100%, on A4, A3, Letter or 11 × 17. Measure the check rulers.
 5. Glue any joins, cut out both pieces, and push a pin through the crosshairs.
 
-It has no server, and keeps the job in the browser. It's written in Stet, whose pages are experimental, and it has only been tried in Chromium.
+It has no server, and keeps the job in the browser. **It may need a network to open,** so open it or print before going where there's no signal. It's written in Stet, whose pages are experimental, and it has only been tried in Chromium.
 
     stet run --watch                  # serves the page
     stet prove --thorough             # proves the claims
