@@ -88,3 +88,13 @@ await inSample("Cutting and pasting, and undoing each", async (she) => {
     assert.deepEqual(await measures(), earlier);
   }
 });
+
+await inSample("Typing on after the Undo in the browser's menu", async (she) => {
+  await she.click("Crane");
+  await she.typeOver("Pad size", "2");
+  await she.click("Hook block");
+  await she.press("End");
+  await she.press("Unidentified", { commands: ["undo"] });
+  await she.press("0");
+  assert.deepEqual([await she.value("Pad size"), await she.value("Hook block")], ["2", "2500"]);
+});
