@@ -10,7 +10,7 @@ const flag = "FICTIONAL CHART · no real crane";
 
 // Returns the texts that can be read on each sheet.
 async function print(she) {
-  await she.run(() => {});
+  await she.waitForDrawing();
   const { data } = await she.page("Page.printToPDF", { preferCSSPageSize: true });
   return readPages(Buffer.from(data, "base64")).map((sheet) => legibleTexts(sheet.inks));
 }
@@ -30,6 +30,7 @@ await inSample("Printing the working on a sheet of its own", async (she) => {
 await inSample("Printing so that the sample's capacities fall on different sheets", async (she) => {
   await she.click("1:500");
   const sample = await she.savedJobs();
+  const madeUp = new RegExp(sample.metric.setups[0].chart.map(({ capacity }) => `${capacity}\\skg`).join("|"));
   for (const ratio of ["50", "200"]) {
     for (const needed of ["", "8"]) {
       for (const extraRows of [0, 290]) {
@@ -38,9 +39,7 @@ await inSample("Printing so that the sample's capacities fall on different sheet
         for (let row = 1; row <= extraRows; row++) setup.chart.push({ radius: `${row / 100}`, capacity: "30,000" });
         await she.open(jobs);
 
-        const capacities = sample.metric.setups[0].chart.map(({ capacity }) => `${capacity} kg`);
-        const showsOne = (texts) => texts.some(({ text }) => capacities.some((it) => text.replaceAll("\u00a0", " ").includes(it)));
-        const sheets = (await print(she)).filter(showsOne);
+        const sheets = (await print(she)).filter((texts) => texts.some(({ text }) => madeUp.test(text)));
         assert.equal(sheets.length, extraRows > 0 ? 2 : 1);
         for (const texts of sheets) {
           const inWorking = texts.slice(texts.findIndex(({ text }) => text.startsWith("The working")));

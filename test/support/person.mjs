@@ -29,9 +29,15 @@ class Person {
 
   // Runs a function in the page, once that has drawn what came before.
   async run(inPage, ...args) {
-    const drawn = "new Promise(requestAnimationFrame)";
-    const expression = `{ const labelOf = ${labelOf}, find = ${find}; ${drawn}.then(() => (${inPage})(...${JSON.stringify(args)})) }`;
+    const expression = `{
+      const labelOf = ${labelOf}, find = ${find};
+      new Promise(requestAnimationFrame).then(() => (${inPage})(...${JSON.stringify(args)}));
+    }`;
     return (await this.page("Runtime.evaluate", { expression, awaitPromise: true, returnByValue: true })).result.value;
+  }
+
+  waitForDrawing() {
+    return this.run(() => {});
   }
 
   // Scrolls to a target, and returns its middle.
@@ -58,7 +64,7 @@ class Person {
   async doubleClick(target) {
     const point = await this.aim(target);
     await this.clickAt(point);
-    await this.run(() => {});
+    await this.waitForDrawing();
     await this.clickAt(point, 2);
   }
 
