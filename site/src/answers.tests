@@ -2,7 +2,7 @@
 import test_tabs { BrowserTab, css }
 import ./art/measures { badge_line, line_end }
 import ./made_up_jobs { Job, Lift, decimal, open_setups }
-import ./the_day { cell }
+import ./support/driving { cell }
 
 with test_tabs
 

@@ -1,5 +1,6 @@
 import test_tabs { BrowserTab, css, open_blank_tab, open_tab }
 import ./art/measures { line_end }
+import ./support/driving { reaches }
 
 with test_tabs
 
@@ -30,7 +31,7 @@ test "an operator makes her own crane from a blank form" {
   fill(tab, [("Load 1 name", "Beam"), ("Load 1 weight", "3600"), ("Load 1 rigging", "101")])
   tab.reload()
 
-  expect tab.texts(css(".reach")) == ["only at 7.5 m"]
+  expect reaches(tab) == ["only at 7.5 m"]
   expect line_end(tab, 0) == 30.0
   expect tab.attribute(css(".stage .tail-swing"), "r") == "17"
   expect fictional_warnings(tab) == 0
@@ -85,7 +86,7 @@ test "Undo takes back a removal, and a run of typing as a whole" {
   tab.type("Load 2 weight", "9000")
   tab.click("Remove load 1")
   tab.click("Undo")
-  expect tab.texts(css(".reach")) == ["8 m", "6 m", "18 m", "No mark"]
+  expect reaches(tab) == ["8 m", "6 m", "18 m", "No mark"]
   tab.click("Undo")
   expect tab.value("Load 2 weight") == "3,100" and tab.is_disabled("Undo")
 }
@@ -147,7 +148,7 @@ test "the sample in meters isn't read as feet if another tab switches while she'
   tab.click("Sample")
   open_tab("/").click("ft · lb")
   tab.click("Replace")
-  expect tab.texts(css(".reach")) == ["8 m", "12 m", "18 m", "No mark"]
+  expect reaches(tab) == ["8 m", "12 m", "18 m", "No mark"]
   expect fictional_warnings(tab) == 3
 }
 
@@ -219,7 +220,7 @@ test "the marks follow the form even when nothing can be saved" {
   tab.set_storage_full(true)
   tab.click("Loads")
   tab.type("Load 3 weight", "9000")
-  expect tab.value("Load 3 weight") == "9000" and tab.texts(css(".reach"))[2] == "6 m"
+  expect tab.value("Load 3 weight") == "9000" and reaches(tab)[2] == "6 m"
 }
 
 test "every step and view fits a small phone" {

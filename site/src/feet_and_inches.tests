@@ -1,46 +1,10 @@
-// A yard whose lengths were copied in feet and inches. The answers were worked out by hand.
+// Lengths in feet and inches. The yard's answers were worked out by hand.
 import codec
 import test_tabs { BrowserTab, css, open_tab }
-import ./form/draft { ChartLine, Draft, Field, LoadLine, Setup }
-import ./rules/crane_figure { CraneFigure }
-import ./the_day { cell, open_job }
+import ./support/driving { cell, reaches }
+import ./support/the_yard { open_yard }
 
 with test_tabs
-
-const yard = Draft {
-  ratio: "120",
-  setups: [
-    Setup {
-      name: "Truck crane",
-      spread: `23' 6"`,
-      front: `15' 3"`,
-      rear: `10' 9"`,
-      pad: `30"`,
-      tail_swing: `13' 9"`,
-      hook: "600",
-      chart: [
-        ChartLine { radius: "10'", capacity: "60,000" },
-        ChartLine { radius: `12' 6"`, capacity: "48,000" },
-        ChartLine { radius: "20", capacity: "30,000" },
-        ChartLine { radius: `30' 9"`, capacity: "16,000" },
-        ChartLine { radius: `45'-3"`, capacity: "8,000" },
-      ],
-      own_figures: CraneFigure.all,
-    },
-  ],
-  loads: [
-    LoadLine { name: "Chiller", weight: "14,000", rigging: "400", needed: `30' 9"` },
-    LoadLine { name: "Stair", weight: "28,000", rigging: "400", needed: "20 ft 6 in" },
-    LoadLine { name: "Steel", weight: "5,000", rigging: "200", needed: `9' 9"` },
-  ],
-}
-
-fn open_yard(changes: [(Field, Str)] = []) -> BrowserTab {
-  var changed = yard
-  for (field, text) in changes { changed.set(field, text) }
-
-  open_job(changed, is_metric: false)
-}
 
 fn answers(tab: BrowserTab) -> List<Text> { [0, 1, 2].map(load => cell(tab, ".across", load, 0)) }
 fn facts(tab: BrowserTab) -> List<Text> { tab.texts(css(".stage .base .fact")) }
@@ -88,7 +52,7 @@ test "a needed radius with twelve inches is a problem at its box, and moves no m
   tab.click("Loads")
   tab.type("Load 1 needed radius", `30' 12"`)
   expect tab.has_text(css("#needed-0-advice"), `such as 13' 9"`)
-  expect tab.texts(css(".reach")) == ["30.75 ft", "20 ft", "45.25 ft"]
+  expect reaches(tab) == ["30.75 ft", "20 ft", "45.25 ft"]
   expect tab.texts(css(".across .tally")) == ["Makes 0 of 3 lifts"]
 }
 

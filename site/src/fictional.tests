@@ -1,5 +1,6 @@
 // Each of the sample's six figures is flagged until she has made it her own.
 import test_tabs { BrowserTab, css, open_tab }
+import ./support/driving { reaches }
 
 with test_tabs
 
@@ -46,12 +47,12 @@ test "a crane that's typed over the sample is fictional until all six figures ar
   }
 
   expect not tab.has_text(css(".stage"), "FICTIONAL CHART") and tab.count(css(".fictional")) == 0
-  expect tab.texts(css(".reach"))[0] == "8 m"
+  expect reaches(tab)[0] == "8 m"
   check_flags(tab, Given.all)
 
   five = Given.all.filter(it => it != :hook)
   tab.type("Hook block", "450")
-  expect tab.texts(css(".reach"))[0] == "6 m"
+  expect reaches(tab)[0] == "6 m"
   check_flags(tab, five)
 
   tab.click(Given.pad.button())

@@ -1,7 +1,8 @@
 // A chart is flagged while any of its capacities is one of the sample's.
 import test_tabs { BrowserTab, css, open_tab }
 import ./form/draft { ChartLine }
-import ./the_day { day, open_job }
+import ./support/driving { open_job, reaches }
+import ./support/the_day { day }
 
 with test_tabs
 
@@ -45,13 +46,13 @@ test "a capacity that's left from the sample is flagged, though its radius has c
   set_time_limit(2m)
   tab = type_over_sample()
   for _ in 0..2 {
-    expect tab.texts(css(".reach"))[2] == "16 m" and flagged(tab) == everywhere
+    expect reaches(tab)[2] == "16 m" and flagged(tab) == everywhere
     tab.reload()
   }
 
   tab.click("Chart")
   tab.type("Capacity 10", "1,400")
-  expect tab.texts(css(".reach"))[2] == "14 m"
+  expect reaches(tab)[2] == "14 m"
   expect not tab.screen().lower_ascii().contains("fictional")
 }
 

@@ -4,7 +4,7 @@ import random
 import test_tabs { BrowserTab }
 import ./form/draft { ChartLine, Draft, LoadLine, Setup }
 import ./rules/crane_figure { CraneFigure }
-import ./the_day { open_job }
+import ./support/driving { open_job }
 
 pub data Lift { name: Text, weight: Int?, rigging: Int?, needed: Int? = none }
 

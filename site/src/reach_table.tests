@@ -1,8 +1,7 @@
-import test_tabs { BrowserTab, css, open_tab }
+import test_tabs { css, open_tab }
+import ./support/driving { reaches }
 
 with test_tabs
-
-fn reaches(tab: BrowserTab) -> List<Text> { tab.texts(css(".reach")) }
 
 test "the sample's reaches come with their arithmetic" {
   tab = open_tab("/")

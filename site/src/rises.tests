@@ -1,10 +1,9 @@
 // A row that lists more than the one before it may be a slip, so no mark ends there.
 import test_tabs { BrowserTab, css, open_tab }
 import ./made_up_jobs { Job, Lift }
+import ./support/driving { reaches }
 
 with test_tabs
-
-fn reaches(tab: BrowserTab) -> List<Text> { tab.texts(css(".reach")) }
 
 fn check_warnings(tab: BrowserTab, places: Str) {
   warning = "The capacity goes up {places}. No mark ends there. Check it against your chart."

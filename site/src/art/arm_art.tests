@@ -1,5 +1,6 @@
 import test_tabs { BrowserTab, css, open_tab }
-import ../the_day { choose, day, open_job }
+import ../support/driving { choose, open_job, reaches }
+import ../support/the_day { day }
 import ./measures { line_end }
 
 with test_tabs
@@ -99,7 +100,7 @@ test "a load that can't leave the first radius has a badge and no band" {
   expect tab.attribute(css(".stage .arm svg > circle[fill='{crane_yellow}']"), "r") == "6"
   expect tab.texts(css(".stage .mark-badge text")) == ["4", "1", "2", "3"]
   expect tab.texts(css(".stage .key-line > text"))[10..] == ["20,650 kg", "only at 3 m"]
-  expect tab.texts(css(".reach")) == ["8 m", "12 m", "18 m", "only at 3 m"]
+  expect reaches(tab) == ["8 m", "12 m", "18 m", "only at 3 m"]
   tab.click("See the sheets")
   expect tab.texts(css(".preview .working-line text"))[12..14] == ["4. Bronze whale", "only at 3 m"]
 }

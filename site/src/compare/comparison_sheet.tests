@@ -1,6 +1,7 @@
 import test_tabs { BoundingBox, BrowserTab, css }
 import ../form/draft { ChartLine, Draft }
-import ../the_day { crowded_day, day, day_answers, full, half, long, open_job }
+import ../support/driving { open_job }
+import ../support/the_day { crowded_day, day, day_answers, full, half, long }
 
 with test_tabs
 

@@ -1,8 +1,7 @@
 import test_tabs { BrowserTab, css, open_tab }
 import ../form/draft { Draft }
-import ../the_day {
-  cell, choose, chosen, crowded_day, day, day_answers, full, half, long, open_job,
-}
+import ../support/driving { cell, choose, chosen, open_job }
+import ../support/the_day { crowded_day, day, day_answers, full, half, long }
 
 with test_tabs
 

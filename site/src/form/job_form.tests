@@ -1,4 +1,5 @@
 import test_tabs { css, open_tab }
+import ../support/driving { reaches }
 
 with test_tabs
 
@@ -96,7 +97,7 @@ test "it's questioned even if the chart was typed before the rest of the form" {
   tab.type("Capacity 5", "55,550")
   tab.click("Drawing")
   tab.type("Scale", "200")
-  expect tab.texts(css(".reach"))[0] == "8 m"
+  expect reaches(tab)[0] == "8 m"
   expect tab.texts(css(".rise"))
     == ["The capacity goes up at 10 m. No mark ends there. Check it against your chart."]
 }

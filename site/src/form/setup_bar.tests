@@ -1,9 +1,8 @@
 import test_tabs { BrowserTab, css, open_tab }
-import ../the_day { choose, chosen, day, full, half, long, open_job, titles }
+import ../support/driving { choose, chosen, open_job, reaches, titles }
+import ../support/the_day { day, full, half, long }
 
 with test_tabs
-
-fn reaches(tab: BrowserTab) -> List<Text> { tab.texts(css(".reach")) }
 
 // What each of three setups is waiting for, which is nothing just if it has a crane.
 fn obstacles(tab: BrowserTab) -> List<Text> {

@@ -1,4 +1,4 @@
-import ../the_day { day }
+import ../support/the_day { day }
 
 // The boxes that have a problem, in each of the day's setups under these names.
 fn faults(names: [Str]) -> List<Text> {

@@ -1,4 +1,5 @@
 import test_tabs { css, open_tab }
+import ../support/driving { reaches }
 
 with test_tabs
 
@@ -44,7 +45,7 @@ test "the working gives each needed radius with its answer, and no mark moves" {
     tab.type("Load {load} needed radius", radius)
   }
 
-  expect tab.texts(css(".reach")) == ["8 m", "12 m", "18 m", "No mark"]
+  expect reaches(tab) == ["8 m", "12 m", "18 m", "No mark"]
   while tab.is_enabled("Next sheet") { tab.click("Next sheet") }
 
   expect tab.texts(css(".preview :is(.working-need text, .working-tally)")) == [

@@ -1,6 +1,7 @@
 import test_tabs { BrowserTab, css, open_tab }
 import ../form/draft { Draft }
-import ../the_day { choose, day, full, half, long, open_job }
+import ../support/driving { choose, open_job }
+import ../support/the_day { day, full, half, long }
 
 with test_tabs
 

@@ -1,9 +1,7 @@
 // A day with three setups and four loads, for the tests of several modules.
-import json { Json }
-import test_tabs { BrowserTab, css, open_tab }
-import ./form/draft { ChartLine, Draft, LoadLine, Setup }
-import ./form/sample
-import ./rules/crane_figure { CraneFigure }
+import ../form/draft { ChartLine, Draft, LoadLine, Setup }
+import ../form/sample
+import ../rules/crane_figure { CraneFigure }
 
 pub const full = "Full outriggers"
 pub const half = "Half outriggers"
@@ -61,26 +59,6 @@ pub const crowded_day = Draft {
   }),
 }
 
-data Stored { is_metric: Bool, metric: Draft, us: Draft }
-Stored is Json { is_saved = true }
-
-pub fn open_job(draft: Draft, is_metric: Bool = true) -> BrowserTab {
-  (metric, us) = if is_metric { (draft, Draft.blank()) } else { (Draft.blank(), draft) }
-  tab = open_tab("/")
-  tab.store(:unsent, "jobs", json.encode(Stored { is_metric, metric, us }))
-  tab
-}
-
-pub fn titles(tab: BrowserTab) -> List<Text> { tab.texts(css(".setups .setup-choice")) }
-
-pub fn chosen(tab: BrowserTab) -> Text {
-  tab.texts(css(".setups [aria-pressed=true]")).join(" and ")
-}
-
-pub fn choose(tab: BrowserTab, index: Int) {
-  tab.click(css(".setups .setup-choice:nth-child({index + 1})"))
-}
-
 // Each setup's answers for the day, which were worked out by hand.
 pub const day_answers: List<List<Text>> = [
   ["10 m, Makes it, 80%", "14 m, Short by 0.5 m, 84%", "8 m, Makes it, 58%", "22 m, Short by 2 m"],
@@ -92,10 +70,3 @@ pub const day_answers: List<List<Text>> = [
   ],
   ["only at 6 m, Short by 4 m, 85%", "18 m, Makes it, 78%", "Too heavy", "28 m, Makes it, 65%"],
 ]
-
-// The words of one of the comparison's cells, with commas between them.
-pub fn cell(tab: BrowserTab, table: Str, row: Int, column: Int) -> Text {
-  words =
-    tab.texts(css("{table} tbody tr:nth-child({row + 1}) > :nth-child({column + 2}) .answer > *"))
-  words.join(", ").replace("% of chart", "%")
-}
