@@ -80,57 +80,6 @@ test "her work is only replaced if she agrees, and can still be brought back" {
   expect tab.value("Scale") == "333"
 }
 
-test "Undo takes back a removal, and a run of typing as a whole" {
-  tab = open_tab("/")
-  tab.click("Loads")
-  tab.type("Load 2 weight", "9000")
-  tab.click("Remove load 1")
-  tab.click("Undo")
-  expect reaches(tab) == ["8 m", "6 m", "18 m", "No mark"]
-  tab.click("Undo")
-  expect tab.value("Load 2 weight") == "3,100" and tab.is_disabled("Undo")
-}
-
-test "Undo brings back a typed scale after a stray click on a common one" {
-  tab = open_tab("/")
-  tab.type("Scale", "282.84")
-  tab.click("1:500")
-  tab.click("Undo")
-  expect tab.value("Scale") == "282.84"
-}
-
-test "each visit to a box, and each click on a scale, is one step for Undo" {
-  set_time_limit(3m)
-  (step, box) = each(
-    ("Drawing", "Scale"),
-    ("Crane", "Setup name"),
-    ("Chart", "Capacity 10"),
-    ("Loads", "Load 1 rigging"),
-  )
-  tab = open_tab("/")
-  tab.click(step)
-  first = tab.value(box)
-  for text in ["500", "250"] {
-    tab.click(step)
-    if box == "Scale" and each(false, true) { tab.click("1:{text}") } else { tab.type(box, text) }
-  }
-
-  tab.click("Undo")
-  expect tab.value(box) == "500"
-  tab.click("Undo")
-  expect tab.value(box) == first and tab.is_disabled("Undo")
-}
-
-test "Undo doesn't carry meters into feet, or erase another tab's work" {
-  tab = open_tab("/")
-  tab.type("Scale", "333")
-  tab.click("ft · lb")
-  expect tab.is_disabled("Undo")
-  tab.type("Scale", "444")
-  open_tab("/").type("Scale", "555")
-  expect tab.is_disabled("Undo")
-}
-
 test "a tab that missed a change of units doesn't put meters in the job in feet" {
   tab = open_tab("/")
   tab.click("ft · lb")

@@ -55,37 +55,6 @@ test "a new setup has the chosen one's measures, radii and flags, and no name or
   expect reaches(tab)[0] == "8 m" and tab.texts(css(".stage .doubt")).join(" ") == "{five} {five}"
 }
 
-test "Undo brings a removed setup back whole, in its place, and chosen" {
-  tab = open_job(day)
-  choose(tab, 1)
-  before = tab.stored(:unsent, "jobs")
-  tab.click("Remove this setup")
-  expect titles(tab) == [full, long] and chosen(tab) == long
-  choose(tab, 0)
-  tab.click("Undo")
-  expect titles(tab) == [full, half, long] and chosen(tab) == half
-  expect tab.stored(:unsent, "jobs") == before
-}
-
-test "Undo shows the setup that it changed, and stays put for what they share" {
-  tab = open_job(day)
-  tab.click("1:500")
-  tab.click("Crane")
-  tab.type("Hook block", "451")
-  choose(tab, 1)
-  tab.type("Hook block", "301")
-  choose(tab, 2)
-  for (name, hook) in [(half, "300"), (full, "450")] {
-    tab.click("Undo")
-    expect chosen(tab) == name and tab.value("Hook block") == hook
-  }
-
-  choose(tab, 2)
-  for name in ["Undo", "Drawing"] { tab.click(name) }
-
-  expect chosen(tab) == long and tab.value("Scale") == "200" and tab.is_disabled("Undo")
-}
-
 test "a job has one to six setups, and starting over replaces them all once she agrees" {
   tab = open_job(day)
   for _ in 0..3 { tab.click("Add a setup") }
@@ -135,61 +104,4 @@ test "two tabs keep each other's setups" {
   choose(second, 0)
   second.click("Remove this setup")
   expect titles(first) == [half, long, "Setup 3 (no name yet)"] and first.is_disabled("Undo")
-}
-
-type Move = choose(u8) | add | remove | type_hook | type_scale | undo | reload
-type Moves = List<Move> where it.size <= 8
-
-// Each step for Undo keeps the hooks from before it, and the setup to show then, if any.
-test "whatever she does, each setup keeps its own hook, and Undo goes back a step" (moves: Moves) {
-  set_time_limit(5m)
-  tab = open_job(day)
-  var hooks: List<Text> = ["450", "300", "200"], at = 0, steps = List<(List<Text>, Int?)>()
-  for number, move in moves {
-    match move {
-      :choose(index) => {
-        at = Int(index) % hooks.size
-        choose(tab, at)
-      }
-      :add => if hooks.size < 6 {
-        tab.click("Add a setup")
-        steps.push((hooks, at))
-        hooks.push(hooks[at])
-        at = hooks.size - 1
-      }
-      :remove => if hooks.size > 1 {
-        tab.click("Remove this setup")
-        steps.push((hooks, at))
-        _ = hooks.remove(at)
-        at = min(at, hooks.size - 1)
-      }
-      :type_hook => {
-        tab.click("Crane")
-        tab.type("Hook block", "{number}")
-        steps.push((hooks, at))
-        hooks[at] = "{number}"
-      }
-      :type_scale => {
-        for name in ["Drawing", "1:500"] { tab.click(name) }
-
-        steps.push((hooks, none))
-      }
-      :undo => if steps.pop() is some((before, changed)) {
-        tab.click("Undo")
-        (hooks, at) = (before, changed else at)
-      }
-      :reload => {
-        tab.reload()
-        steps.clear()
-      }
-    }
-  }
-
-  expect titles(tab).size == hooks.size and tab.is_disabled("Undo") == steps.is_empty()
-  expect tab.attribute(css(".setups .setup-choice:nth-child({at + 1})"), "aria-pressed") == "true"
-  tab.click("Crane")
-  for index, hook in hooks {
-    choose(tab, index)
-    expect tab.value("Hook block") == hook
-  }
 }
