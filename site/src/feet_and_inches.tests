@@ -1,5 +1,4 @@
 // Lengths in feet and inches. The yard's answers were worked out by hand.
-import codec
 import test_tabs { BrowserTab, css, open_tab }
 import ./support/driving { cell, reaches }
 import ./support/the_yard { open_yard }
@@ -102,22 +101,4 @@ test "inches that no decimal equals are never rounded, in an answer or in its wo
   tab.type("Load 1 needed radius", `368"`)
   tab.type("Load 3 needed radius", "10 ft 1 in")
   expect tab.texts(css(".across .tally")) == ["Makes 2 of 3 lifts"]
-}
-
-test "on a phone's card, two loads with one name have their own numbers, in their marks' colors" {
-  tab = open_yard([(:load_name(1), "Chiller")])
-  tab.resize(360, 740)
-  expect tab.texts(css(".by-setup .load-number")) == ["1", "2", "3"]
-  expect tab.texts(css(".by-setup .load-name > :last-child"))
-    == ["Chiller Needs 30.75 ft", "Chiller Needs 20.5 ft", "Steel Needs 9.75 ft"]
-  for number in 1..=3 {
-    color = tab.attribute(css(".stage .mark-{number}"), "fill") else panic("no mark")
-    style = tab.attribute(css(".by-setup td:nth-child({number + 1}) .load-number"), "style")
-    levels = (codec.from_hex(color[1..]) else panic("not a color")).map(level => "{level}")
-    expect style == "background-color: rgb({levels.join(", ")});"
-  }
-
-  // A setup that needs mending has no answers for them to stand beside.
-  tab.click("Add a setup")
-  expect tab.count(css(".by-setup tbody tr")) == 2 and tab.count(css(".by-setup .load-name")) == 3
 }

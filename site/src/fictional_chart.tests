@@ -1,7 +1,7 @@
 // A chart is flagged while any of its capacities is one of the sample's.
 import test_tabs { BrowserTab, css, open_tab }
 import ./form/draft { ChartLine }
-import ./support/driving { open_job, reaches }
+import ./support/driving { fictional_warnings, open_job, reaches }
 import ./support/the_day { day }
 
 with test_tabs
@@ -80,4 +80,11 @@ test "a saved job in feet is flagged for the sample's capacities in pounds, and 
   hers.setup().chart = [ChartLine { radius: `12' 6"`, capacity }]
   tab = open_job(hers, is_metric: false)
   expect tab.is_visible(css(".stage")) and flagged(tab) == places
+}
+
+test "renaming the sample doesn't make its chart real" {
+  tab = open_tab("/")
+  tab.click("Crane")
+  tab.type("Setup name", "Unit 7")
+  expect fictional_warnings(tab) == 3
 }

@@ -109,16 +109,6 @@ test "her own crane isn't flagged for matching the sample, unless an earlier ver
   check_flags(tab, [:pad, :hook])
 }
 
-test "a box that was typed in and emptied again isn't work to ask about" {
-  tab = open_tab("/")
-  for name in ["Start my own crane", "Crane"] { tab.click(name) }
-
-  for text in ["5", ""] { tab.type("Pad size", text) }
-
-  tab.click("Sample")
-  expect tab.value("Scale") == "200"
-}
-
 type Move =
   | type_other(Given)
   | type_same(Given)

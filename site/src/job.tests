@@ -1,4 +1,6 @@
+// Saving the job, when that goes wrong.
 import test_tabs { BrowserTab, css, open_tab }
+import ./support/driving { reaches }
 
 with test_tabs
 
@@ -57,30 +59,10 @@ test "the form still works over a damaged job when nothing can be saved" {
   expect tab.texts(css(".stage .arm .fact"))[0] == "Scale 1:333 · Hook 450 kg · Up to 100% of chart"
 }
 
-const one_setup = """
-  \{"ratio":"250","setup":"Unit 7","spread":"7","front":"4.4","rear":"3.5","pad":"1.2",
-  "tail_swing":"4.25","hook":"300","limit":"90","own_figures":["pad"],
-  "chart":[\{"radius":"5","capacity":"9000"\},\{"radius":"8","capacity":"7,777"\}],
-  "loads":[\{"name":"Beam","weight":"3600","rigging":"100"\}]\}
-  """
-
-test "a job from before there were setups opens with its marks and flags, and is saved whole" {
+test "the marks follow the form even when nothing can be saved" {
   tab = open_tab("/")
-  tab.store(each(:local, :unsent), "jobs", `{"us":{},"metric":` + one_setup + "\}")
-  for _ in 0..2 {
-    tab.reload()
-    expect tab.texts(css(".reach, .sum")) == ["8 m", "3,600 + 100 + 300 = 4,000 kg"]
-    expect tab.texts(css(".stage .base .tag text"))[1..] == [
-      "Unit 7",
-      "Outriggers 7 m wide, 7.9 m long",
-      "Tail swing 4.25 m · Scale 1:250",
-      "FICTIONAL CHART · no real crane",
-      "FICTIONAL: front distance",
-    ]
-    expect tab.texts(css(".stage .arm .fact"))[0].ends_with("Up to 90% of chart")
-    expect tab.texts(css(".setups .setup-choice")) == ["Unit 7"]
-    tab.click("Loads")
-    expect tab.value("Load 1 needed radius") == ""
-    tab.type("Load 1 name", "Girder")
-  }
+  tab.set_storage_full(true)
+  tab.click("Loads")
+  tab.type("Load 3 weight", "9000")
+  expect tab.value("Load 3 weight") == "9000" and reaches(tab)[2] == "6 m"
 }

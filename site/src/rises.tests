@@ -13,6 +13,36 @@ fn check_warnings(tab: BrowserTab, places: Str) {
   tab.set_printing(false)
 }
 
+test "a capacity that goes up is questioned" {
+  tab = open_tab("/")
+  tab.click("Chart")
+  expect tab.count(css(".rise")) == 0
+  tab.type("Capacity 5", "55,550")
+  expect tab.texts(css(".rise"))
+    == ["The capacity goes up at 10 m. No mark ends there. Check it against your chart."]
+}
+
+test "it's questioned even if the chart was typed before the rest of the form" {
+  tab = open_tab("/")
+  tab.type("Scale", "")
+  tab.click("Chart")
+  tab.type("Capacity 5", "55,550")
+  tab.click("Drawing")
+  tab.type("Scale", "200")
+  expect reaches(tab)[0] == "8 m"
+  expect tab.texts(css(".rise"))
+    == ["The capacity goes up at 10 m. No mark ends there. Check it against your chart."]
+}
+
+test "one rise doesn't hide another" {
+  tab = open_tab("/")
+  tab.click("Chart")
+  tab.type("Capacity 2", "23,000")
+  tab.type("Capacity 5", "55,550")
+  expect tab.texts(css(".rise"))
+    == ["The capacity goes up at 4 m and at 10 m. No mark ends there. Check it against your chart."]
+}
+
 test "an extra digit in the chart gives no extra reach, and is named on the printed arm" {
   tab = open_tab("/")
   tab.click("Chart")

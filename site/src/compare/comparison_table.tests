@@ -1,7 +1,9 @@
+import codec
 import test_tabs { BrowserTab, css, open_tab }
 import ../form/draft { Draft }
 import ../support/driving { cell, choose, chosen, open_job }
 import ../support/the_day { crowded_day, day, day_answers, full, half, long }
+import ../support/the_yard { open_yard }
 
 with test_tabs
 
@@ -131,4 +133,22 @@ test "on a card, each load's name has room beside its answer, however many loads
       expect name.x < 40.0 and name.width > 120.0 and name.x + name.width <= answers[i].x
     }
   }
+}
+
+test "on a phone's card, two loads with one name have their own numbers, in their marks' colors" {
+  tab = open_yard([(:load_name(1), "Chiller")])
+  tab.resize(360, 740)
+  expect tab.texts(css(".by-setup .load-number")) == ["1", "2", "3"]
+  expect tab.texts(css(".by-setup .load-name > :last-child"))
+    == ["Chiller Needs 30.75 ft", "Chiller Needs 20.5 ft", "Steel Needs 9.75 ft"]
+  for number in 1..=3 {
+    color = tab.attribute(css(".stage .mark-{number}"), "fill") else panic("no mark")
+    style = tab.attribute(css(".by-setup td:nth-child({number + 1}) .load-number"), "style")
+    levels = (codec.from_hex(color[1..]) else panic("not a color")).map(level => "{level}")
+    expect style == "background-color: rgb({levels.join(", ")});"
+  }
+
+  // A setup that needs mending has no answers for them to stand beside.
+  tab.click("Add a setup")
+  expect tab.count(css(".by-setup tbody tr")) == 2 and tab.count(css(".by-setup .load-name")) == 3
 }

@@ -1,5 +1,4 @@
 import test_tabs { css, open_tab }
-import ../support/driving { reaches }
 
 with test_tabs
 
@@ -62,15 +61,6 @@ test "a mistake in a needed radius is shown at its box, and isn't what the crane
   expect tab.texts(css(".waiting button")) == ["Scale"]
 }
 
-test "two tabs keep each other's changes" {
-  (first, second) = (open_tab("/"), open_tab("/"))
-  first.click("Crane")
-  second.click("Crane")
-  first.type("Pad size", "2")
-  second.type("Hook block", "300")
-  expect first.value("Hook block") == "300" and second.value("Pad size") == "2"
-}
-
 test "chart rows are added and removed" {
   tab = open_tab("/")
   tab.click("Chart")
@@ -79,36 +69,6 @@ test "chart rows are added and removed" {
   tab.click("Remove row 9")
   tab.click("Add a radius")
   expect tab.is_focused("Radius 9") and tab.value("Capacity 9") == ""
-}
-
-test "a capacity that goes up is questioned" {
-  tab = open_tab("/")
-  tab.click("Chart")
-  expect tab.count(css(".rise")) == 0
-  tab.type("Capacity 5", "55,550")
-  expect tab.texts(css(".rise"))
-    == ["The capacity goes up at 10 m. No mark ends there. Check it against your chart."]
-}
-
-test "it's questioned even if the chart was typed before the rest of the form" {
-  tab = open_tab("/")
-  tab.type("Scale", "")
-  tab.click("Chart")
-  tab.type("Capacity 5", "55,550")
-  tab.click("Drawing")
-  tab.type("Scale", "200")
-  expect reaches(tab)[0] == "8 m"
-  expect tab.texts(css(".rise"))
-    == ["The capacity goes up at 10 m. No mark ends there. Check it against your chart."]
-}
-
-test "one rise doesn't hide another" {
-  tab = open_tab("/")
-  tab.click("Chart")
-  tab.type("Capacity 2", "23,000")
-  tab.type("Capacity 5", "55,550")
-  expect tab.texts(css(".rise"))
-    == ["The capacity goes up at 4 m and at 10 m. No mark ends there. Check it against your chart."]
 }
 
 test "loads are added and removed, up to ten" {

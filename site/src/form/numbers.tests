@@ -31,7 +31,7 @@ test "every length is read back as it's written" {
   for number in 1..=99_999 { expect hundredths(hundredths_text(number)) == number }
 }
 
-test "a bare number is the length that it always was, within the same limits" {
+test "a bare number is that many meters or feet, from 0.01 to 999.99" {
   (units, hundredth) = each((Units.metric, 10_000), (Units.us, 3048))
   for number in 0..=100_000 {
     micrometers = length(hundredths_text(number), units).map(it => it * units.micrometers)
@@ -171,7 +171,7 @@ test "every whole number of inches is read exactly, and is one length however it
   }
 }
 
-// Splits a text into its numbers and its marks, and looks their order up in the ticket's list.
+// Splits a text into its numbers and its marks, and looks their order up among README.md's forms.
 fn model_micrometers(text: Str) -> Int? {
   spaced = text.replace("'", " ' ").replace(`"`, ` " `).replace("-", " - ")
   micrometers = match spaced.words().list() {

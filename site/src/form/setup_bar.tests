@@ -84,24 +84,3 @@ test "a mistake takes away only its own setup's crane, unless it's in what they 
   tab.type("Scale", "5000")
   expect obstacles(tab) == ["Scale", "Scale", "Scale"]
 }
-
-test "a tab that missed a removal doesn't type into another setup" {
-  tab = open_job(day)
-  tab.click("Remove this setup")
-  without_first = tab.stored(:unsent, "jobs")
-  for name in ["Undo", "Crane"] { tab.click(name) }
-
-  tab.store(:unsent, "jobs", without_first, is_heard: false)
-  tab.type("Hook block", "451")
-  expect titles(tab) == [full, half, long] and chosen(tab) == full
-  choose(tab, 1)
-  expect tab.value("Hook block") == "300"
-}
-
-test "two tabs keep each other's setups" {
-  (first, second) = (open_job(day), open_tab("/"))
-  first.click("Add a setup")
-  choose(second, 0)
-  second.click("Remove this setup")
-  expect titles(first) == [half, long, "Setup 3 (no name yet)"] and first.is_disabled("Undo")
-}

@@ -30,3 +30,8 @@ pub fn cell(tab: BrowserTab, table: Str, row: Int, column: Int) -> Text {
     tab.texts(css("{table} tbody tr:nth-child({row + 1}) > :nth-child({column + 2}) .answer > *"))
   words.join(", ").replace("% of chart", "%")
 }
+
+// How many of the two tags on the stage, and the badge above it, say that the chart is fictional.
+pub fn fictional_warnings(tab: BrowserTab) -> Int {
+  tab.count(css(".stage .tag", showing: "FICTIONAL CHART")) + tab.count(css(".fictional"))
+}
