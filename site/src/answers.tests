@@ -1,40 +1,29 @@
 // Reads back every figure that the page gives for a made-up job, and compares it with the model's.
 import test_tabs { BrowserTab, css }
 import ./art/measures { badge_line, line_end }
-import ./made_up_jobs { Job, Lift, decimal, open_setups }
 import ./support/driving { cell }
+import ./support/made_up_jobs { Job, decimal }
+import ./support/model
+import ./support/typed_jobs { open_alone, open_setups }
 
 with test_tabs
-
-fn sum(job: Job, lift: Lift) -> Text {
-  (weight, rigging) = (lift.weight?.with_commas() else "?", lift.rigging?.with_commas() else "?")
-  "{weight} + {rigging} + {job.hook.with_commas()} = {job.weight(job.gross(lift))}"
-}
-
-fn reason(job: Job, lift: Lift) -> Text {
-  if job.gross(lift) is none { return "A weight is missing or can't be read" }
-  share = if job.limit == 100 { "" } else { " ({job.limit}%)" }
-  if job.last_row(lift) is some(row) {
-    return "Chart allows {job.weight(job.allows(row.1))}{share} there"
-  }
-
-  (radius, capacity) = job.chart.sorted()[0]
-  "Too heavy: chart allows {job.weight(job.allows(capacity))}{share} at {job.length(radius)}"
-}
-
-fn reach(job: Job, lift: Lift, lead: Str) -> Text? {
-  radius = job.length((try job.last_row(lift)).0)
-  if job.is_held_at_first(lift) { "only at {radius}" } else { "{lead}{radius}" }
-}
 
 fn check_words(tab: BrowserTab, job: Job) {
   var in_table = List<Text>(), in_key = List<Text>(), in_working = List<Text>()
   for i, lift in job.lifts {
-    warning = if job.gross(lift) is none { "NO WEIGHT" } else { "TOO HEAVY" }
-    in_table.append([reach(job, lift, "") else "No mark", sum(job, lift), reason(job, lift)])
-    in_key.append([lift.name, job.weight(job.gross(lift)), reach(job, lift, "to ") else warning])
-    in_working.append(["{i + 1}. {lift.name}", reach(job, lift, "Out to ") else "NO MARK"])
-    in_working.append([sum(job, lift), reason(job, lift)])
+    warning = if model.gross_of(job, lift) is none { "NO WEIGHT" } else { "TOO HEAVY" }
+    in_table.append([
+      model.reach(job, lift, "") else "No mark",
+      model.sum(job, lift),
+      model.reason(job, lift),
+    ])
+    in_key.append([
+      lift.name,
+      model.weight_text(job, model.gross_of(job, lift)),
+      model.reach(job, lift, "to ") else warning,
+    ])
+    in_working.append(["{i + 1}. {lift.name}", model.reach(job, lift, "Out to ") else "NO MARK"])
+    in_working.append([model.sum(job, lift), model.reason(job, lift)])
   }
 
   expect tab.texts(css(".reach, .sum, .reason")) == in_table
@@ -45,34 +34,29 @@ fn check_words(tab: BrowserTab, job: Job) {
   expect tab.texts(css(".preview .working-line text")) == in_working
   needs = job.lifts.flat_map(lift => {
     if lift.needed is some(needed) {
-      ["Needs {job.length(needed)}", job.answer(lift) else ""]
+      ["Needs {model.length_text(job, needed)}", model.answer(job, lift) else ""]
     } else {
       []
     }
   })
 
   expect tab.texts(css(".preview .working-need text")) == needs
-  expect tab.texts(css(".preview .working-tally")).first() == job.tally()
-  expect tab.texts(css(".preview .working-flag")) == job.flags()
+  expect tab.texts(css(".preview .working-tally")).first() == model.tally(job)
+  expect tab.texts(css(".preview .working-flag")) == model.flags(job)
   expect tab.has_text(
     css(".preview"),
-    "A load may go from {job.length(job.chart.sorted()[0].0)} out",
+    "A load may go from {model.length_text(job, job.chart.sorted()[0].0)} out",
   )
-  rows = job.chart.sorted().map(row => "{job.weight(row.1)} at {job.length(row.0)}")
+  rows = job.chart.sorted()
+    .map(row => "{model.weight_text(job, row.1)} at {model.length_text(job, row.0)}")
   expect tab.texts(css(".preview .chart-copy")).join(" ").replace("\u{a0}", " ")
     == "Chart as entered: {rows.join(" · ")}"
 }
 
-fn rise_warning(job: Job) -> Text {
-  places = job.rises().map(radius => "at {job.length(radius)}").join(" and ")
-  if places.is_empty() { return "" }
-  "The capacity goes up {places}. No mark ends there. Check it against your chart."
-}
-
 fn check_rises(tab: BrowserTab, job: Job) {
-  expect tab.texts(css(".rise")).join(" ") == rise_warning(job)
+  expect tab.texts(css(".rise")).join(" ") == model.rise_warning(job)
   expect tab.texts(css(".stage .arm .doubt")).join(" ")
-    == (job.flags() + [rise_warning(job)]).join(" ").trim()
+    == (model.flags(job) + [model.rise_warning(job)]).join(" ").trim()
 }
 
 fn check_tags(tab: BrowserTab, job: Job) {
@@ -80,18 +64,18 @@ fn check_tags(tab: BrowserTab, job: Job) {
   expect tab.texts(css(".stage .arm .tag text:not(.doubt)")) == [
     banner,
     "Unit 7",
-    "{scale} · Hook {job.weight(job.hook)} · Up to {job.limit}% of chart",
+    "{scale} · Hook {model.weight_text(job, job.hook)} · Up to {job.limit}% of chart",
     "Weights include the hook and rigging",
-    "No load may go nearer than {job.length(job.chart.sorted()[0].0)}",
+    "No load may go nearer than {model.length_text(job, job.chart.sorted()[0].0)}",
   ]
   expect tab.texts(css(".stage .base .tag text"))
     == [
       banner,
       "Unit 7",
-      "Outriggers {job.length(job.spread)} wide, {job.length(job.front + job.rear)} long",
-      "Tail swing {job.length(job.tail_swing)} · {scale}",
-    ] + job.flags()
-  expect tab.count(css(".fictional")) == job.flags().size
+      "Outriggers {model.length_text(job, job.spread)} wide, {model.length_text(job, job.front + job.rear)} long",
+      "Tail swing {model.length_text(job, job.tail_swing)} · {scale}",
+    ] + model.flags(job)
+  expect tab.count(css(".fictional")) == model.flags(job).size
 }
 
 // How much larger a circle is drawn than its true size, in micrometers.
@@ -101,16 +85,16 @@ fn excess(tab: BrowserTab, circle: Str, true_radius: F64) -> F64 {
 }
 
 fn check_circles(tab: BrowserTab, job: Job) {
-  expect 0.0 <= excess(tab, css(".stage .tail-swing"), job.on_paper(job.tail_swing)) < 1.0
+  expect 0.0 <= excess(tab, css(".stage .tail-swing"), model.on_paper(job, job.tail_swing)) < 1.0
   var colors = Set<Text?>()
   for i, lift in job.lifts {
     (mark, in_key) = (css(".stage .mark-{i + 1}"), ".stage .key-line:nth-child({i + 1})")
-    if job.last_row(lift) is some(row) {
+    if model.last_row(job, lift) is some(row) {
       color = tab.attribute(badge_line(i), "stroke")
-      if job.is_held_at_first(lift) {
+      if model.is_held_at_first(job, lift) {
         expect tab.count(mark) == 0
       } else {
-        expect -1.0 < excess(tab, mark, job.on_paper(row.0)) <= 0.0
+        expect -1.0 < excess(tab, mark, model.on_paper(job, row.0)) <= 0.0
         expect tab.attribute(mark, "fill") == color
       }
 
@@ -124,8 +108,8 @@ fn check_circles(tab: BrowserTab, job: Job) {
 
 fn check_badge_lines(tab: BrowserTab, job: Job) {
   for i, lift in job.lifts {
-    if job.last_row(lift) is some(row) {
-      expect -0.001 <= (line_end(tab, i) - job.on_paper(row.0)).round_to(6) <= 0.0
+    if model.last_row(job, lift) is some(row) {
+      expect -0.001 <= (line_end(tab, i) - model.on_paper(job, row.0)).round_to(6) <= 0.0
     } else {
       expect tab.count(badge_line(i)) == 0
     }
@@ -137,7 +121,7 @@ test "the marks, the tags, the table, the key and the working agree with a plain
 ) {
   set_time_limit(5m)
   job = Job(seed)
-  tab = job.open()
+  tab = open_alone(job)
   check_circles(tab, job)
   check_badge_lines(tab, job)
   check_rises(tab, job)
@@ -160,11 +144,11 @@ test "each setup's column, and the chosen one's marks, are those of that setup a
   for setup, job in jobs {
     heading = ".across th:nth-child({setup + 2})"
     expect tab.texts(css("{heading} button")) == ["Unit {setup + 7}"]
-    expect tab.texts(css("{heading} .tally")).first() == job.tally()
+    expect tab.texts(css("{heading} .tally")).first() == model.tally(job)
     expect tab.texts(css("{heading} small")).join(" ")
-      == ([rise_warning(job)] + job.flags()).join(" ").trim()
+      == ([model.rise_warning(job)] + model.flags(job)).join(" ").trim()
     for load, lift in job.lifts {
-      words = [reach(job, lift, ""), job.answer(lift)].filter_map(it => it).join(", ")
+      words = [model.reach(job, lift, ""), model.answer(job, lift)].filter_map(it => it).join(", ")
       expect cell(tab, ".across", load, setup) == words.replace("% of chart", "%")
     }
   }

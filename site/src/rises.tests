@@ -1,7 +1,8 @@
 // A row that lists more than the one before it may be a slip, so no mark ends there.
 import test_tabs { BrowserTab, css, open_tab }
-import ./made_up_jobs { Job, Lift }
-import ./support/driving { reaches }
+import ./form/draft { ChartLine, Draft, LoadLine, Setup }
+import ./support/driving { open_job, reaches }
+import ./support/the_day { day }
 
 with test_tabs
 
@@ -56,16 +57,18 @@ test "an extra digit in the chart gives no extra reach, and is named on the prin
 }
 
 test "on a chart that really rises, a load passes the rise or else steps back from it" {
-  tab = Job {
-    ..Job(0, may_be_in_feet: false),
-    hook: 450,
-    limit: 80,
-    chart: [(6 * 1200, 18_500), (7 * 1200, 19_200), (8 * 1200, 19_200), (9 * 1200, 17_000)],
-    lifts: [
-      Lift { name: "Beam", weight: 13_500, rigging: 300 },
-      Lift { name: "Slab", weight: 14_300, rigging: 300 },
+  chart = [("6", "18,500"), ("7", "19,200"), ("8", "19,200"), ("9", "17,000")].map(
+    ((radius, capacity)) => ChartLine { radius, capacity }
+  )
+  tab = open_job(Draft {
+    ratio: "200",
+    limit: "80",
+    setups: [Setup { ..day.setup(), hook: "450", chart }],
+    loads: [
+      LoadLine { name: "Beam", weight: "13,500", rigging: "300" },
+      LoadLine { name: "Slab", weight: "14,300", rigging: "300" },
     ],
-  }.open()
+  })
 
   expect reaches(tab) == ["8 m", "No mark"]
   expect tab.texts(css(".reason"))[1] == "Too heavy: chart allows 14,800 kg (80%) at 6 m"
