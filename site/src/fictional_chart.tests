@@ -88,3 +88,44 @@ test "renaming the sample doesn't make its chart real" {
   tab.type("Setup name", "Unit 7")
   expect fictional_warnings(tab) == 3
 }
+
+// Whether each setup's heading, base, arm and working say so. Each setup has one sheet.
+fn flagged_by_setup(tab: BrowserTab) -> List<List<Bool>> {
+  headings = tab.texts(css(".across .setup-heading"))
+  tab.set_printing(true)
+  found = [0, 1].map(setup => {
+    sheet = ".printout .paper:nth-child({setup + 1})"
+    expect tab.has_text(css(sheet), "a FICTIONAL hook")
+    on_paper = [".base", ".arm", ".working-flag"].map(place => {
+      tab.count(css("{sheet} {place}"), showing: "FICTIONAL CHART") == 1
+    })
+
+    [headings[setup].contains("FICTIONAL CHART")] + on_paper
+  })
+
+  tab.set_printing(false)
+  found
+}
+
+test "each setup has flags of its own, which its heading keeps while it needs mending" {
+  set_time_limit(2m)
+  tab = open_tab("/")
+  tab.click("Add a setup")
+  tab.type("Setup name", "Mine")
+  tab.click("Chart")
+  capacities = ["22000", "17000", "11000", "7 777", "5500", "4400", "3300", "2600", "2200", "1700"]
+  for i, capacity in capacities { tab.type("Capacity {i + 1}", capacity) }
+
+  for name in ["See the sheets", "A3", "All setups"] { tab.click(name) }
+
+  (all, not_any) = (List.filled(4, true), List.filled(4, false))
+  expect flagged_by_setup(tab) == [all, all]
+  tab.type("Capacity 4", "7700")
+  expect flagged_by_setup(tab) == [all, not_any]
+
+  tab.click("Drawing")
+  tab.type("Scale", "5000")
+  six = "FICTIONAL: outrigger spread, front distance, rear distance, pad size, tail swing, hook"
+  expect [2, 3].map(at => tab.texts(css(".across th:nth-child({at}) :is(.tally, small)")))
+    == [["Needs mending", "FICTIONAL CHART · no real crane", six], ["Needs mending", six]]
+}

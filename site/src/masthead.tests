@@ -1,5 +1,6 @@
 // Starting over, with the sample or with her own crane.
-import test_tabs { open_tab }
+import test_tabs { css, open_tab }
+import ./support/driving { fictional_warnings, titles }
 
 with test_tabs
 
@@ -47,4 +48,22 @@ test "a box that was typed in and emptied again isn't work to ask about" {
 
   tab.click("Sample")
   expect tab.value("Scale") == "200"
+}
+
+test "confirming one of the sample's figures is work to ask about, until it's undone" {
+  tab = open_tab("/")
+  for name in ["Crane", "Pad size: it's mine too", "Sample"] { tab.click(name) }
+
+  expect tab.has_text(css("dialog"), "Replace this job?")
+  tab.click("Cancel")
+  expect tab.count(css(".made-up")) == 5
+  for name in ["Undo", "Start my own crane"] { tab.click(name) }
+
+  expect not tab.is_visible("Replace") and tab.value("Scale") == ""
+  tab.press("ctrl+z")
+  tab.click("Crane")
+  expect fictional_warnings(tab) == 3 and tab.count(css(".made-up")) == 6
+  for name in ["Drawing", "ft · lb"] { tab.click(name) }
+
+  expect tab.value("Scale") == "" and titles(tab) == ["Setup 1 (no name yet)"]
 }

@@ -1,7 +1,7 @@
 // A row that lists more than the one before it may be a slip, so no mark ends there.
 import test_tabs { BrowserTab, css, open_tab }
 import ./form/draft { ChartLine, Draft, LoadLine, Setup }
-import ./support/driving { open_job, reaches }
+import ./support/driving { cell, open_job, reaches }
 import ./support/the_day { day }
 
 with test_tabs
@@ -76,4 +76,18 @@ test "on a chart that really rises, a load passes the rise or else steps back fr
   tab.type("Capacity 3", "17,500")
   expect reaches(tab) == ["only at 6 m", "No mark"]
   check_warnings(tab, "at 7 m")
+}
+
+test "a last row that lists a kilogram more than the one before rises, and an equal one doesn't" {
+  tab = open_tab("/")
+  tab.click("Loads")
+  tab.type("Load 3 needed radius", "19")
+  tab.click("Chart")
+  tab.type("Capacity 10", "2,223")
+  expect tab.has_text(css(".rise"), "The capacity goes up at 20 m.")
+  expect reaches(tab)[2] == "18 m" and cell(tab, ".across", 2, 0) == "18 m, Short by 1 m"
+
+  tab.type("Capacity 10", "2,222")
+  expect tab.count(css(".rise")) == 0
+  expect reaches(tab)[2] == "20 m" and cell(tab, ".across", 2, 0) == "20 m, Makes it, 83%"
 }

@@ -152,3 +152,21 @@ test "on a phone's card, two loads with one name have their own numbers, in thei
   tab.click("Add a setup")
   expect tab.count(css(".by-setup tbody tr")) == 2 and tab.count(css(".by-setup .load-name")) == 3
 }
+
+test "a line with only a needed radius is a load once that can be read" {
+  tab = open_tab("/")
+  for name in ["See the sheets", "Loads", "Add a load"] { tab.click(name) }
+
+  tab.type("Load 5 needed radius", "x")
+  expect tab.count(css(".advice")) == 1 and tab.count(css("#needed-4-advice")) == 1
+  expect tab.count(css(".across .load-name")) == 4 and tallies(tab).is_empty()
+
+  tab.type("Load 5 needed radius", "12")
+  expect tab.count(css(".advice")) == 2
+  expect tab.count(css("#weight-4-advice, #rigging-4-advice")) == 2
+  expect tab.texts(css(".across .load-name > :last-child"))[4] == "Load 5 Needs 12 m"
+  expect cell(tab, ".across", 4, 0) == "No weight" and tallies(tab) == ["Makes 0 of 5 lifts"]
+  while tab.is_enabled("Next sheet") { tab.click("Next sheet") }
+
+  expect tab.texts(css(".preview .working-need text")) == ["Needs 12 m", "No weight"]
+}

@@ -84,3 +84,17 @@ test "a mistake takes away only its own setup's crane, unless it's in what they 
   tab.type("Scale", "5000")
   expect obstacles(tab) == ["Scale", "Scale", "Scale"]
 }
+
+test "a name that's too long is cut short in its title, and isn't also said to clash" {
+  tab = open_tab("/")
+  tab.click("Crane")
+  tab.type("Setup name", "A".repeat(91))
+  title = "{"A".repeat(90)}…"
+  expect tab.texts(css("#setup-advice")) == ["Keep it to 90 letters."] and titles(tab) == [title]
+  expect tab.texts(css(".across :is(.setup-choice, .tally)")) == [title, "Needs mending"]
+
+  tab.click("Add a setup")
+  tab.type("Setup name", "a".repeat(91))
+  expect tab.texts(css("#setup-advice")) == ["Keep it to 90 letters."]
+  expect not tab.has_text(css("body"), "Another setup")
+}

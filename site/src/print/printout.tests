@@ -41,6 +41,21 @@ test "feet and pounds get Letter paper and a ruler in inches" {
     == "On paper, it's 3.50 in from the pin to the end of the boom."
 }
 
+test "the form spells the scale out, and the scale bar is a round length at it" {
+  (units, ratio, meaning, name, millimeters) = each(
+    ("m · kg", "1250", "1 cm = 12.5 m", "100 m at 1:1250.", "80"),
+    ("ft · lb", "1200", "1 in = 100 ft", "200 ft at 1:1200.", "50.8"),
+    ("ft · lb", "100", "1 in ≈ 8.33 ft", "20 ft at 1:100.", "60.96"),
+  )
+  tab = open_tab("/")
+  for button in [units, "See the sheets"] { tab.click(button) }
+
+  tab.type("Scale", ratio)
+  expect tab.texts(css(".meaning")) == [meaning]
+  expect tab.texts(css(".preview .bar-name"))[0].starts_with(name)
+  expect tab.attribute(css(".preview .scale-bar"), "width") == millimeters
+}
+
 test "the counterweight ends at the tail swing" {
   tab = open_printout([])
   pin = tab.bounding_box(css(".printout .arm .pin"))
