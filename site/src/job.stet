@@ -58,7 +58,7 @@ live reading = @readings[@draft.chosen]
 pub live plan = @reading.plan
 pub live problems = @reading.problems
 pub live comparison = Comparison(@draft, @units, @readings)
-pub live fictional_figures = sample.figures_left(@setup, @units)
+pub live fictional_figures = sample.fictional_figures(@setup, @units)
 
 pub fn use_units(chosen: Units) {
   if chosen == @units { return }

@@ -37,7 +37,7 @@ view Looks(plan: Plan?, batch: Batch) {
     >
       view label(tab) { {tab.label} }
     </tabs.Tabs>
-    if plan?.is_fictional == true {
+    if plan?.fictional.has_chart == true {
       <span class="badge danger fictional">"Fictional sample chart"</span>
     }
     <button class="primary" on.click={Window.print()}>

@@ -19,9 +19,7 @@ pub data Tag { width: F64, name: List<Text>, facts: List<Text>, doubts: List<Tex
 
 pub fn Tag.new(plan: Plan, width: F64, facts: [Text]) -> Tag {
   var tag = Tag { width, name: lettering.wrap(plan.setup, name_size, width), facts }
-  for flag in wording.fictional_flags(plan.is_fictional, plan.fictional_figures) {
-    tag.add_doubt(flag)
-  }
+  for flag in wording.fictional_flags(plan.fictional) { tag.add_doubt(flag) }
 
   tag
 }

@@ -57,16 +57,10 @@ pub fn Comparison.new(draft: Draft, units: Units, readings: [Reading]) -> Compar
     loads: read_loads(draft, units).map(load => {
       LoadHeading { name: load.name, need: wording.need(load, units) }
     }),
-    columns: List.filled_by(readings.size, index => {
-      setup = draft.setups[index]
-      Column {
-        title: title_of(draft, index),
-        flags: wording.fictional_flags(
-          sample.is_chart_fictional(setup, units),
-          sample.figures_left(setup, units),
-        ),
-        answers: readings[index].plan.map(plan => answers_of(plan)),
-      }
+    columns: List.filled_by(readings.size, index => Column {
+      title: title_of(draft, index),
+      flags: wording.fictional_flags(sample.fictional_in(draft.setups[index], units)),
+      answers: readings[index].plan.map(plan => answers_of(plan)),
     }),
   }
 }

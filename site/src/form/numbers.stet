@@ -15,6 +15,10 @@ fn digits(text: Str) -> Int? {
 
 // Reads "12500", "12,500" or "12 500".
 pub fn whole(text: Str) -> Int? {
+  // So a blank line of the chart, which a plan leaves out, can't get it flagged.
+  claim if text.is_blank() { result is none }
+
+  if text.is_blank() { return none }
   spelled = text.trim().replace(" ", ",")
   groups = spelled.split(',').list()
   if groups.size > 1 {

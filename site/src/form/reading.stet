@@ -136,15 +136,16 @@ pub fn read_draft(draft: Draft, units: Units) -> Reading {
   // own.
   claim if result.plan is some(plan) {
     every figure: CraneFigure {
-      plan.fictional_figures.has(figure)
-        == (sample.number(units, figure) == figure_of(plan, figure)
+      plan.fictional.figures.has(figure)
+        == (sample.value_of_figure(figure, units) == figure_of(plan, figure)
           and not draft.setup().own_figures.has(figure))
     }
   }
 
   // None of the sample's capacities gets into a plan unflagged, and no other chart is flagged.
   claim if result.plan is some(plan) {
-    plan.is_fictional == any row in plan.chart.rows { sample.is_made_up(row.capacity, units) }
+    plan.fictional.has_chart
+      == any row in plan.chart.rows { sample.is_made_up(row.capacity, units) }
   }
 
   // A good form is never refused, and one with a mistake never gives a crane.
@@ -191,8 +192,7 @@ fn Reader.plan(edit self) -> Plan? {
     chart: try chart,
     limit: try limit,
     loads,
-    is_fictional: (try chart).rows.any(row => sample.has_capacity(@units, row.capacity)),
-    fictional_figures: sample.figures_left(@draft.setup(), @units),
+    fictional: sample.fictional_in(@draft.setup(), @units),
   }
 }
 

@@ -10,7 +10,7 @@ test "each sample reads as a fictional plan, with one load that's too heavy" {
   units = each(Units.metric, Units.us)
   reading = read_draft(sample.draft(units), units)
   plan = reading.plan else panic("no plan")
-  expect reading.problems.is_empty() and plan.is_fictional
+  expect reading.problems.is_empty() and plan.fictional.has_chart
   expect plan.marks().map(mark => mark.load) == [0, 1, 2]
 }
 
@@ -108,9 +108,9 @@ test "a plan is fictional until the last of the sample's capacities has gone" {
   var draft = sample.draft(:metric)
   for line in 0..9 { draft.set(:capacity(line), "9000") }
 
-  expect read_draft(draft, :metric).plan?.is_fictional == true
+  expect read_draft(draft, :metric).plan?.fictional.has_chart == true
   draft.set(:capacity(9), "1800")
-  expect read_draft(draft, :metric).plan?.is_fictional == false
+  expect read_draft(draft, :metric).plan?.fictional.has_chart == false
 }
 
 test "whatever is typed gives a plan or a problem" (draft: Draft, units: Units) {
@@ -153,5 +153,5 @@ test "the sample's last capacity is fictional at any radius, however that's writ
   capacities = List.filled_by(7, line => (Field.capacity(line), "9000"))
   radius = each("70'", `70' 0"`, `840"`, `70' 1"`)
   reading = in_feet_with(capacities + [(:radius(7), radius)])
-  expect reading.plan?.is_fictional == true
+  expect reading.plan?.fictional.has_chart == true
 }

@@ -1,6 +1,7 @@
 // A crane that doesn't exist. Its capacities are runs of one digit, as no real chart's are.
 // Saved jobs are compared with these figures, so changing one would drop its flag from them.
 import ../rules/crane_figure { CraneFigure }
+import ../rules/fictional { Fictional }
 import ../rules/units { Units }
 import ./draft { ChartLine, Draft, LoadLine, Setup }
 import ./numbers
@@ -79,24 +80,13 @@ const metric_capacities = capacities_of(metric.setup())
 const us_capacities = capacities_of(us.setup())
 
 // Someone who types her own chart over the sample's may leave a capacity behind, beside any radius.
-pub fn has_capacity(units: Units, capacity: Int) -> Bool {
+fn is_sample_capacity(capacity: Int, units: Units) -> Bool {
   claim result == is_made_up(capacity, units)
 
   if units == :metric { metric_capacities.has(capacity) } else { us_capacities.has(capacity) }
 }
 
-// This goes by the boxes, so that a setup keeps its flag while it has a mistake.
-pub fn is_chart_fictional(typed: Setup, units: Units) -> Bool {
-  claim result == any line in typed.chart {
-    numbers.whole(line.capacity) is some(capacity) and is_made_up(capacity, units)
-  }
-
-  typed.chart.any(line => {
-    numbers.whole(line.capacity) is some(capacity) and has_capacity(units, capacity)
-  })
-}
-
-fn number_in(typed: Setup, units: Units, figure: CraneFigure) -> Int? {
+fn figure_in(typed: Setup, figure: CraneFigure, units: Units) -> Int? {
   match figure {
     :spread => numbers.length(typed.spread, units)
     :front => numbers.length(typed.front, units)
@@ -107,20 +97,36 @@ fn number_in(typed: Setup, units: Units, figure: CraneFigure) -> Int? {
   }
 }
 
-pub fn number(units: Units, figure: CraneFigure) -> Int? {
-  number_in(draft(units).setup(), units, figure)
+// The length or the weight that the sample has for one of its six figures.
+pub fn value_of_figure(figure: CraneFigure, units: Units) -> Int? {
+  figure_in(draft(units).setup(), figure, units)
 }
 
 // The figures that equal the sample's, and that she hasn't made her own. A job from an earlier
 // version of the page has no `own_figures`, so there it's all that equal the sample's.
-pub fn figures_left(typed: Setup, units: Units) -> List<CraneFigure> {
+pub fn fictional_figures(typed: Setup, units: Units) -> List<CraneFigure> {
   claim every figure: CraneFigure {
     result.has(figure)
       == (not typed.own_figures.has(figure)
-        and number_in(typed, units, figure) == number(units, figure))
+        and figure_in(typed, figure, units) == value_of_figure(figure, units))
   }
 
   CraneFigure.all.filter(figure => {
-    not typed.own_figures.has(figure) and number_in(typed, units, figure) == number(units, figure)
+    not typed.own_figures.has(figure)
+      and figure_in(typed, figure, units) == value_of_figure(figure, units)
   })
+}
+
+// A plan and the comparison both take their flags from here. It goes by the boxes, so that a setup
+// keeps its flags while it has a mistake.
+pub fn fictional_in(typed: Setup, units: Units) -> Fictional {
+  claim result.has_chart == any line in typed.chart {
+    numbers.whole(line.capacity) is some(capacity) and is_made_up(capacity, units)
+  }
+
+  has_chart = typed.chart.any(line => {
+    numbers.whole(line.capacity) is some(capacity) and is_sample_capacity(capacity, units)
+  })
+
+  Fictional { has_chart, figures: fictional_figures(typed, units) }
 }

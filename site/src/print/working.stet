@@ -15,7 +15,7 @@ const no_break_space = "\u{a0}"
 // The flag leads the chart's first line. On a line of its own, it would push the sample onto a
 // second sheet.
 fn chart_indent(plan: Plan) -> F64 {
-  if plan.is_fictional { 60.0 } else { 0.0 }
+  if plan.fictional.has_chart { 60.0 } else { 0.0 }
 }
 
 fn chart_lines(plan: Plan) -> List<Text> {
@@ -104,7 +104,7 @@ view Need(plan: Plan, index: Int, y: F64) {
 
 // The working may be on a sheet with neither tag, where a made-up chart mustn't seem real.
 pub view ChartFlag(plan: Plan, x: F64, y: F64) {
-  if not plan.is_fictional { return }
+  if not plan.fictional.has_chart { return }
   <Words
     text={wording.fictional_chart}
     x={x}

@@ -1,6 +1,6 @@
 // A day's plan: one crane in one setup, its loads, and the marks that they earn on the arm.
 import ./chart { Chart, Row }
-import ./crane_figure { CraneFigure }
+import ./fictional { Fictional }
 import ./scale { Scale }
 import ./units { Length, Percent, Weight }
 
@@ -23,8 +23,7 @@ pub data Plan {
   chart: Chart,
   limit: Percent,
   loads: List<Load>,
-  is_fictional: Bool = false,  // Whether any of the chart's capacities is the made-up sample's.
-  fictional_figures: List<CraneFigure> = [],
+  fictional: Fictional = Fictional {},
 }
 
 pub type Verdict = reaches(Row) | too_heavy | unweighed

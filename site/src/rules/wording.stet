@@ -1,6 +1,6 @@
 // The sentences that the screen and the paper share.
 import ./answer
-import ./crane_figure { CraneFigure }
+import ./fictional { Fictional }
 import ./plan { Load, Plan }
 import ./units { Units }
 
@@ -96,11 +96,12 @@ pub fn rise_warning(plan: Plan) -> List<Text> {
 
 // A flag for a chart that's the sample's, and one that names the figures that are. Each is in such
 // phrases too.
-pub fn fictional_flags(is_fictional: Bool, take figures: List<CraneFigure>) -> List<List<Text>> {
+pub fn fictional_flags(fictional: Fictional) -> List<List<Text>> {
   var flags = List<List<Text>>()
-  if is_fictional { flags.push([fictional_chart]) }
-  if figures.pop() is some(last) {
-    flags.push(["FICTIONAL:"] + figures.map(figure => "{figure.on_paper},") + [last.on_paper])
+  if fictional.has_chart { flags.push([fictional_chart]) }
+  if fictional.figures is [.., last] {
+    others = fictional.figures[..fictional.figures.size - 1]
+    flags.push(["FICTIONAL:"] + others.map(figure => "{figure.on_paper},") + [last.on_paper])
   }
 
   flags
