@@ -83,11 +83,7 @@ pub fn Kit.remark(self, figure: Figure) -> Text {
       "On paper, the pads' centers are {across} apart across the truck, and {along} along it."
     }
     :arm => "On paper, it's {@on_paper(@arm.boom().width)} from the pin to the end of the boom."
-    :working => {
-      // The working may be on a sheet of its own, with neither piece's tag.
-      hook = if @plan.fictional.figures.has(:hook) { "a FICTIONAL hook" } else { "hook" }
-      "Each sum is load + rigging + {hook}. Reach is rounded inward to a radius that the chart lists."
-    }
+    :working => working.remark(@plan)
   }
 }
 

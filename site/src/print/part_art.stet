@@ -8,7 +8,9 @@ import ../rules/joins { flap_size }
 import ../rules/packing { Part }
 import ./flap_label
 import ./kit { Kit }
-import ./working { ChartFlag, Working }
+import ./working { CaptionFlag, Working }
+
+const caption_y = -1.6  // Just above the part.
 
 pub view PartArt(kit: Kit, part: Part) {
   (across, down) = (part.across, part.down)
@@ -21,11 +23,9 @@ pub view PartArt(kit: Kit, part: Part) {
 
   name = part.figure.title + (if part.count > 1 { " {part.number} of {part.count}" } else { "" })
 
-  <Words text={name} x={0.0} y={-1.6} size={3.4} room={23.0} is_bold class="part-name"/>
-  <Words text={kit.remark(part.figure)} x={25.0} y={-1.6} class="remark"/>
-
-  // A very long chart runs on to later sheets, away from the working's own flag.
-  if part.figure == :working and part.number > 1 { <ChartFlag plan={kit.plan} x={180.0} y={-1.6}/> }
+  <Words text={name} x={0.0} y={caption_y} size={3.4} room={23.0} is_bold class="part-name"/>
+  <Words text={kit.remark(part.figure)} x={25.0} y={caption_y} class="remark"/>
+  if part.figure == :working { <CaptionFlag plan={kit.plan} part={part} y={caption_y}/> }
   <g class="window" transform="translate({-across.from} {-down.from})">
     <Cropped to={window}>
       match part.figure {

@@ -4,6 +4,7 @@ import ../art/geometry { Rect }
 import ../art/lettering
 import ../art/pen { Words }
 import ../rules/answer
+import ../rules/packing { Part }
 import ../rules/plan { Plan }
 import ../rules/wording
 
@@ -12,10 +13,20 @@ const line_height = 4.2
 const size = 2.9
 const no_break_space = "\u{a0}"
 
-// The flag leads the chart's first line. On a line of its own, it would push the sample onto a
-// second sheet.
+// The flag for a fictional chart shares a line, since one of its own would push the sample onto a
+// second sheet. This is its width, which is about 50 mm, and a gap.
+const flag_room = 60.0
+
+// The working may be on a sheet with neither piece's tag, so it has to flag a fictional hook and a
+// fictional chart itself. This goes in the caption above each of its parts.
+pub fn remark(plan: Plan) -> Text {
+  hook = if plan.fictional.figures.has(:hook) { "a FICTIONAL hook" } else { "hook" }
+  "Each sum is load + rigging + {hook}. Reach is rounded inward to a radius that the chart lists."
+}
+
+// The flag leads the chart's first line.
 fn chart_indent(plan: Plan) -> F64 {
-  if plan.fictional.has_chart { 60.0 } else { 0.0 }
+  if plan.fictional.has_chart { flag_room } else { 0.0 }
 }
 
 fn chart_lines(plan: Plan) -> List<Text> {
@@ -102,8 +113,13 @@ view Need(plan: Plan, index: Int, y: F64) {
   </g>
 }
 
-// The working may be on a sheet with neither tag, where a made-up chart mustn't seem real.
-pub view ChartFlag(plan: Plan, x: F64, y: F64) {
+// A very long chart runs on to later parts, away from the flag that leads it. So they each have one
+// at the right end of their caption, past the remark.
+pub view CaptionFlag(plan: Plan, part: Part, y: F64) {
+  if part.number > 1 { <ChartFlag plan={plan} x={width - flag_room} y={y}/> }
+}
+
+view ChartFlag(plan: Plan, x: F64, y: F64) {
   if not plan.fictional.has_chart { return }
   <Words
     text={wording.fictional_chart}
