@@ -18,7 +18,7 @@ const banner_height = 5.0
 pub data Tag { width: F64, name: List<Text>, facts: List<Text>, doubts: List<Text> = [] }
 
 pub fn Tag.new(plan: Plan, width: F64, facts: [Text]) -> Tag {
-  var tag = Tag { width, name: lettering.wrap(plan.setup, name_size, width), facts }
+  var tag = Tag { width, name: lettering.wrap(plan.setup_name, name_size, width), facts }
   for flag in wording.fictional_flags(plan.fictional) { tag.add_doubt(flag) }
 
   tag

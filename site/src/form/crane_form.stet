@@ -8,15 +8,15 @@ pub view CraneForm() {
 
   <ChosenSetup/>
   <div class="entry">
-    <label for="setup">{Field.setup.label()}</label>
+    <label for="setup">{Field.setup_name.label()}</label>
     <textarea
       id="setup"
       aria-describedby="setup-advice"
       placeholder="Crane, boom length, counterweight, outriggers"
       value={job.setup.name}
-      on.input={take_input(:setup, value, event)}
+      on.input={take_input(:setup_name, value, event)}
     ></textarea>
-    <Advice field={:setup}/>
+    <Advice field={:setup_name}/>
   </div>
   <p class="tip">
     "The pin is the center of rotation. Measure to the middle of each pad."<InchesTip/>

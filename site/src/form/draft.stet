@@ -58,7 +58,7 @@ pub Draft is Json {
 // Names one box of the form. The cases that hold a number are in that line of the chart or loads.
 pub type Field =
   | ratio
-  | setup
+  | setup_name
   | spread
   | front
   | rear
@@ -89,7 +89,7 @@ pub fn ChartLine.is_blank(self) -> Bool {
 pub fn Draft.entry(self, field: Field) -> edit Text {
   match field {
     :ratio => @ratio
-    :setup => @setup().name
+    :setup_name => @setup().name
     :spread => @setup().spread
     :front => @setup().front
     :rear => @setup().rear
@@ -198,7 +198,7 @@ pub fn Field.is_length(self) -> Bool {
 pub fn Field.label(self) -> Text {
   match self {
     :ratio => "Scale"
-    :setup => "Setup name"
+    :setup_name => "Setup name"
     :spread => "Outrigger spread"
     :front => "Pin to front pads"
     :rear => "Pin to rear pads"
@@ -217,7 +217,7 @@ pub fn Field.label(self) -> Text {
 
 test "each field has a box of its own" {
   fields: List<Field> = [
-    :ratio, :setup, :spread, :front, :rear, :pad, :tail_swing, :hook, :limit, :radius(0),
+    :ratio, :setup_name, :spread, :front, :rear, :pad, :tail_swing, :hook, :limit, :radius(0),
     :capacity(0), :load_name(0), :weight(0), :rigging(0), :needed(0),
   ]
   var draft = Draft.blank()

@@ -8,7 +8,7 @@ import ./reading { max_name_letters }
 pub fn id_of(field: Field) -> HtmlName {
   match field {
     :ratio => "ratio"
-    :setup => "setup"
+    :setup_name => "setup"
     :spread => "spread"
     :front => "front"
     :rear => "rear"

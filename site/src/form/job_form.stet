@@ -11,7 +11,7 @@ import ../job
 
 table Step | label: Str | first_field: Field {
   drawing  | "Drawing"  | :ratio
-  crane    | "Crane"    | :setup
+  crane    | "Crane"    | :setup_name
   chart    | "Chart"    | :radius(0)
   loads    | "Loads"    | :load_name(0)
 }

@@ -130,7 +130,7 @@ pub fn read_draft(draft: Draft, units: Units) -> Reading {
       and numbers.whole(draft.limit) == plan.limit
   }
 
-  claim if result.plan is some(plan) { plan.setup == on_one_line(draft.setup().name) }
+  claim if result.plan is some(plan) { plan.setup_name == on_one_line(draft.setup().name) }
 
   // Each of the sample's figures that gets into the plan is flagged, unless she has made it her
   // own.
@@ -177,7 +177,7 @@ spec fn Reader.has_noted(self, before: Reader, is_refused: Bool) -> Bool {
 
 fn Reader.plan(edit self) -> Plan? {
   scale = @scale()
-  setup = @setup()
+  setup_name = @setup_name()
   footprint = @footprint(scale)
   hook = @weight(:hook)
   chart = @chart(scale)
@@ -185,7 +185,7 @@ fn Reader.plan(edit self) -> Plan? {
   loads = @loads()
   @check_needed()
   Plan {
-    setup: try setup,
+    setup_name: try setup_name,
     scale: try scale,
     footprint: try footprint,
     hook: try hook,
@@ -222,14 +222,14 @@ pub fn title_of(draft: Draft, index: Int) -> Text {
   title
 }
 
-fn Reader.setup(edit self) -> Text? {
+fn Reader.setup_name(edit self) -> Text? {
   name = on_one_line(@draft.setup().name)
   if name.is_blank() {
-    return @refuse(:setup, "Name the setup. It's printed on both pieces.")
+    return @refuse(:setup_name, "Name the setup. It's printed on both pieces.")
   }
 
   if name.char_count() > max_setup_letters {
-    return @refuse(:setup, "Keep it to {max_setup_letters} letters.")
+    return @refuse(:setup_name, "Keep it to {max_setup_letters} letters.")
   }
 
   name

@@ -25,7 +25,7 @@ test "each figure lands in its own place" {
 test "a missing figure of the crane's leaves no plan, and is named" {
   field: Field = each(
     :ratio,
-    :setup,
+    :setup_name,
     :spread,
     :front,
     :rear,
@@ -42,8 +42,8 @@ test "a missing figure of the crane's leaves no plan, and is named" {
 
 test "spaces that were pasted from elsewhere aren't a name" {
   spaces = each("\u{a0}", "\u{3000} \u{200b}")
-  reading = sample_with(:setup, spaces)
-  expect reading.plan is none and reading.faulty() == [:setup]
+  reading = sample_with(:setup_name, spaces)
+  expect reading.plan is none and reading.faulty() == [:setup_name]
   expect sample_with(:load_name(1), spaces).plan.map(plan => plan.loads[1].name) == "Load 2"
 }
 
@@ -90,7 +90,7 @@ test "each limit takes its last figure, and refuses the next" {
     (:limit, "1", "0"),
     (:radius(0), "0.01", "0"),
     (:tail_swing, "100", "100.01"),
-    (:setup, "É".repeat(90), "É".repeat(91)),
+    (:setup_name, "É".repeat(90), "É".repeat(91)),
   )
   expect sample_with(field, last).faulty() == [] and sample_with(field, next).faulty() == [field]
 }

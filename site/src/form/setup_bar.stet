@@ -7,7 +7,7 @@ import ./remove_button { RemoveButton }
 
 fn add_setup() {
   job.add_setup()
-  job_form.go_to(:setup)
+  job_form.go_to(:setup_name)
 }
 
 pub view SetupBar() {

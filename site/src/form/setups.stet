@@ -25,7 +25,7 @@ pub fn read_setups(draft: Draft, units: Units) -> List<Reading> {
   // problem at its name.
   claim every index, reading in result {
     if has_namesake(draft, index) {
-      reading.plan is none and any problem in reading.problems { problem.field == :setup }
+      reading.plan is none and any problem in reading.problems { problem.field == :setup_name }
     } else {
       identical(
         reading,
@@ -53,9 +53,9 @@ pub fn read_setups(draft: Draft, units: Units) -> List<Reading> {
 // A name that's missing or too long already has its problem.
 fn with_clash(take reading: Reading) -> Reading {
   var problems = take reading.problems
-  if not problems.any(problem => problem.field == :setup) {
+  if not problems.any(problem => problem.field == :setup_name) {
     advice = "Another setup has this name. Give each its own."
-    problems.insert(0, Problem { field: :setup, advice })
+    problems.insert(0, Problem { field: :setup_name, advice })
   }
 
   Reading { plan: none, problems }

@@ -26,6 +26,6 @@ test "any other difference is enough" { expect faults(["Jib 1", "Jib1", "Jib 11"
 test "a name clashes with that of a setup that has another mistake" {
   var draft = day
   draft.set(:hook, "")
-  draft.set(:setup, "Long boom")
+  draft.set(:setup_name, "Long boom")
   expect read_setups(draft, :metric).map(reading => reading.plan is none) == [true, false, true]
 }

@@ -7,15 +7,13 @@ pub const margin = 1.0
 
 // Any two lines in a row hold more than one line's room, so half of the name's width gives at most
 // three lines. That's as many as a flap is deep enough for.
-fn least_room(setup: Str) -> F64 { lettering.width(setup, size) / 2.0 }
+fn least_room(name: Str) -> F64 { lettering.width(name, size) / 2.0 }
 
-pub fn least_length(setup: Str) -> Int {
-  (least_room(setup) + 2.0 * margin).ceil().to_int_clamped()
-}
+pub fn least_length(name: Str) -> Int { (least_room(name) + 2.0 * margin).ceil().to_int_clamped() }
 
 // On a flap that's shorter than that, the lines are too wide, and have to be squeezed.
-pub fn lines(setup: Str, length: F64) -> List<Text> {
-  lettering.wrap(setup, size, max(length - 2.0 * margin, least_room(setup)))
+pub fn lines(name: Str, length: F64) -> List<Text> {
+  lettering.wrap(name, size, max(length - 2.0 * margin, least_room(name)))
 }
 
 test "a name is whole, in at most three lines, on any flap" (word_sizes: List<u8>, length: u8) {

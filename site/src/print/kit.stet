@@ -36,7 +36,7 @@ pub fn Kit.new(plan: Plan, paper: Paper) -> Kit {
   }
 
   (base, arm, area) = (Base(plan), Arm(plan), paper.area())
-  flap = flap_label.least_length(plan.setup)
+  flap = flap_label.least_length(plan.setup_name)
   parts = cut_for_flaps(:base, extent_of(base.bounds()), area, flap)
     + cut_for_flaps(:arm, extent_of(arm.bounds()), area, flap)
     + cut_for_flaps(:working, extent_of(working.bounds(plan)), area, flap)

@@ -25,7 +25,9 @@ pub view PartArt(kit: Kit, part: Part) {
 
   <Words text={name} x={0.0} y={caption_y} size={3.4} room={23.0} is_bold class="part-name"/>
   <Words text={kit.remark(part.figure)} x={25.0} y={caption_y} class="remark"/>
-  if part.figure == :working { <CaptionFlag plan={kit.plan} part={part} y={caption_y}/> }
+  if part.figure == :working {
+    <CaptionFlag plan={kit.plan} part={part} y={caption_y}/>
+  }
   <g class="window" transform="translate({-across.from} {-down.from})">
     <Cropped to={window}>
       match part.figure {
@@ -36,20 +38,29 @@ pub view PartArt(kit: Kit, part: Part) {
     </Cropped>
   </g>
   if part.count > 1 {
-    <Joins part={part} setup={kit.plan.setup} width={window.width} height={window.height}/>
+    <Joins
+      part={part}
+      setup_name={kit.plan.setup_name}
+      width={window.width}
+      height={window.height}
+    />
   }
 }
 
 // Each edge is drawn as though it ran along the top, and is turned into place.
-view Joins(part: Part, setup: Str, width: F64, height: F64) {
+view Joins(part: Part, setup_name: Str, width: F64, height: F64) {
   if part.across.flap > 0 {
     <g transform="translate({width} {height}) rotate(-90)">
-      <Flap length={height} under="{part.figure.title} {part.number + 1}" setup={setup}/>
+      <Flap length={height} under="{part.figure.title} {part.number + 1}" setup_name={setup_name}/>
     </g>
   }
   if part.down.flap > 0 {
     <g transform="translate(0 {height})">
-      <Flap length={width} under="{part.figure.title} {part.number + part.columns}" setup={setup}/>
+      <Flap
+        length={width}
+        under="{part.figure.title} {part.number + part.columns}"
+        setup_name={setup_name}
+      />
     </g>
   }
   if part.is_glued_at_left() {
@@ -69,7 +80,7 @@ view Joins(part: Part, setup: Str, width: F64, height: F64) {
   />
 }
 
-view Flap(length: F64, under: Str, setup: Str) {
+view Flap(length: F64, under: Str, setup_name: Str) {
   room = length - 2.0 * flap_label.margin
 
   <Block
@@ -87,7 +98,7 @@ view Flap(length: F64, under: Str, setup: Str) {
     anchor={:middle}
     class="flap-name"
   />
-  for i, line in flap_label.lines(setup, length) key i {
+  for i, line in flap_label.lines(setup_name, length) key i {
     <Words
       text={line}
       x={length / 2.0}

@@ -11,7 +11,7 @@ pub view Sheet(kit: Kit, index: Int) {
 
   <HeadedSheet
     paper={kit.paper}
-    title={kit.plan.setup}
+    title={kit.plan.setup_name}
     note="Scale {scale.name()} · {scale.meaning()}"
     index={index}
     count={kit.sheet_count()}

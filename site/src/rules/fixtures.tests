@@ -14,7 +14,7 @@ pub fn load_of(weight: Weight?, rigging: Weight?) -> Load {
 
 pub fn plan_with(loads: [Load], ratio: Ratio = 20_000) -> Plan {
   Plan {
-    setup: "Test crane",
+    setup_name: "Test crane",
     scale: Scale { ratio, units: :metric },
     footprint: Footprint { spread: 600, front: 400, rear: 300, pad: 100, tail_swing: 380 },
     hook: 100,

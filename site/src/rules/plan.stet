@@ -16,7 +16,7 @@ pub data Footprint { spread: Length, front: Length, rear: Length, pad: Length, t
 pub data Load { name: Text, weight: Weight?, rigging: Weight?, needed: Length? = none }
 
 pub data Plan {
-  setup: Text,
+  setup_name: Text,
   scale: Scale,
   footprint: Footprint,
   hook: Weight,
