@@ -4,9 +4,9 @@ import storage
 import extra/undo
 import ./compare/comparison { Comparison }
 import ./form/draft { Draft, Field, LoadLine }
-import ./form/reading { title_of }
 import ./form/sample
 import ./form/setups { read_setups }
+import ./form/titles { title_of }
 import ./print/paper { Paper }
 import ./rules/crane_figure { CraneFigure }
 import ./rules/units { Units }

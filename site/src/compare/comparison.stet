@@ -1,8 +1,9 @@
 // Every load against every setup, in the words that the screen and the paper share.
 import ../form/draft { Draft }
 import ../form/numbers
-import ../form/reading { Reading, read_loads, title_of }
+import ../form/reading { Reading, read_loads }
 import ../form/sample
+import ../form/titles { title_of }
 import ../rules/answer
 import ../rules/plan { Plan }
 import ../rules/units { Units }

@@ -79,6 +79,8 @@ pub fn Draft.blank() -> Draft {
 
 pub fn Draft.setup(self) -> edit Setup { @setups[@chosen] }
 
+pub fn Setup.name_on_one_line(self) -> Text { @name.words().list().join(" ") }
+
 pub fn ChartLine.is_blank(self) -> Bool {
   // The claims about reading the chart let off a blank line, so a half-filled one mustn't count.
   claim if not @radius.is_blank() or not @capacity.is_blank() { not result }

@@ -2,8 +2,8 @@
 import ../job
 import ../undo_keys
 import ./draft { Field, box_of }
+import ./limits { max_name_letters }
 import ./numbers
-import ./reading { max_name_letters }
 
 pub fn id_of(field: Field) -> HtmlName {
   match field {

@@ -2,120 +2,21 @@
 import ../rules/chart { Chart, Row }
 import ../rules/crane_figure { CraneFigure }
 import ../rules/plan { Footprint, Load, Plan }
-import ../rules/scale { Ratio, Scale, mm }
+import ../rules/scale { Ratio, Scale }
 import ../rules/units { Length, Percent, Units, Weight }
-import ./draft { ChartLine, Draft, Field, LoadLine, Setup }
+import ./draft { Draft, Field, LoadLine }
+import ./good_form {
+  are_good_lines, are_loads_of, are_rows_of, figure_of, has_good_footprint, is_complete,
+  is_footprint_of, is_good_chart, is_length, weight_in,
+}
+import ./limits { longest_arm, longest_base_measure, max_setup_letters }
 import ./numbers
 import ./sample
-
-pub const max_setup_letters = 90
-pub const max_name_letters = 36
-
-// A slip in the scale could otherwise ask for thousands of sheets.
-const longest_arm = 3000 * mm
-const longest_base_measure = 500 * mm
 
 pub data Problem { key field: Field, advice: Text }
 
 // A problem with a load costs just that load its mark. Any other leaves no plan at all.
 pub data Reading { plan: Plan?, problems: List<Problem> }
-
-spec fn says(line: ChartLine, row: Row, units: Units) -> Bool {
-  numbers.length(line.radius, units) == row.radius and numbers.whole(line.capacity) == row.capacity
-}
-
-// Every line that isn't blank is a row, and there are no other rows.
-spec fn are_rows_of(rows: [Row], lines: [ChartLine], units: Units) -> Bool {
-  has_all = every line in lines {
-    line.is_blank() or any row in rows { says(line, row, units) }
-  }
-
-  has_all and every row in rows {
-    any line in lines { not line.is_blank() and says(line, row, units) }
-  }
-}
-
-// A weight that can't be read is none, and never some other weight.
-spec fn weight_in(text: Str) -> Weight? { Weight.of(try numbers.whole(text)) }
-
-// Each line is the load with that number, unless it's empty.
-spec fn are_loads_of(loads: [Load], lines: [LoadLine], units: Units) -> Bool {
-  loads.size <= lines.size and every i, line in lines {
-    if i < loads.size {
-      loads[i].weight == weight_in(line.weight)
-        and loads[i].rigging == weight_in(line.rigging)
-        and loads[i].needed == numbers.length(line.needed, units)
-        and (line.name.trim().is_blank() or loads[i].name == line.name.trim())
-    } else {
-      line == LoadLine { needed: line.needed } and numbers.length(line.needed, units) is none
-    }
-  }
-}
-
-spec fn is_footprint_of(footprint: Footprint, setup: Setup, units: Units) -> Bool {
-  numbers.length(setup.spread, units) == footprint.spread
-    and numbers.length(setup.front, units) == footprint.front
-    and numbers.length(setup.rear, units) == footprint.rear
-    and numbers.length(setup.pad, units) == footprint.pad
-    and numbers.length(setup.tail_swing, units) == footprint.tail_swing
-}
-
-spec fn figure_of(plan: Plan, figure: CraneFigure) -> Int {
-  match figure {
-    :spread => plan.footprint.spread
-    :front => plan.footprint.front
-    :rear => plan.footprint.rear
-    :pad => plan.footprint.pad
-    :tail_swing => plan.footprint.tail_swing
-    :hook => plan.hook
-  }
-}
-
-spec fn is_length(text: Str, scale: Scale, longest: Int) -> Bool {
-  numbers.length(text, scale.units) is some(length) and scale.outward(length) <= longest
-}
-
-spec fn is_good_chart(lines: [ChartLine], scale: Scale) -> Bool {
-  are_good_lines(lines, scale) and any line in lines { not line.is_blank() }
-}
-
-// Each line that isn't blank can be read, and has a radius of its own.
-spec fn are_good_lines(lines: [ChartLine], scale: Scale) -> Bool {
-  every i, line in lines {
-    if not line.is_blank() {
-      is_length(line.radius, scale, longest_arm)
-        and weight_in(line.capacity) is not none
-        and every earlier in lines[..i] {
-          earlier.is_blank()
-            or numbers.length(earlier.radius, scale.units)
-              != numbers.length(line.radius, scale.units)
-        }
-    }
-  }
-}
-
-spec fn has_good_footprint(setup: Setup, scale: Scale) -> Bool {
-  is_length(setup.spread, scale, longest_base_measure)
-    and is_length(setup.front, scale, longest_base_measure)
-    and is_length(setup.rear, scale, longest_base_measure)
-    and is_length(setup.pad, scale, longest_base_measure)
-    and is_length(setup.tail_swing, scale, longest_base_measure)
-}
-
-// The loads aren't in this, since no mistake in one takes the crane away.
-spec fn is_complete(draft: Draft, units: Units) -> Bool {
-  number = numbers.hundredths(draft.ratio) else return false
-  ratio = Ratio.of(number) else return false
-  limit = numbers.whole(draft.limit) else return false
-  scale = Scale { ratio, units }
-  name = on_one_line(draft.setup().name)
-  not name.is_blank()
-    and name.char_count() <= max_setup_letters
-    and has_good_footprint(draft.setup(), scale)
-    and is_good_chart(draft.setup().chart, scale)
-    and weight_in(draft.setup().hook) is not none
-    and 1 <= limit <= 100
-}
 
 // Reads the chosen setup.
 pub fn read_draft(draft: Draft, units: Units) -> Reading {
@@ -130,7 +31,7 @@ pub fn read_draft(draft: Draft, units: Units) -> Reading {
       and numbers.whole(draft.limit) == plan.limit
   }
 
-  claim if result.plan is some(plan) { plan.setup_name == on_one_line(draft.setup().name) }
+  claim if result.plan is some(plan) { plan.setup_name == draft.setup().name_on_one_line() }
 
   // Each of the sample's figures that gets into the plan is flagged, unless she has made it her
   // own.
@@ -207,23 +108,8 @@ fn Reader.scale(edit self) -> Scale? {
   Scale { ratio, units: @units }
 }
 
-fn on_one_line(text: Str) -> Text { text.words().list().join(" ") }
-
-// What a setup is called, even while its name is missing or too long.
-pub fn title_of(draft: Draft, index: Int) -> Text {
-  name = on_one_line(draft.setups[index].name)
-  if name.is_blank() { return "Setup {index + 1} (no name yet)" }
-  var title = ""
-  for letter in name.chars {
-    if title.char_count() == max_setup_letters { return "{title}…" }
-    title.push_char(letter)
-  }
-
-  title
-}
-
 fn Reader.setup_name(edit self) -> Text? {
-  name = on_one_line(@draft.setup().name)
+  name = @draft.setup().name_on_one_line()
   if name.is_blank() {
     return @refuse(:setup_name, "Name the setup. It's printed on both pieces.")
   }

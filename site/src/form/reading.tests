@@ -1,3 +1,5 @@
+import ./draft { ChartLine }
+
 fn sample_with(field: Field, text: Str) -> Reading {
   var draft = sample.draft(:metric)
   draft.set(field, text)
