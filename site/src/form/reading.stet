@@ -4,6 +4,7 @@ import ../rules/crane_figure { CraneFigure }
 import ../rules/plan { Footprint, Load, Plan }
 import ../rules/scale { Ratio, Scale }
 import ../rules/units { Length, Percent, Units, Weight }
+import ./advice
 import ./draft { Draft, Field, LoadLine }
 import ./good_form {
   are_good_lines, are_loads_of, are_rows_of, figure_of, has_good_footprint, is_complete,
@@ -103,27 +104,22 @@ fn Reader.refuse<T>(edit self, field: Field, advice: Str) -> T? {
 }
 
 fn Reader.scale(edit self) -> Scale? {
-  advice = "Enter a number from 10 to 1250, such as 200. Past 1:1250, use a more detailed drawing."
-  ratio = Ratio.of(numbers.hundredths(@draft.ratio) else 0) else return @refuse(:ratio, advice)
+  ratio =
+    Ratio.of(numbers.hundredths(@draft.ratio) else 0) else return @refuse(:ratio, advice.for_scale)
   Scale { ratio, units: @units }
 }
 
 fn Reader.setup_name(edit self) -> Text? {
   name = @draft.setup().name_on_one_line()
-  if name.is_blank() {
-    return @refuse(:setup_name, "Name the setup. It's printed on both pieces.")
-  }
+  if name.is_blank() { return @refuse(:setup_name, advice.for_missing_name) }
 
-  if name.char_count() > max_setup_letters {
-    return @refuse(:setup_name, "Keep it to {max_setup_letters} letters.")
-  }
+  if name.char_count() > max_setup_letters { return @refuse(:setup_name, advice.for_long_name) }
 
   name
 }
 
 fn Reader.limit(edit self) -> Percent? {
-  Percent.of(numbers.whole(@draft.limit) else 0)
-    else return @refuse(:limit, "Enter a whole percentage from 1 to 100.")
+  Percent.of(numbers.whole(@draft.limit) else 0) else return @refuse(:limit, advice.for_limit)
 }
 
 fn Reader.weight(edit self, field: Field) -> Weight? {
@@ -132,21 +128,7 @@ fn Reader.weight(edit self, field: Field) -> Weight? {
 
   text = @draft.entry(field)
   if numbers.whole(text) is some(number) and Weight.of(number) is some(weight) { return weight }
-  if text.is_blank() and field is :rigging(_) {
-    return @refuse(field, "Enter its weight, or 0 if there's none.")
-  }
-
-  @refuse(field, "Enter a whole number of {@units.weight_unit}, such as 1,250.")
-}
-
-table length_prompt(units: Units) -> Str {
-  :metric => "Enter this in m."
-  :us     => `Enter this in ft, or in feet and inches, such as 13' 9".`
-}
-
-table length_advice(units: Units) -> Str {
-  :metric => "Enter 0.01 to 999 m, with at most two decimals."
-  :us     => `Enter 0.01 to 999 ft, with at most two decimals, or whole feet and 0 to 11 whole inches, such as 13' 9".`
+  @refuse(field, advice.for_weight(field, text, @units))
 }
 
 fn Reader.length(edit self, field: Field, scale: Scale?, longest: Int) -> Length? {
@@ -160,11 +142,15 @@ fn Reader.length(edit self, field: Field, scale: Scale?, longest: Int) -> Length
   text = @draft.entry(field)
   length = numbers.length(text, @units) else return @refuse(
     field,
-    if text.is_blank() { length_prompt(@units) } else { length_advice(@units) },
+    if text.is_blank() {
+      advice.for_missing_length(@units)
+    } else {
+      advice.for_wrong_length(@units)
+    },
   )
 
   if scale is some(known) and known.outward(length) > longest {
-    return @refuse(field, "That's too big to print at {known.name()}. Check it, and the scale.")
+    return @refuse(field, advice.for_too_big(known))
   }
 
   length
@@ -217,14 +203,14 @@ fn Reader.chart(edit self, scale: Scale?) -> Chart? {
   }
 
   if not is_whole { return none }
-  Chart.of(rows) else return @refuse(:radius(0), "Copy at least one row from the crane's chart.")
+  Chart.of(rows) else return @refuse(:radius(0), advice.for_empty_chart)
 }
 
 fn Reader.row(edit self, line: Int, scale: Scale?, earlier: [Row]) -> Row? {
   radius = @length(:radius(line), scale, longest_arm)
   capacity = @weight(:capacity(line))
   if earlier.any(row => row.radius == radius) {
-    return @refuse(:radius(line), "This radius is already listed. Keep one row for each.")
+    return @refuse(:radius(line), advice.for_repeated_radius)
   }
 
   Row { radius: try radius, capacity: try capacity }
@@ -265,7 +251,7 @@ fn Reader.check_needed(edit self) {
   for line in 0..@draft.loads.size {
     text = @draft.loads[line].needed
     if not text.is_blank() and numbers.length(text, @units) is none {
-      @problems.push(Problem { field: :needed(line), advice: length_advice(@units) })
+      @problems.push(Problem { field: :needed(line), advice: advice.for_wrong_length(@units) })
     }
   }
 }

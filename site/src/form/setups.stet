@@ -1,6 +1,7 @@
 // Reads each setup of a job by itself, so that nothing of one can get into another's plan.
 import unicode
 import ../rules/units { Units }
+import ./advice
 import ./draft { Draft }
 import ./reading { Problem, Reading, read_draft }
 
@@ -54,8 +55,7 @@ pub fn read_setups(draft: Draft, units: Units) -> List<Reading> {
 fn with_clash(take reading: Reading) -> Reading {
   var problems = take reading.problems
   if not problems.any(problem => problem.field == :setup_name) {
-    advice = "Another setup has this name. Give each its own."
-    problems.insert(0, Problem { field: :setup_name, advice })
+    problems.insert(0, Problem { field: :setup_name, advice: advice.for_taken_name })
   }
 
   Reading { plan: none, problems }
