@@ -1,7 +1,8 @@
 // Every load against every setup, in the words that the screen and the paper share.
 import ../form/draft { Draft }
+import ../form/load_reading { read_loads }
 import ../form/numbers
-import ../form/reading { Reading, read_loads }
+import ../form/reading { Reading }
 import ../form/sample
 import ../form/titles { title_of }
 import ../rules/answer
@@ -55,7 +56,7 @@ pub fn Comparison.new(draft: Draft, units: Units, readings: [Reading]) -> Compar
     caption: limit.map(
       percent => "How far out each load may go, at up to {percent}% of each chart."
     ),
-    loads: read_loads(draft, units).map(load => {
+    loads: read_loads(draft.loads, units).map(load => {
       LoadHeading { name: load.name, need: wording.need(load, units) }
     }),
     columns: List.filled_by(readings.size, index => Column {

@@ -19,12 +19,16 @@ pub fn for_weight(field: Field, typed: Str, units: Units) -> Text {
   "Enter a whole number of {units.weight_unit}, such as 1,250."
 }
 
-pub table for_missing_length(units: Units) -> Str {
+pub fn for_length(typed: Str, units: Units) -> Text {
+  if typed.is_blank() { for_missing_length(units) } else { for_wrong_length(units) }
+}
+
+table for_missing_length(units: Units) -> Str {
   :metric => "Enter this in m."
   :us     => `Enter this in ft, or in feet and inches, such as 13' 9".`
 }
 
-pub table for_wrong_length(units: Units) -> Str {
+table for_wrong_length(units: Units) -> Str {
   :metric => "Enter 0.01 to 999 m, with at most two decimals."
   :us     => `Enter 0.01 to 999 ft, with at most two decimals, or whole feet and 0 to 11 whole inches, such as 13' 9".`
 }

@@ -2,9 +2,7 @@
 // wrong guess is off a thousandfold. So weights are whole and lengths have at most two decimals,
 // which leaves only one way to read anything that's accepted.
 import unicode
-import ../rules/units { Length, Units, steps_in_foot, steps_in_inch }
-
-const most_hundredths = 99_999
+import ../rules/units { Hundredths, Inches, Length, Units, Weight, from_inches }
 
 // More digits than any field allows, and few enough that nothing here overflows.
 const max_digits = 12
@@ -29,6 +27,8 @@ pub fn whole(text: Str) -> Int? {
   digits(groups.join(""))
 }
 
+pub fn weight(text: Str) -> Weight? { Weight.of(try whole(text)) }
+
 // Reads "6.5" or "6,5" as 650. A half-typed "6." is 600, so the crane stays up while she types.
 pub fn hundredths(text: Str) -> Int? {
   spelled = text.trim().replace(",", ".")
@@ -51,20 +51,22 @@ pub fn has_mark(text: Str) -> Bool {
   with_straight_marks(text).bytes.any(byte => byte is '\'' | '"')
 }
 
-// Reads 13' 9", 13'-9, 13.75' or 165", in a Length's steps.
-fn feet_and_inches(text: Str) -> Int? {
+// Reads 13' 9", 13'-9, 13.75' or 165".
+fn feet_and_inches(text: Str) -> Length? {
   spelled = with_straight_marks(text)
   (before, after) = unicode.trim(spelled).cut('\'')
   if after is none {
-    return (try digits(unicode.trim(try before.strip_suffix(`"`)))) * steps_in_inch
+    return from_inches(try Inches.of(try digits(unicode.trim(try before.strip_suffix(`"`)))))
   }
 
   (feet, rest) = (unicode.trim(before), unicode.trim(try after))
-  if rest.is_empty() { return (try hundredths(feet)) * Units.us.hundredth }
+  if rest.is_empty() {
+    return Units.us.from_hundredths(try Hundredths.of(try hundredths(feet)))
+  }
 
   undashed = rest.strip_prefix("-") else rest
   inches = try digits(unicode.trim(undashed.strip_suffix(`"`) else undashed))
-  if inches < 12 { (try digits(feet)) * steps_in_foot + inches * steps_in_inch } else { none }
+  if inches < 12 { from_inches(try Inches.of((try digits(feet)) * 12 + inches)) } else { none }
 }
 
 // Reads a box for a length, which is from 0.01 to 999.99 meters or feet.
@@ -85,11 +87,9 @@ pub fn length(text: Str, units: Units) -> Length? {
     true_hundredth <= found * units.micrometers <= 99_999 * true_hundredth
   }
 
-  steps = match hundredths(text) {
-    some(bare) => bare * units.hundredth
-    none if units == :us => try feet_and_inches(text)
-    none => return none
+  match hundredths(text) {
+    some(bare) => units.from_hundredths(try Hundredths.of(bare))
+    none if units == :us => feet_and_inches(text)
+    none => none
   }
-
-  if units.hundredth <= steps <= most_hundredths * units.hundredth { Length(steps) } else { none }
 }

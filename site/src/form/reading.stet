@@ -5,12 +5,13 @@ import ../rules/plan { Footprint, Load, Plan }
 import ../rules/scale { Ratio, Scale }
 import ../rules/units { Length, Percent, Units, Weight }
 import ./advice
-import ./draft { Draft, Field, LoadLine }
+import ./draft { Draft, Field }
 import ./good_form {
   are_good_lines, are_loads_of, are_rows_of, figure_of, has_good_footprint, is_complete,
   is_footprint_of, is_good_chart, is_length, weight_in,
 }
 import ./limits { longest_arm, longest_base_measure, max_setup_letters }
+import ./load_reading { read_loads }
 import ./numbers
 import ./sample
 
@@ -61,12 +62,6 @@ pub fn read_draft(draft: Draft, units: Units) -> Reading {
   Reading { plan, problems: reader.problems }
 }
 
-// The loads are there to list, even if no setup has a plan.
-pub fn read_loads(draft: Draft, units: Units) -> List<Load> {
-  var reader = Reader { draft, units }
-  reader.loads()
-}
-
 // Each method notes a problem whenever it returns none. Each reads all its fields before it gives
 // up, so that she sees every problem at once.
 type Reader { draft: Draft, units: Units, problems: List<Problem> = [] }
@@ -84,8 +79,8 @@ fn Reader.plan(edit self) -> Plan? {
   hook = @weight(:hook)
   chart = @chart(scale)
   limit = @limit()
-  loads = @loads()
-  @check_needed()
+  loads = read_loads(@draft.loads, @units)
+  @note_mistakes_in(loads)
   Plan {
     setup_name: try setup_name,
     scale: try scale,
@@ -98,8 +93,10 @@ fn Reader.plan(edit self) -> Plan? {
   }
 }
 
+fn Reader.note(edit self, field: Field, advice: Str) { @problems.push(Problem { field, advice }) }
+
 fn Reader.refuse<T>(edit self, field: Field, advice: Str) -> T? {
-  @problems.push(Problem { field, advice })
+  @note(field, advice)
   none
 }
 
@@ -112,9 +109,7 @@ fn Reader.scale(edit self) -> Scale? {
 fn Reader.setup_name(edit self) -> Text? {
   name = @draft.setup().name_on_one_line()
   if name.is_blank() { return @refuse(:setup_name, advice.for_missing_name) }
-
   if name.char_count() > max_setup_letters { return @refuse(:setup_name, advice.for_long_name) }
-
   name
 }
 
@@ -126,9 +121,13 @@ fn Reader.weight(edit self, field: Field) -> Weight? {
   claim result == weight_in(@draft.entry(field))
   claim @has_noted(old self, result is none)
 
-  text = @draft.entry(field)
-  if numbers.whole(text) is some(number) and Weight.of(number) is some(weight) { return weight }
-  @refuse(field, advice.for_weight(field, text, @units))
+  weight = numbers.weight(@draft.entry(field))
+  if weight is none { @note_weight(field) }
+  weight
+}
+
+fn Reader.note_weight(edit self, field: Field) {
+  @note(field, advice.for_weight(field, @draft.entry(field), @units))
 }
 
 fn Reader.length(edit self, field: Field, scale: Scale?, longest: Int) -> Length? {
@@ -140,15 +139,7 @@ fn Reader.length(edit self, field: Field, scale: Scale?, longest: Int) -> Length
   claim @has_noted(old self, result is none)
 
   text = @draft.entry(field)
-  length = numbers.length(text, @units) else return @refuse(
-    field,
-    if text.is_blank() {
-      advice.for_missing_length(@units)
-    } else {
-      advice.for_wrong_length(@units)
-    },
-  )
-
+  length = numbers.length(text, @units) else return @refuse(field, advice.for_length(text, @units))
   if scale is some(known) and known.outward(length) > longest {
     return @refuse(field, advice.for_too_big(known))
   }
@@ -216,42 +207,19 @@ fn Reader.row(edit self, line: Int, scale: Scale?, earlier: [Row]) -> Row? {
   Row { radius: try radius, capacity: try capacity }
 }
 
-// A needed radius that can't be read counts as blank.
-fn is_empty(line: LoadLine, units: Units) -> Bool {
-  line.name == ""
-    and line.weight == ""
-    and line.rigging == ""
-    and numbers.length(line.needed, units) is none
-}
-
-// Empty lines at the end are left out. Others stay, so that each load keeps its number and color.
-fn Reader.loads(edit self) -> List<Load> {
-  claim are_loads_of(result, @draft.loads, @units)
+fn Reader.note_mistakes_in(edit self, loads: [Load]) {
   claim @has_noted(old self, false)
 
-  last = @draft.loads.find_last_where(line => not is_empty(line, @units)) else return []
-  var loads = List<Load>()
-  for line in 0..=last {
-    invariant loads.size == line and are_loads_of(loads, @draft.loads[..line], @units)
-
-    typed = Text(@draft.loads[line].name.trim())
-    name = if typed.is_blank() { "Load {line + 1}" } else { typed }
-    (weight, rigging) = (@weight(:weight(line)), @weight(:rigging(line)))
-    needed = numbers.length(@draft.loads[line].needed, @units)
-    loads.push(Load { name, weight, rigging, needed })
+  for line, load in loads {
+    if load.weight is none { @note_weight(:weight(line)) }
+    if load.rigging is none { @note_weight(:rigging(line)) }
   }
 
-  loads
-}
-
-// Unlike the chart's radii, a needed radius isn't drawn, so it's never too big to print.
-fn Reader.check_needed(edit self) {
-  claim @has_noted(old self, false)
-
+  // A line that has nothing else isn't among the loads, but its mistake is still shown.
   for line in 0..@draft.loads.size {
     text = @draft.loads[line].needed
-    if not text.is_blank() and numbers.length(text, @units) is none {
-      @problems.push(Problem { field: :needed(line), advice: advice.for_wrong_length(@units) })
+    if loads.get(line)?.needed is none and not text.is_blank() {
+      @note(:needed(line), advice.for_length(text, @units))
     }
   }
 }

@@ -1,4 +1,4 @@
-import ./draft { ChartLine }
+import ./draft { ChartLine, LoadLine }
 
 fn sample_with(field: Field, text: Str) -> Reading {
   var draft = sample.draft(:metric)

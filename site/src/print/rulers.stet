@@ -3,7 +3,7 @@
 import ../art/colors { crane_yellow, ink }
 import ../art/pen { Words }
 import ../rules/scale { Scale, in_mm, mm }
-import ../rules/units { Length, Units }
+import ../rules/units { Units }
 
 const round_lengths = [1, 2, 5, 10, 20, 50, 100, 200, 500]  // In meters or feet.
 const longest_bar = 125 * mm
@@ -45,7 +45,7 @@ pub view CheckRuler(units: Units) {
 }
 
 pub view ScaleBar(scale: Scale) {
-  lengths = round_lengths.map(it => Length(it * 100 * scale.units.hundredth))
+  lengths = round_lengths.map(it => scale.units.from_whole(it))
   length = lengths.last_where(it => scale.inward(it) <= longest_bar) else lengths[0]
   width = in_mm(scale.inward(length))
   block = width / F64(bar_blocks)

@@ -5,8 +5,12 @@
 // foot are both whole steps, so neither is ever rounded. The longest is 999.99 ft.
 pub type Length = Int where 1 <= it <= 299_997
 
-pub const steps_in_inch = 25
-pub const steps_in_foot = 12 * steps_in_inch
+const steps_in_inch = 25
+const steps_in_foot = 12 * steps_in_inch
+
+// What a Length is made from. Neither can be more than 999.99 meters or feet.
+pub type Hundredths = Int where 1 <= it <= 99_999
+pub type Inches = Int where 1 <= it < 12_000
 
 // In kilograms or pounds.
 pub type Weight = Int where 0 <= it <= 99_999_999
@@ -14,12 +18,21 @@ pub type Weight = Int where 0 <= it <= 99_999_999
 // How much of the chart's capacity a lift may use.
 pub type Percent = Int where 1 <= it <= 100
 
-// `micrometers` is the size of one step of a Length, and `hundredth` is the steps in 0.01 m or ft.
-pub table Units | label: Str | length_unit: Str | weight_unit: Str | micrometers: Int
-    | hundredth: Int {
-  metric | "m · kg"  | "m"  | "kg" | 10_000 | 1
-  us     | "ft · lb" | "ft" | "lb" | 1016   | 3
+// `micrometers` is the size of one step of a Length.
+pub table Units | label: Str | length_unit: Str | weight_unit: Str | micrometers: Int {
+  metric        | "m · kg"   | "m"              | "kg"             | 10_000
+  us            | "ft · lb"  | "ft"             | "lb"             | 1016
 }
+
+table steps_in_hundredth(units: Units) -> Int {
+  :metric => 1
+  :us     => 3
+}
+
+// These three make every Length, so that no other file has to count its steps.
+pub fn Units.from_hundredths(self, count: Hundredths) -> Length { count * steps_in_hundredth(self) }
+pub fn Units.from_whole(self, count: Int) -> Length { @from_hundredths(count * 100) }
+pub fn from_inches(count: Inches) -> Length { count * steps_in_inch }
 
 // Writes a number of hundredths without trailing zeros, so 650 is "6.5".
 pub fn hundredths_text(hundredths: Int) -> Text {
@@ -31,7 +44,8 @@ pub fn hundredths_text(hundredths: Int) -> Text {
 // A rounded radius would be one that her chart doesn't list. So a length that two decimals can't
 // give exactly is written in feet and inches, which have their own marks and need no `unit`.
 fn Units.written(self, length: Int, unit: Str) -> Text {
-  if length % @hundredth == 0 { return "{hundredths_text(length / @hundredth)}{unit}" }
+  hundredth = steps_in_hundredth(self)
+  if length % hundredth == 0 { return "{hundredths_text(length / hundredth)}{unit}" }
   inches = hundredths_text(length % steps_in_foot * 100 / steps_in_inch)
   "{length / steps_in_foot}' {inches}\""
 }

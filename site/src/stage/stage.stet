@@ -8,7 +8,7 @@ import ../art/base_art { BaseArt }
 import ../art/base_shape { Base }
 import ../art/colors
 import ../rules/plan { Plan }
-import ../rules/scale { Scale, in_mm }
+import ../rules/scale { in_mm }
 import ./pose { Grip, Handle, Point, Pose, height, width }
 import ./practice_site { PracticeSite }
 
@@ -76,7 +76,7 @@ view Scene(plan: Plan) {
   live base = Base(plan)
   live arm = Arm(plan)
   live zoom = magnification(@base, @arm)
-  live meter = @zoom * in_mm(Scale { ..plan.scale, units: :metric }.inward(100))
+  live meter = @zoom * in_mm(plan.scale.meter())
 
   fn take_hold(handle: Handle, event: PointerEvent) {
     event.stop_propagation()  // Otherwise the picture would pan too.
