@@ -31,9 +31,11 @@ pub fn Chart.of(rows: [Row]) -> Chart? {
 }
 
 pub fn Chart.innermost(self) -> Row { @rows[0] }
-pub fn Chart.outermost(self) -> Row { @rows[@rows.size - 1] }
 
-// Whether the row at this radius lists more than the row just before it.
+// Whether the row at this position lists more than the row just before it.
+fn Chart.is_rise(self, at: Int) -> Bool { at > 0 and @rows[at].capacity > @rows[at - 1].capacity }
+
+// The same for the row at a radius. The claims use this, so that they don't share the code's test.
 pub spec fn Chart.rises_at(self, radius: Int) -> Bool {
   any outer in 1..@rows.size {
     @rows[outer].radius == radius and @rows[outer].capacity > @rows[outer - 1].capacity
@@ -70,7 +72,7 @@ pub fn Chart.reach(self, gross: Size, limit: Percent) -> Row? {
   covered = @rows.find_where(row => gross * 100 > row.capacity * limit) else @rows.size
   if covered == 0 { return none }
   for outer in reverse 1..covered {
-    if @rows[outer].capacity <= @rows[outer - 1].capacity { return @rows[outer] }
+    if not @is_rise(outer) { return @rows[outer] }
   }
 
   @innermost()
@@ -107,7 +109,7 @@ pub fn Chart.share(self, gross: Size, radius: Length) -> Int? {
       or any passed in @rows[..at] { weakest == passed.capacity }
 
     weakest = min(weakest, row.capacity)
-    if row.radius >= radius and (at == 0 or row.capacity <= @rows[at - 1].capacity) {
+    if row.radius >= radius and not @is_rise(at) {
       return if weakest == 0 { none } else { (gross * 100).ceil_div(weakest) }
     }
   }
@@ -127,7 +129,7 @@ pub fn Chart.rises(self) -> List<Length> {
 
   var radii = List<Length>()
   for outer in 1..@rows.size {
-    if @rows[outer].capacity > @rows[outer - 1].capacity { radii.push(@rows[outer].radius) }
+    if @is_rise(outer) { radii.push(@rows[outer].radius) }
   }
 
   radii
