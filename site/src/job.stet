@@ -93,6 +93,9 @@ pub fn choose_setup(index: Int) {
   if index != @draft.chosen { change(it => it.chosen = index, is_new_step: false) }
 }
 
+// Whether starting over would lose anything of hers. Confirming one of the sample's figures counts.
+pub fn has_own_work() -> Bool { @draft != sample.draft(@units) and not @draft.is_blank() }
+
 pub type Start = sample | own_crane
 
 // The caller names the units, since another tab may have switched them while she was being asked.

@@ -1,18 +1,13 @@
 import icons { Icon }
 import widgets/dialog
-import ./form/draft { Draft, Setup }
 import ./form/job_form
-import ./form/sample
 import ./job
 
 action start_over(start: job.Start) {
   skip if running
 
   units = job.units
-  setups = job.draft.setups.map(setup => Setup { ..setup, own_figures: [] })
-  is_blank = Draft { ..job.draft, setups } == Draft.blank()
-  has_own_work = job.draft != sample.draft(units) and not is_blank
-  if has_own_work {
+  if job.has_own_work() {
     count = job.draft.setups.size
     cranes = if count == 1 { "The crane, the chart" } else { "All {count} setups" }
     detail = "{cranes} and the loads that you've entered will be replaced."

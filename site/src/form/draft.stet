@@ -77,6 +77,11 @@ pub fn Draft.blank() -> Draft {
   Draft { setups: [Setup { chart: [ChartLine {}] }], loads: [LoadLine {}] }
 }
 
+// A figure stays hers after she has emptied its box again, but that leaves nothing in the form.
+pub fn Draft.is_blank(self) -> Bool {
+  Draft { ..self, setups: @setups.map(setup => Setup { ..setup, own_figures: [] }) } == Draft.blank()
+}
+
 pub fn Draft.setup(self) -> edit Setup { @setups[@chosen] }
 
 pub fn Setup.name_on_one_line(self) -> Text { @name.words().list().join(" ") }

@@ -108,6 +108,9 @@ view Scene(plan: Plan) {
     </g>
     <g transform="translate({@pose.pin.x} {@pose.pin.y}) scale({@zoom})">
       <Sweeps arm={@arm} line={2.0 / @zoom}/>
+
+      // A piece follows the pointer outside the stage only if it hears the moves as well as the
+      // press. So each has an empty on.pointermove, and the moves bubble up to the <svg>.
       <g
         class="piece"
         transform="rotate({@pose.base})"
