@@ -1,10 +1,9 @@
 #!/usr/bin/env node
 // Prints the built site to PDF, cuts out the parts, glues them by their diamonds, and then reads and
 // measures the finished pieces. Only what shows counts. Lengths are in millimeters.
-import { click, type, withPage } from "./support/chromium.mjs";
 import { bigCrane, busyDay, sampleInFeet, sampleInMeters, slipsInFeet } from "./support/jobs.mjs";
 import { checkKit } from "./support/kits.mjs";
-import { readPages } from "./support/pdf.mjs";
+import { inSample } from "./support/person.mjs";
 
 // Each print is a scale, a paper, and how many parts the base and the arm then come in.
 const cases = [
@@ -18,18 +17,14 @@ const cases = [
   { job: bigCrane, prints: [[200, "A4", 1, 1], [500, "A4", 1, 1], [1000, "A4", 1, 1], [1250, "A4", 1, 1]] },
 ];
 
-await withPage(process.env.SITE, async (page) => {
-  await click(page, "See the sheets");
+await inSample("Making each job's pieces", async (she) => {
+  await she.click("See the sheets");
   for (const { job, prints } of cases) {
-    for (const step of [...job.steps, "Crane", ["Setup name", job.setup], "Drawing"]) {
-      await (Array.isArray(step) ? type(page, ...step) : click(page, step));
-    }
+    await she.follow([...job.steps, "Crane", ["Setup name", job.setup], "Drawing"]);
     for (const [ratio, paper, ...counts] of prints) {
       console.log(`Making ${job.setup} at 1:${ratio} on ${paper}`);
-      await type(page, "Scale", `${ratio}`);
-      await click(page, paper);
-      const { data } = await page("Page.printToPDF", { preferCSSPageSize: true });
-      checkKit(readPages(Buffer.from(data, "base64")), job, ratio, counts);
+      await she.follow([["Scale", `${ratio}`], paper]);
+      checkKit(await she.print(), job, ratio, counts);
     }
   }
 });

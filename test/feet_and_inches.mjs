@@ -1,9 +1,8 @@
 #!/usr/bin/env node
 // Types a yard in feet and inches into the built site, prints it on Letter, and measures its pieces.
 import assert from "node:assert/strict";
-import { click, type, withPage } from "./support/chromium.mjs";
 import { checkKit } from "./support/kits.mjs";
-import { readPages } from "./support/pdf.mjs";
+import { inSample } from "./support/person.mjs";
 
 // The fields are as in support/jobs.mjs. At 1 in = 10 ft, the pads are 0.25 in square, the tail swing
 // is 1.375 in from the pin, and the marks are 3.075, 2 and 4.525 in from it.
@@ -51,33 +50,28 @@ const lengths = (measures, radii, needed) => [
   "Loads", ...needed.map((text, i) => [`Load ${i + 1} needed radius`, text]),
 ];
 
-async function print(page, steps) {
-  for (const step of steps) await (Array.isArray(step) ? type(page, ...step) : click(page, step));
-  const { data } = await page("Page.printToPDF", { preferCSSPageSize: true });
-  return readPages(Buffer.from(data, "base64"));
-}
-
-await withPage(process.env.SITE, async (page) => {
-  console.log("Printing the yard in feet and inches");
-  const sheets = await print(page, [...allButLengths, ...lengths(
+await inSample("Printing the yard in feet and inches", async (she) => {
+  await she.follow([...allButLengths, ...lengths(
     [`23' 6"`, `15' 3"`, `10' 9"`, `30"`, `13' 9"`],
     [`10'`, `12' 6"`, "20", `30' 9"`, `45'-3"`],
     [`30' 9"`, "20 ft 6 in", `9' 9"`],
   )]);
+  const sheets = await she.print();
   assert.deepEqual([sheets[0].width, sheets[0].height].map(Math.round), [279, 216]);
   assert(checkKit(sheets, yard, 120, [1, 1]).working.includes("Makes 1 of 3 lifts"));
 
   console.log("Printing it in decimal feet");
-  assert.deepEqual(await print(page, lengths(
+  await she.follow(lengths(
     ["23.5", "15.25", "10.75", "2.5", "13.75"],
     ["10", "12.5", "20", "30.75", "45.25"],
     ["30.75", "20.5", "9.75"],
-  )), sheets);
+  ));
+  assert.deepEqual(await she.print(), sheets);
 
   console.log("Printing it with odd inches");
-  const odd = await print(page, [
+  await she.follow([
     "Crane", ["Outrigger spread", `23' 7"`], ["Tail swing radius", `166"`],
     "Chart", ["Radius 1", `10' 1"`], ["Radius 4", `30' 8"`],
   ]);
-  assert(checkKit(odd, oddYard, 120, [1, 1]).working.includes(`Short by 0' 1", 188% of chart`));
+  assert(checkKit(await she.print(), oddYard, 120, [1, 1]).working.includes(`Short by 0' 1", 188% of chart`));
 });

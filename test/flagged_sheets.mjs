@@ -2,28 +2,22 @@
 // Prints the sample's chart under another name, and looks for the flag on each sheet.
 import assert from "node:assert/strict";
 import { checkWords } from "./support/kits.mjs";
-import { readPages } from "./support/pdf.mjs";
 import { inSample } from "./support/person.mjs";
 import { legibleTexts } from "./support/picture.mjs";
 
 const flag = "FICTIONAL CHART · no real crane";
 
-// Returns the texts that can be read on each sheet.
-async function print(she) {
-  await she.waitForDrawing();
-  const { data } = await she.page("Page.printToPDF", { preferCSSPageSize: true });
-  return readPages(Buffer.from(data, "base64")).map((sheet) => legibleTexts(sheet.inks));
-}
+const textsOnSheets = async (she) => (await she.print()).map((sheet) => legibleTexts(sheet.inks));
 
 await inSample("Printing the working on a sheet of its own", async (she) => {
   await she.click("1:50", "Crane");
   await she.typeOver("Setup name", "Unit 7");
   await she.typeOver("Hook block", "300");
-  checkWords("Sheet 4", (await print(she))[3], ["The working", "Chart allows 7,777 kg there", flag]);
+  checkWords("Sheet 4", (await textsOnSheets(she))[3], ["The working", "Chart allows 7,777 kg there", flag]);
 
   await she.click("Loads");
   await she.typeOver("Load 1 needed radius", "8");
-  checkWords("Sheet 4", (await print(she))[3], ["The working", "Makes 1 of 4 lifts", flag]);
+  checkWords("Sheet 4", (await textsOnSheets(she))[3], ["The working", "Makes 1 of 4 lifts", flag]);
 });
 
 // A chart of 300 rows makes a working that runs over two sheets, with the sample's rows at its end.
@@ -39,7 +33,7 @@ await inSample("Printing so that the sample's capacities fall on different sheet
         for (let row = 1; row <= extraRows; row++) setup.chart.push({ radius: `${row / 100}`, capacity: "30,000" });
         await she.open(jobs);
 
-        const sheets = (await print(she)).filter((texts) => texts.some(({ text }) => madeUp.test(text)));
+        const sheets = (await textsOnSheets(she)).filter((texts) => texts.some(({ text }) => madeUp.test(text)));
         assert.equal(sheets.length, extraRows > 0 ? 2 : 1);
         for (const texts of sheets) {
           const inWorking = texts.slice(texts.findIndex(({ text }) => text.startsWith("The working")));

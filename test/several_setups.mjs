@@ -2,20 +2,18 @@
 // Types a day with three setups into the built site, prints it to PDF, and makes each setup's pieces
 // from the sheets that are headed by its name.
 import assert from "node:assert/strict";
-import { click, type, withPage } from "./support/chromium.mjs";
 import { checkKit, checkWords } from "./support/kits.mjs";
-import { readPages } from "./support/pdf.mjs";
+import { inSample } from "./support/person.mjs";
 import { legibleTexts, loadColors } from "./support/picture.mjs";
 import { full, half, long, steps } from "./support/the_day.mjs";
 
 const jobs = [full, half, long];
 
 // Takes these steps and prints. Returns each run of sheets that have one title.
-async function print(page, before) {
-  for (const step of before) await (Array.isArray(step) ? type(page, ...step) : click(page, step));
-  const { data } = await page("Page.printToPDF", { preferCSSPageSize: true });
+async function printRuns(she, before) {
+  await she.follow(before);
   const runs = [];
-  for (const sheet of readPages(Buffer.from(data, "base64"))) {
+  for (const sheet of await she.print()) {
     assert.deepEqual([sheet.width, sheet.height].map(Math.round), [297, 210]);
     const title = legibleTexts(sheet.inks)[0].text;
     if (runs.at(-1)?.title !== title) runs.push({ title, sheets: [] });
@@ -59,21 +57,20 @@ function checkAll(runs, leftOut) {
   checkComparison(runs.at(-1), leftOut);
 }
 
-await withPage(process.env.SITE, async (page) => {
-  console.log("Printing all the setups");
-  checkAll(await print(page, [...steps, "All setups"]));
+await inSample("Printing all the setups", async (she) => {
+  checkAll(await printRuns(she, [...steps, "All setups"]));
 
   console.log("Printing one");
-  const runs = await print(page, [half.setup, "This setup"]);
+  const runs = await printRuns(she, [half.setup, "This setup"]);
   assert.equal(runs.length, 1);
   checkSetup(runs[0], half);
 
   console.log("Printing all, with a mistake in one");
-  checkAll(await print(page, ["Chart", ["Capacity 3", ""], "All setups"]), half);
+  checkAll(await printRuns(she, ["Chart", ["Capacity 3", ""], "All setups"]), half);
 
   console.log("Printing two loads that share a band");
   const asChiller = ["Loads", ["Load 4 weight", "3,900"], ["Load 4 rigging", "250"]];
-  const [{ sheets }] = await print(page, [long.setup, "This setup", ...asChiller, "Drawing", "1:200"]);
+  const [{ sheets }] = await printRuns(she, [long.setup, "This setup", ...asChiller, "Drawing", "1:200"]);
   const loads = long.loads.with(3, { ...long.loads[1], name: "Steel" });
   const { arm } = checkKit(sheets, { ...long, loads, lastReason: "Chart allows 4,480 kg (80%) there" }, 200, [1, 1]);
   for (const load of [1, 3]) {

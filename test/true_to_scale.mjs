@@ -2,8 +2,7 @@
 // Prints the built site to PDF and measures it. A page test can't see what happens here: a browser
 // that shrinks a sheet to fit, picks the wrong paper, or adds a blank page.
 import assert from "node:assert/strict";
-import { click, withPage } from "./support/chromium.mjs";
-import { readPages } from "./support/pdf.mjs";
+import { inSample } from "./support/person.mjs";
 import { findFill, legibleTexts, loadColors } from "./support/picture.mjs";
 import { centimeters, checkRulers, checkScaleBar, inches } from "./support/rulers.mjs";
 
@@ -43,26 +42,22 @@ function check(sheets, expected) {
   });
 }
 
-async function countPages(page) {
-  const { data } = await page("Page.printToPDF", { preferCSSPageSize: true });
-  return atob(data).match(/\/MediaBox /g).length;
-}
-
-await withPage(process.env.SITE, async (page) => {
-  await click(page, "See the sheets");
+await inSample("Printing on each paper", async (she) => {
+  await she.click("See the sheets");
   for (const expected of cases) {
     console.log("Printing after", expected.clicks);
-    for (const text of expected.clicks) await click(page, text);
-    const { data } = await page("Page.printToPDF", { preferCSSPageSize: true });
-    check(readPages(Buffer.from(data, "base64")), expected);
+    await she.click(...expected.clicks);
+    check(await she.print(), expected);
   }
 
   console.log("Printing with something else on the page, as a browser's extension might add");
-  await page("Runtime.evaluate", { expression: "document.body.appendChild(document.createElement('p')).append('Hi')" });
-  assert.equal(await countPages(page), cases.at(-1).sheets);
+  await she.run(() => document.body.appendChild(document.createElement("p")).append("Hi"));
+  assert.equal((await she.print()).length, cases.at(-1).sheets);
 
   console.log("Printing while the page says that it can't save");
-  await page("Runtime.evaluate", { expression: "Storage.prototype.setItem = () => { throw new Error('full') }" });
-  await click(page, "1 in = 20 ft");
-  assert.equal(await countPages(page), 1);
+  await she.run(() => {
+    Storage.prototype.setItem = () => { throw new Error("full"); };
+  });
+  await she.click("1 in = 20 ft");
+  assert.equal((await she.print()).length, 1);
 });

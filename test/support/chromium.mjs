@@ -1,4 +1,4 @@
-// Opens a built site in headless Chromium, through the DevTools pipe.
+// Opens a built site in headless Chromium, through the DevTools pipe. person.mjs then uses the page.
 import { spawn } from "node:child_process";
 import { once } from "node:events";
 import { mkdtemp, readFile, rm } from "node:fs/promises";
@@ -69,30 +69,4 @@ async function visit(url, profile, use) {
     if (!isKilled) send("Browser.close");
     await ended;
   }
-}
-
-// Waits for the button with this text, and clicks it.
-export function click(page, text) {
-  const inPage = async (wanted) => {
-    const find = () => [...document.querySelectorAll("button")].find((it) => it.textContent === wanted);
-    const pause = () => new Promise((resolve) => setTimeout(resolve, 50));
-    while (!find()) await pause();
-    find().click();
-    await new Promise(requestAnimationFrame);
-  };
-  const expression = `(${inPage})(${JSON.stringify(text)})`;
-  return page("Runtime.evaluate", { expression, awaitPromise: true });
-}
-
-// Replaces what's in the box with this label.
-export function type(page, label, text) {
-  const inPage = async (wanted, value) => {
-    const boxes = [...document.querySelectorAll("input, textarea")];
-    const box = boxes.find((it) => (it.ariaLabel ?? it.labels[0]?.textContent) === wanted);
-    box.value = value;
-    box.dispatchEvent(new InputEvent("input", { bubbles: true }));
-    await new Promise(requestAnimationFrame);
-  };
-  const expression = `(${inPage})(${JSON.stringify(label)}, ${JSON.stringify(text)})`;
-  return page("Runtime.evaluate", { expression, awaitPromise: true });
 }

@@ -1,7 +1,7 @@
-// Uses the page as a person does, with keys and clicks that go through the browser. The steps in
-// chromium.mjs only call the page's handlers, so the browser's own editing has no part in them.
+// Uses the built page as a person does, with keys and clicks that go through the browser.
 import { setTimeout as sleep } from "node:timers/promises";
 import { withPage } from "./chromium.mjs";
+import { readPages } from "./pdf.mjs";
 
 const jobsKey = "stet-account/:unsent/jobs";
 const modifierBits = { alt: 1, ctrl: 2, meta: 4, shift: 8 };
@@ -105,6 +105,25 @@ class Person {
     for (const key of ["ctrl+a", ...text]) await this.press(key);
   }
 
+  // Like typeOver, but all at once, as a phone's keyboard may. The page is drawn just once for it.
+  async fill(box, text) {
+    await this.click(box);
+    await this.press("ctrl+a");
+    await (text === "" ? this.press("Backspace") : this.page("Input.insertText", { text }));
+  }
+
+  // A step is a button to click, or a box and what to fill it with. steps.mjs makes the usual ones.
+  async follow(steps) {
+    for (const step of steps) await (Array.isArray(step) ? this.fill(...step) : this.click(step));
+  }
+
+  // Prints to PDF, and returns the sheets as pdf.mjs reads them.
+  async print() {
+    await this.waitForDrawing();
+    const { data } = await this.page("Page.printToPDF", { preferCSSPageSize: true });
+    return readPages(Buffer.from(data, "base64"));
+  }
+
   async backspaceAway(box) {
     await this.click(box);
     await this.press("End");
@@ -163,13 +182,14 @@ export function browsersOwnUndos(she) {
   ];
 }
 
-// Gives `use` a person at a fresh sample in meters.
-export function inSample(title, use) {
+// Gives each visit a person at the page, and a function that kills her browser. The first finds a
+// fresh sample in meters, and each later one finds what the browser had saved.
+export function inSample(title, ...visits) {
   console.log(title);
-  return withPage(process.env.SITE, async (page) => {
+  return withPage(process.env.SITE, ...visits.map((visit) => async (page, kill) => {
     const she = new Person(page);
     await she.resize(1280, 900);
     await she.click("Drawing");
-    await use(she);
-  });
+    await visit(she, kill);
+  }));
 }
