@@ -1,5 +1,6 @@
 // Jobs to print, with answers that were worked out by hand. Lengths are in the job's `unit`, which
-// is `unitSize` millimeters. A step is a button to click, or a box and what to type in it.
+// is `unitSize` millimeters. Its `steps` are for a person to follow.
+import { typeLoads } from "./steps.mjs";
 
 const sixFigures = ["outrigger spread", "front distance", "rear distance", "pad size", "tail swing", "hook"];
 
@@ -56,22 +57,16 @@ export const slipsInFeet = {
   lastReason: "Chart allows 55,555 lb there",
 };
 
-const addLoad = (number, weight, rigging) => [
-  "Add a load",
-  [`Load ${number} weight`, weight],
-  [`Load ${number} rigging`, rigging],
-];
+const sampleLoadsAsTheyAre = [[], [], [], []];
+const unnamedLoads = [["16,416", "0"], ["13,000", "83"], ["15,000", "100"], ["1,000", "82"], ["3,500", "100"], ["500", ""]]
+  .map((weights) => ["", ...weights]);
 
 // Ten loads at 75% of the chart, which allows 16,666 kg at 3 m, 13,332 at 4, and 1,332 at 20. Three
 // can't leave the first radius, two share 10 m, one gets to the end of the boom, and two have warnings.
 export const busyDay = {
   ...sampleInMeters,
   setup: "Unit 9",
-  steps: [
-    "m · kg", "Chart", ["Plan up to", "75"], "Loads",
-    ...addLoad(5, "16,416", "0"), ...addLoad(6, "13,000", "83"), ...addLoad(7, "15,000", "100"),
-    ...addLoad(8, "1,000", "82"), ...addLoad(9, "3,500", "100"), ...addLoad(10, "500", ""),
-  ],
+  steps: ["m · kg", "Chart", ["Plan up to", "75"], ...typeLoads([...sampleLoadsAsTheyAre, ...unnamedLoads], 4)],
   facts: "Hook 250 kg · Up to 75% of chart",
   loads: [
     { name: "Precast stair", gross: "6,630 kg", reach: 6 },

@@ -1,5 +1,6 @@
 // A day with three setups, at 80% of their charts. The answers were worked out by hand, and the
 // fields are as in jobs.mjs. Each load's answer is its gross weight, its reach and its words.
+import { typeChart, typeLoads } from "./steps.mjs";
 
 const loads = [
   ["Generator", "8,800", "350", "10"],
@@ -50,10 +51,8 @@ export const long = setup("Long boom", 7, 200,
 
 // `had` is how many rows the setup's chart starts with.
 const typeSetup = (job, had) => [
-  "Crane", ["Setup name", job.setup], ["Outrigger spread", `${job.spread}`], ["Hook block", `${job.hook}`], "Chart",
-  ...job.rows.flatMap(([radius, capacity], i) => [
-    ...(i < had ? [] : ["Add a radius"]), [`Radius ${i + 1}`, radius], [`Capacity ${i + 1}`, capacity],
-  ]),
+  "Crane", ["Setup name", job.setup], ["Outrigger spread", `${job.spread}`], ["Hook block", `${job.hook}`],
+  ...typeChart(job.rows, had),
 ];
 
 // The pads and the tail swing are typed once, and copied to the other setups.
@@ -62,9 +61,5 @@ export const steps = [
   "Crane", ["Pin to front pads", "4.9"], ["Pin to rear pads", "3.1"], ["Pad size", "1.5"], ["Tail swing radius", "4.1"],
   "Add a setup", ...typeSetup(half, 7), ["Radius 7", ""],
   "Add a setup", ...typeSetup(long, 7),
-  "Loads",
-  ...loads.flatMap((load, i) => [
-    ...(i > 0 ? ["Add a load"] : []),
-    ...["name", "weight", "rigging", "needed radius"].map((box, at) => [`Load ${i + 1} ${box}`, load[at]]),
-  ]),
+  ...typeLoads(loads, 1),
 ];
