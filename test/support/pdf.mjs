@@ -11,7 +11,11 @@ export function readPages(pdf) {
   const after = (word, object) => text.indexOf(word, text.indexOf(`\n${object} 0 obj`)) + word.length;
   const file = {
     number: (object, key) => parseFloat(text.slice(after(key, object))),
-    stream: (object) => inflateSync(pdf.subarray(after("stream\n", object))).toString("latin1"),
+    stream: (object) => {
+      const start = after("stream\n", object);
+      const isPacked = text.slice(after("<<", object), start).includes("/FlateDecode"); // A blank page's isn't.
+      return isPacked ? inflateSync(pdf.subarray(start)).toString("latin1") : text.slice(start, text.indexOf("endstream", start));
+    },
   };
   const pages = text.matchAll(/\/MediaBox \[0 0 ([\d.]+) ([\d.]+)\][^]*?\/Contents (\d+) 0 R/g);
   return [...pages].map(([, across, down, contents]) => {
