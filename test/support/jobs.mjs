@@ -1,6 +1,6 @@
 // Jobs to print, with answers that were worked out by hand. Lengths are in the job's `unit`, which
 // is `unitSize` millimeters. Its `steps` are for a person to follow.
-import { typeLoads } from "./steps.mjs";
+import { typeChart, typeLoads, typeMeasures } from "./steps.mjs";
 
 const sixFigures = ["outrigger spread", "front distance", "rear distance", "pad size", "tail swing", "hook"];
 
@@ -91,4 +91,24 @@ export const bigCrane = {
   tailSwing: 6,
   fictional: sixFigures.filter((name) => name !== "tail swing"),
   radii: [2.5, ...busyDay.radii],
+};
+
+// The example in README.md. At 1:200, the beam's mark is 50 mm from the pin.
+export const firstCrane = {
+  setup: "Unit 7",
+  steps: [
+    "Start my own crane", "1:200",
+    ...typeMeasures(["7", "4", "3.5", "1", "4.25"]), ["Setup name", "Unit 7"], ["Hook block", "300"],
+    ...typeChart([["5", "9,000"], ["10", "4,000"], ["15", "2,000"]], 1),
+    ...typeLoads([["Beam", "3,500", "100"]], 1),
+  ],
+  isReal: true,
+  unit: "m",
+  unitSize: 1000,
+  spread: 7, front: 4, rear: 3.5, pad: 1, tailSwing: 4.25,
+  radii: [5, 10, 15],
+  lastRow: "2,000 kg at 15 m",
+  facts: "Hook 300 kg · Up to 100% of chart",
+  loads: [{ name: "Beam", gross: "3,900 kg", reach: 10 }],
+  lastReason: "Chart allows 4,000 kg there",
 };
