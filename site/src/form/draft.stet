@@ -79,7 +79,8 @@ pub fn Draft.blank() -> Draft {
 
 // A figure stays hers after she has emptied its box again, but that leaves nothing in the form.
 pub fn Draft.is_blank(self) -> Bool {
-  Draft { ..self, setups: @setups.map(setup => Setup { ..setup, own_figures: [] }) } == Draft.blank()
+  Draft { ..self, setups: @setups.map(setup => Setup { ..setup, own_figures: [] }) }
+    == Draft.blank()
 }
 
 pub fn Draft.setup(self) -> edit Setup { @setups[@chosen] }
